@@ -1,5 +1,8 @@
 // Who works for the mine and who for a laboratory, and how they log in. Nobody signs themselves up.
-import server/http { Anyone, NoLimit, Request, Response, SignedIn }
+import error
+import json { Json }
+import server/account { Password }
+import server/http { Anyone, Created, NoLimit, Reply, Request, Response, SignedIn, Staff }
 import server/members
 import server/verbs { Verbs }
 import ./state { database }
@@ -13,9 +16,19 @@ pub table Role | rank: Int {
 
 pub fn add_routes(edit router: http.Router<Text>) {
   router.write("POST /logout", log_out)
+  router.write("DELETE /accounts/:name", disable_account)
 
   // These hash a password, so they get a longer time limit.
-  router.with(members.slow, group => { group.write("POST /login", log_in) })
+  router.with(members.slow, group => {
+    group.write("POST /login", log_in)
+    group.write("POST /password", change_password)
+
+    // This keeps the password's request from being hashed and saved for an idempotency key.
+    group.with(
+      http.Options { sensitive: true },
+      inner => inner.write("POST /accounts", add_account),
+    )
+  })
 }
 
 // server/members limits the rate of this itself.
@@ -25,4 +38,44 @@ fn log_in(_: Anyone<NoLimit>, request: Request) -> Response {
 
 fn log_out(caller: SignedIn<Text>, request: Request) -> Response {
   members.log_out(request, caller, database)
+}
+
+data NewAccount is Json { name: Text, password: Text, role: Role }
+data AccountReply is Json { name: Text, role: Role }
+
+fn add_account(caller: Staff<Text>, request: Request, new: NewAccount) -> Response {
+  // Whoever adds an account has to be able to disable it, and the library lets nobody disable a
+  // peer.
+  if new.role.rank >= caller.role {
+    fail error.forbidden("you can only add an account of a lower role", code: "outranked")
+  }
+
+  hash = members.hash_password(new.password, database)
+  database.write(request, caller, (_, tx) => {
+    member = members.add_account(edit tx, new.name, hash, database)
+    members.set_role(edit tx, member.id, new.role.rank, members.as_staff(caller), database)
+    Created(AccountReply { name: member.name, role: new.role }).respond()
+  })
+}
+
+// The account is kept, since shipments and readings refer to it.
+fn disable_account(caller: Staff<Text>, request: Request, name: Str) -> Response {
+  database.write(request, caller, (_, tx) => {
+    member = error.found(tx.members.any_by_name(name))
+    members.disable(edit tx, member.id, members.as_staff(caller), database)
+    http.empty(204)
+  })
+}
+
+data PasswordChange is Json { password: Password, new_password: Password }
+
+fn change_password(caller: SignedIn<Text>, request: Request, change: PasswordChange) -> Response {
+  members.new_password(
+    request,
+    caller,
+    change.password,
+    change.new_password,
+    database,
+    (_, member) => member.to_response(),
+  )
 }
