@@ -1,0 +1,33 @@
+import ./controls { usual_limits }
+import ./runs { run_of }
+
+// The names of the real samples that are held.
+fn held(text: Str, bags: [Int] = []) -> Text {
+  run = run_of(text, bags)
+  verdict = judge(run, usual_limits)
+  var names = List<Text>()
+  for turn, assay in run {
+    if verdict.held[turn] and assay.content is :sample(name) { names.push(name) }
+  }
+
+  names.join(" ")
+}
+
+test "a clean run is released whole" {
+  expect held("a=1 ref=2 b=3 blank=0 c=0.5 a'=1.02 d=0.4") == ""
+  expect held("") == ""
+}
+
+test "a failed control holds only its own stretch" {
+  expect held("a=0.3 ref=2 b=0.3 blank=0.2 c=0.3 ref=2 d=0.3") == "b c"
+  expect held("a=1 blank=0 b=1 ref=3 c=1 a'=1 d=1 ref=2") == "b c"
+}
+
+test "duplicates that disagree hold the stretches of both" {
+  expect held("a=1 b=1 ref=2 c=1 blank=0 a'=3 d=1 ref=2 e=1") == "a b d"
+}
+
+test "nothing is released unless a reference passed" {
+  expect held("a=1 blank=0 b=1 a'=1 ref=4") == "a b"
+  expect held("a=1 blank=0 b=1 a'=1") == "a b"
+}
