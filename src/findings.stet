@@ -1,12 +1,16 @@
 // What the controls say went wrong at the laboratory.
 import ./controls { Assay, Limits }
 
-pub type Finding = no_reference_passed
+pub type Side = high | low
+
+// The numbers are turns. A drift lasts from `start` up to, but not including, `end`.
+pub type Finding = no_reference_passed | drift(start: Size, end: Size, side: Side)
 
 // Whether the finding casts doubt on the reading at this turn, even if that passed its own check.
-pub fn Finding.doubts(self, _turn: Int) -> Bool {
+pub fn Finding.doubts(self, turn: Int) -> Bool {
   match self {
     :no_reference_passed => true
+    :drift(start, end, _) => start <= turn < end
   }
 }
 
@@ -18,9 +22,51 @@ pub fn examine(run: [Assay], limits: Limits) -> List<Finding> {
 
   // Blanks and duplicates would pass a laboratory that read everything at double its grade.
   if not run.any(assay => is_passing_reference(assay, limits)) { found.push(:no_reference_passed) }
-  found
+  found + drifts(run)
 }
 
 fn is_passing_reference(assay: Assay, limits: Limits) -> Bool {
   assay.content is :reference(_) and assay.mark(limits) is :passed
+}
+
+// How a reference was read. It leans if it's over one deviation out, and is far if it's over two.
+data Calibration { turn: Size, lean: Side?, is_far: Bool }
+
+fn calibrations(run: [Assay]) -> List<Calibration> {
+  var all = List<Calibration>()
+  for turn, assay in run {
+    :reference(reference) = assay.content else continue
+    gap = (assay.copper - reference.copper).abs()
+    side: Side = if assay.copper > reference.copper { :high } else { :low }
+    lean: Side? = if gap > reference.deviation { side } else { none }
+    all.push(Calibration { turn, lean, is_far: gap > reference.deviation * 2 })
+  }
+
+  all
+}
+
+// Drift is a streak of references that lean one way. It may have begun just after the reference
+// before the streak, and lasted until the one after. Blanks and duplicates can't show otherwise.
+fn drifts(run: [Assay]) -> List<Finding> {
+  claim not result.has(:no_reference_passed)
+
+  all = calibrations(run)
+  var found = List<Finding>(), done = 0
+  for streak in all.chunks_by(it => it.lean) {
+    if streak[0].lean is some(side) and is_beyond_chance(streak) {
+      start = if done == 0 { 0 } else { all[done - 1].turn + 1 }
+      end = all.get(done + streak.size)?.turn else run.size
+      found.push(:drift(start, end, side))
+    }
+
+    done += streak.size
+  }
+
+  found
+}
+
+// These are Westgard's rules 4-1s and 2-2s. A sound instrument meets each about once in 1,000
+// tries.
+fn is_beyond_chance(streak: [Calibration]) -> Bool {
+  streak.size >= 4 or any i in 1..streak.size { streak[i - 1].is_far and streak[i].is_far }
 }

@@ -31,3 +31,7 @@ test "nothing is released unless a reference passed" {
   expect held("a=1 blank=0 b=1 a'=1 ref=4") == "a b"
   expect held("a=1 blank=0 b=1 a'=1") == "a b"
 }
+
+test "drift holds samples out to the sound references, past blanks and duplicates that pass" {
+  expect held("a=1 ref=2 b=1 blank=0 c=1 ref=2.12 d=1 b'=1 ref=2.14 e=1 ref=2 f=1") == "b c d e"
+}

@@ -1,0 +1,27 @@
+import ./controls { usual_limits }
+import ./runs { run_of }
+
+fn found(text: Str, bags: [Int] = []) -> List<Finding> { examine(run_of(text, bags), usual_limits) }
+
+test "two references in a row that are over two deviations out on one side are drift" {
+  expect found("ref=2 a=1 ref=2.11 b=1 ref=2.11 c=1 ref=2") == [:drift(1, 6, :high)]
+  expect found("a=1 ref=1.89 ref=1.89 b=1") == [:drift(0, 4, :low)]
+  expect found("ref=2.11 ref=2.1") == []
+  expect found("ref=2.11 ref=1.89") == []
+  expect found("ref=2.11 ref=2.06 ref=2.11") == []
+}
+
+test "so are four in a row that are over one deviation out" {
+  expect found("ref=2 ref=2.06 ref=2.06 ref=2.06 ref=2.06 a=1") == [:drift(1, 6, :high)]
+  expect found("ref=2.06 ref=2.06 ref=2.06") == []
+  expect found("ref=2.06 ref=2.06 ref=2.05 ref=2.06 ref=2.06") == []
+}
+
+test "drift is dated from when the references began to lean" {
+  expect found("ref=2 ref=2.06 ref=2.12 ref=2.3") == [:drift(1, 4, :high)]
+}
+
+test "a run can drift twice" {
+  expect found("ref=2.11 ref=2.11 ref=2 ref=1.89 ref=1.89")
+    == [:drift(0, 2, :high), :drift(3, 5, :low)]
+}
