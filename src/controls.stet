@@ -40,6 +40,14 @@ pub fn unmask(contents: [Content], readings: [(Bag, Copper)]) -> List<Assay> {
   })
 }
 
+pub fn Assay.expected(self) -> Copper? {
+  match @content {
+    :blank => 0
+    :reference(reference) => reference.copper
+    :sample(_) | :duplicate(_) => @twin
+  }
+}
+
 // Whether this bag would pass with that reading, or none if nothing says what it should give.
 pub fn Assay.accepts(self, copper: Copper, limits: Limits) -> Bool? {
   match @content {

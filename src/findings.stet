@@ -1,16 +1,21 @@
 // What the controls say went wrong at the laboratory.
 import ./controls { Assay, Limits }
+import ./grades { Copper }
 
 pub type Side = high | low
 
 // The numbers are turns. A drift lasts from `start` up to, but not including, `end`.
-pub type Finding = no_reference_passed | drift(start: Size, end: Size, side: Side)
+pub type Finding =
+  | no_reference_passed
+  | drift(start: Size, end: Size, side: Side)
+  | contamination(turn: Size)
 
 // Whether the finding casts doubt on the reading at this turn, even if that passed its own check.
 pub fn Finding.doubts(self, turn: Int) -> Bool {
   match self {
     :no_reference_passed => true
     :drift(start, end, _) => start <= turn < end
+    :contamination(tainted) => turn == tainted
   }
 }
 
@@ -22,7 +27,7 @@ pub fn examine(run: [Assay], limits: Limits) -> List<Finding> {
 
   // Blanks and duplicates would pass a laboratory that read everything at double its grade.
   if not run.any(assay => is_passing_reference(assay, limits)) { found.push(:no_reference_passed) }
-  found + drifts(run)
+  found + drifts(run) + contaminations(run, limits)
 }
 
 fn is_passing_reference(assay: Assay, limits: Limits) -> Bool {
@@ -69,4 +74,24 @@ fn drifts(run: [Assay]) -> List<Finding> {
 // tries.
 fn is_beyond_chance(streak: [Calibration]) -> Bool {
   streak.size >= 4 or any i in 1..streak.size { streak[i - 1].is_far and streak[i].is_far }
+}
+
+fn contaminations(run: [Assay], limits: Limits) -> List<Finding> {
+  claim not result.has(:no_reference_passed)
+
+  var found = List<Finding>()
+  for turn in 1..run.size {
+    if run[turn].mark(limits) is :failed and is_carried_over(run[turn], run[turn - 1].copper) {
+      found.push(:contamination(turn))
+    }
+  }
+
+  found
+}
+
+// Dust that's left in a mill adds a small share of the previous bag's grade to a much poorer one.
+fn is_carried_over(assay: Assay, previous: Copper) -> Bool {
+  expected = assay.expected() else return false
+  excess = assay.copper - expected
+  excess > 0 and excess * 10 <= previous and assay.copper * 2 <= previous
 }

@@ -25,3 +25,18 @@ test "a run can drift twice" {
   expect found("ref=2.11 ref=2.11 ref=2 ref=1.89 ref=1.89")
     == [:drift(0, 2, :high), :drift(3, 5, :low)]
 }
+
+test "a control that fails a little high just after a rich bag is contaminated" {
+  expect found("ref=2 a=8 blank=0.08") == [:contamination(2)]
+  expect found("ref=2 a=8 blank=0.8") == [:contamination(2)]
+  expect found("ref=2 a=20 ref=2.4") == [:contamination(2)]
+  expect found("ref=2 a=0.3 blank=0 b=9 a'=0.5") == [:contamination(4)]
+}
+
+test "other failures aren't blamed on the bag before" {
+  expect found("ref=2 a=8 blank=0.01") == []
+  expect found("ref=2 a=8 blank=0.8001") == []
+  expect found("ref=2 a=20 ref=1.7") == []
+  expect found("ref=2 a=3 ref=2.2") == []
+  expect found("blank=0.08 a=8 ref=2") == []
+}
