@@ -49,11 +49,22 @@ pub fn Assay.expected(self) -> Copper? {
 }
 
 // Whether this bag would pass with that reading, or none if nothing says what it should give.
-pub fn Assay.accepts(self, copper: Copper, limits: Limits) -> Bool? {
+fn Assay.accepts(self, copper: Copper, limits: Limits) -> Bool? {
   match @content {
     :blank => copper <= limits.blank
     :reference(reference) => (copper - reference.copper).abs() <= reference.deviation * 3
     :sample(_) | :duplicate(_) => agree(copper, try @twin, limits)
+  }
+}
+
+pub fn Assay.would_pass_as(self, other: Assay, limits: Limits) -> Bool {
+  @accepts(other.copper, limits) == true
+}
+
+pub fn Assay.is_twin_of(self, other: Assay) -> Bool {
+  match (@content, other.content) {
+    (:sample(a), :duplicate(b)) | (:duplicate(a), :sample(b)) => a == b
+    else => false
   }
 }
 

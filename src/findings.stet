@@ -9,6 +9,7 @@ pub type Finding =
   | no_reference_passed
   | drift(start: Size, end: Size, side: Side)
   | contamination(turn: Size)
+  | swap(earlier: Size, later: Size)
 
 // Whether the finding casts doubt on the reading at this turn, even if that passed its own check.
 pub fn Finding.doubts(self, turn: Int) -> Bool {
@@ -16,6 +17,7 @@ pub fn Finding.doubts(self, turn: Int) -> Bool {
     :no_reference_passed => true
     :drift(start, end, _) => start <= turn < end
     :contamination(tainted) => turn == tainted
+    :swap(earlier, later) => turn == earlier or turn == later
   }
 }
 
@@ -27,7 +29,7 @@ pub fn examine(run: [Assay], limits: Limits) -> List<Finding> {
 
   // Blanks and duplicates would pass a laboratory that read everything at double its grade.
   if not run.any(assay => is_passing_reference(assay, limits)) { found.push(:no_reference_passed) }
-  found + drifts(run) + contaminations(run, limits)
+  found + drifts(run) + contaminations(run, limits) + swaps(run, limits)
 }
 
 fn is_passing_reference(assay: Assay, limits: Limits) -> Bool {
@@ -94,4 +96,33 @@ fn is_carried_over(assay: Assay, previous: Copper) -> Bool {
   expected = assay.expected() else return false
   excess = assay.copper - expected
   excess > 0 and excess * 10 <= previous and assay.copper * 2 <= previous
+}
+
+// Pairs each failure with the bags whose labels it may have been swapped with.
+fn swaps(run: [Assay], limits: Limits) -> List<Finding> {
+  claim not result.has(:no_reference_passed)
+
+  failed = List.filled_by(run.size, turn => turn).filter(turn => run[turn].mark(limits) is :failed)
+  var pairs = Set<(Size, Size)>()
+  for turn in failed {
+    // Both are held anyway, so one such partner is explanation enough.
+    if failed.first_where(other => mend_each_other(run[turn], run[other], limits)) is some(other) {
+      pairs.add((min(turn, other), max(turn, other)))
+    }
+
+    // Far from the control, some real sample would often fit by chance. So only its neighbors
+    // count, whether on the bench or in the crate.
+    for other, sample in run {
+      is_neighbor = (other - turn).abs() == 1 or (sample.bag - run[turn].bag).abs() == 1
+      if is_neighbor and sample.expected() is none and run[turn].would_pass_as(sample, limits) {
+        pairs.add((min(turn, other), max(turn, other)))
+      }
+    }
+  }
+
+  pairs.map(((earlier, later)) => :swap(earlier, later))
+}
+
+fn mend_each_other(a: Assay, b: Assay, limits: Limits) -> Bool {
+  a.would_pass_as(b, limits) and b.would_pass_as(a, limits) and not a.is_twin_of(b)
 }

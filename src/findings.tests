@@ -40,3 +40,20 @@ test "other failures aren't blamed on the bag before" {
   expect found("ref=2 a=3 ref=2.2") == []
   expect found("blank=0.08 a=8 ref=2") == []
 }
+
+test "two failed controls that have each other's readings were swapped, however far apart" {
+  expect found("blank=2 a=1 ref=2 b=1 ref=0") == [:swap(0, 4)]
+  expect found("a=0 ref=2 a'=1 ref=2 blank=1") == [:swap(0, 4)]
+}
+
+test "a failed control may have been swapped with a neighbor that has its reading" {
+  expect found("ref=2 a=0.7 blank=0.9 b=0") == [:swap(2, 3)]
+  expect found("ref=2 a=2.05 ref=0.9 b=1.95") == [:swap(1, 2), :swap(2, 3)]
+  expect found("blank=0.9 a=1 ref=2 b=0", bags: [2, 3, 4, 1]) == [:swap(0, 3)]
+}
+
+test "a distant sample, a passing control or a bag's own twin isn't a partner in a swap" {
+  expect found("blank=0.9 a=1 ref=2 b=0") == []
+  expect found("ref=2 blank=0.9 blank=0") == []
+  expect found("ref=2 a=1 a'=1.5") == []
+}

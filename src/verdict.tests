@@ -35,3 +35,9 @@ test "nothing is released unless a reference passed" {
 test "drift holds samples out to the sound references, past blanks and duplicates that pass" {
   expect held("a=1 ref=2 b=1 blank=0 c=1 ref=2.12 d=1 b'=1 ref=2.14 e=1 ref=2 f=1") == "b c d e"
 }
+
+test "a sample that may have been swapped is held with its stretch, wherever it was tested" {
+  run = "blank=0.9 a=1 ref=2 b=1 ref=2 c=0 d=1"
+  expect held(run) == "a"
+  expect held(run, bags: [2, 3, 4, 5, 6, 1, 7]) == "a c d"
+}
