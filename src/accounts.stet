@@ -14,6 +14,12 @@ pub table Role | rank: Int {
   admin        | 2
 }
 
+// Returns none unless an active laboratory has that name.
+pub fn laboratory_id(accounts: members.Members, name: Str) -> Text? {
+  member = try accounts.any_by_name(name)
+  if member.role == Role.laboratory.rank and not member.disabled { member.id } else { none }
+}
+
 pub fn add_routes(edit router: http.Router<Text>) {
   router.write("POST /logout", log_out)
   router.write("DELETE /accounts/:name", disable_account)

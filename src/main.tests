@@ -87,3 +87,68 @@ test "a laboratory can replace the password that the mine gave it" with scenario
     expect anonymous().post("/login", "name=lab&password=only+we+know+this", :form).status() == 200
   })
 }
+
+// Returns an engineer and the laboratory "lab", and registers the reference CU-2.
+fn open_mine() -> (TestClient, TestClient) {
+  erin = add_account("erin", "engineer")
+  expect erin.post("/references", mid_grade).status() == 201
+  (erin, add_account("lab", "laboratory"))
+}
+
+fn order(samples: [Text], laboratory: Str = "lab") -> Text {
+  `{"laboratory":`
+    + json.quote(laboratory)
+    + `,"references":["CU-2"],"samples":`
+    + json.encode(samples)
+    + "}"
+}
+
+data Packed { bag: Int, kind: Text, name: Text = "" }
+data Packing is json.Json { number: Int, bags: List<Packed> }
+
+fn ship(engineer: TestClient, samples: [Text], laboratory: Str = "lab") -> Packing {
+  reply = engineer.post("/shipments", order(samples, laboratory))
+  expect reply.status() == 201
+  json.decode<Packing>(reply.body)
+}
+
+test "shipments are numbered, and each has a packing list with its controls" with scenarios {
+  with_server(() => {
+    (erin, lab) = open_mine()
+    packing = ship(erin, ["a", "b"])
+    expect packing.number == 1 and ship(erin, ["c"]).number == 2
+    expect packing.bags.map(it => it.bag) == [1, 2, 3, 4, 5, 6]
+    expect packing.bags.map(it => it.kind).sorted().join(" ")
+      == "blank duplicate reference reference sample sample"
+
+    kill()
+    start([])
+    expect json.decode<Packing>(erin.get("/shipments/1/packing-list").body) == packing
+    expect erin.get("/shipments/3/packing-list").status() == 404
+    expect lab.get("/shipments/1/packing-list").status() == 403
+  })
+}
+
+test "a shipment that can't be sent is refused whole" with scenarios {
+  with_server(() => {
+    (erin, _) = open_mine()
+    _ = ship(erin, ["a"])
+    _ = add_account("gone", "laboratory")
+    expect erin.delete("/accounts/gone").status() == 204
+    for (body, status, field) in [
+      (order(["b", "a"]), 409, "samples[1]"),
+      (order(["b", "c", "b"]), 400, "samples[2]"),
+      (order([]), 400, "samples"),
+      (order(["b"], "nobody"), 400, "laboratory"),
+      (order(["b"], "erin"), 400, "laboratory"),
+      (order(["b"], "gone"), 400, "laboratory"),
+      (order(["b"]).replace("CU-2", "CU-9"), 400, "references"),
+      (order(["b"]).replace(`"CU-2"`, ""), 400, "references"),
+    ] {
+      reply = erin.post("/shipments", body)
+      expect reply.status() == status and reply.text_at("field") == field
+    }
+
+    expect ship(erin, ["b", "c"]).number == 2
+  })
+}

@@ -4,14 +4,33 @@ import error
 import server/http
 import server/saved_state { Tx }
 import server/store
-import ./grades { Reference }
+import ./controls { Bag, Limits }
+import ./grades { Name, Reference }
+import ./lab_book { LabBook }
+import ./mixing { Content }
 
 // Shows that a request came from one of the mine's own people.
 pub check Engineer {}
 
 pub fn engineer(_caller: http.Staff<Text>) -> Engineer { Engineer {} }
 
-pub type MineBook { references: store.Table<Text, Reference> = store.Table() }
+// A shipment's secret: what's in each bag, from bag 1 on, and how its controls will be judged.
+pub data Plan { contents: List<Content>, limits: Limits }
+
+// One time that a sample went to a laboratory.
+pub data Trip { shipment: Int, bag: Bag }
+
+pub type Standing = at_laboratory
+
+// `trips` has the latest last.
+pub data Sample { standing: Standing, trips: List<Trip> }
+
+pub type MineBook {
+  references: store.Table<Text, Reference> = store.Table(),
+  plans: store.Table<Int, Plan> = store.Table(),  // by shipment
+  samples: store.Table<Text, Sample> = store.Table(),
+}
+
 pub MineBook is store.Tables
 
 pub fn MineBook.new() -> MineBook { MineBook {} }
@@ -24,9 +43,58 @@ pub fn MineBook.add_reference(edit self, _by: Engineer, reference: Reference) {
   @references.insert(reference.name, reference)
 }
 
+// `laboratory` is the id of its account.
+pub data Order { laboratory: Text, samples: List<Name>, references: List<Name>, limits: Limits }
+  where not references.is_empty()
+
+// Mixes the samples with controls, and returns the new shipment's number.
+pub fn MineBook.send(edit self, _by: Engineer, edit lab: LabBook, tx: Tx, order: Order) -> Int {
+  @check_may_send(order.samples)
+  references = order.references.map(name => {
+    error.check_field("references", @references.get(name), "has a name that isn't registered")
+  })
+
+  contents = mixing.mix(order.samples, references)
+  shipment = lab.add_shipment(tx, order.laboratory, contents.size)
+  for index, content in contents {
+    :sample(name) = content else continue
+    trip = Trip { shipment, bag: index + 1 }
+    @samples.insert(name, Sample { standing: :at_laboratory, trips: [trip] })
+  }
+
+  @plans.insert(shipment, Plan { contents, limits: order.limits })
+  shipment
+}
+
+fn MineBook.check_may_send(self, names: [Name]) {
+  var seen = Set<Text>()
+  for index, name in names {
+    refusal = match @samples.get(name)?.standing {
+      _ if seen.has(name) => error.bad_request("is listed twice")
+      some(:at_laboratory) => error.conflict("is still at a laboratory", code: "at_laboratory")
+      none => {
+        seen.add(name)
+        continue
+      }
+    }
+
+    fail error.with_field(refusal, "samples[{index}]")
+  }
+}
+
+pub fn MineBook.plan(self, _by: Engineer, shipment: Int) -> Plan {
+  error.found(@plans.get(shipment))
+}
+
 pub fn MineBook.guard_rules(self, before: MineBook, edit tx: Tx) {
-  MineBook { references } = self  // A new table won't compile until it's listed here.
+  MineBook { references, plans, samples } = self  // A new table won't compile until it's listed.
 
   references_stay = references.all_old_rows(before.references, _ => false)
   tx.guard_rule("a reference is never changed or removed", references_stay)
+
+  plans_stay = plans.all_old_rows(before.plans, _ => false)
+  tx.guard_rule("a shipment's controls and limits are fixed once it's sent", plans_stay)
+
+  samples_stay = samples.all_changes(before.samples, (_, _, sample) => sample is not none)
+  tx.guard_rule("a sample is never forgotten", samples_stay)
 }

@@ -1,18 +1,65 @@
 // The routes for the mine's engineers.
+import error
+import json { Json }
 import server/http { Created, Reply, Request, Response, Staff }
 import server/verbs { Verbs }
-import ./grades { Reference }
-import ./mine_book { engineer }
+import ./accounts
+import ./controls { WholePercent, usual_limits, Limits }
+import ./grades { Copper, Name, Reference }
+import ./mine_book { Order, engineer }
+import ./mine_replies { PackingList }
 import ./state { database }
 
 pub fn add_routes(edit router: http.Router<Text>) {
   // allow(mass-assignment): Every field of a reference is copied from its certificate.
   router.write("POST /references", add_reference)
+  router.with(http.Options { max_body: 2 << 20 }, group => group.write("POST /shipments", send))
+  router.read("GET /shipments/:number/packing-list", show_packing_list)
 }
 
 fn add_reference(caller: Staff<Text>, request: Request, reference: Reference) -> Response {
   database.write(request, caller, (state, _) => {
     state.mine.add_reference(engineer(caller), reference)
     Created(reference).respond()
+  })
+}
+
+// Other writers wait while a shipment is sent or closed, so its size has a limit.
+type SampleNames = List<Name> where 1 <= it.size <= 2_000
+type ReferenceNames = List<Name> where 1 <= it.size <= 200
+
+data WantedLimits {
+  blank: Copper = usual_limits.blank,
+  duplicate_percent: WholePercent = usual_limits.duplicate_percent,
+}
+
+data NewShipment is Json {
+  laboratory: Text,
+  samples: SampleNames,
+  references: ReferenceNames,
+  limits: WantedLimits = WantedLimits {},
+}
+
+fn send(caller: Staff<Text>, request: Request, new: NewShipment) -> Response {
+  database.write(request, caller, (state, tx) => {
+    by = engineer(caller)
+    laboratory = accounts.laboratory_id(tx.members, new.laboratory)
+    order = Order {
+      laboratory: error.check_field("laboratory", laboratory, "isn't an active laboratory"),
+      samples: new.samples,
+      references: new.references,
+      limits: Limits { blank: new.limits.blank, duplicate_percent: new.limits.duplicate_percent },
+    }
+
+    number = state.mine.send(by, edit state.lab, tx, order)
+    plan = state.mine.plan(by, number)
+    Created(mine_replies.packing_list(number, state.lab.shipment(number), plan)).respond()
+  })
+}
+
+fn show_packing_list(caller: Staff<Text>, request: Request, number: Int) -> PackingList {
+  database.read(request, state => {
+    plan = state.mine.plan(engineer(caller), number)
+    mine_replies.packing_list(number, state.lab.shipment(number), plan)
   })
 }
