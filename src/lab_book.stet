@@ -1,13 +1,29 @@
-// All that a laboratory may know: which shipments are its own, and how many bags each has. Nothing
-// here depends on what's in a bag.
+// All that a laboratory may know: which shipments are its own, how many bags each has, and what it
+// reported. Nothing here depends on what's in a bag.
 import error
+import json { Json }
 import server/saved_state { Tx }
 import server/store
+import ./controls { Bag }
+import ./grades { Copper }
+import ./paging { Listing, Wanted }
 
 // `laboratory` is the id of its account.
 pub data Shipment { laboratory: Text, bag_count: Size, sent_at: Moment }
 
-pub type LabBook { shipments: store.Table<Int, Shipment> = store.Table() }
+data ShipmentIndexes { laboratory: store.Index<Text> }
+
+ShipmentIndexes is store.Indexes<Int, Shipment> {
+  fn add_keys(edit self, _number: Int, shipment: Shipment) { @laboratory.add(shipment.laboratory) }
+}
+
+pub data Reading { turn: Size, copper: Copper, received_at: Moment }
+
+pub type LabBook {
+  shipments: store.Table<Int, Shipment, store.InMemory, ShipmentIndexes> = store.Table(),
+  readings: store.Table<(Int, Int), Reading> = store.Table(),  // by shipment and bag
+}
+
 pub LabBook is store.Tables
 
 pub fn LabBook.new() -> LabBook { LabBook {} }
@@ -21,9 +37,84 @@ pub fn LabBook.add_shipment(edit self, tx: Tx, laboratory: Str, bag_count: Size)
 
 pub fn LabBook.shipment(self, number: Int) -> Shipment { error.found(@shipments.get(number)) }
 
+// Another laboratory's shipment gets 404, as if it didn't exist.
+fn LabBook.own_shipment(self, laboratory: Str, number: Int) -> Shipment {
+  shipment = @shipment(number)
+  if shipment.laboratory != laboratory { fail error.not_found() }
+  shipment
+}
+
+pub data BagReading is Json { bag: Bag, copper: Copper }
+
+// Adds to the end of the shipment's testing order, for the laboratory that's making the change.
+pub fn LabBook.add_readings(edit self, tx: Tx, number: Int, readings: [BagReading]) {
+  shipment = @own_shipment(tx.user_id, number)
+  for index, reading in readings {
+    if reading.bag > shipment.bag_count {
+      fail about_bag(index, error.bad_request("isn't in this shipment"))
+    }
+
+    if @readings.has((number, reading.bag)) {
+      fail about_bag(index, error.conflict("already has a reading", code: "already_read"))
+    }
+
+    turn = Size(@readings.count_under(number))
+    stored = Reading { turn, copper: reading.copper, received_at: tx.now }
+    @readings.insert((number, reading.bag), stored)
+  }
+}
+
+fn about_bag(index: Int, take refusal: error.Error) -> error.Error {
+  error.with_field(refusal, "readings[{index}].bag")
+}
+
+fn LabBook.in_testing_order(self, number: Int) -> List<BagReading> {
+  rows = @readings.all().under(number).to_list().sorted_by(((_, reading)) => reading.turn)
+  rows.map((((_, bag), reading)) => BagReading { bag: Bag(bag), copper: reading.copper })
+}
+
+pub fn LabBook.own_readings(self, laboratory: Str, number: Int) -> List<BagReading> {
+  _ = @own_shipment(laboratory, number)
+  @in_testing_order(number)
+}
+
+pub type Status = testing | reported
+
+pub data Progress is Json {
+  number: Int,
+  status: Status,
+  bags: Int,
+  bags_read: Int,
+  sent_at: Moment,
+}
+
+pub fn LabBook.progress(self, number: Int) -> Progress {
+  shipment = @shipment(number)
+  bags_read = @readings.count_under(number)
+  status: Status = if bags_read == shipment.bag_count { :reported } else { :testing }
+  Progress { number, status, bags: shipment.bag_count, bags_read, sent_at: shipment.sent_at }
+}
+
+// The newest come first.
+pub fn LabBook.list_own(self, laboratory: Str, wanted: Wanted) -> Listing<Progress> {
+  rows = @shipments.all_with_key(it => it.laboratory, laboratory).reversed()
+  paging.listing(rows.page(wanted.from, wanted.limit, (number, _) => @progress(number)))
+}
+
 pub fn LabBook.guard_rules(self, before: LabBook, edit tx: Tx) {
-  LabBook { shipments } = self  // A new table won't compile until it's listed here.
+  LabBook { shipments, readings } = self  // A new table won't compile until it's listed here.
 
   shipments_stay = shipments.all_old_rows(before.shipments, _ => false)
   tx.guard_rule("a shipment is never changed or removed", shipments_stay)
+
+  readings_stay = readings.all_old_rows(before.readings, _ => false)
+  tx.guard_rule("a reading is never changed or erased", readings_stay)
+
+  from_its_laboratory = readings.all_changes(before.readings, ((number, bag), _, _) => {
+    shipments.get(number) is some(shipment)
+      and shipment.laboratory == tx.user_id
+      and 1 <= bag <= shipment.bag_count
+  })
+
+  tx.guard_rule("only the laboratory that was sent a bag can read it", from_its_laboratory)
 }

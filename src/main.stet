@@ -10,11 +10,13 @@ import server/http
 import server/members
 import server/saved_state
 import ./accounts { Role }
+import ./lab_routes
 import ./mine_routes
 import ./state { database }
 
 fn add_routes(edit router: http.Router<Text>) {
   accounts.add_routes(edit router)
+  lab_routes.add_routes(edit router)
   mine_routes.add_routes(edit router)
   router.health("/healthz", () => true)
 }

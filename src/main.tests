@@ -152,3 +152,66 @@ test "a shipment that can't be sent is refused whole" with scenarios {
     expect ship(erin, ["b", "c"]).number == 2
   })
 }
+
+// Each pair is a bag and its copper.
+fn readings_body(readings: [(Int, Text)]) -> Text {
+  items = readings.map(((bag, copper)) => `{"bag":` + "{bag}" + `,"copper":` + copper + "}")
+  `{"readings":[` + items.join(",") + "]}"
+}
+
+fn submit(lab: TestClient, number: Int, readings: [(Int, Text)]) -> Reply {
+  lab.post("/lab/shipments/{number}/readings", readings_body(readings))
+}
+
+test "a laboratory submits its readings in parts, and their order is kept" with scenarios {
+  with_server(() => {
+    (erin, lab) = open_mine()
+    _ = ship(erin, ["a"])
+    expect lab.get("/lab/shipments").json_at("items.0.bags") == "5"
+    expect submit(lab, 1, [(4, "1"), (2, "0.5")]).text_at("status") == "testing"
+    expect submit(lab, 1, [(1, "0"), (5, "100"), (3, "0.0001")]).text_at("status") == "reported"
+    expect lab.get("/lab/shipments/1/readings").body == readings_body([
+      (4, "1.0000"),
+      (2, "0.5000"),
+      (1, "0.0000"),
+      (5, "100.0000"),
+      (3, "0.0001"),
+    ])
+  })
+}
+
+test "a submission with one bad reading saves none, and no reading is replaced" with scenarios {
+  with_server(() => {
+    (erin, lab) = open_mine()
+    _ = ship(erin, ["a"])
+    expect submit(lab, 1, [(1, "1")]).status() == 200
+    expect refusal(submit(lab, 1, [(2, "1"), (1, "2")])) == "409 already_read"
+    expect refusal(submit(lab, 1, [(2, "1"), (2, "1")])) == "409 already_read"
+    for (bag, copper) in [(0, "1"), (6, "1"), (3, "-0.1"), (3, "101"), (3, "null")] {
+      expect submit(lab, 1, [(2, "1"), (bag, copper)]).status() == 400
+    }
+
+    expect lab.get("/lab/shipments/1/readings").body == readings_body([(1, "1.0000")])
+  })
+}
+
+test "a shipment is only for the laboratory that it was sent to" with scenarios {
+  with_server(() => {
+    (erin, lab) = open_mine()
+    rival = add_account("rival", "laboratory")
+    for (sample, laboratory) in [("a", "lab"), ("b", "rival"), ("c", "lab")] {
+      _ = ship(erin, [sample], laboratory)
+    }
+
+    for outsider in [rival, erin] {
+      expect submit(outsider, 1, [(1, "1")]).status() == 404
+      expect outsider.get("/lab/shipments/1/readings").body
+        == outsider.get("/lab/shipments/9/readings").body
+    }
+
+    first = lab.get("/lab/shipments?limit=1")
+    second = lab.get("/lab/shipments?from={first.text_at("next")}")
+    expect first.int_at("items.0.number") == 3 and second.int_at("items.0.number") == 1
+    expect second.int_at("items.size") == 1
+  })
+}
