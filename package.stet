@@ -8,3 +8,5 @@ limits src/main.stet
   may edit ($DATA or data) including $MORE_DATA
   // No code that answers a laboratory can find out what's in a bag.
   only src/mine_routes, src/state may use src/mine_book.stet
+  // The mine can't look at readings that are still sealed.
+  only src/lab_routes may use src/lab_book.LabBook.own_readings

@@ -9,7 +9,7 @@ import ./grades { Copper }
 import ./paging { Listing, Wanted }
 
 // `laboratory` is the id of its account.
-pub data Shipment { laboratory: Text, bag_count: Size, sent_at: Moment }
+pub data Shipment { laboratory: Text, bag_count: Size, sent_at: Moment, closed_at: Moment? = none }
 
 data ShipmentIndexes { laboratory: store.Index<Text> }
 
@@ -49,6 +49,7 @@ pub data BagReading is Json { bag: Bag, copper: Copper }
 // Adds to the end of the shipment's testing order, for the laboratory that's making the change.
 pub fn LabBook.add_readings(edit self, tx: Tx, number: Int, readings: [BagReading]) {
   shipment = @own_shipment(tx.user_id, number)
+  check_open(shipment)
   for index, reading in readings {
     if reading.bag > shipment.bag_count {
       fail about_bag(index, error.bad_request("isn't in this shipment"))
@@ -61,6 +62,12 @@ pub fn LabBook.add_readings(edit self, tx: Tx, number: Int, readings: [BagReadin
     turn = Size(@readings.count_under(number))
     stored = Reading { turn, copper: reading.copper, received_at: tx.now }
     @readings.insert((number, reading.bag), stored)
+  }
+}
+
+fn check_open(shipment: Shipment) {
+  if shipment.closed_at is not none {
+    fail error.conflict("the shipment is closed", code: "closed")
   }
 }
 
@@ -78,7 +85,30 @@ pub fn LabBook.own_readings(self, laboratory: Str, number: Int) -> List<BagReadi
   @in_testing_order(number)
 }
 
-pub type Status = testing | reported
+// Closing is final, so leaving bags unread has to be asked for.
+pub fn LabBook.close(edit self, tx: Tx, number: Int, allows_unread: Bool) {
+  shipment = @shipment(number)
+  check_open(shipment)
+  unread = shipment.bag_count - @readings.count_under(number)
+  if unread > 0 and not allows_unread {
+    fail error.conflict("bags without a reading: {unread}", code: "incomplete")
+  }
+
+  @shipments.put(number, Shipment { ..shipment, closed_at: tx.now })
+}
+
+// This is the mine's only way to the readings.
+pub fn LabBook.unsealed_readings(self, number: Int) -> List<BagReading> {
+  claim succeeds == (@shipments.row(number) is some(shipment) and shipment.closed_at is not none)
+
+  if @shipment(number).closed_at is none {
+    fail error.conflict("the readings are sealed until the shipment is closed", code: "sealed")
+  }
+
+  @in_testing_order(number)
+}
+
+pub type Status = testing | reported | closed
 
 pub data Progress is Json {
   number: Int,
@@ -91,7 +121,11 @@ pub data Progress is Json {
 pub fn LabBook.progress(self, number: Int) -> Progress {
   shipment = @shipment(number)
   bags_read = @readings.count_under(number)
-  status: Status = if bags_read == shipment.bag_count { :reported } else { :testing }
+  status: Status = match shipment.closed_at {
+    some(_) => :closed
+    none => if bags_read == shipment.bag_count { :reported } else { :testing }
+  }
+
   Progress { number, status, bags: shipment.bag_count, bags_read, sent_at: shipment.sent_at }
 }
 
@@ -104,8 +138,13 @@ pub fn LabBook.list_own(self, laboratory: Str, wanted: Wanted) -> Listing<Progre
 pub fn LabBook.guard_rules(self, before: LabBook, edit tx: Tx) {
   LabBook { shipments, readings } = self  // A new table won't compile until it's listed here.
 
-  shipments_stay = shipments.all_old_rows(before.shipments, _ => false)
-  tx.guard_rule("a shipment is never changed or removed", shipments_stay)
+  only_closes = shipments.all_changes(before.shipments, (_, was, now) => match (was, now) {
+    (none, _) => true
+    (some(_), none) => false
+    (some(earlier), some(later)) => earlier == Shipment { ..later, closed_at: none }
+  })
+
+  tx.guard_rule("a shipment changes only by being closed, once", only_closes)
 
   readings_stay = readings.all_old_rows(before.readings, _ => false)
   tx.guard_rule("a reading is never changed or erased", readings_stay)
@@ -114,7 +153,11 @@ pub fn LabBook.guard_rules(self, before: LabBook, edit tx: Tx) {
     shipments.get(number) is some(shipment)
       and shipment.laboratory == tx.user_id
       and 1 <= bag <= shipment.bag_count
+      and shipment.closed_at is none
   })
 
-  tx.guard_rule("only the laboratory that was sent a bag can read it", from_its_laboratory)
+  tx.guard_rule(
+    "only the laboratory that was sent a bag can read it, while it's open",
+    from_its_laboratory,
+  )
 }

@@ -215,3 +215,95 @@ test "a shipment is only for the laboratory that it was sent to" with scenarios 
     expect second.int_at("items.size") == 1
   })
 }
+
+// Each word of `run` is a bag and its reading, in testing order: `blank=0`, `ref=2`, `a=1.2` for
+// the sample a, or `dup=1.2` for the duplicate.
+fn readings_for(packing: Packing, run: Str) -> List<(Int, Text)> {
+  var left = copy packing.bags, readings = List<(Int, Text)>()
+  for word in run.words() {
+    (label, copper) = word.cut('=')
+    at = left.find_where(it => it.label() == label) else panic("there's no such bag")
+    readings.push((left.remove(at).bag, copper else panic("a word has a reading")))
+  }
+
+  readings
+}
+
+fn Packed.label(self) -> Str {
+  match @kind {
+    "reference" => "ref"
+    "duplicate" => "dup"
+    "blank" => "blank"
+    else => @name
+  }
+}
+
+// Submits the readings, and returns the report that closing gives.
+fn test_and_close(engineer: TestClient, lab: TestClient, packing: Packing, run: Str) -> Reply {
+  expect submit(lab, packing.number, readings_for(packing, run)).status() == 200
+  report = engineer.post("/shipments/{packing.number}/close", "")
+  expect report.status() == 200
+  report
+}
+
+test "closing unmasks the readings, and says which stretch to test again" with scenarios {
+  with_server(() => {
+    (erin, lab) = open_mine()
+    packing = ship(erin, ["a", "b", "c", "d"])
+    report = test_and_close(erin, lab, packing, "a=1 ref=2 b=1 blank=0.05 c=1 dup=1 d=1 ref=2")
+    expect report.json_at("released") == `["a","d"]` and report.json_at("repeats") == `["b","c"]`
+    expect report.json_at("held_stretches")
+      == `[{"first_turn":3,"last_turn":5,"samples":["b","c"]}]`
+    expect report.int_at("findings.size") == 1
+    expect report.text_at("findings.0.kind") == "contamination"
+    expect report.int_at("findings.0.bags.0") == report.int_at("readings.2.bag")
+    expect report.json_at("readings.3")
+      .ends_with(`"kind":"blank","copper":0.0500,"expected":0.0000,"check":"failed","held":true}`)
+
+    kill()
+    start([])
+    expect erin.get("/shipments/1/report").body == report.body
+    expect lab.get("/shipments/1/report").status() == 403
+  })
+}
+
+test "a report names the bags that drifted or were swapped" with scenarios {
+  with_server(() => {
+    (erin, lab) = open_mine()
+    drift = test_and_close(erin, lab, ship(erin, ["a"]), "ref=2.11 blank=0 a=1 dup=1 ref=2.12")
+    expect drift.json_at("repeats") == `["a"]` and drift.text_at("findings.0.kind") == "drift"
+    expect drift.int_at("findings.0.bags.1") == drift.int_at("readings.4.bag")
+
+    swap = test_and_close(erin, lab, ship(erin, ["b"]), "blank=2 b=1 ref=0 dup=1 ref=2")
+    expect swap.json_at("repeats") == `["b"]` and swap.text_at("findings.0.kind") == "swap"
+    expect swap.int_at("findings.0.bags.1") == swap.int_at("readings.2.bag")
+  })
+}
+
+test "a shipment is judged by the limits that it was sent with" with scenarios {
+  with_server(() => {
+    (erin, lab) = open_mine()
+    body = order(["a"]).replace("}", `,"limits":{"blank":0.05,"duplicate_percent":20}}`)
+    packing = json.decode<Packing>(erin.post("/shipments", body).body)
+    report = test_and_close(erin, lab, packing, "ref=2 a=1 blank=0.05 dup=1.2 ref=2")
+    expect report.json_at("released") == `["a"]`
+  })
+}
+
+test "readings are sealed until closing, which is final" with scenarios {
+  with_server(() => {
+    (erin, lab) = open_mine()
+    readings = readings_for(ship(erin, ["a", "b"]), "ref=2 a=1 blank=0 dup=1 ref=2 b=1")
+    expect submit(lab, 1, readings[..5]).status() == 200
+    expect refusal(erin.get("/shipments/1/report")) == "409 sealed"
+    expect refusal(erin.post("/shipments/1/close", "")) == "409 incomplete"
+    expect lab.post("/shipments/1/close?incomplete=true", "").status() == 403
+
+    report = erin.post("/shipments/1/close?incomplete=true", "")
+    expect report.json_at("released") == `["a"]` and report.json_at("repeats") == `["b"]`
+    expect report.json_at("unread_bags") == "[{readings[5].0}]"
+    expect refusal(submit(lab, 1, readings[5..])) == "409 closed"
+    expect refusal(erin.post("/shipments/1/close?incomplete=true", "")) == "409 closed"
+    expect lab.get("/lab/shipments").text_at("items.0.status") == "closed"
+  })
+}

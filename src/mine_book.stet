@@ -4,10 +4,11 @@ import error
 import server/http
 import server/saved_state { Tx }
 import server/store
-import ./controls { Bag, Limits }
+import ./controls { Assay, Bag, Limits }
 import ./grades { Name, Reference }
 import ./lab_book { LabBook }
 import ./mixing { Content }
+import ./verdict { Verdict }
 
 // Shows that a request came from one of the mine's own people.
 pub check Engineer {}
@@ -27,7 +28,8 @@ pub data Sample { standing: Standing, trips: List<Trip> }
 
 pub type MineBook {
   references: store.Table<Text, Reference> = store.Table(),
-  plans: store.Table<Int, Plan> = store.Table(),  // by shipment
+  plans: store.Table<Int, Plan> = store.Table(),        // by shipment
+  verdicts: store.Table<Int, Verdict> = store.Table(),  // by shipment
   samples: store.Table<Text, Sample> = store.Table(),
 }
 
@@ -86,14 +88,45 @@ pub fn MineBook.plan(self, _by: Engineer, shipment: Int) -> Plan {
   error.found(@plans.get(shipment))
 }
 
+// The verdict is saved, so that a report stays as it was if a later release judges differently.
+pub fn MineBook.close(
+  edit self,
+  by: Engineer,
+  edit lab: LabBook,
+  tx: Tx,
+  shipment: Int,
+  allows_unread: Bool,
+) {
+  lab.close(tx, shipment, allows_unread)
+  plan = @plan(by, shipment)
+  @verdicts.insert(shipment, verdict.judge(unmasked_run(plan, lab, shipment), plan.limits))
+}
+
+fn unmasked_run(plan: Plan, lab: LabBook, shipment: Int) -> List<Assay> {
+  controls.unmask(plan.contents, lab.unsealed_readings(shipment).map(it => (it.bag, it.copper)))
+}
+
+// A closed shipment, with everything in the open.
+pub data Opened { plan: Plan, run: List<Assay>, verdict: Verdict }
+
+pub fn MineBook.opened(self, by: Engineer, lab: LabBook, shipment: Int) -> Opened {
+  plan = @plan(by, shipment)
+  run = unmasked_run(plan, lab, shipment)
+  Opened { plan, run, verdict: @verdicts.get(shipment) else panic("closing saves a verdict") }
+}
+
 pub fn MineBook.guard_rules(self, before: MineBook, edit tx: Tx) {
-  MineBook { references, plans, samples } = self  // A new table won't compile until it's listed.
+  // A new table won't compile until it's listed here.
+  MineBook { references, plans, verdicts, samples } = self
 
   references_stay = references.all_old_rows(before.references, _ => false)
   tx.guard_rule("a reference is never changed or removed", references_stay)
 
   plans_stay = plans.all_old_rows(before.plans, _ => false)
   tx.guard_rule("a shipment's controls and limits are fixed once it's sent", plans_stay)
+
+  verdicts_stay = verdicts.all_old_rows(before.verdicts, _ => false)
+  tx.guard_rule("a verdict is never changed or removed", verdicts_stay)
 
   samples_stay = samples.all_changes(before.samples, (_, _, sample) => sample is not none)
   tx.guard_rule("a sample is never forgotten", samples_stay)

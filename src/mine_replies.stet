@@ -1,8 +1,11 @@
 // What the mine's engineers are sent.
 import json { Json }
-import ./controls { Bag, Limits }
+import ./controls { Assay, Bag, Limits }
+import ./findings { Finding }
+import ./grades { Copper }
+import ./holds { Mark }
 import ./lab_book { Shipment }
-import ./mine_book { Plan }
+import ./mine_book { Opened, Plan }
 import ./mixing { Content }
 
 type Kind = sample | blank | reference | duplicate
@@ -25,4 +28,112 @@ pub PackingList is Json
 pub fn packing_list(number: Int, shipment: Shipment, plan: Plan) -> PackingList {
   bags = List.filled_by(plan.contents.size, index => packed(index + 1, plan.contents[index]))
   PackingList { number, sent_at: shipment.sent_at, limits: plan.limits, bags }
+}
+
+// In a reply, turns are counted from 1.
+data ReportLine {
+  turn: Int,
+  bag: Bag,
+  kind: Kind,
+  name: Text?,
+  copper: Copper,
+  expected: Copper?,
+  check: Mark,
+  held: Bool,
+}
+
+data Stretch { first_turn: Int, last_turn: Int, samples: List<Text> }
+data FindingReply { kind: Text, bags: List<Bag>, message: Text }
+
+// Each of the shipment's samples is in either `released` or `repeats`.
+pub data Report {
+  number: Int,
+  released: List<Text>,
+  repeats: List<Text>,
+  held_stretches: List<Stretch>,
+  findings: List<FindingReply>,
+  unread_bags: List<Bag>,
+  readings: List<ReportLine>,
+}
+
+pub Report is Json
+
+pub fn report(number: Int, opened: Opened) -> Report {
+  Opened { plan, run, verdict } = opened
+  (trusted, read_bags) = (verdict.released(run), Set.of(run.map(assay => assay.bag)))
+  var released = List<Text>(), repeats = List<Text>(), unread_bags = List<Bag>()
+  for index, content in plan.contents {
+    bag = index + 1
+    if not read_bags.has(bag) { unread_bags.push(bag) }
+    :sample(name) = content else continue
+    if trusted.has(bag) { released.push(name) } else { repeats.push(name) }
+  }
+
+  readings = List.filled_by(run.size, turn => report_line(opened, turn))
+  Report {
+    number,
+    released: released.sorted(),
+    repeats: repeats.sorted(),
+    held_stretches: held_stretches(readings),
+    findings: verdict.findings.map(finding => explain(finding, run)),
+    unread_bags,
+    readings,
+  }
+}
+
+fn report_line(opened: Opened, turn: Size) -> ReportLine {
+  assay = opened.run[turn]
+  PackedBag { bag, kind, name } = packed(assay.bag, assay.content)
+  ReportLine {
+    turn: turn + 1,
+    bag,
+    kind,
+    name,
+    copper: assay.copper,
+    expected: assay.expected(),
+    check: opened.verdict.marks[turn],
+    held: opened.verdict.held[turn],
+  }
+}
+
+fn held_stretches(lines: [ReportLine]) -> List<Stretch> {
+  var stretches = List<Stretch>()
+  for stretch in lines.chunks_by(line => line.held) {
+    if not stretch[0].held { continue }
+    stretches.push(Stretch {
+      first_turn: stretch[0].turn,
+      last_turn: stretch[stretch.size - 1].turn,
+      samples: stretch.filter(line => line.kind is :sample).filter_map(line => line.name),
+    })
+  }
+
+  stretches
+}
+
+fn explain(finding: Finding, run: [Assay]) -> FindingReply {
+  match finding {
+    :no_reference_passed => FindingReply {
+      kind: "no_reference_passed",
+      bags: [],
+      message: "No reference passed, so no reading can be trusted.",
+    }
+    :drift(start, end, side) => FindingReply {
+      kind: "drift",
+      bags: run[start..end].filter(it => it.content is :reference(_)).map(it => it.bag),
+      message: "The references read {side.name}, which casts doubt on turns {start + 1} to {end}.",
+    }
+    :contamination(turn) => {
+      (rich, tainted) = (run[turn - 1], run[turn])
+      FindingReply {
+        kind: "contamination",
+        bags: [rich.bag, tainted.bag],
+        message: "Bag {tainted.bag} read high just after bag {rich.bag}, which read {rich.copper}%.",
+      }
+    }
+    :swap(earlier, later) => FindingReply {
+      kind: "swap",
+      bags: [run[earlier].bag, run[later].bag],
+      message: "Bags {run[earlier].bag} and {run[later].bag} read as if their labels were swapped.",
+    }
+  }
 }

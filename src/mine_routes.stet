@@ -7,7 +7,7 @@ import ./accounts
 import ./controls { WholePercent, usual_limits, Limits }
 import ./grades { Copper, Name, Reference }
 import ./mine_book { Order, engineer }
-import ./mine_replies { PackingList }
+import ./mine_replies { PackingList, Report }
 import ./state { database }
 
 pub fn add_routes(edit router: http.Router<Text>) {
@@ -15,6 +15,8 @@ pub fn add_routes(edit router: http.Router<Text>) {
   router.write("POST /references", add_reference)
   router.with(http.Options { max_body: 2 << 20 }, group => group.write("POST /shipments", send))
   router.read("GET /shipments/:number/packing-list", show_packing_list)
+  router.write("POST /shipments/:number/close", close)
+  router.read("GET /shipments/:number/report", show_report)
 }
 
 fn add_reference(caller: Staff<Text>, request: Request, reference: Reference) -> Response {
@@ -61,5 +63,21 @@ fn show_packing_list(caller: Staff<Text>, request: Request, number: Int) -> Pack
   database.read(request, state => {
     plan = state.mine.plan(engineer(caller), number)
     mine_replies.packing_list(number, state.lab.shipment(number), plan)
+  })
+}
+
+data Closing is http.Query { incomplete: Bool = false }
+
+fn close(caller: Staff<Text>, request: Request, number: Int, closing: Closing) -> Response {
+  database.write(request, caller, (state, tx) => {
+    by = engineer(caller)
+    state.mine.close(by, edit state.lab, tx, number, allows_unread: closing.incomplete)
+    http.json_of(200, mine_replies.report(number, state.mine.opened(by, state.lab, number)))
+  })
+}
+
+fn show_report(caller: Staff<Text>, request: Request, number: Int) -> Report {
+  database.read(request, state => {
+    mine_replies.report(number, state.mine.opened(engineer(caller), state.lab, number))
   })
 }

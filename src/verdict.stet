@@ -1,6 +1,7 @@
 // Decides which turns of a run can be trusted.
 import ./controls { Assay, Limits }
 import ./findings { Finding }
+import ./grades { Copper }
 import ./holds { Mark }
 
 // `marks` has how each turn did in its own check, and `held` whether it's in a held stretch.
@@ -48,6 +49,24 @@ pub fn judge(run: [Assay], limits: Limits) -> Verdict {
 
   held = List.filled_by(run.size, turn => holds.is_held(with_doubts, turn))
   Verdict { marks, held, findings: found }
+}
+
+// The readings that can be trusted, by bag. A bag that was held, or never read, has none.
+pub fn Verdict.released(self, run: [Assay]) -> Map<Int, Copper> {
+  require @held.size == run.size
+  claim every turn in 0..run.size { @held[turn] or result.has(run[turn].bag) }
+  claim every bag, copper in result {
+    any turn in 0..run.size {
+      not @held[turn] and run[turn].bag == bag and run[turn].copper == copper
+    }
+  }
+
+  var released = Map<Int, Copper>()
+  for turn, assay in run {
+    if not @held[turn] { released[assay.bag] = assay.copper }
+  }
+
+  released
 }
 
 spec fn is_between(turn: Int, a: Int, b: Int) -> Bool { a <= turn <= b or b <= turn <= a }
