@@ -97,7 +97,7 @@ pub fn LabBook.close(edit self, tx: Tx, number: Int, allows_unread: Bool) {
   @shipments.put(number, Shipment { ..shipment, closed_at: tx.now })
 }
 
-// This is the mine's only way to the readings.
+// This and the next function are the mine's only ways to the readings.
 pub fn LabBook.unsealed_readings(self, number: Int) -> List<BagReading> {
   claim succeeds == (@shipments.row(number) is some(shipment) and shipment.closed_at is not none)
 
@@ -106,6 +106,14 @@ pub fn LabBook.unsealed_readings(self, number: Int) -> List<BagReading> {
   }
 
   @in_testing_order(number)
+}
+
+// Returns none if the shipment is still open, or the bag wasn't read.
+pub fn LabBook.unsealed_reading(self, number: Int, bag: Bag) -> Copper? {
+  claim if result is not none { @shipments.row(number)?.closed_at is not none }
+
+  if @shipments.get(number)?.closed_at is none { return none }
+  @readings.get((number, bag))?.copper
 }
 
 pub type Status = testing | reported | closed

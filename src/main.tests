@@ -307,3 +307,35 @@ test "readings are sealed until closing, which is final" with scenarios {
     expect lab.get("/lab/shipments").text_at("items.0.status") == "closed"
   })
 }
+
+test "a held sample is sent again until it passes, and keeps its earlier readings" with scenarios {
+  with_server(() => {
+    (erin, lab) = open_mine()
+    rival = add_account("rival", "laboratory")
+    _ = test_and_close(erin, lab, ship(erin, ["a", "b"]), "a=1 dup=1 ref=2 ref=2 blank=0.5 b=1.01")
+    expect erin.get("/samples/a").json_at("copper") == "1.0000"
+    expect erin.get("/samples/b").text_at("status") == "repeat_ordered"
+    expect refusal(erin.post("/shipments", order(["b", "a"]))) == "409 accepted"
+
+    _ = test_and_close(erin, lab, ship(erin, ["b"]), "b=1.02 dup=3 ref=2 ref=2 blank=0")
+    last = ship(erin, ["c", "b"], "rival")
+    expect erin.get("/samples/b").text_at("status") == "at_laboratory"
+    _ = test_and_close(erin, rival, last, "b=1.03 c=1 dup=1 ref=2 ref=2 blank=0")
+
+    b = erin.get("/samples/b")
+    expect b.text_at("status") == "accepted" and b.json_at("copper") == "1.0300"
+    expect [0, 1, 2].map(i => b.json_at("history.{i}.copper")) == ["1.0100", "1.0200", "1.0300"]
+    expect erin.get("/shipments/1/report").json_at("repeats") == `["b"]`
+  })
+}
+
+test "a sample's history doesn't show a reading that's still sealed" with scenarios {
+  with_server(() => {
+    (erin, lab) = open_mine()
+    readings = readings_for(ship(erin, ["DH1/7"]), "DH1/7=1.2345")
+    expect submit(lab, 1, readings).status() == 200
+    expect erin.get("/samples/DH1%2F7").json_at("history")
+      == `[{"shipment":1,"bag":` + "{readings[0].0}}]"
+    expect erin.get("/samples/DH1").status() == 404
+  })
+}

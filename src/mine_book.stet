@@ -5,7 +5,7 @@ import server/http
 import server/saved_state { Tx }
 import server/store
 import ./controls { Assay, Bag, Limits }
-import ./grades { Name, Reference }
+import ./grades { Copper, Name, Reference }
 import ./lab_book { LabBook }
 import ./mixing { Content }
 import ./verdict { Verdict }
@@ -21,7 +21,7 @@ pub data Plan { contents: List<Content>, limits: Limits }
 // One time that a sample went to a laboratory.
 pub data Trip { shipment: Int, bag: Bag }
 
-pub type Standing = at_laboratory
+pub type Standing = at_laboratory | repeat_ordered | accepted(Copper)
 
 // `trips` has the latest last.
 pub data Sample { standing: Standing, trips: List<Trip> }
@@ -49,7 +49,8 @@ pub fn MineBook.add_reference(edit self, _by: Engineer, reference: Reference) {
 pub data Order { laboratory: Text, samples: List<Name>, references: List<Name>, limits: Limits }
   where not references.is_empty()
 
-// Mixes the samples with controls, and returns the new shipment's number.
+// Mixes the samples with controls, and returns the new shipment's number. New samples and repeats
+// can go together.
 pub fn MineBook.send(edit self, _by: Engineer, edit lab: LabBook, tx: Tx, order: Order) -> Int {
   @check_may_send(order.samples)
   references = order.references.map(name => {
@@ -60,8 +61,9 @@ pub fn MineBook.send(edit self, _by: Engineer, edit lab: LabBook, tx: Tx, order:
   shipment = lab.add_shipment(tx, order.laboratory, contents.size)
   for index, content in contents {
     :sample(name) = content else continue
-    trip = Trip { shipment, bag: index + 1 }
-    @samples.insert(name, Sample { standing: :at_laboratory, trips: [trip] })
+    var trips = @samples.get(name)?.trips else []
+    trips.push(Trip { shipment, bag: index + 1 })
+    @samples.put(name, Sample { standing: :at_laboratory, trips })
   }
 
   @plans.insert(shipment, Plan { contents, limits: order.limits })
@@ -74,7 +76,8 @@ fn MineBook.check_may_send(self, names: [Name]) {
     refusal = match @samples.get(name)?.standing {
       _ if seen.has(name) => error.bad_request("is listed twice")
       some(:at_laboratory) => error.conflict("is still at a laboratory", code: "at_laboratory")
-      none => {
+      some(:accepted(_)) => error.conflict("already has an accepted reading", code: "accepted")
+      none | some(:repeat_ordered) => {
         seen.add(name)
         continue
       }
@@ -88,6 +91,8 @@ pub fn MineBook.plan(self, _by: Engineer, shipment: Int) -> Plan {
   error.found(@plans.get(shipment))
 }
 
+// Accepts the readings of the good stretches, and orders a repeat of every other sample.
+//
 // The verdict is saved, so that a report stays as it was if a later release judges differently.
 pub fn MineBook.close(
   edit self,
@@ -99,7 +104,21 @@ pub fn MineBook.close(
 ) {
   lab.close(tx, shipment, allows_unread)
   plan = @plan(by, shipment)
-  @verdicts.insert(shipment, verdict.judge(unmasked_run(plan, lab, shipment), plan.limits))
+  run = unmasked_run(plan, lab, shipment)
+  judged = verdict.judge(run, plan.limits)
+  released = judged.released(run)
+  for index, content in plan.contents {
+    :sample(name) = content else continue
+    var sample = @samples.get(name) else panic("sending saves each sample")
+    sample.standing = match released.get(index + 1) {
+      some(copper) => :accepted(copper)
+      none => :repeat_ordered
+    }
+
+    @samples.put(name, sample)
+  }
+
+  @verdicts.insert(shipment, judged)
 }
 
 fn unmasked_run(plan: Plan, lab: LabBook, shipment: Int) -> List<Assay> {
@@ -115,7 +134,9 @@ pub fn MineBook.opened(self, by: Engineer, lab: LabBook, shipment: Int) -> Opene
   Opened { plan, run, verdict: @verdicts.get(shipment) else panic("closing saves a verdict") }
 }
 
-pub fn MineBook.guard_rules(self, before: MineBook, edit tx: Tx) {
+pub fn MineBook.sample(self, _by: Engineer, name: Str) -> Sample { error.found(@samples.get(name)) }
+
+pub fn MineBook.guard_rules(self, before: MineBook, lab: LabBook, edit tx: Tx) {
   // A new table won't compile until it's listed here.
   MineBook { references, plans, verdicts, samples } = self
 
@@ -130,4 +151,17 @@ pub fn MineBook.guard_rules(self, before: MineBook, edit tx: Tx) {
 
   samples_stay = samples.all_changes(before.samples, (_, _, sample) => sample is not none)
   tx.guard_rule("a sample is never forgotten", samples_stay)
+
+  accepted_is_final = samples.all_old_rows(before.samples, it => it.standing is not :accepted(_))
+  tx.guard_rule("an accepted reading is final", accepted_is_final)
+
+  accepted_is_true = samples.all_changes(before.samples, (name, _, sample) => {
+    :accepted(copper) = (sample?.standing else return true) else return true
+    Trip { shipment, bag } = sample?.trips.last() else return false
+    plans.read(shipment, plan => plan.contents.get(bag - 1) is some(:sample(it)) and it == name)
+        == true
+      and lab.unsealed_reading(shipment, bag) == copper
+  })
+
+  tx.guard_rule("an accepted reading is the laboratory's, for that sample's bag", accepted_is_true)
 }

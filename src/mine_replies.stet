@@ -4,8 +4,8 @@ import ./controls { Assay, Bag, Limits }
 import ./findings { Finding }
 import ./grades { Copper }
 import ./holds { Mark }
-import ./lab_book { Shipment }
-import ./mine_book { Opened, Plan }
+import ./lab_book { LabBook, Shipment }
+import ./mine_book { Opened, Plan, Sample }
 import ./mixing { Content }
 
 type Kind = sample | blank | reference | duplicate
@@ -135,5 +135,28 @@ fn explain(finding: Finding, run: [Assay]) -> FindingReply {
       bags: [run[earlier].bag, run[later].bag],
       message: "Bags {run[earlier].bag} and {run[later].bag} read as if their labels were swapped.",
     }
+  }
+}
+
+pub type SampleStatus = at_laboratory | repeat_ordered | accepted
+
+// `copper` is left out while the shipment is open, or if the bag was never read.
+data TripReply { shipment: Int, bag: Bag, copper: Copper? }
+
+// `copper` is the accepted reading, and `history` has every time that the sample was sent.
+pub data SampleReply { name: Text, status: SampleStatus, copper: Copper?, history: List<TripReply> }
+pub SampleReply is Json
+
+pub fn sample_reply(name: Str, sample: Sample, lab: LabBook) -> SampleReply {
+  history = sample.trips.map(trip => TripReply {
+    shipment: trip.shipment,
+    bag: trip.bag,
+    copper: lab.unsealed_reading(trip.shipment, trip.bag),
+  })
+
+  match sample.standing {
+    :at_laboratory => SampleReply { name, status: :at_laboratory, copper: none, history }
+    :repeat_ordered => SampleReply { name, status: :repeat_ordered, copper: none, history }
+    :accepted(copper) => SampleReply { name, status: :accepted, copper, history }
   }
 }

@@ -7,7 +7,7 @@ import ./accounts
 import ./controls { WholePercent, usual_limits, Limits }
 import ./grades { Copper, Name, Reference }
 import ./mine_book { Order, engineer }
-import ./mine_replies { PackingList, Report }
+import ./mine_replies { PackingList, Report, SampleReply }
 import ./state { database }
 
 pub fn add_routes(edit router: http.Router<Text>) {
@@ -17,6 +17,7 @@ pub fn add_routes(edit router: http.Router<Text>) {
   router.read("GET /shipments/:number/packing-list", show_packing_list)
   router.write("POST /shipments/:number/close", close)
   router.read("GET /shipments/:number/report", show_report)
+  router.read("GET /samples/:name*", show_sample)
 }
 
 fn add_reference(caller: Staff<Text>, request: Request, reference: Reference) -> Response {
@@ -79,5 +80,11 @@ fn close(caller: Staff<Text>, request: Request, number: Int, closing: Closing) -
 fn show_report(caller: Staff<Text>, request: Request, number: Int) -> Report {
   database.read(request, state => {
     mine_replies.report(number, state.mine.opened(engineer(caller), state.lab, number))
+  })
+}
+
+fn show_sample(caller: Staff<Text>, request: Request, name: http.WithSlashes) -> SampleReply {
+  database.read(request, state => {
+    mine_replies.sample_reply(name.text, state.mine.sample(engineer(caller), name.text), state.lab)
   })
 }

@@ -16,6 +16,6 @@ pub State is saved_state.Stored {
   fn rules(before: State, after: State, edit tx: Tx) {
     State { lab, mine } = after
     lab.guard_rules(before.lab, edit tx)
-    mine.guard_rules(before.mine, edit tx)
+    mine.guard_rules(before.mine, lab, edit tx)
   }
 }
