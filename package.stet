@@ -7,6 +7,8 @@ limits src/main.stet
   // `including` lets an operator link a subfolder to another disk, which they name in MORE_DATA.
   may edit ($DATA or data) including $MORE_DATA
   // No code that answers a laboratory can find out what's in a bag.
-  only src/mine_routes, src/state may use src/mine_book.stet
+  only src/mine_routes, src/mine_replies, src/state may use src/mine_book.stet except src/mine_book.SampleIndexes.add_keys
   // The mine can't look at readings that are still sealed.
   only src/lab_routes may use src/lab_book.LabBook.own_readings
+  // Only the mine sees other laboratories' shipments.
+  only src/mine_routes may use src/lab_book.LabBook.list_all

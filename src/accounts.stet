@@ -20,6 +20,10 @@ pub fn laboratory_id(accounts: members.Members, name: Str) -> Text? {
   if member.role == Role.laboratory.rank and not member.disabled { member.id } else { none }
 }
 
+pub fn name_of(accounts: members.Members, id: Str) -> Text {
+  accounts.get(id)?.name else panic("no account is ever removed")
+}
+
 pub fn add_routes(edit router: http.Router<Text>) {
   router.write("POST /logout", log_out)
   router.write("DELETE /accounts/:name", disable_account)

@@ -143,6 +143,13 @@ pub fn LabBook.list_own(self, laboratory: Str, wanted: Wanted) -> Listing<Progre
   paging.listing(rows.page(wanted.from, wanted.limit, (number, _) => @progress(number)))
 }
 
+// Every laboratory's shipments, each with the id of its laboratory. The newest come first.
+pub fn LabBook.list_all(self, wanted: Wanted) -> Listing<(Text, Progress)> {
+  paging.listing(@shipments.all().reversed().page(wanted.from, wanted.limit, (number, shipment) => {
+    (shipment.laboratory, @progress(number))
+  }))
+}
+
 pub fn LabBook.guard_rules(self, before: LabBook, edit tx: Tx) {
   LabBook { shipments, readings } = self  // A new table won't compile until it's listed here.
 

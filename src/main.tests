@@ -339,3 +339,31 @@ test "a sample's history doesn't show a reading that's still sealed" with scenar
     expect erin.get("/samples/DH1").status() == 404
   })
 }
+
+data Named { name: Text }
+data Names is json.Json { items: List<Named> }
+
+fn names_in(reply: Reply) -> Text {
+  json.decode<Names>(reply.body).items.map(it => it.name).join(" ")
+}
+
+test "the mine can list its references, its shipments, and its samples by status" with scenarios {
+  with_server(() => {
+    (erin, lab) = open_mine()
+    packing = ship(erin, ["c", "b", "a"])
+    _ = test_and_close(erin, lab, packing, "a=1 dup=1 ref=2 ref=2 b=1 blank=0.5 c=1")
+    _ = ship(erin, ["d"])
+    expect names_in(erin.get("/references")) == "CU-2"
+    expect names_in(erin.get("/samples?status=accepted")) == "a"
+    expect names_in(erin.get("/samples?status=repeat_ordered")) == "b c"
+    expect names_in(erin.get("/samples?status=at_laboratory")) == "d"
+
+    next = erin.get("/samples?status=repeat_ordered&limit=1").text_at("next")
+    expect names_in(erin.get("/samples?status=repeat_ordered&from={next}")) == "c"
+
+    shipments = erin.get("/shipments")
+    expect [0, 1].map(i => shipments.text_at("items.{i}.status")) == ["testing", "closed"]
+    expect shipments.text_at("items.1.laboratory") == "lab"
+    expect shipments.int_at("items.1.bags_read") == 7
+  })
+}

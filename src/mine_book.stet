@@ -8,6 +8,7 @@ import ./controls { Assay, Bag, Limits }
 import ./grades { Copper, Name, Reference }
 import ./lab_book { LabBook }
 import ./mixing { Content }
+import ./paging { Listing, Wanted }
 import ./verdict { Verdict }
 
 // Shows that a request came from one of the mine's own people.
@@ -26,11 +27,27 @@ pub type Standing = at_laboratory | repeat_ordered | accepted(Copper)
 // `trips` has the latest last.
 pub data Sample { standing: Standing, trips: List<Trip> }
 
+pub type SampleStatus = at_laboratory | repeat_ordered | accepted
+
+pub fn Sample.status(self) -> SampleStatus {
+  match @standing {
+    :at_laboratory => :at_laboratory
+    :repeat_ordered => :repeat_ordered
+    :accepted(_) => :accepted
+  }
+}
+
+data SampleIndexes { status: store.Index<Text> }
+
+SampleIndexes is store.Indexes<Text, Sample> {
+  fn add_keys(edit self, _name: Text, sample: Sample) { @status.add(sample.status().name) }
+}
+
 pub type MineBook {
   references: store.Table<Text, Reference> = store.Table(),
   plans: store.Table<Int, Plan> = store.Table(),        // by shipment
   verdicts: store.Table<Int, Verdict> = store.Table(),  // by shipment
-  samples: store.Table<Text, Sample> = store.Table(),
+  samples: store.Table<Text, Sample, store.InMemory, SampleIndexes> = store.Table(),
 }
 
 pub MineBook is store.Tables
@@ -43,6 +60,10 @@ pub fn MineBook.add_reference(edit self, _by: Engineer, reference: Reference) {
   }
 
   @references.insert(reference.name, reference)
+}
+
+pub fn MineBook.list_references(self, _by: Engineer, wanted: Wanted) -> Listing<Reference> {
+  paging.listing(@references.all().page(wanted.from, wanted.limit, (_, reference) => reference))
 }
 
 // `laboratory` is the id of its account.
@@ -135,6 +156,16 @@ pub fn MineBook.opened(self, by: Engineer, lab: LabBook, shipment: Int) -> Opene
 }
 
 pub fn MineBook.sample(self, _by: Engineer, name: Str) -> Sample { error.found(@samples.get(name)) }
+
+pub fn MineBook.list_samples(
+  self,
+  _by: Engineer,
+  status: SampleStatus,
+  wanted: Wanted,
+) -> Listing<(Text, Sample)> {
+  rows = @samples.all_with_key(it => it.status, status.name)
+  paging.listing(rows.page(wanted.from, wanted.limit, (name, sample) => (name, sample)))
+}
 
 pub fn MineBook.guard_rules(self, before: MineBook, lab: LabBook, edit tx: Tx) {
   // A new table won't compile until it's listed here.

@@ -1,11 +1,12 @@
 // What the mine's engineers are sent.
+import format
 import json { Json }
 import ./controls { Assay, Bag, Limits }
 import ./findings { Finding }
 import ./grades { Copper }
 import ./holds { Mark }
-import ./lab_book { LabBook, Shipment }
-import ./mine_book { Opened, Plan, Sample }
+import ./lab_book { LabBook, Progress, Shipment }
+import ./mine_book { Opened, Plan, Sample, SampleStatus }
 import ./mixing { Content }
 
 type Kind = sample | blank | reference | duplicate
@@ -138,8 +139,6 @@ fn explain(finding: Finding, run: [Assay]) -> FindingReply {
   }
 }
 
-pub type SampleStatus = at_laboratory | repeat_ordered | accepted
-
 // `copper` is left out while the shipment is open, or if the bag was never read.
 data TripReply { shipment: Int, bag: Bag, copper: Copper? }
 
@@ -154,9 +153,8 @@ pub fn sample_reply(name: Str, sample: Sample, lab: LabBook) -> SampleReply {
     copper: lab.unsealed_reading(trip.shipment, trip.bag),
   })
 
-  match sample.standing {
-    :at_laboratory => SampleReply { name, status: :at_laboratory, copper: none, history }
-    :repeat_ordered => SampleReply { name, status: :repeat_ordered, copper: none, history }
-    :accepted(copper) => SampleReply { name, status: :accepted, copper, history }
-  }
+  copper: Copper? = if sample.standing is :accepted(accepted) { accepted } else { none }
+  SampleReply { name, status: sample.status(), copper, history }
 }
+
+pub data ShipmentReply is Json { laboratory: Text, progress: format.Flat<Progress> }

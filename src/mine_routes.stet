@@ -1,22 +1,27 @@
 // The routes for the mine's engineers.
 import error
+import format
 import json { Json }
 import server/http { Created, Reply, Request, Response, Staff }
 import server/verbs { Verbs }
 import ./accounts
 import ./controls { WholePercent, usual_limits, Limits }
 import ./grades { Copper, Name, Reference }
-import ./mine_book { Order, engineer }
-import ./mine_replies { PackingList, Report, SampleReply }
+import ./mine_book { Order, SampleStatus, engineer }
+import ./mine_replies { PackingList, Report, SampleReply, ShipmentReply }
+import ./paging { Listing, PageSize, Wanted }
 import ./state { database }
 
 pub fn add_routes(edit router: http.Router<Text>) {
   // allow(mass-assignment): Every field of a reference is copied from its certificate.
   router.write("POST /references", add_reference)
+  router.read("GET /references", list_references)
   router.with(http.Options { max_body: 2 << 20 }, group => group.write("POST /shipments", send))
+  router.read("GET /shipments", list_shipments)
   router.read("GET /shipments/:number/packing-list", show_packing_list)
   router.write("POST /shipments/:number/close", close)
   router.read("GET /shipments/:number/report", show_report)
+  router.read("GET /samples", list_samples)
   router.read("GET /samples/:name*", show_sample)
 }
 
@@ -25,6 +30,10 @@ fn add_reference(caller: Staff<Text>, request: Request, reference: Reference) ->
     state.mine.add_reference(engineer(caller), reference)
     Created(reference).respond()
   })
+}
+
+fn list_references(caller: Staff<Text>, request: Request, wanted: Wanted) -> Listing<Reference> {
+  database.read(request, state => state.mine.list_references(engineer(caller), wanted))
 }
 
 // Other writers wait while a shipment is sent or closed, so its size has a limit.
@@ -60,6 +69,15 @@ fn send(caller: Staff<Text>, request: Request, new: NewShipment) -> Response {
   })
 }
 
+fn list_shipments(_: Staff<Text>, request: Request, wanted: Wanted) -> Listing<ShipmentReply> {
+  shipments = database.read(request, state => state.lab.list_all(wanted))
+  known = database.members()
+  shipments.map(((id, progress)) => ShipmentReply {
+    laboratory: accounts.name_of(known, id),
+    progress: format.Flat(progress),
+  })
+}
+
 fn show_packing_list(caller: Staff<Text>, request: Request, number: Int) -> PackingList {
   database.read(request, state => {
     plan = state.mine.plan(engineer(caller), number)
@@ -80,6 +98,24 @@ fn close(caller: Staff<Text>, request: Request, number: Int, closing: Closing) -
 fn show_report(caller: Staff<Text>, request: Request, number: Int) -> Report {
   database.read(request, state => {
     mine_replies.report(number, state.mine.opened(engineer(caller), state.lab, number))
+  })
+}
+
+data WantedSamples is http.Query {
+  status: SampleStatus,
+  from: Text = "",
+  limit: PageSize = paging.usual_size,
+}
+
+fn list_samples(
+  caller: Staff<Text>,
+  request: Request,
+  query: WantedSamples,
+) -> Listing<SampleReply> {
+  wanted = Wanted { from: query.from, limit: query.limit }
+  database.read(request, state => {
+    samples = state.mine.list_samples(engineer(caller), query.status, wanted)
+    samples.map(((name, sample)) => mine_replies.sample_reply(name, sample, state.lab))
   })
 }
 

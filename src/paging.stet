@@ -16,3 +16,7 @@ pub Listing<T: Json> is Json { writes_null = true }
 pub fn listing<T: Owned>(take page: store.Page<T>) -> Listing<T> {
   Listing { items: take page.items, next: take page.next }
 }
+
+pub fn Listing.map<T, U: Owned>(self, convert: fn(T) -> U) -> Listing<U> {
+  Listing { items: @items.map(convert), next: @next }
+}
