@@ -180,19 +180,27 @@ pub fn MineBook.guard_rules(self, before: MineBook, lab: LabBook, edit tx: Tx) {
   verdicts_stay = verdicts.all_old_rows(before.verdicts, _ => false)
   tx.guard_rule("a verdict is never changed or removed", verdicts_stay)
 
-  samples_stay = samples.all_changes(before.samples, (_, _, sample) => sample is not none)
-  tx.guard_rule("a sample is never forgotten", samples_stay)
+  history_grows = samples.all_changes(before.samples, (_, was, now) => {
+    earlier = was else return true
+    now is some(later) and later.trips.first_items(earlier.trips.size) == earlier.trips
+  })
+
+  tx.guard_rule("a sample's history only grows", history_grows)
 
   accepted_is_final = samples.all_old_rows(before.samples, it => it.standing is not :accepted(_))
   tx.guard_rule("an accepted reading is final", accepted_is_final)
 
-  accepted_is_true = samples.all_changes(before.samples, (name, _, sample) => {
-    :accepted(copper) = (sample?.standing else return true) else return true
-    Trip { shipment, bag } = sample?.trips.last() else return false
-    plans.read(shipment, plan => plan.contents.get(bag - 1) is some(:sample(it)) and it == name)
-        == true
-      and lab.unsealed_reading(shipment, bag) == copper
+  accepted_is_true = samples.all_changes(before.samples, (name, _, now) => {
+    some(Sample { standing: :accepted(copper), trips }) = now else return true
+    trips.last() is some(trip)
+      and @sample_in(trip) == name
+      and lab.unsealed_reading(trip.shipment, trip.bag) == copper
   })
 
   tx.guard_rule("an accepted reading is the laboratory's, for that sample's bag", accepted_is_true)
+}
+
+fn MineBook.sample_in(self, trip: Trip) -> Text? {
+  content = try @plans.read(trip.shipment, plan => plan.contents[trip.bag - 1])
+  if content is :sample(name) { name } else { none }
 }
