@@ -51,6 +51,10 @@ pub fn LabBook.add_readings(edit self, tx: Tx, number: Int, readings: [BagReadin
   shipment = @own_shipment(tx.user_id, number)
   check_open(shipment)
   for index, reading in readings {
+    invariant every key: (Int, Int) {
+      if (old @readings).row(key) is some(earlier) { @readings.row(key) == earlier }
+    }
+
     if reading.bag > shipment.bag_count {
       fail about_bag(index, error.bad_request("isn't in this shipment"))
     }
@@ -150,29 +154,25 @@ pub fn LabBook.list_all(self, wanted: Wanted) -> Listing<(Text, Progress)> {
   }))
 }
 
-pub fn LabBook.guard_rules(self, before: LabBook, edit tx: Tx) {
-  LabBook { shipments, readings } = self  // A new table won't compile until it's listed here.
+// The rest are for `State.rules`, and compare the book with what it was before a change.
 
-  only_closes = shipments.all_changes(before.shipments, (_, was, now) => match (was, now) {
+pub fn LabBook.only_closes_shipments(self, before: LabBook) -> Bool {
+  @shipments.all_changes(before.shipments, (_, was, now) => match (was, now) {
     (none, _) => true
     (some(_), none) => false
     (some(earlier), some(later)) => earlier == Shipment { ..later, closed_at: none }
   })
+}
 
-  tx.guard_rule("a shipment changes only by being closed, once", only_closes)
+pub fn LabBook.keeps_readings(self, before: LabBook) -> Bool {
+  @readings.all_old_rows(before.readings, _ => false)
+}
 
-  readings_stay = readings.all_old_rows(before.readings, _ => false)
-  tx.guard_rule("a reading is never changed or erased", readings_stay)
-
-  from_its_laboratory = readings.all_changes(before.readings, ((number, bag), _, _) => {
-    shipments.get(number) is some(shipment)
-      and shipment.laboratory == tx.user_id
+pub fn LabBook.reads_only_open_bags_of(self, before: LabBook, laboratory: Str) -> Bool {
+  @readings.all_changes(before.readings, ((number, bag), _, _) => {
+    @shipments.get(number) is some(shipment)
+      and shipment.laboratory == laboratory
       and 1 <= bag <= shipment.bag_count
       and shipment.closed_at is none
   })
-
-  tx.guard_rule(
-    "only the laboratory that was sent a bag can read it, while it's open",
-    from_its_laboratory,
-  )
 }

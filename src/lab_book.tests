@@ -1,5 +1,6 @@
 // These tests break each rule on purpose. The routes never do, so nothing else would notice if a
 // rule were weakened.
+import ./state { State }
 
 const reading = Reading { turn: 0, copper: 1, received_at: Moment.epoch() }
 const open = Shipment { laboratory: "lab", bag_count: 5, sent_at: Moment.epoch() }
@@ -13,7 +14,7 @@ fn is_allowed(user_id: Str, make_edit: fn(edit LabBook)) -> Bool {
   before.readings.put((1, 1), reading)
   var after = copy before, tx = saved_state.fake_tx(user_id, Moment.epoch())
   make_edit(edit after)
-  after.guard_rules(before, edit tx)
+  saved_state.run_rules(State { lab: before }, State { lab: after }, edit tx)
   tx.broken_rule is none
 }
 

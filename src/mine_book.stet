@@ -73,39 +73,42 @@ pub data Order { laboratory: Text, samples: List<Name>, references: List<Name>, 
 // Mixes the samples with controls, and returns the new shipment's number. New samples and repeats
 // can go together.
 pub fn MineBook.send(edit self, _by: Engineer, edit lab: LabBook, tx: Tx, order: Order) -> Int {
-  @check_may_send(order.samples)
   references = order.references.map(name => {
     error.check_field("references", @references.get(name), "has a name that isn't registered")
   })
 
   contents = mixing.mix(order.samples, references)
   shipment = lab.add_shipment(tx, order.laboratory, contents.size)
+  var bags = Map<Text, Bag>()
   for index, content in contents {
-    :sample(name) = content else continue
-    var trips = @samples.get(name)?.trips else []
-    trips.push(Trip { shipment, bag: index + 1 })
-    @samples.put(name, Sample { standing: :at_laboratory, trips })
+    if content is :sample(name) { bags[name] = index + 1 }
+  }
+
+  for index, name in order.samples {
+    invariant @builds_on(old self)
+
+    // Each sample has a bag, so it's only missing if an earlier one of that name took it.
+    field = "samples[{index}]"
+    bag = error.check_field(field, bags.swap_remove(name), "is listed twice")
+    @dispatch(name, Trip { shipment, bag }) catch e { fail error.with_field(e, field) }
   }
 
   @plans.insert(shipment, Plan { contents, limits: order.limits })
   shipment
 }
 
-fn MineBook.check_may_send(self, names: [Name]) {
-  var seen = Set<Text>()
-  for index, name in names {
-    refusal = match @samples.get(name)?.standing {
-      _ if seen.has(name) => error.bad_request("is listed twice")
-      some(:at_laboratory) => error.conflict("is still at a laboratory", code: "at_laboratory")
-      some(:accepted(_)) => error.conflict("already has an accepted reading", code: "accepted")
-      none | some(:repeat_ordered) => {
-        seen.add(name)
-        continue
-      }
+fn MineBook.dispatch(edit self, name: Name, trip: Trip) {
+  var trips = List<Trip>()
+  if @samples.get(name) is some(sample) {
+    match sample.standing {
+      :at_laboratory => fail error.conflict("is still at a laboratory", code: "at_laboratory")
+      :accepted(_) => fail error.conflict("already has an accepted reading", code: "accepted")
+      :repeat_ordered => trips = sample.trips
     }
-
-    fail error.with_field(refusal, "samples[{index}]")
   }
+
+  trips.push(trip)
+  @samples.put(name, Sample { standing: :at_laboratory, trips })
 }
 
 pub fn MineBook.plan(self, _by: Engineer, shipment: Int) -> Plan {
@@ -129,8 +132,11 @@ pub fn MineBook.close(
   judged = verdict.judge(run, plan.limits)
   released = judged.released(run)
   for index, content in plan.contents {
+    invariant @builds_on(old self)
+
     :sample(name) = content else continue
     var sample = @samples.get(name) else panic("sending saves each sample")
+    if sample.standing is not :at_laboratory { panic("a sample is in one open shipment at most") }
     sample.standing = match released.get(index + 1) {
       some(copper) => :accepted(copper)
       none => :repeat_ordered
@@ -167,37 +173,47 @@ pub fn MineBook.list_samples(
   paging.listing(rows.page(wanted.from, wanted.limit, (name, sample) => (name, sample)))
 }
 
-pub fn MineBook.guard_rules(self, before: MineBook, lab: LabBook, edit tx: Tx) {
+// Each sample still has its earlier trips, and one that was accepted hasn't changed at all.
+spec fn MineBook.builds_on(self, before: MineBook) -> Bool {
+  every name: Text {
+    if before.samples.row(name) is some(earlier) {
+      @samples.row(name) is some(later)
+        and later.trips.size >= earlier.trips.size
+        and later.trips[..earlier.trips.size] == earlier.trips
+        and (earlier.standing is not :accepted(_) or later == earlier)
+    }
+  }
+}
+
+// The rest are for `State.rules`, and compare the book with what it was before a change.
+
+pub fn MineBook.keeps_records(self, before: MineBook) -> Bool {
   // A new table won't compile until it's listed here.
-  MineBook { references, plans, verdicts, samples } = self
+  MineBook { references, plans, verdicts, samples: _ } = self
 
-  references_stay = references.all_old_rows(before.references, _ => false)
-  tx.guard_rule("a reference is never changed or removed", references_stay)
+  references.all_old_rows(before.references, _ => false)
+    and plans.all_old_rows(before.plans, _ => false)
+    and verdicts.all_old_rows(before.verdicts, _ => false)
+}
 
-  plans_stay = plans.all_old_rows(before.plans, _ => false)
-  tx.guard_rule("a shipment's controls and limits are fixed once it's sent", plans_stay)
-
-  verdicts_stay = verdicts.all_old_rows(before.verdicts, _ => false)
-  tx.guard_rule("a verdict is never changed or removed", verdicts_stay)
-
-  history_grows = samples.all_changes(before.samples, (_, was, now) => {
+pub fn MineBook.keeps_histories(self, before: MineBook) -> Bool {
+  @samples.all_changes(before.samples, (_, was, now) => {
     earlier = was else return true
     now is some(later) and later.trips.first_items(earlier.trips.size) == earlier.trips
   })
+}
 
-  tx.guard_rule("a sample's history only grows", history_grows)
+pub fn MineBook.keeps_accepted(self, before: MineBook) -> Bool {
+  @samples.all_old_rows(before.samples, sample => sample.standing is not :accepted(_))
+}
 
-  accepted_is_final = samples.all_old_rows(before.samples, it => it.standing is not :accepted(_))
-  tx.guard_rule("an accepted reading is final", accepted_is_final)
-
-  accepted_is_true = samples.all_changes(before.samples, (name, _, now) => {
+pub fn MineBook.accepts_true_readings(self, before: MineBook, lab: LabBook) -> Bool {
+  @samples.all_changes(before.samples, (name, _, now) => {
     some(Sample { standing: :accepted(copper), trips }) = now else return true
     trips.last() is some(trip)
       and @sample_in(trip) == name
       and lab.unsealed_reading(trip.shipment, trip.bag) == copper
   })
-
-  tx.guard_rule("an accepted reading is the laboratory's, for that sample's bag", accepted_is_true)
 }
 
 fn MineBook.sample_in(self, trip: Trip) -> Text? {

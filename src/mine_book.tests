@@ -2,6 +2,7 @@
 // rule were weakened.
 import ./controls { usual_limits }
 import ./lab_book { BagReading }
+import ./state { State }
 
 const reference = Reference { name: "ref", copper: 2, deviation: 0.05 }
 const plan = Plan { contents: [:sample("a"), :sample("b")], limits: usual_limits }
@@ -30,7 +31,7 @@ fn is_allowed(make_edit: fn(edit MineBook)) -> Bool {
   before.samples.put("b", sample_in(1, 2, :at_laboratory))
   var after = copy before
   make_edit(edit after)
-  after.guard_rules(before, lab, edit tx)
+  saved_state.run_rules(State { lab: copy lab, mine: before }, State { lab, mine: after }, edit tx)
   tx.broken_rule is none
 }
 

@@ -4,7 +4,7 @@ import server/store
 import ./lab_book { LabBook }
 import ./mine_book { MineBook }
 
-pub type State { pub lab: LabBook = LabBook(), pub mine: MineBook = MineBook() }
+pub data State { pub lab: LabBook = LabBook(), pub mine: MineBook = MineBook() }
 pub State is store.Tables
 
 pub const database = saved_state.Database<State>.new()
@@ -15,7 +15,37 @@ pub State is saved_state.Stored {
   // This runs after every change, whichever route made it. If a rule is broken, nothing is saved.
   fn rules(before: State, after: State, edit tx: Tx) {
     State { lab, mine } = after
-    lab.guard_rules(before.lab, edit tx)
-    mine.guard_rules(before.mine, lab, edit tx)
+
+    closes_once = tx.keeps_rule(
+      "a shipment changes only by being closed, once",
+      lab.only_closes_shipments(before.lab),
+    )
+    proved require closes_once
+
+    readings_stay =
+      tx.keeps_rule("a reading is never changed or erased", lab.keeps_readings(before.lab))
+    proved require readings_stay
+
+    records_stay = tx.keeps_rule(
+      "a reference, a plan or a verdict is never changed or removed",
+      mine.keeps_records(before.mine),
+    )
+    proved require records_stay
+
+    histories_grow =
+      tx.keeps_rule("a sample's history only grows", mine.keeps_histories(before.mine))
+    proved require histories_grow
+
+    accepted_stays = tx.keeps_rule("an accepted reading is final", mine.keeps_accepted(before.mine))
+    proved require accepted_stays
+
+    tx.guard_rule(
+      "only the laboratory that was sent a bag can read it, while it's open",
+      lab.reads_only_open_bags_of(before.lab, tx.user_id),
+    )
+    tx.guard_rule(
+      "an accepted reading is the laboratory's, for that sample's bag",
+      mine.accepts_true_readings(before.mine, lab),
+    )
   }
 }
