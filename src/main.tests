@@ -1,5 +1,9 @@
 // These tests run the real server on a simulated network, disk and clock.
 import json
+import tasks
+import server/access_test { Customer }
+import server/request_search
+import server/two_worlds
 import server/scenarios {
   Reply, TestClient, anonymous, as_user, count_writes_containing, kill, start,
 }
@@ -365,5 +369,58 @@ test "the mine can list its references, its shipments, and its samples by status
     expect [0, 1].map(i => shipments.text_at("items.{i}.status")) == ["testing", "closed"]
     expect shipments.text_at("items.1.laboratory") == "lab"
     expect shipments.int_at("items.1.bags_read") == 7
+  })
+}
+
+// To these searches a customer is a laboratory, and the mine's people are staff.
+fn set_up_customer(name: Str) -> Customer {
+  (admin, lab) = (log_in("admin"), add_account(name, "laboratory"))
+  expect admin.post("/references", mid_grade.replace("CU-2", "{name}-ref")).status() == 201
+  body = order(["{name}-a"], name).replace("CU-2", "{name}-ref")
+
+  // Barren references fail, so the sample can be sent again. That second shipment stays open.
+  first = admin.post("/shipments", body).int_at("number")
+  expect submit(lab, first, List.filled_by(5, i => (i + 1, "0"))).status() == 200
+  expect admin.post("/shipments/{first}/close", "").status() == 200
+  expect submit(lab, admin.post("/shipments", body).int_at("number"), [(1, "1")]).status() == 200
+  Customer {
+    people: [lab],
+    staff: [admin],
+    staff_only: ["/accounts/*", "/references", "/shipments/*", "/samples/*"],
+  }
+}
+
+test "each route keeps laboratories apart, and out of the mine's data" with scenarios {
+  set_time_limit(5m)
+  access_test.run(with_server, set_up_customer)
+}
+
+test "no sequence of requests breaks a rule" (seed: request_search.Seed) with scenarios {
+  request_search.run(with_server, seed, set_up_customer)
+}
+
+// The laboratory gives the same readings in both worlds. They're held in one, and released in the
+// other, whose blank limit is lax and whose reference is vague enough to pass anything.
+test "a laboratory can't tell what it was sent, or how it did" with scenarios {
+  two_worlds.run(with_server, worlds => {
+    (erin, lab) = open_mine()
+    vague = `{"name":"vague","copper":50,"deviation":50}`
+    expect erin.post("/references", vague).status() == 201
+    for number in 1..=2 {
+      lax = order(["x{number}", "y{number}"])
+        .replace("CU-2", "vague")
+        .replace("}", `,"limits":{"blank":100}}`)
+
+      _ = worlds.secretly_either(
+        owner: erin,
+        outsiders: [lab, anonymous()],
+        () => erin.post("/shipments", order(["a{number}", "b{number}"])),
+        () => erin.post("/shipments", lax),
+      )
+    }
+
+    expect submit(lab, 1, List.filled_by(6, i => (i + 1, "1"))).status() == 200
+    expect erin.post("/shipments/1/close", "").status() == 200
+    expect submit(lab, 2, [(3, "1")]).status() == 200
   })
 }
