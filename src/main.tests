@@ -1,5 +1,6 @@
 // These tests run the real server on a simulated network, disk and clock.
 import json
+import random
 import tasks
 import server/access_test { Customer }
 import server/request_search
@@ -422,5 +423,142 @@ test "a laboratory can't tell what it was sent, or how it did" with scenarios {
     expect submit(lab, 1, List.filled_by(6, i => (i + 1, "1"))).status() == 200
     expect erin.post("/shipments/1/close", "").status() == 200
     expect submit(lab, 2, [(3, "1")]).status() == 200
+  })
+}
+
+test "when two engineers send the same sample, only one shipment has it" with scenarios {
+  with_server(() => {
+    (erin, _) = open_mine()
+    engineers = [erin, log_in("admin")]
+    statuses = simulate(only: [], () => {
+      tasks.map_index(2, i => engineers[i].post("/shipments", order(["own-{i}", "a"])).status())
+    })
+
+    expect statuses.sorted() == [201, 409]
+    expect erin.get("/shipments").int_at("items.size") == 1
+    expect erin.get("/samples?status=at_laboratory").int_at("items.size") == 2
+  })
+}
+
+test "when two readings of a bag race with closing, the report has the one that was taken"
+    with scenarios {
+  with_server(() => {
+    (erin, lab) = open_mine()
+    readings = readings_for(ship(erin, ["a", "b"]), "ref=2 a=1 blank=0 dup=1 ref=2 b=1")
+    expect submit(lab, 1, readings[..5]).status() == 200
+    coppers: List<Text> = ["1.0100", "1.0200"]
+    replies = simulate(only: [], () => tasks.map_index(4, i => {
+      if i < 2 { return submit(lab, 1, [(readings[5].0, coppers[i])]) }
+      erin.post("/shipments/1/close?incomplete=true", "")
+    }))
+
+    statuses = replies.map(reply => reply.status())
+    expect statuses[2..].sorted() == [200, 409]
+    b = erin.get("/samples/b")
+    if statuses[..2].find(200) is some(winner) {
+      expect statuses[1 - winner] == 409 and b.json_at("copper") == coppers[winner]
+    } else {
+      expect statuses[..2] == [409, 409] and b.text_at("status") == "repeat_ordered"
+    }
+  })
+}
+
+fn with_key(client: TestClient, key: Str) -> TestClient {
+  client.with_header("idempotency-key", key)
+}
+
+test "whatever fails, a shipment is sent once, with the packing list that was given"
+    with scenarios {
+  with_server(() => {
+    erin = with_key(open_mine().0, "send")
+    first = simulate(() => erin.post("/shipments", order(["a"])))
+    retry = erin.post("/shipments", order(["a"]))
+    expect retry.status() == 201 and erin.get("/shipments").int_at("items.size") == 1
+    expect erin.get("/shipments/1/packing-list").body == retry.body
+    if first.end is :status(201) { expect first.body == retry.body }
+  })
+}
+
+test "whatever fails, readings that were acknowledged are kept, and closing is all or nothing"
+    with scenarios {
+  with_server(() => {
+    (erin, lab) = open_mine()
+    readings = readings_for(ship(erin, ["a", "b"]), "a=1 dup=1 ref=2 ref=2 blank=0.5 b=1")
+    (submitted, closed) = simulate(() => {
+      (
+        submit(with_key(lab, "read"), 1, readings),
+        with_key(erin, "close").post("/shipments/1/close", ""),
+      )
+    })
+
+    progress = erin.get("/shipments")
+    (bags_read, is_closed) =
+      (progress.int_at("items.0.bags_read"), progress.text_at("items.0.status") == "closed")
+    expect bags_read == 6 or (bags_read == 0 and submitted.end is not :status(200))
+    expect is_closed or closed.end is not :status(200)
+    expect names_in(erin.get("/samples?status=at_laboratory")) == if is_closed { "" } else { "a b" }
+
+    expect submit(with_key(lab, "read"), 1, readings).status() == 200
+    expect with_key(erin, "close").post("/shipments/1/close", "").status() == 200
+    expect names_in(erin.get("/samples?status=accepted")) == "a"
+    expect erin.get("/samples/b").int_at("history.size") == 1
+  })
+}
+
+// The spec's rule, for a run in which only the given blanks failed.
+fn model_held(run: [Packed], spoiled: Set<Int>) -> List<Text> {
+  var held = List<Text>()
+  for stretch in run.split_where(it => it.kind != "sample" and not spoiled.has(it.bag)) {
+    if not stretch.any(it => spoiled.has(it.bag)) { continue }
+    for bag in stretch {
+      if bag.kind == "sample" { held.push(bag.name) }
+    }
+  }
+
+  held.sorted()
+}
+
+// Sample n has a grade of 1.n%, and each round's readings are a little different.
+fn true_reading(bag: Packed, round: Int) -> Text {
+  match bag.kind {
+    "blank" => "0"
+    "reference" => "2"
+    else => "1.{bag.name}{round}"
+  }
+}
+
+test "over several rounds in any testing order, each sample ends with its one good reading"
+    with scenarios {
+  var rng = random.new(each(0..5))
+  with_server(() => {
+    (erin, lab) = open_mine()
+    var due = List.filled_by(90, i => i.zero_pad(3)), accepted = Map<Text, Text>(), round = 0
+    while not due.is_empty() {
+      var packing = ship(erin, due)
+      rng.shuffle(edit packing.bags)
+      blanks = packing.bags.filter(it => it.kind == "blank").map(it => it.bag)
+      spoiled = Set.of(rng.sample(blanks, if round < 3 { blanks.size.ceil_div(2) } else { 0 }))
+      readings = packing.bags.map(
+        it => (it.bag, if spoiled.has(it.bag) { "0.5" } else { true_reading(it, round) })
+      )
+      expect submit(lab, packing.number, readings).status() == 200
+
+      report = erin.post("/shipments/{packing.number}/close", "")
+      due = model_held(packing.bags, spoiled)
+      expect report.json_at("repeats") == json.encode(due)
+      expect names_in(erin.get("/samples?status=repeat_ordered")) == due.join(" ")
+      for bag in packing.bags {
+        if bag.kind == "sample" and not due.has(bag.name) {
+          accepted[bag.name] = true_reading(bag, round)
+        }
+      }
+
+      round += 1
+    }
+
+    expect accepted.size == 90 and round > 1
+    for name, copper in accepted {
+      expect erin.get("/samples/{name}").json_at("copper") == copper
+    }
   })
 }
