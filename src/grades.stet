@@ -8,12 +8,18 @@ pub type Copper = Percent where 0 <= it <= 100
 
 // What the mine calls a sample or a reference material.
 pub type Name = Text
-  where is_name(it), "must be 1 to 100 bytes, with no space at either end, and more than just dots"
+  where is_name(it),
+    "must be 1 to 100 bytes, with no outer space, control code, or . or .. as a part"
 
-// A URL's path can't hold "." or "..", so nothing could be looked up by such a name.
+// A sample is looked up by a URL's path, which can't hold a control code, or "." or ".." as a part.
 fn is_name(text: Str) -> Bool {
-  1 <= text.size <= 100 and text.trim() == text and text != "." and text != ".."
+  1 <= text.size <= 100
+    and text.trim() == text
+    and text.bytes.all(byte => byte >= 32 and byte != 127)
+    and text.split_in(separators).all(part => part != "." and part != "..")
 }
+
+const separators = ascii_set(`/\;`)
 
 pub type Deviation = Percent where 0 < it <= 100
 

@@ -562,3 +562,17 @@ test "over several rounds in any testing order, each sample ends with its one go
     }
   })
 }
+
+test "a sample's name is refused unless it can be looked up afterward" with scenarios {
+  with_server(() => {
+    (erin, _) = open_mine()
+    for name in ["a/../b", "../x", `a\..`, "..;a", "a\nb", "a\u{0}b", "a\u{7f}"] {
+      expect erin.post("/shipments", order([name])).status() == 400
+    }
+
+    for name in ["/x", "a//b", "100%", "%2e%2e", "é ü", `a\b`, "a?b#c", "a;b/c", "...", "1..2"] {
+      _ = ship(erin, [name])
+      expect erin.get("/samples/{name.percent_encode()}").text_at("name") == name
+    }
+  })
+}
