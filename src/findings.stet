@@ -9,6 +9,7 @@ pub type Finding =
   | no_reference_passed
   | drift(start: Size, end: Size, side: Side)
   | contamination(turn: Size)
+  | carry_over(turns: List<Size>)
   | swap(earlier: Size, later: Size)
 
 // Whether the finding casts doubt on the reading at this turn, even if that passed its own check.
@@ -17,6 +18,7 @@ pub fn Finding.doubts(self, turn: Int) -> Bool {
     :no_reference_passed => true
     :drift(start, end, _) => start <= turn < end
     :contamination(tainted) => turn == tainted
+    :carry_over(turns) => turns.any(it => it == turn)
     :swap(earlier, later) => turn == earlier or turn == later
   }
 }
@@ -81,14 +83,35 @@ fn is_beyond_chance(streak: [Calibration]) -> Bool {
 fn contaminations(run: [Assay], limits: Limits) -> List<Finding> {
   claim not result.has(:no_reference_passed)
 
-  var found = List<Finding>()
+  var found = List<Finding>(), shares = List<Share>()
   for turn in 1..run.size {
-    if run[turn].mark(limits) is :failed and is_carried_over(run[turn], run[turn - 1].copper) {
-      found.push(:contamination(turn))
+    (previous, assay) = (run[turn - 1].copper, run[turn])
+    if assay.mark(limits) is not :failed or not is_carried_over(assay, previous) { continue }
+    found.push(:contamination(turn))
+    if assay.content is :blank { shares.push(Share { part: assay.copper, whole: previous }) }
+  }
+
+  // One dirty blank may be an accident. Two show a habit, which also spoils the poor samples that
+  // follow rich ones where no control happened to be.
+  var spoiled = List<Size>()
+  for turn in 1..run.size {
+    if run[turn].expected() is not none { continue }
+    if shares.count(it => it.would_spoil(run[turn].copper, run[turn - 1].copper, limits)) >= 2 {
+      spoiled.push(turn)
     }
   }
 
+  if not spoiled.is_empty() { found.push(:carry_over(spoiled)) }
   found
+}
+
+// How much of the previous bag's grade a blank picked up. Only a blank measures that cleanly.
+data Share { part: Copper, whole: Copper }
+
+// Whether this share of `previous` is more than two duplicates of the sample could differ by.
+fn Share.would_spoil(self, copper: Copper, previous: Copper, limits: Limits) -> Bool {
+  tolerance_times_100 = max(limits.blank.units * 100, copper.units * limits.duplicate_percent)
+  previous.units * @part.units * 100 > tolerance_times_100 * @whole.units
 }
 
 // Dust that's left in a mill adds a small share of the previous bag's grade to a much poorer one.

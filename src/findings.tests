@@ -57,3 +57,11 @@ test "a distant sample, a passing control or a bag's own twin isn't a partner in
   expect found("ref=2 blank=0.9 blank=0") == []
   expect found("ref=2 a=1 a'=1.5") == []
 }
+
+test "once two blanks are contaminated, so is any poor sample that follows a rich one" {
+  dirty = "ref=2 a=5 blank=0.1 b=10 blank=0.4"
+  expect found("{dirty} c=5 d=0.99") == [:contamination(2), :contamination(4), :carry_over([6])]
+  expect found("{dirty} c=5 d=1") == [:contamination(2), :contamination(4)]
+  expect found("{dirty} c=0.5 d=0.02") == [:contamination(2), :contamination(4)]
+  expect found("ref=2 a=5 blank=0.1 c=5 d=0.2") == [:contamination(2)]
+}

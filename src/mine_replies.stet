@@ -131,6 +131,11 @@ fn explain(finding: Finding, run: [Assay]) -> FindingReply {
         message: "Bag {tainted.bag} read high just after bag {rich.bag}, which read {rich.copper}%.",
       }
     }
+    :carry_over(turns) => FindingReply {
+      kind: "carry_over",
+      bags: turns.map(turn => run[turn].bag),
+      message: "Several blanks were contaminated, and these samples also followed much richer bags.",
+    }
     :swap(earlier, later) => FindingReply {
       kind: "swap",
       bags: [run[earlier].bag, run[later].bag],

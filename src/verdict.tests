@@ -41,3 +41,7 @@ test "a sample that may have been swapped is held with its stretch, wherever it 
   expect held(run) == "a"
   expect held(run, bags: [2, 3, 4, 5, 6, 1, 7]) == "a c d"
 }
+
+test "a habit of carrying over holds stretches whose own controls passed" {
+  expect held("a=5 blank=0.1 b=5 blank=0.1 ref=2 c=5 d=0.2 ref=2 e=1") == "a b c d"
+}
