@@ -31,7 +31,8 @@ pub fn examine(run: [Assay], limits: Limits) -> List<Finding> {
 
   // Blanks and duplicates would pass a laboratory that read everything at double its grade.
   if not run.any(assay => is_passing_reference(assay, limits)) { found.push(:no_reference_passed) }
-  found + drifts(run) + contaminations(run, limits) + swaps(run, limits)
+  drifted = drifts(run)
+  found + drifted + contaminations(run, limits, drifted) + swaps(run, limits)
 }
 
 fn is_passing_reference(assay: Assay, limits: Limits) -> Bool {
@@ -80,13 +81,16 @@ fn is_beyond_chance(streak: [Calibration]) -> Bool {
   streak.size >= 4 or any i in 1..streak.size { streak[i - 1].is_far and streak[i].is_far }
 }
 
-fn contaminations(run: [Assay], limits: Limits) -> List<Finding> {
+fn contaminations(run: [Assay], limits: Limits, drifted: [Finding]) -> List<Finding> {
   claim not result.has(:no_reference_passed)
 
   var found = List<Finding>(), shares = List<Share>()
   for turn in 1..run.size {
     (previous, assay) = (run[turn - 1].copper, run[turn])
     if assay.mark(limits) is not :failed or not is_carried_over(assay, previous) { continue }
+
+    // Drift is enough to explain a high reference, whatever came before it.
+    if assay.content is :reference(_) and drifted.any(drift => drift.doubts(turn)) { continue }
     found.push(:contamination(turn))
     if assay.content is :blank { shares.push(Share { part: assay.copper, whole: previous }) }
   }

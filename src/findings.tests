@@ -65,3 +65,8 @@ test "once two blanks are contaminated, so is any poor sample that follows a ric
   expect found("{dirty} c=0.5 d=0.02") == [:contamination(2), :contamination(4)]
   expect found("ref=2 a=5 blank=0.1 c=5 d=0.2") == [:contamination(2)]
 }
+
+test "a reference that drifted isn't also called contaminated, though a blank may be" {
+  expect found("ref=2 a=9 ref=2.2 b=9 blank=0.1 ref=2.2")
+    == [:drift(1, 6, :high), :contamination(4)]
+}
