@@ -8,6 +8,10 @@
 - **What about the two ends of a run?** A control can't be fixed there, or its place would give it
   away. So samples before the first control, or after the last, stand or fall with the one control
   beside them.
+- **Who closes a shipment, and sends its repeats?** Here an engineer does both. Closing orders the
+  repeats, but they reach a laboratory only in a new shipment. One that appeared by itself would tell
+  the laboratory at once that a reading it had spoiled was a control's. A later shipment's size can
+  still hint at how many samples were held, so it's best to send repeats along with new samples.
 - **Are the thresholds right for this mine?** The spec gives none. README.md lists the ones chosen,
   which follow common assay practice.
 
@@ -19,3 +23,19 @@
 5. A reading is never changed or erased.
 6. Nobody sees a shipment's readings at the mine until it's closed, and nobody can change what the
    controls were, or how they're judged, once it's sent.
+
+## Other rules
+- One server is one mine. Its engineers share everything, and see a packing list from the start,
+  since they have to fill the bags.
+- A laboratory can't correct a reading. A submission with one bad or repeated bag is refused whole.
+- A sample that was never read is ordered again. A control that was never read, or a duplicate whose
+  sample wasn't, neither passes nor fails.
+- To cancel a shipment, close it as incomplete.
+- A sample can be sent only if it's new or due a repeat, and a repeat may go to any laboratory. An
+  order for a repeat can't be withdrawn.
+- A duplicate's reading is only a check. The accepted reading is always that of the sample's own bag.
+- A shipment's references take turns, in a random order, so a small shipment may not use them all.
+- Names of samples and references are unique across the mine, and their case matters. A name has 1
+  to 100 bytes, with no space at either end, no control code, and no "." or ".." between slashes,
+  backslashes or semicolons.
+- A disabled account can't be enabled again, and its name stays taken. Only the settings add an admin.

@@ -1,4 +1,109 @@
 # Hidden checks in ore samples
 
-An HTTP service that hides known samples among a mine's laboratory shipments, then opens the sealed
-results to decide which stretches must be tested again. SPEC.md has the brief.
+An HTTP service that tells a mine whether an outside laboratory's copper readings can be trusted. It
+numbers each shipment and shuffles in blanks (barren rock), references (material of known grade) and
+duplicates. The laboratory submits its readings in testing order. Closing the shipment unmasks them,
+accepts the good stretches, and orders repeats of the rest.
+
+## Running it
+
+    stet build
+    ADMIN_NAME=admin ADMIN_PASSWORD='a long password' tmp/main
+
+It listens on `HOST` and `PORT` (127.0.0.1:8080), and saves its data in the folder `DATA` (data/).
+In another shell:
+
+    log_in() { curl -s 127.0.0.1:8080/login -d "name=$1&password=$2" | sed 's/.*"token":"\([^"]*\)".*/\1/'; }
+    call() { token=$1 route=$2; shift 2; curl -s -w '\n' -H "Authorization: Bearer $token" "127.0.0.1:8080$route" "$@"; }
+
+    MINE=$(log_in admin 'a long password')
+    call $MINE /accounts --json '{"name": "acme", "password": "another long one", "role": "laboratory"}'
+    call $MINE /references --json '{"name": "CU-2", "copper": 2.0, "deviation": 0.05}'
+    call $MINE /shipments --json '{"laboratory": "acme", "references": ["CU-2"], "samples": ["DH1-01"]}'
+
+    LAB=$(log_in acme 'another long one')
+    call $LAB /lab/shipments
+    call $LAB /lab/shipments/1/readings --json '{"readings": [{"bag": 1, "copper": 0.8},
+      {"bag": 2, "copper": 0.8}, {"bag": 3, "copper": 0.8}, {"bag": 4, "copper": 0.8}, {"bag": 5, "copper": 0.8}]}'
+
+    call $MINE /shipments/1/close -X POST
+    call $MINE '/samples?status=repeat_ordered'
+
+That laboratory made its readings up, so DH1-01 is held. To repeat it, name it in a new shipment.
+
+## Routes
+
+Copper is a percentage from 0 to 100, with up to four decimal places.
+
+| For engineers and the admin | |
+|-|-|
+| `POST /references` | Registers `name`, `copper` and `deviation`, which is one standard deviation |
+| `GET /references` | Lists them |
+| `POST /shipments` | Takes `laboratory`, up to 2,000 `samples`, the `references` to draw on, and optionally `limits`. Returns the packing list |
+| `GET /shipments` | Lists them, newest first, as `testing`, `reported` (every bag is read) or `closed` |
+| `GET /shipments/:number/packing-list` | What to put in each numbered bag. Keep it from the laboratory |
+| `POST /shipments/:number/close` | Unmasks and judges it, and returns the report. If bags are unread, it needs `?incomplete=true` |
+| `GET /shipments/:number/report` | `released`, `repeats`, `held_stretches`, `findings`, `unread_bags`, and the unmasked `readings` |
+| `GET /samples?status=…` | The samples that are `at_laboratory`, `repeat_ordered` or `accepted` |
+| `GET /samples/:name` | One sample's status, its accepted `copper`, and its `history` of readings |
+| `POST /accounts` | Adds `name`, `password` and `role`. Engineers add a `laboratory`, and the admin an `engineer` too |
+| `DELETE /accounts/:name` | Disables an account of a lower role |
+
+| For a laboratory | |
+|-|-|
+| `GET /lab/shipments` | Its own shipments, each with its count of `bags`, which are numbered from 1 |
+| `POST /lab/shipments/:number/readings` | Adds `readings`, each a `bag` and its `copper`, in testing order. It may send them in parts |
+| `GET /lab/shipments/:number/readings` | What it has submitted |
+
+Everyone has `POST /login` (`name`, `password`), `POST /password` (`password`, `new_password`),
+`POST /logout` and `GET /healthz`. A list has `items` and `next`, and takes `?limit=` and `?from=`,
+which is the last page's `next`. An error has a code in `error`, and a `message`. To retry a write
+safely, send an `Idempotency-Key` header.
+
+## How a shipment is judged
+
+Every 20 samples, or fewer, get a blank, a duplicate and two references, and all the bags are
+shuffled together.
+
+| Control | It passes if |
+|-|-|
+| Blank | It reads at most `limits.blank`, which is 0.01% unless the shipment sets it |
+| Reference | It's within three deviations of its grade |
+| Duplicate | It's within `limits.duplicate_percent` (10) of the pair's mean, or `limits.blank`, of its sample's reading. Otherwise both bags fail |
+
+A failure holds every bag back to the passing controls on either side, in testing order. A bag that
+a finding doubts is treated as a failure too. Findings are likely explanations, and one failure may
+have several or none.
+
+| Finding | When | It doubts |
+|-|-|-|
+| `drift` | References in a row are out on one side: two by over two deviations, or four by over one | Everything between the references before and after that streak |
+| `contamination` | A control fails high after a bag that read at least twice as much, and ten times the excess | That control |
+| `carry_over` | Two or more blanks were contaminated | Each sample that their share of the previous bag would put outside the duplicates' limit |
+| `swap` | Two failed bags would pass with each other's readings, or one would with that of a sample next to it, by turn or by number | Both bags |
+| `no_reference_passed` | Nothing shows that the instrument was right | Everything |
+
+Controls can't show a fault that touched none of them, such as a swap of two real samples.
+
+## What's proved, and what isn't
+
+**Proved,** for every input:
+- Mixing puts each sample in exactly one bag of its own, however the shuffle falls.
+- A control passes or fails exactly by the limits above.
+- Given the unmasked run, nothing is released between a failed control and the passing controls on
+  either side, or if a finding doubts it, or unless a reference passed. Nor is anything held that
+  isn't in the stretch of a failure or a doubt.
+- No route can change or erase a reading, a reference, a packing list, a shipment's limits or a
+  verdict. None can reopen a shipment, shorten a sample's history, or change a sample once its
+  reading is accepted. These trust the store's library, and are also checked at every write.
+- The two functions that give the mine readings give none from a shipment that's still open.
+
+**Checked at every write:** a reading comes from the shipment's own laboratory while it's open, and
+an accepted reading is the one that was given for that sample's bag.
+
+**Checked by the compiler:** the laboratory's routes call nothing that knows what's in a bag.
+
+**Only tested:** that the shuffle is even, and has the right controls; that a laboratory's replies
+are the same whatever it was sent and however it did; matching readings to bags; finding drift,
+contamination and swaps; that closing turns the verdict into accepted readings and repeats; the
+reports; who may call each route; and races, crashes and full disks.
