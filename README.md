@@ -101,9 +101,10 @@ Controls can't show a fault that touched none of them, such as a swap of two rea
 **Checked at every write:** a reading comes from the shipment's own laboratory while it's open, and
 an accepted reading is the one that was given for that sample's bag.
 
-**Checked by the compiler:** the laboratory's routes call nothing that knows what's in a bag.
+**Checked by the compiler:** the laboratory's routes can't call the module that stores what's in
+each bag.
 
 **Only tested:** that the shuffle is even, and has the right controls; that a laboratory's replies
 are the same whatever it was sent and however it did; matching readings to bags; finding drift,
-contamination and swaps; that closing turns the verdict into accepted readings and repeats; the
-reports; who may call each route; and races, crashes and full disks.
+contamination and swaps, and which bags they doubt; that closing turns the verdict into accepted
+readings and repeats; the reports; who may call each route; and races, crashes and full disks.

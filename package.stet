@@ -1,12 +1,12 @@
 stet 55 sha384:26ddffcae810c9e652173bd82c143449b901fbec22662ef3d37be99e9c436ea6b13803723d2f2c6d0cbd96cded67af8a
 
-// All that this program may access. If its code needs more, stet check says what to add.
+// All that this program may access.
 limits src/main.stet
   may listen on ($HOST or 127.0.0.1):($PORT or 8080)
   may read $BACKUP_SENT
   // `including` lets an operator link a subfolder to another disk, which they name in MORE_DATA.
   may edit ($DATA or data) including $MORE_DATA
-  // No code that answers a laboratory can find out what's in a bag.
+  // The laboratory's routes mustn't find out what's in a bag.
   only src/mine_routes, src/mine_replies, src/state may use src/mine_book.stet except src/mine_book.SampleIndexes.add_keys
   // The mine can't look at readings that are still sealed.
   only src/lab_routes may use src/lab_book.LabBook.own_readings
