@@ -397,6 +397,7 @@ test "each route keeps laboratories apart, and out of the mine's data" with scen
 }
 
 test "no sequence of requests breaks a rule" (seed: request_search.Seed) with scenarios {
+  set_time_limit(120s)
   request_search.run(with_server, seed, set_up_customer)
 }
 
