@@ -36,3 +36,39 @@ test "any sample may be the one that's duplicated" {
 
   expect chosen.size == 5
 }
+
+// If the draws are fair, then so is the shuffle.
+test "each of the 120 ways that the draws can fall gives five items a different order" {
+  var orders = Set<List<Int>>()
+  for way in 0..120 {
+    var rest = way
+    for choices in [5, 4, 3, 2] {
+      Random.below.answer_next(rest % choices)
+      rest /= choices
+    }
+
+    orders.add(shuffled([1, 2, 3, 4, 5]))
+  }
+
+  expect orders.size == 120
+  expect Random.below.calls.size == 4 * 120
+  expect Random.below.calls.chunks(4).all(draws => draws.map(it => it.args.n) == [5, 4, 3, 2])
+}
+
+// A sixth of the bags are controls. So each bag should be one 200 times, with a standard deviation
+// of 13, and controls should be neighbors as often as chance has it.
+test "in a large shipment, no bag is likelier than another to be a control" {
+  samples = names(100)
+  var as_control = List.filled(120, 0), neighbors = 0
+  for _ in 0..1_200 {
+    bags = mix(samples, [low, high])
+    for at, bag in bags {
+      if bag is :sample(_) { continue }
+      as_control[at] += 1
+      if at > 0 and bags[at - 1] is not :sample(_) { neighbors += 1 }
+    }
+  }
+
+  expect as_control.all(count => 135 < count < 265)
+  expect 3_500 < neighbors < 4_100  // The mean is 1,200 × 20 × 19 / 120, or 3,800.
+}
