@@ -19,8 +19,45 @@ pub data Assay { bag: Bag, content: Content, copper: Copper, twin: Copper? = non
 
 // Takes what's in each bag, from bag 1 on, and the readings in testing order.
 pub fn unmask(contents: [Content], readings: [(Bag, Copper)]) -> List<Assay> {
+  claim result.size == readings.size
+  claim every turn, assay in result {
+    (assay.bag, assay.copper) == readings[turn] and contents.get(assay.bag - 1) == assay.content
+  }
+
+  // A twin is the reading of the sample's other half, and there's none unless that was read.
+  claim every assay in result {
+    match assay.twin {
+      some(twin) => any other in result { assay.is_other_half_of(other) and other.copper == twin }
+      none => every other in result { not assay.is_other_half_of(other) }
+    }
+  }
+
   var originals = Map<Text, Copper>(), duplicates = Map<Text, Copper>()
-  for (bag, copper) in readings {
+  for done, (bag, copper) in readings {
+    invariant every name, grade in originals {
+      any turn in 0..done {
+        contents.get(readings[turn].0 - 1) is some(:sample(it))
+          and it == name
+          and readings[turn].1 == grade
+      }
+    }
+
+    invariant every name, grade in duplicates {
+      any turn in 0..done {
+        contents.get(readings[turn].0 - 1) is some(:duplicate(it))
+          and it == name
+          and readings[turn].1 == grade
+      }
+    }
+
+    invariant every turn in 0..done {
+      match contents.get(readings[turn].0 - 1) {
+        some(:sample(name)) => originals.has(name)
+        some(:duplicate(name)) => duplicates.has(name)
+        else => true
+      }
+    }
+
     match contents[bag - 1] {
       :sample(name) => originals[name] = copper
       :duplicate(name) => duplicates[name] = copper
@@ -38,6 +75,11 @@ pub fn unmask(contents: [Content], readings: [(Bag, Copper)]) -> List<Assay> {
       :blank | :reference(_) => none
     },
   })
+}
+
+pub spec fn Assay.is_other_half_of(self, other: Assay) -> Bool {
+  (@content is :sample(whole) and other.content == :duplicate(whole))
+    or (@content is :duplicate(split) and other.content == :sample(split))
 }
 
 pub fn Assay.expected(self) -> Copper? {
