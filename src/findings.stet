@@ -1,5 +1,6 @@
 // What the controls say went wrong at the laboratory.
 import ./controls { Assay, Limits }
+import ./criteria
 import ./grades { Copper }
 
 pub type Side = high | low
@@ -26,6 +27,7 @@ pub fn Finding.doubts(self, turn: Int) -> Bool {
 pub fn examine(run: [Assay], limits: Limits) -> List<Finding> {
   claim result.has(:no_reference_passed)
     == not run.any(assay => is_passing_reference(assay, limits))
+  claim has_the_drifts_of(result, run)
 
   var found = List<Finding>()
 
@@ -39,50 +41,65 @@ fn is_passing_reference(assay: Assay, limits: Limits) -> Bool {
   assay.content is :reference(_) and assay.mark(limits) is :passed
 }
 
-// How a reference was read. It leans if it's over one deviation out, and is far if it's over two.
-data Calibration { turn: Size, lean: Side?, is_far: Bool }
-
-fn calibrations(run: [Assay]) -> List<Calibration> {
-  var all = List<Calibration>()
-  for turn, assay in run {
-    :reference(reference) = assay.content else continue
-    gap = (assay.copper - reference.copper).abs()
-    side: Side = if assay.copper > reference.copper { :high } else { :low }
-    lean: Side? = if gap > reference.deviation { side } else { none }
-    all.push(Calibration { turn, lean, is_far: gap > reference.deviation * 2 })
-  }
-
-  all
-}
-
 // Drift is a streak of references that lean one way. It may have begun just after the reference
 // before the streak, and lasted until the one after. Blanks and duplicates can't show otherwise.
 fn drifts(run: [Assay]) -> List<Finding> {
-  claim not result.has(:no_reference_passed)
+  claim result.all(finding => finding is :drift(_, _, _))
+  claim has_the_drifts_of(result, run)
 
-  all = calibrations(run)
-  var found = List<Finding>(), done = 0
-  for streak in all.chunks_by(it => it.lean) {
-    if streak[0].lean is some(side) and is_beyond_chance(streak) {
-      start = if done == 0 { 0 } else { all[done - 1].turn + 1 }
-      end = all.get(done + streak.size)?.turn else run.size
-      found.push(:drift(start, end, side))
+  var found = List<Finding>()
+  for end in 0..run.size + 1 {
+    invariant found.all(finding => finding is :drift(_, _, _))
+    invariant every from: Size, to: Size, side: Side {
+      found.has(:drift(from, to, side)) == (to < end and criteria.is_drift(run, from, to, side))
     }
 
-    done += streak.size
+    if drift_start(run, end, :high) is some(start) { found.push(:drift(start, end, :high)) }
+    if drift_start(run, end, :low) is some(start) { found.push(:drift(start, end, :low)) }
   }
 
   found
 }
 
+pub spec fn has_the_drifts_of(found: [Finding], run: [Assay]) -> Bool {
+  every start: Size, end: Size, side: Side {
+    found.has(:drift(start, end, side)) == criteria.is_drift(run, start, end, side)
+  }
+}
+
+// Returns none unless a drift to that side lasted until just before `end`.
+fn drift_start(run: [Assay], end: Size, side: Side) -> Size? {
+  require end <= run.size
+  claim every start: Size {
+    (result == start) == criteria.is_drift(run, start, end, side)
+  }
+
+  if end < run.size and not ends_streak(run[end], side) { return none }
+  start = (run[..end].find_last_where(assay => ends_streak(assay, side)) else -1) + 1
+  streak = run[start..end].filter(assay => assay.content is :reference(_))
+  if is_beyond_chance(streak, side) { start } else { none }
+}
+
+fn ends_streak(assay: Assay, side: Side) -> Bool {
+  assay.content is :reference(_) and not leans(assay, side, 1)
+}
+
+// Whether it's a reference that read over that many deviations out on that side.
+fn leans(assay: Assay, side: Side, deviations: u8) -> Bool {
+  :reference(reference) = assay.content else return false
+  excess = assay.copper - reference.copper
+  (if side is :high { excess } else { -excess }) > reference.deviation * Int(deviations)
+}
+
 // These are Westgard's rules 4-1s and 2-2s. A sound instrument meets each about once in 1,000
 // tries.
-fn is_beyond_chance(streak: [Calibration]) -> Bool {
-  streak.size >= 4 or any i in 1..streak.size { streak[i - 1].is_far and streak[i].is_far }
+fn is_beyond_chance(streak: [Assay], side: Side) -> Bool {
+  streak.size >= 4
+    or any i in 1..streak.size { leans(streak[i - 1], side, 2) and leans(streak[i], side, 2) }
 }
 
 fn contaminations(run: [Assay], limits: Limits, drifted: [Finding]) -> List<Finding> {
-  claim not result.has(:no_reference_passed)
+  claim result.all(finding => finding is :contamination(_) | :carry_over(_))
 
   var found = List<Finding>(), shares = List<Share>()
   for turn in 1..run.size {
@@ -127,7 +144,7 @@ fn is_carried_over(assay: Assay, previous: Copper) -> Bool {
 
 // Pairs each failure with the bags whose labels it may have been swapped with.
 fn swaps(run: [Assay], limits: Limits) -> List<Finding> {
-  claim not result.has(:no_reference_passed)
+  claim result.all(finding => finding is :swap(_, _))
 
   failed = List.filled_by(run.size, turn => turn).filter(turn => run[turn].mark(limits) is :failed)
   var pairs = Set<(Size, Size)>()
