@@ -27,9 +27,64 @@ pub spec fn is_streak(run: [Assay], start: Int, end: Int, side: Side) -> Bool {
 
 // Four references are out by over one deviation, or two in a row by over two.
 pub spec fn is_drift(run: [Assay], start: Int, end: Int, side: Side) -> Bool {
+  opaque
   if not is_streak(run, start, end, side) { return false }
   references = run[start..end].filter(assay => assay.content is :reference(_))
   references.size >= 4 or any i in 1..references.size {
     is_out(references[i - 1], side, 2) and is_out(references[i], side, 2)
   }
+}
+
+pub spec fn is_in_drift(run: [Assay], turn: Int) -> Bool {
+  any start: Size, end: Size, side: Side { start <= turn < end and is_drift(run, start, end, side) }
+}
+
+// What the bag should read. It's none for a sample, or half of one, with no twin to compare with.
+pub spec fn due_ppm(assay: Assay) -> Int? {
+  match assay.content {
+    :blank => 0
+    :reference(reference) => reference.copper.units
+    :sample(_) | :duplicate(_) => (try assay.twin).units
+  }
+}
+
+// It failed high, after a bag that read at least twice as much, and ten times the excess. A
+// reference inside a drift doesn't count.
+pub spec fn is_contaminated(run: [Assay], limits: Limits, turn: Int) -> Bool {
+  if not (1 <= turn < run.size) { return false }
+  (previous, ppm) = (run[turn - 1].copper.units, run[turn].copper.units)
+  run[turn].is_wrong(limits)
+    and due_ppm(run[turn]) is some(due)
+    and ppm > due
+    and previous >= 2 * ppm
+    and previous >= 10 * (ppm - due)
+    and not (run[turn].content is :reference(_) and is_in_drift(run, turn))
+}
+
+pub spec fn is_dirty_blank(run: [Assay], limits: Limits, turn: Int) -> Bool {
+  is_contaminated(run, limits, turn) and run[turn].content is :blank
+}
+
+// The blank read some share of the bag before it. The same share of the bag before `turn` is over
+// the blank limit, and over the duplicates' percentage of that turn's reading.
+pub spec fn share_spoils(run: [Assay], limits: Limits, blank: Int, turn: Int) -> Bool {
+  if not (1 <= blank < run.size and 1 <= turn < run.size) { return false }
+  (part, whole) = (run[blank].copper.units, run[blank - 1].copper.units)
+  carried_times_whole = run[turn - 1].copper.units * part
+  carried_times_whole > limits.blank.units * whole
+    and 100 * carried_times_whole > run[turn].copper.units * limits.duplicate_percent * whole
+}
+
+// Nothing checks this bag, and two contaminated blanks each have a share that would spoil it. So
+// it's the second largest share that decides.
+pub spec fn is_spoiled(run: [Assay], limits: Limits, turn: Int) -> Bool {
+  1 <= turn < run.size
+    and due_ppm(run[turn]) is none
+    and any first in 1..run.size, second in 1..run.size {
+      first < second
+        and is_dirty_blank(run, limits, first)
+        and is_dirty_blank(run, limits, second)
+        and share_spoils(run, limits, first, turn)
+        and share_spoils(run, limits, second, turn)
+    }
 }

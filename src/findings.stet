@@ -28,6 +28,7 @@ pub fn examine(run: [Assay], limits: Limits) -> List<Finding> {
   claim result.has(:no_reference_passed)
     == not run.any(assay => is_passing_reference(assay, limits))
   claim has_the_drifts_of(result, run)
+  claim has_the_contamination_of(result, run, limits)
 
   var found = List<Finding>()
 
@@ -67,6 +68,23 @@ pub spec fn has_the_drifts_of(found: [Finding], run: [Assay]) -> Bool {
   }
 }
 
+proof fn drifts_doubt_their_turns(drifted: [Finding], run: [Assay], turn: Size) {
+  require drifted.all(finding => finding is :drift(_, _, _)), has_the_drifts_of(drifted, run)
+  claim drifted.any(drift => drift.doubts(turn)) == criteria.is_in_drift(run, turn)
+
+  if drifted.first_where(drift => drift.doubts(turn)) is some(:drift(start, end, side)) {
+    prove drifted.has(:drift(start, end, side))
+    prove start <= turn < end and criteria.is_drift(run, start, end, side)
+    prove criteria.is_in_drift(run, turn)
+  } else {
+    prove every start: Size, end: Size, side: Side {
+      if start <= turn < end { not drifted.has(:drift(start, end, side)) }
+    }
+
+    prove not criteria.is_in_drift(run, turn)
+  }
+}
+
 // Returns none unless a drift to that side lasted until just before `end`.
 fn drift_start(run: [Assay], end: Size, side: Side) -> Size? {
   require end <= run.size
@@ -99,44 +117,111 @@ fn is_beyond_chance(streak: [Assay], side: Side) -> Bool {
 }
 
 fn contaminations(run: [Assay], limits: Limits, drifted: [Finding]) -> List<Finding> {
+  proved require drifted.all(finding => finding is :drift(_, _, _))
+  proved require has_the_drifts_of(drifted, run)
   claim result.all(finding => finding is :contamination(_) | :carry_over(_))
+  claim has_the_contamination_of(result, run, limits)
 
-  var found = List<Finding>(), shares = List<Share>()
+  tainted = tainted_turns(run, limits, drifted)
+  spoiled = spoiled_turns(run, limits, tainted)
+  var found: List<Finding> = tainted.map(turn => :contamination(turn))
+  if not spoiled.is_empty() { found.push(:carry_over(spoiled)) }
+  found
+}
+
+pub spec fn has_the_contamination_of(found: [Finding], run: [Assay], limits: Limits) -> Bool {
+  (every turn: Size {
+    found.has(:contamination(turn)) == criteria.is_contaminated(run, limits, turn)
+  })
+    and (every turn: Size {
+      (any finding in found { finding is :carry_over(turns) and turns.has(turn) })
+        == criteria.is_spoiled(run, limits, turn)
+    })
+    and every finding in found {
+      if finding is :carry_over(turns) { not turns.is_empty() }
+    }
+}
+
+fn tainted_turns(run: [Assay], limits: Limits, drifted: [Finding]) -> List<Size> {
+  proved require drifted.all(finding => finding is :drift(_, _, _))
+  proved require has_the_drifts_of(drifted, run)
+  claim every turn: Size {
+    result.has(turn) == criteria.is_contaminated(run, limits, turn)
+  }
+
+  var tainted = List<Size>()
   for turn in 1..run.size {
+    invariant every other: Size {
+      tainted.has(other) == (other < turn and criteria.is_contaminated(run, limits, other))
+    }
+
+    proof drifts_doubt_their_turns(drifted, run, turn)
+
     (previous, assay) = (run[turn - 1].copper, run[turn])
     if assay.mark(limits) is not :failed or not is_carried_over(assay, previous) { continue }
 
     // Drift is enough to explain a high reference, whatever came before it.
     if assay.content is :reference(_) and drifted.any(drift => drift.doubts(turn)) { continue }
-    found.push(:contamination(turn))
-    if assay.content is :blank { shares.push(Share { part: assay.copper, whole: previous }) }
+    tainted.push(turn)
   }
 
-  // One dirty blank may be an accident. Two show a habit, which also spoils the poor samples that
-  // follow rich ones where no control happened to be.
-  var spoiled = List<Size>()
-  for turn in 1..run.size {
-    if run[turn].expected() is not none { continue }
-    if shares.count(it => it.would_spoil(run[turn].copper, run[turn - 1].copper, limits)) >= 2 {
-      spoiled.push(turn)
-    }
-  }
-
-  if not spoiled.is_empty() { found.push(:carry_over(spoiled)) }
-  found
+  tainted
 }
 
-// How much of the previous bag's grade a blank picked up. Only a blank measures that cleanly.
-data Share { part: Copper, whole: Copper }
+// One dirty blank may be an accident. Two show a habit, which also spoils the poor samples that
+// follow rich ones where no control happened to be.
+fn spoiled_turns(run: [Assay], limits: Limits, tainted: [Size]) -> List<Size> {
+  proved require every turn: Size {
+    tainted.has(turn) == criteria.is_contaminated(run, limits, turn)
+  }
 
-// Whether this share of `previous` is more than two duplicates of the sample could differ by.
-fn Share.would_spoil(self, copper: Copper, previous: Copper, limits: Limits) -> Bool {
+  claim every turn: Size { result.has(turn) == criteria.is_spoiled(run, limits, turn) }
+
+  // Only a blank measures cleanly how much is carried over.
+  blanks = tainted.filter(turn => run[turn].content is :blank)
+  var spoiled = List<Size>()
+  for turn in 1..run.size {
+    invariant every other: Size {
+      spoiled.has(other) == (other < turn and criteria.is_spoiled(run, limits, other))
+    }
+
+    if run[turn].expected() is not none { continue }
+    if two_would_spoil(run, limits, blanks, turn) { spoiled.push(turn) }
+  }
+
+  spoiled
+}
+
+fn two_would_spoil(run: [Assay], limits: Limits, blanks: [Size], turn: Size) -> Bool {
+  claim result == any a in blanks, b in blanks {
+    a < b
+      and criteria.share_spoils(run, limits, a, turn)
+      and criteria.share_spoils(run, limits, b, turn)
+  }
+
+  first = blanks.first_where(blank => would_spoil(run, limits, blank, turn)) else return false
+  blanks.any(blank => blank != first and would_spoil(run, limits, blank, turn))
+}
+
+// Whether the share of the previous bag that the blank picked up would, at this turn, be more than
+// two duplicates of the sample could differ by.
+fn would_spoil(run: [Assay], limits: Limits, blank: Size, turn: Size) -> Bool {
+  claim result == criteria.share_spoils(run, limits, blank, turn)
+
+  (part, whole) = (run[blank].copper, run[blank - 1].copper)
+  (copper, previous) = (run[turn].copper, run[turn - 1].copper)
   tolerance_times_100 = max(limits.blank.units * 100, copper.units * limits.duplicate_percent)
-  previous.units * @part.units * 100 > tolerance_times_100 * @whole.units
+  previous.units * part.units * 100 > tolerance_times_100 * whole.units
 }
 
 // Dust that's left in a mill adds a small share of the previous bag's grade to a much poorer one.
 fn is_carried_over(assay: Assay, previous: Copper) -> Bool {
+  claim result
+    == (criteria.due_ppm(assay) is some(due)
+      and assay.copper.units > due
+      and previous.units >= 2 * assay.copper.units
+      and previous.units >= 10 * (assay.copper.units - due))
+
   expected = assay.expected() else return false
   excess = assay.copper - expected
   excess > 0 and excess * 10 <= previous and assay.copper * 2 <= previous

@@ -70,3 +70,10 @@ test "a reference that drifted isn't also called contaminated, though a blank ma
   expect found("ref=2 a=9 ref=2.2 b=9 blank=0.1 ref=2.2")
     == [:drift(1, 6, :high), :contamination(4)]
 }
+
+test "carry-over goes by the second largest of the blanks' shares, in whatever order they came" {
+  (a, b, c) = each(("0.1", "0.3", "0.9"), ("0.9", "0.1", "0.3"), ("0.3", "0.9", "0.1"))
+  dirty = "ref=2 a=10 blank={a} b=10 blank={b} c=10 blank={c}"
+  expect found("{dirty} d=10 e=2.9999").last() == :carry_over([8])
+  expect found("{dirty} d=10 e=3").last() == :contamination(6)
+}
