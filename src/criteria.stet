@@ -88,3 +88,47 @@ pub spec fn is_spoiled(run: [Assay], limits: Limits, turn: Int) -> Bool {
         and share_spoils(run, limits, second, turn)
     }
 }
+
+// Something checks this bag, and it would have passed with the other's reading.
+pub spec fn fits(assay: Assay, other: Assay, limits: Limits) -> Bool {
+  due_ppm(assay) is not none and not Assay { ..assay, copper: other.copper }.is_wrong(limits)
+}
+
+// Both failed, and each would pass with the other's reading. Two halves of one sample always would.
+pub spec fn are_mirrored(a: Assay, b: Assay, limits: Limits) -> Bool {
+  a.is_wrong(limits)
+    and b.is_wrong(limits)
+    and fits(a, b, limits)
+    and fits(b, a, limits)
+    and not a.is_other_half_of(b)
+}
+
+// `partner` is the first failed bag, in testing order, that mirrors the one at `turn`.
+pub spec fn is_first_mirror(run: [Assay], limits: Limits, turn: Int, partner: Int) -> Bool {
+  0 <= turn < run.size
+    and 0 <= partner < run.size
+    and are_mirrored(run[turn], run[partner], limits)
+    and every earlier in 0..partner { not are_mirrored(run[turn], run[earlier], limits) }
+}
+
+// The bag at `turn` failed, and would pass with the reading of `partner`, which is an unchecked
+// sample next to it by turn or by number.
+pub spec fn is_fitting_neighbor(run: [Assay], limits: Limits, turn: Int, partner: Int) -> Bool {
+  0 <= turn < run.size
+    and 0 <= partner < run.size
+    and run[turn].is_wrong(limits)
+    and due_ppm(run[partner]) is none
+    and (are_adjacent(turn, partner) or are_adjacent(run[turn].bag, run[partner].bag))
+    and fits(run[turn], run[partner], limits)
+}
+
+spec fn are_adjacent(a: Int, b: Int) -> Bool { a + 1 == b or b + 1 == a }
+
+pub spec fn is_partner(run: [Assay], limits: Limits, turn: Int, partner: Int) -> Bool {
+  is_first_mirror(run, limits, turn, partner) or is_fitting_neighbor(run, limits, turn, partner)
+}
+
+pub spec fn is_swap(run: [Assay], limits: Limits, earlier: Int, later: Int) -> Bool {
+  earlier < later
+    and (is_partner(run, limits, earlier, later) or is_partner(run, limits, later, earlier))
+}

@@ -29,6 +29,7 @@ pub fn examine(run: [Assay], limits: Limits) -> List<Finding> {
     == not run.any(assay => is_passing_reference(assay, limits))
   claim has_the_drifts_of(result, run)
   claim has_the_contamination_of(result, run, limits)
+  claim has_the_swaps_of(result, run, limits)
 
   var found = List<Finding>()
 
@@ -230,28 +231,89 @@ fn is_carried_over(assay: Assay, previous: Copper) -> Bool {
 // Pairs each failure with the bags whose labels it may have been swapped with.
 fn swaps(run: [Assay], limits: Limits) -> List<Finding> {
   claim result.all(finding => finding is :swap(_, _))
+  claim has_the_swaps_of(result, run, limits)
 
-  failed = List.filled_by(run.size, turn => turn).filter(turn => run[turn].mark(limits) is :failed)
+  is_failed = run.map(assay => assay.mark(limits) is :failed)
   var pairs = Set<(Size, Size)>()
-  for turn in failed {
-    // Both are held anyway, so one such partner is explanation enough.
-    if failed.first_where(other => mend_each_other(run[turn], run[other], limits)) is some(other) {
-      pairs.add((min(turn, other), max(turn, other)))
+  for turn in 0..run.size {
+    invariant every a: Size, b: Size {
+      pairs.has((a, b))
+        == (a < b
+          and ((a < turn and criteria.is_partner(run, limits, a, b))
+            or (b < turn and criteria.is_partner(run, limits, b, a))))
     }
 
-    // Far from the control, some real sample would often fit by chance. So only its neighbors
-    // count, whether on the bench or in the crate.
-    for other, sample in run {
-      is_neighbor = (other - turn).abs() == 1 or (sample.bag - run[turn].bag).abs() == 1
-      if is_neighbor and sample.expected() is none and run[turn].would_pass_as(sample, limits) {
-        pairs.add((min(turn, other), max(turn, other)))
+    if not is_failed[turn] { continue }
+    spec before = pairs
+    others = partners(run, limits, is_failed, turn)
+    for done, other in others {
+      invariant every a: Size, b: Size {
+        pairs.has((a, b))
+          == (before.has((a, b))
+            or (a < b
+              and ((a == turn and others[..done].has(b)) or (b == turn and others[..done].has(a)))))
       }
+
+      pairs.add((min(turn, other), max(turn, other)))
     }
   }
 
-  pairs.map(((earlier, later)) => :swap(earlier, later))
+  pairs.keys().map(((earlier, later)) => :swap(earlier, later))
+}
+
+pub spec fn has_the_swaps_of(found: [Finding], run: [Assay], limits: Limits) -> Bool {
+  every earlier: Size, later: Size {
+    found.has(:swap(earlier, later)) == criteria.is_swap(run, limits, earlier, later)
+  }
+}
+
+// The turns that the failure at `turn` may have been swapped with.
+fn partners(run: [Assay], limits: Limits, is_failed: [Bool], turn: Size) -> List<Size> {
+  proved require is_failed.size == run.size, turn < run.size, is_failed[turn]
+  proved require every other in 0..run.size { is_failed[other] == run[other].is_wrong(limits) }
+  claim every other: Size {
+    result.has(other) == criteria.is_partner(run, limits, turn, other)
+  }
+
+  claim not result.has(turn)
+
+  var found = List<Size>()
+
+  // Both are held anyway, so one such partner is explanation enough.
+  for other, assay in run {
+    invariant found.is_empty()
+    invariant every earlier in 0..other {
+      not criteria.are_mirrored(run[turn], run[earlier], limits)
+    }
+
+    if is_failed[other] and mend_each_other(run[turn], assay, limits) {
+      found.push(other)
+      break
+    }
+  }
+
+  // Far from the control, some real sample would often fit by chance. So only its neighbors
+  // count, whether on the bench or in the crate.
+  for other, sample in run {
+    invariant every it: Size {
+      found.has(it)
+        == (criteria.is_first_mirror(run, limits, turn, it)
+          or (it < other and criteria.is_fitting_neighbor(run, limits, turn, it)))
+    }
+
+    is_neighbor = (other - turn).abs() == 1 or (sample.bag - run[turn].bag).abs() == 1
+    if is_neighbor and sample.expected() is none and run[turn].would_pass_as(sample, limits) {
+      found.push(other)
+    }
+  }
+
+  found
 }
 
 fn mend_each_other(a: Assay, b: Assay, limits: Limits) -> Bool {
+  claim if a.is_wrong(limits) and b.is_wrong(limits) {
+    result == criteria.are_mirrored(a, b, limits)
+  }
+
   a.would_pass_as(b, limits) and b.would_pass_as(a, limits) and not a.is_twin_of(b)
 }

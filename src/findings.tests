@@ -77,3 +77,7 @@ test "carry-over goes by the second largest of the blanks' shares, in whatever o
   expect found("{dirty} d=10 e=2.9999").last() == :carry_over([8])
   expect found("{dirty} d=10 e=3").last() == :contamination(6)
 }
+
+test "each failed bag is paired with only the first failed bag that fits it" {
+  expect found("blank=2 ref=0 ref=2 blank=2 ref=0") == [:swap(0, 1), :swap(1, 3), :swap(0, 4)]
+}
