@@ -132,3 +132,21 @@ pub spec fn is_swap(run: [Assay], limits: Limits, earlier: Int, later: Int) -> B
   earlier < later
     and (is_partner(run, limits, earlier, later) or is_partner(run, limits, later, earlier))
 }
+
+pub spec fn has_sound_reference(run: [Assay], limits: Limits) -> Bool {
+  any assay in run {
+    assay.content is :reference(_) and not assay.is_wrong(limits)
+  }
+}
+
+// Some finding is due that doubts this turn.
+pub spec fn is_in_doubt(run: [Assay], limits: Limits, turn: Int) -> Bool {
+  opaque
+  not has_sound_reference(run, limits)
+    or is_in_drift(run, turn)
+    or is_contaminated(run, limits, turn)
+    or is_spoiled(run, limits, turn)
+    or any other: Size {
+      is_swap(run, limits, turn, other) or is_swap(run, limits, other, turn)
+    }
+}

@@ -25,11 +25,7 @@ pub fn Finding.doubts(self, turn: Int) -> Bool {
 }
 
 pub fn examine(run: [Assay], limits: Limits) -> List<Finding> {
-  claim result.has(:no_reference_passed)
-    == not run.any(assay => is_passing_reference(assay, limits))
-  claim has_the_drifts_of(result, run)
-  claim has_the_contamination_of(result, run, limits)
-  claim has_the_swaps_of(result, run, limits)
+  claim are_due(result, run, limits)
 
   var found = List<Finding>()
 
@@ -37,6 +33,50 @@ pub fn examine(run: [Assay], limits: Limits) -> List<Finding> {
   if not run.any(assay => is_passing_reference(assay, limits)) { found.push(:no_reference_passed) }
   drifted = drifts(run)
   found + drifted + contaminations(run, limits, drifted) + swaps(run, limits)
+}
+
+// These are all the findings that the run calls for, and no others.
+pub spec fn are_due(found: [Finding], run: [Assay], limits: Limits) -> Bool {
+  found.has(:no_reference_passed) != criteria.has_sound_reference(run, limits)
+    and has_the_drifts_of(found, run)
+    and has_the_contamination_of(found, run, limits)
+    and has_the_swaps_of(found, run, limits)
+}
+
+// The findings doubt just the turns that README.md says they do.
+pub proof fn doubts_are_due(found: [Finding], run: [Assay], limits: Limits, turn: Size) {
+  require are_due(found, run, limits)
+  claim found.any(finding => finding.doubts(turn)) == criteria.is_in_doubt(run, limits, turn)
+
+  if found.first_where(finding => finding.doubts(turn)) is some(finding) {
+    prove found.has(finding)
+    match finding {
+      :no_reference_passed => { prove not criteria.has_sound_reference(run, limits) }
+      :drift(start, end, side) => {
+        prove start <= turn < end and criteria.is_drift(run, start, end, side)
+        prove criteria.is_in_drift(run, turn)
+      }
+      :contamination(_) => { prove criteria.is_contaminated(run, limits, turn) }
+      :carry_over(_) => { prove criteria.is_spoiled(run, limits, turn) }
+      :swap(earlier, later) => { prove criteria.is_swap(run, limits, earlier, later) }
+    }
+
+    prove criteria.is_in_doubt(run, limits, turn)
+  } else {
+    prove not found.has(:no_reference_passed)
+    prove every start: Size, end: Size, side: Side {
+      if start <= turn < end { not found.has(:drift(start, end, side)) }
+    }
+
+    prove not criteria.is_in_drift(run, turn)
+    prove not found.has(:contamination(turn))
+    prove not criteria.is_spoiled(run, limits, turn)
+    prove every other: Size {
+      not found.has(:swap(turn, other)) and not found.has(:swap(other, turn))
+    }
+
+    prove not criteria.is_in_doubt(run, limits, turn)
+  }
 }
 
 fn is_passing_reference(assay: Assay, limits: Limits) -> Bool {

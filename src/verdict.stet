@@ -1,6 +1,7 @@
 // Decides which turns of a run can be trusted.
 import ./controls { Assay, Limits }
-import ./findings { Finding }
+import ./criteria { is_in_doubt }
+import ./findings { Finding, Side }
 import ./grades { Copper }
 import ./holds { Mark }
 
@@ -8,46 +9,43 @@ import ./holds { Mark }
 pub data Verdict { marks: List<Mark>, held: List<Bool>, findings: List<Finding> }
 
 pub fn judge(run: [Assay], limits: Limits) -> Verdict {
-  claim result.held.size == run.size
+  claim result.is_fair(run, limits)
+  claim findings.are_due(result.findings, run, limits)
+  claim result.marks == run.map(assay => assay.mark(limits))
 
-  // A failed control holds everything back to the passing controls on either side.
-  claim every failed in 0..run.size, turn in 0..run.size {
-    if run[failed].is_wrong(limits) and not result.held[turn] {
-      any between in 0..run.size {
-        is_between(between, turn, failed) and run[between].is_passing_control(limits)
-      }
-    }
-  }
-
-  // Nothing is released that a finding doubts, or unless some reference was read right.
-  claim every turn in 0..run.size {
-    if not result.held[turn] {
-      not is_doubted(result.findings, turn)
-        and run.any(assay => assay.content is :reference(_) and not assay.is_wrong(limits))
-    }
-  }
-
-  // Nothing is held without cause: a failure or a doubt, with no trusted control in the way.
-  claim every turn in 0..run.size {
-    if result.held[turn] {
-      any cause in 0..run.size {
-        (run[cause].is_wrong(limits) or is_doubted(result.findings, cause))
-          and every between in 0..run.size {
-            if is_between(between, turn, cause) and run[between].is_passing_control(limits) {
-              is_doubted(result.findings, between)
-            }
-          }
-      }
-    }
+  // A laboratory that does good work has nothing held.
+  claim if is_good_work(run, limits) { result.held.all(is_held => not is_held) } by {
+    good_work_is_not_doubted(run, limits)
   }
 
   marks = run.map(assay => assay.mark(limits))
   found = findings.examine(run, limits)
+  prove every turn in 0..run.size {
+    found.any(finding => finding.doubts(turn)) == is_in_doubt(run, limits, turn)
+  } by {
+    findings.doubts_are_due(found, run, limits, turn)
+  }
+
   with_doubts: List<Mark> = List.filled_by(run.size, turn => {
     if found.any(finding => finding.doubts(turn)) { :failed } else { marks[turn] }
   })
 
+  prove every turn in 0..run.size {
+    (with_doubts[turn] is :failed) == (run[turn].is_wrong(limits) or is_in_doubt(run, limits, turn))
+      and (with_doubts[turn] is :passed)
+        == (run[turn].is_passing_control(limits) and not is_in_doubt(run, limits, turn))
+  }
+
   held = List.filled_by(run.size, turn => holds.is_held(with_doubts, turn))
+  prove every turn in 0..run.size { held[turn] == is_reached(run, limits, turn) }
+  prove every turn in 0..run.size {
+    if is_in_doubt(run, limits, turn) { held[turn] }
+  }
+
+  prove every turn in 0..run.size {
+    is_in_doubt(run, limits, turn) or criteria.has_sound_reference(run, limits)
+  }
+
   Verdict { marks, held, findings: found }
 }
 
@@ -69,8 +67,79 @@ pub fn Verdict.released(self, run: [Assay]) -> Map<Int, Copper> {
   released
 }
 
+// The hold rule. It reads only the run, so no finding can excuse a hold by being reported.
+pub spec fn Verdict.is_fair(self, run: [Assay], limits: Limits) -> Bool {
+  @held.size == run.size
+    and holds_every_failure(@held, run, limits)
+    and holds_every_doubt(@held, run, limits)
+    and holds_only_with_cause(@held, run, limits)
+}
+
+// A failed control holds everything back to the passing controls on either side.
+spec fn holds_every_failure(held: [Bool], run: [Assay], limits: Limits) -> Bool {
+  every failed in 0..run.size, turn in 0..run.size {
+    if run[failed].is_wrong(limits) and held.get(turn) != true {
+      any between in 0..run.size {
+        is_between(between, turn, failed) and run[between].is_passing_control(limits)
+      }
+    }
+  }
+}
+
+// So does a bag that's in doubt, and a passing control that's in doubt doesn't end a hold. Nothing
+// is released unless some reference was read right.
+spec fn holds_every_doubt(held: [Bool], run: [Assay], limits: Limits) -> Bool {
+  every turn in 0..run.size {
+    if held.get(turn) != true {
+      not is_in_doubt(run, limits, turn)
+        and criteria.has_sound_reference(run, limits)
+        and not is_reached(run, limits, turn)
+    }
+  }
+}
+
+// Nothing is held without cause.
+spec fn holds_only_with_cause(held: [Bool], run: [Assay], limits: Limits) -> Bool {
+  every turn in 0..run.size {
+    if held.get(turn) == true { is_reached(run, limits, turn) }
+  }
+}
+
+// There's a failure or a doubt, with no trusted control between it and this turn.
+spec fn is_reached(run: [Assay], limits: Limits, turn: Int) -> Bool {
+  any cause in 0..run.size {
+    (run[cause].is_wrong(limits) or is_in_doubt(run, limits, cause))
+      and every between in 0..run.size {
+        if is_between(between, turn, cause) and run[between].is_passing_control(limits) {
+          is_in_doubt(run, limits, between)
+        }
+      }
+  }
+}
+
 spec fn is_between(turn: Int, a: Int, b: Int) -> Bool { a <= turn <= b or b <= turn <= a }
 
-spec fn is_doubted(found: [Finding], turn: Int) -> Bool {
-  any finding in found { finding.doubts(turn) }
+// No check failed, and there are references, all within one deviation of their grades.
+spec fn is_good_work(run: [Assay], limits: Limits) -> Bool {
+  run.any(assay => assay.content is :reference(_)) and every assay in run {
+    not assay.is_wrong(limits)
+      and not criteria.is_out(assay, :high, 1)
+      and not criteria.is_out(assay, :low, 1)
+  }
+}
+
+proof fn good_work_is_not_doubted(run: [Assay], limits: Limits) {
+  claim if is_good_work(run, limits) {
+    every turn in 0..run.size { not is_in_doubt(run, limits, turn) }
+  }
+
+  if not is_good_work(run, limits) { return }
+  prove every start: Size, end: Size, side: Side {
+    not criteria.is_drift(run, start, end, side)
+  } by {
+    if criteria.is_streak(run, start, end, side) {
+      prove every assay in run[start..end] { assay.content is not :reference(_) }
+      prove run[start..end].filter(assay => assay.content is :reference(_)).size == 0
+    }
+  }
 }
