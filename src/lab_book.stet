@@ -48,9 +48,32 @@ pub data BagReading is Json { bag: Bag, copper: Copper }
 
 // Adds to the end of the shipment's testing order, for the laboratory that's making the change.
 pub fn LabBook.add_readings(edit self, tx: Tx, number: Int, readings: [BagReading]) {
+  claim succeeds == (old self).may_add(tx.user_id, number, readings)
+  claim if succeeds {
+    every index, given in readings {
+      @readings.row((number, given.bag)) is some(saved)
+        and saved.copper == given.copper
+        and saved.turn == (old @readings).count_in(:under(number)) + index
+    }
+  }
+
   shipment = @own_shipment(tx.user_id, number)
   check_open(shipment)
   for index, reading in readings {
+    invariant @readings.count_in(:under(number)) == (old @readings).count_in(:under(number)) + index
+    invariant every earlier in 0..index {
+      @readings.row((number, readings[earlier].bag)) is some(saved)
+        and saved.copper == readings[earlier].copper
+        and saved.turn == (old @readings).count_in(:under(number)) + earlier
+    }
+
+    invariant every bag: Int {
+      (@readings.row((number, bag)) is not none)
+        == ((old @readings).row((number, bag)) is not none
+          or any earlier in 0..index { readings[earlier].bag == bag })
+    }
+
+    invariant every at in 0..index { (old self).is_unread(shipment, number, readings, at) }
     invariant every key: (Int, Int) {
       if (old @readings).row(key) is some(earlier) { @readings.row(key) == earlier }
     }
@@ -69,6 +92,27 @@ pub fn LabBook.add_readings(edit self, tx: Tx, number: Int, readings: [BagReadin
   }
 }
 
+// The shipment is this laboratory's and is open, and each reading is the first for one of its bags.
+spec fn LabBook.may_add(self, laboratory: Str, number: Int, readings: [BagReading]) -> Bool {
+  @shipments.row(number) is some(shipment)
+    and shipment.laboratory == laboratory
+    and shipment.closed_at is none
+    and every at in 0..readings.size { @is_unread(shipment, number, readings, at) }
+}
+
+spec fn LabBook.is_unread(
+  self,
+  shipment: Shipment,
+  number: Int,
+  readings: [BagReading],
+  at: Int,
+) -> Bool {
+  readings.get(at) is some(reading)
+    and reading.bag <= shipment.bag_count
+    and @readings.row((number, reading.bag)) is none
+    and every earlier in 0..at { readings[earlier].bag != reading.bag }
+}
+
 fn check_open(shipment: Shipment) {
   if shipment.closed_at is not none {
     fail error.conflict("the shipment is closed", code: "closed")
@@ -80,9 +124,32 @@ fn about_bag(index: Int, take refusal: error.Error) -> error.Error {
 }
 
 fn LabBook.in_testing_order(self, number: Int) -> List<BagReading> {
-  rows = @readings.all().under(number).to_list().sorted_by(((_, reading)) => reading.turn)
+  claim @is_testing_order(number, result)
+
+  var rows = @readings.all().under(number).to_list()
+  rows.sort_by(((_, reading)) => reading.turn)
+
+  // A verdict refers to a reading by its turn.
+  if any turn in 0..rows.size { rows[turn].1.turn != turn } { panic("turns count up from 0") }
   rows.map((((_, bag), reading)) => BagReading { bag: Bag(bag), copper: reading.copper })
 }
+
+// The list has each of the shipment's readings at its turn, and nothing else.
+pub spec fn LabBook.is_testing_order(self, number: Int, listed: [BagReading]) -> Bool {
+  (every turn, it in listed {
+    @reading_of(number, it.bag) is some(saved) and saved.turn == turn and saved.copper == it.copper
+  })
+    and every bag: Int {
+      if @reading_of(number, bag) is some(saved) { listed.get(saved.turn)?.bag == bag }
+    }
+}
+
+// Only proofs can use these two.
+pub spec fn LabBook.reading_of(self, number: Int, bag: Int) -> Reading? {
+  @readings.row((number, bag))
+}
+
+pub spec fn LabBook.shipment_at(self, number: Int) -> Shipment? { @shipments.row(number) }
 
 pub fn LabBook.own_readings(self, laboratory: Str, number: Int) -> List<BagReading> {
   _ = @own_shipment(laboratory, number)
@@ -104,6 +171,7 @@ pub fn LabBook.close(edit self, tx: Tx, number: Int, allows_unread: Bool) {
 // This and the next function are the mine's only ways to the readings.
 pub fn LabBook.unsealed_readings(self, number: Int) -> List<BagReading> {
   claim succeeds == (@shipments.row(number) is some(shipment) and shipment.closed_at is not none)
+  claim if succeeds { @is_testing_order(number, result) }
 
   if @shipment(number).closed_at is none {
     fail error.conflict("the readings are sealed until the shipment is closed", code: "sealed")
@@ -113,11 +181,12 @@ pub fn LabBook.unsealed_readings(self, number: Int) -> List<BagReading> {
 }
 
 // Returns none if the shipment is still open, or the bag wasn't read.
-pub fn LabBook.unsealed_reading(self, number: Int, bag: Bag) -> Copper? {
-  claim if result is not none { @shipments.row(number)?.closed_at is not none }
+pub fn LabBook.unsealed_reading(self, number: Int, bag: Bag) -> Reading? {
+  claim result
+    == if @shipments.row(number)?.closed_at is none { none } else { @reading_of(number, bag) }
 
   if @shipments.get(number)?.closed_at is none { return none }
-  @readings.get((number, bag))?.copper
+  @readings.get((number, bag))
 }
 
 pub type Status = testing | reported | closed

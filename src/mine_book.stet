@@ -212,7 +212,7 @@ pub fn MineBook.accepts_true_readings(self, before: MineBook, lab: LabBook) -> B
     some(Sample { standing: :accepted(copper), trips }) = now else return true
     trips.last() is some(trip)
       and @sample_in(trip) == name
-      and lab.unsealed_reading(trip.shipment, trip.bag) == copper
+      and lab.unsealed_reading(trip.shipment, trip.bag)?.copper == copper
   })
 }
 

@@ -155,7 +155,7 @@ pub fn sample_reply(name: Str, sample: Sample, lab: LabBook) -> SampleReply {
   history = sample.trips.map(trip => TripReply {
     shipment: trip.shipment,
     bag: trip.bag,
-    copper: lab.unsealed_reading(trip.shipment, trip.bag),
+    copper: lab.unsealed_reading(trip.shipment, trip.bag)?.copper,
   })
 
   copper: Copper? = if sample.standing is :accepted(accepted) { accepted } else { none }
