@@ -20,17 +20,8 @@ pub data Assay { bag: Bag, content: Content, copper: Copper, twin: Copper? = non
 // Takes what's in each bag, from bag 1 on, and the readings in testing order.
 pub fn unmask(contents: [Content], readings: [(Bag, Copper)]) -> List<Assay> {
   claim result.size == readings.size
-  claim every turn, assay in result {
-    (assay.bag, assay.copper) == readings[turn] and contents.get(assay.bag - 1) == assay.content
-  }
-
-  // A twin is the reading of the sample's other half, and there's none unless that was read.
-  claim every assay in result {
-    match assay.twin {
-      some(twin) => any other in result { assay.is_other_half_of(other) and other.copper == twin }
-      none => every other in result { not assay.is_other_half_of(other) }
-    }
-  }
+  claim every turn, assay in result { (assay.bag, assay.copper) == readings[turn] }
+  claim is_unmasked(result, contents)
 
   var originals = Map<Text, Copper>(), duplicates = Map<Text, Copper>()
   for done, (bag, copper) in readings {
@@ -75,6 +66,17 @@ pub fn unmask(contents: [Content], readings: [(Bag, Copper)]) -> List<Assay> {
       :blank | :reference(_) => none
     },
   })
+}
+
+// Each reading has its own bag's content. A twin is the reading of the sample's other half, and
+// there's none unless that was read.
+pub spec fn is_unmasked(run: [Assay], contents: [Content]) -> Bool {
+  every assay in run {
+    contents.get(assay.bag - 1) == assay.content and match assay.twin {
+      some(twin) => any other in run { assay.is_other_half_of(other) and other.copper == twin }
+      none => every other in run { not assay.is_other_half_of(other) }
+    }
+  }
 }
 
 pub spec fn Assay.is_other_half_of(self, other: Assay) -> Bool {

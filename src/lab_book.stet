@@ -37,6 +37,10 @@ pub fn LabBook.add_shipment(edit self, tx: Tx, laboratory: Str, bag_count: Size)
 
 pub fn LabBook.shipment(self, number: Int) -> Shipment { error.found(@shipments.get(number)) }
 
+pub fn LabBook.is_open(self, number: Int) -> Bool {
+  @shipments.get(number) is some(shipment) and shipment.closed_at is none
+}
+
 // Another laboratory's shipment gets 404, as if it didn't exist.
 fn LabBook.own_shipment(self, laboratory: Str, number: Int) -> Shipment {
   shipment = @shipment(number)
@@ -231,6 +235,18 @@ pub fn LabBook.only_closes_shipments(self, before: LabBook) -> Bool {
     (some(_), none) => false
     (some(earlier), some(later)) => earlier == Shipment { ..later, closed_at: none }
   })
+}
+
+// Whether `rule` is true of each shipment that was just sent or closed.
+pub inline fn LabBook.all_changed_shipments(
+  self,
+  before: LabBook,
+  rule: fn(Int, Shipment) -> Bool,
+) -> Bool {
+  @shipments.all_changes(
+    before.shipments,
+    (number, _, now) => now is some(shipment) and rule(number, shipment),
+  )
 }
 
 pub fn LabBook.keeps_readings(self, before: LabBook) -> Bool {

@@ -6,8 +6,9 @@ const reading = Reading { turn: 0, copper: 1, received_at: Moment.epoch() }
 const open = Shipment { laboratory: "lab", bag_count: 5, sent_at: Moment.epoch() }
 const closed = Shipment { ..open, closed_at: Moment.epoch() }
 
-// The edit starts with shipment 1 open and its first bag read, and with shipment 2 closed.
-fn is_allowed(user_id: Str, make_edit: fn(edit LabBook)) -> Bool {
+// The edit starts with shipment 1 open and its first bag read, and with shipment 2 closed. Returns
+// the name of the first rule that it breaks, or "". mine_book.tests has a closing that's allowed.
+fn broken_by(user_id: Str, make_edit: fn(edit LabBook)) -> Text {
   var before = LabBook {}
   before.shipments.put(1, open)
   before.shipments.put(2, closed)
@@ -15,25 +16,29 @@ fn is_allowed(user_id: Str, make_edit: fn(edit LabBook)) -> Bool {
   var after = copy before, tx = saved_state.fake_tx(user_id, Moment.epoch())
   make_edit(edit after)
   saved_state.run_rules(State { lab: before }, State { lab: after }, edit tx)
-  tx.broken_rule is none
+  tx.broken_rule?.text() else ""
 }
 
 test "a shipment changes only by being closed, once" {
-  expect is_allowed("erin", book => book.shipments.put(1, closed))
-  expect not is_allowed("erin", book => book.shipments.put(1, Shipment { ..closed, bag_count: 4 }))
-  expect not is_allowed("erin", book => book.shipments.put(2, open))
-  expect not is_allowed("erin", book => book.shipments.remove(2))
+  rule = "a shipment changes only by being closed, once"
+  expect broken_by("erin", book => book.shipments.put(1, Shipment { ..closed, bag_count: 4 }))
+    == rule
+  expect broken_by("erin", book => book.shipments.put(2, open)) == rule
+  expect broken_by("erin", book => book.shipments.remove(2)) == rule
 }
 
 test "a reading is never changed or erased" {
-  expect not is_allowed("lab", book => book.readings.put((1, 1), Reading { ..reading, copper: 2 }))
-  expect not is_allowed("lab", book => book.readings.remove((1, 1)))
+  rule = "a reading is never changed or erased"
+  expect broken_by("lab", book => book.readings.put((1, 1), Reading { ..reading, copper: 2 }))
+    == rule
+  expect broken_by("lab", book => book.readings.remove((1, 1))) == rule
 }
 
 test "only the laboratory that was sent a bag can read it, while it's open" {
-  expect is_allowed("lab", book => book.readings.put((1, 5), reading))
-  expect not is_allowed("erin", book => book.readings.put((1, 5), reading))
+  rule = "only the laboratory that was sent a bag can read it, while it's open"
+  expect broken_by("lab", book => book.readings.put((1, 5), reading)) == ""
+  expect broken_by("erin", book => book.readings.put((1, 5), reading)) == rule
   for key in [(1, 0), (1, 6), (2, 1), (3, 1)] {
-    expect not is_allowed("lab", book => book.readings.put(key, reading))
+    expect broken_by("lab", book => book.readings.put(key, reading)) == rule
   }
 }

@@ -79,13 +79,39 @@ pub fn MineBook.send(edit self, _by: Engineer, edit lab: LabBook, tx: Tx, order:
 
   contents = mixing.mix(order.samples, references)
   shipment = lab.add_shipment(tx, order.laboratory, contents.size)
+  @dispatch_all(order.samples, shipment, contents)
+  plan = Plan { contents, limits: order.limits }
+  spec saved = plan
+  @plans.insert(shipment, plan)
+  prove @is_accounted_for(shipment, saved, lab)
+  shipment
+}
+
+fn MineBook.dispatch_all(edit self, names: [Name], shipment: Int, contents: [Content]) {
+  proved require every name: Name { contents.count_of(:sample(name)) == names.count_of(name) }
+  claim @only_sends(old self, shipment, contents)
+  claim if succeeds {
+    every index, content in contents {
+      if content is :sample(name) { @stands(name, :at_laboratory, shipment, index + 1) }
+    }
+  }
+
   var bags = Map<Text, Bag>()
   for index, content in contents {
+    invariant every name, bag in bags { holds_sample(contents, bag, name) }
+
     if content is :sample(name) { bags[name] = index + 1 }
   }
 
-  for index, name in order.samples {
-    invariant @builds_on(old self)
+  for index, name in names {
+    invariant @only_sends(old self, shipment, contents)
+    invariant every other, bag in bags { holds_sample(contents, bag, other) }
+    invariant every other: Name {
+      names[..index].count_of(other) == 0
+        or (names[..index].count_of(other) == 1
+          and not bags.has(other)
+          and @is_sent(other, shipment, contents))
+    }
 
     // Each sample has a bag, so it's only missing if an earlier one of that name took it.
     field = "samples[{index}]"
@@ -93,8 +119,17 @@ pub fn MineBook.send(edit self, _by: Engineer, edit lab: LabBook, tx: Tx, order:
     @dispatch(name, Trip { shipment, bag }) catch e { fail error.with_field(e, field) }
   }
 
-  @plans.insert(shipment, Plan { contents, limits: order.limits })
-  shipment
+  prove every index, content in contents {
+    if content is :sample(name) { @stands(name, :at_laboratory, shipment, index + 1) }
+  } by {
+    if content is :sample(name) {
+      prove contents.count_of(:sample(name)) >= 1
+      prove names.count_of(name) == 1 and @is_sent(name, shipment, contents)
+      if @samples.row(name)?.trips.last() is some(trip) {
+        only_one_place(contents, index, trip.bag - 1)
+      }
+    }
+  }
 }
 
 fn MineBook.dispatch(edit self, name: Name, trip: Trip) {
@@ -128,15 +163,48 @@ pub fn MineBook.close(
 ) {
   lab.close(tx, shipment, allows_unread)
   plan = @plan(by, shipment)
+  if plan.contents.size != lab.shipment(shipment).bag_count { panic("a plan has every bag") }
   run = unmasked_run(plan, lab, shipment)
   judged = verdict.judge(run, plan.limits)
   released = judged.released(run)
-  for index, content in plan.contents {
-    invariant @builds_on(old self)
+  @settle(shipment, plan.contents, released)
+  spec held = judged.held
+  @verdicts.insert(shipment, judged)
+  prove every bag: Bag {
+    outcome(released, bag) == @standing_after(Trip { shipment, bag }, lab)
+  } by {
+    if lab.reading_of(shipment, bag) is some(reading) {
+      prove reading.turn < run.size
+        and run[reading.turn].bag == bag
+        and run[reading.turn].copper == reading.copper
+      prove every turn in 0..run.size {
+        if run[turn].bag == bag { turn == reading.turn }
+      }
+
+      prove released.get(bag) == if held[reading.turn] { none } else { some(reading.copper) }
+    } else {
+      prove not released.has(bag)
+    }
+  }
+
+  prove @is_accounted_for(shipment, plan, lab)
+}
+
+fn MineBook.settle(edit self, shipment: Int, contents: [Content], released: Map<Int, Copper>) {
+  claim @only_settles(old self, shipment, contents, released)
+  claim @has_settled(shipment, contents, released, contents.size)
+
+  for index, content in contents {
+    invariant @only_settles(old self, shipment, contents, released)
+    invariant @has_settled(shipment, contents, released, index)
 
     :sample(name) = content else continue
     var sample = @samples.get(name) else panic("sending saves each sample")
-    if sample.standing is not :at_laboratory { panic("a sample is in one open shipment at most") }
+    if sample.standing is not :at_laboratory
+        or sample.trips.last() != Trip { shipment, bag: index + 1 } {
+      panic("a sample is in one open shipment at most")
+    }
+
     sample.standing = match released.get(index + 1) {
       some(copper) => :accepted(copper)
       none => :repeat_ordered
@@ -144,12 +212,25 @@ pub fn MineBook.close(
 
     @samples.put(name, sample)
   }
-
-  @verdicts.insert(shipment, judged)
 }
 
 fn unmasked_run(plan: Plan, lab: LabBook, shipment: Int) -> List<Assay> {
+  claim if succeeds { is_run_of(result, plan, lab, shipment) }
+
   controls.unmask(plan.contents, lab.unsealed_readings(shipment).map(it => (it.bag, it.copper)))
+}
+
+// The run has each of the laboratory's readings at its turn, with what was in its bag.
+spec fn is_run_of(run: [Assay], plan: Plan, lab: LabBook, shipment: Int) -> Bool {
+  controls.is_unmasked(run, plan.contents)
+    and (every turn, assay in run {
+      lab.reading_of(shipment, assay.bag) is some(saved)
+        and saved.turn == turn
+        and saved.copper == assay.copper
+    })
+    and every bag: Int {
+      if lab.reading_of(shipment, bag) is some(saved) { run.get(saved.turn)?.bag == bag }
+    }
 }
 
 // A closed shipment, with everything in the open.
@@ -173,16 +254,85 @@ pub fn MineBook.list_samples(
   paging.listing(rows.page(wanted.from, wanted.limit, (name, sample) => (name, sample)))
 }
 
-// Each sample still has its earlier trips, and one that was accepted hasn't changed at all.
-spec fn MineBook.builds_on(self, before: MineBook) -> Bool {
+spec fn holds_sample(contents: [Content], bag: Int, name: Str) -> Bool {
+  contents.get(bag - 1) is some(:sample(it)) and it == name
+}
+
+// The sample has that standing, and its latest trip was in that bag.
+spec fn MineBook.stands(self, name: Str, standing: Standing, shipment: Int, bag: Int) -> Bool {
+  @samples.row(name) is some(sample)
+    and sample.standing == standing
+    and sample.trips.last() is some(trip)
+    and trip.shipment == shipment
+    and trip.bag == bag
+}
+
+spec fn MineBook.is_sent(self, name: Str, shipment: Int, contents: [Content]) -> Bool {
+  @samples.row(name)?.trips.last() is some(trip)
+    and holds_sample(contents, trip.bag, name)
+    and @stands(name, :at_laboratory, shipment, trip.bag)
+}
+
+// All that changed is that some samples, which were new or due a repeat, joined this shipment.
+spec fn MineBook.only_sends(self, before: MineBook, shipment: Int, contents: [Content]) -> Bool {
   every name: Text {
-    if before.samples.row(name) is some(earlier) {
-      @samples.row(name) is some(later)
-        and later.trips.size >= earlier.trips.size
-        and later.trips[..earlier.trips.size] == earlier.trips
-        and (earlier.standing is not :accepted(_) or later == earlier)
+    @samples.row(name) == before.samples.row(name)
+      or (@is_sent(name, shipment, contents) and match before.samples.row(name) {
+        none => true
+        some(earlier) => earlier.standing is :repeat_ordered
+          and @samples.row(name) is some(later)
+          and later.trips.size >= earlier.trips.size
+          and later.trips[..earlier.trips.size] == earlier.trips
+      })
+  }
+}
+
+spec fn outcome(released: Map<Int, Copper>, bag: Int) -> Standing {
+  if released.get(bag) is some(copper) { :accepted(copper) } else { :repeat_ordered }
+}
+
+// All that changed is that some samples, which were out in this shipment, got their bags' outcomes.
+spec fn MineBook.only_settles(
+  self,
+  before: MineBook,
+  shipment: Int,
+  contents: [Content],
+  released: Map<Int, Copper>,
+) -> Bool {
+  every name: Text {
+    @samples.row(name) == before.samples.row(name)
+      or (before.is_sent(name, shipment, contents)
+        and @samples.row(name) is some(later)
+        and later.trips == before.samples.row(name)?.trips
+        and later.trips.last() is some(trip)
+        and later.standing == outcome(released, trip.bag))
+  }
+}
+
+// Each sample in the first `count` bags has its bag's outcome.
+spec fn MineBook.has_settled(
+  self,
+  shipment: Int,
+  contents: [Content],
+  released: Map<Int, Copper>,
+  count: Int,
+) -> Bool {
+  every index in 0..count {
+    if contents.get(index) is some(:sample(name)) {
+      @stands(name, outcome(released, index + 1), shipment, index + 1)
     }
   }
+}
+
+proof fn only_one_place(contents: [Content], a: Int, b: Int) {
+  require 0 <= a < contents.size, 0 <= b < contents.size
+  claim if contents[a] == contents[b] and contents.count_of(contents[a]) == 1 { a == b }
+
+  last = max(a, b)
+  prove contents == contents[..last] + contents[last..]
+  count_of_concat(contents[..last], contents[last..], contents[a])
+  prove contents[last..].count_of(contents[last]) >= 1
+  prove a == b or contents[..last].count_of(contents[min(a, b)]) >= 1
 }
 
 // The rest are for `State.rules`, and compare the book with what it was before a change.
@@ -207,16 +357,69 @@ pub fn MineBook.keeps_accepted(self, before: MineBook) -> Bool {
   @samples.all_old_rows(before.samples, sample => sample.standing is not :accepted(_))
 }
 
-pub fn MineBook.accepts_true_readings(self, before: MineBook, lab: LabBook) -> Bool {
-  @samples.all_changes(before.samples, (name, _, now) => {
-    some(Sample { standing: :accepted(copper), trips }) = now else return true
-    trips.last() is some(trip)
-      and @sample_in(trip) == name
-      and lab.unsealed_reading(trip.shipment, trip.bag)?.copper == copper
+pub fn MineBook.sends_only_due_samples(self, before: MineBook) -> Bool {
+  @samples.all_changes(before.samples, (_, was, now) => {
+    earlier = was else return true
+    earlier.standing is :repeat_ordered or now?.trips == earlier.trips
   })
 }
 
-fn MineBook.sample_in(self, trip: Trip) -> Text? {
-  content = try @plans.read(trip.shipment, plan => plan.contents[trip.bag - 1])
-  if content is :sample(name) { name } else { none }
+pub fn MineBook.judges_on_closing(
+  self,
+  before: MineBook,
+  lab: LabBook,
+  lab_before: LabBook,
+) -> Bool {
+  @verdicts.all_changes(
+    before.verdicts,
+    (number, _, _) => lab_before.is_open(number) and not lab.is_open(number),
+  )
+}
+
+pub fn MineBook.follows_verdicts(self, before: MineBook, lab: LabBook) -> Bool {
+  @samples.all_changes(before.samples, (name, _, now) => {
+    now is some(sample)
+      and sample.trips.last() is some(trip)
+      and @has_in_bag(trip, name)
+      and sample.standing == @standing_after(trip, lab)
+  })
+}
+
+// The rule above sees only the samples that changed. This one finds any that were left behind.
+pub fn MineBook.accounts_for_shipments(self, lab: LabBook, lab_before: LabBook) -> Bool {
+  lab.all_changed_shipments(lab_before, (number, shipment) => {
+    @plans.get(number) is some(plan)
+      and plan.contents.size == shipment.bag_count
+      and (shipment.closed_at is none or @verdicts.has(number))
+      and @is_accounted_for(number, plan, lab)
+  })
+}
+
+fn MineBook.is_accounted_for(self, shipment: Int, plan: Plan, lab: LabBook) -> Bool {
+  every index in 0..plan.contents.size {
+    plan.contents[index] is not :sample(name)
+      or @is_up_to_date(name, Trip { shipment, bag: index + 1 }, lab)
+  }
+}
+
+fn MineBook.is_up_to_date(self, name: Str, trip: Trip, lab: LabBook) -> Bool {
+  @samples.get(name) is some(sample)
+    and sample.trips.last() == trip
+    and sample.standing == @standing_after(trip, lab)
+}
+
+fn MineBook.has_in_bag(self, trip: Trip, name: Str) -> Bool {
+  @plans.read(
+    trip.shipment,
+    plan => plan.contents.get(trip.bag - 1) is some(:sample(it)) and it == name,
+  ) == true
+}
+
+// Where a sample should stand if this was its latest trip. It goes by the saved reading and the
+// saved verdict, and shares no step with `close`, which it checks.
+fn MineBook.standing_after(self, trip: Trip, lab: LabBook) -> Standing {
+  if lab.is_open(trip.shipment) { return :at_laboratory }
+  reading = lab.unsealed_reading(trip.shipment, trip.bag) else return :repeat_ordered
+  is_released = @verdicts.read(trip.shipment, it => it.held.get(reading.turn) == false) == true
+  if is_released { :accepted(reading.copper) } else { :repeat_ordered }
 }

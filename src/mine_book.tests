@@ -5,58 +5,151 @@ import ./lab_book { BagReading }
 import ./state { State }
 
 const reference = Reference { name: "ref", copper: 2, deviation: 0.05 }
-const plan = Plan { contents: [:sample("a"), :sample("b")], limits: usual_limits }
 
-fn sample_in(shipment: Int, bag: Bag, standing: Standing) -> Sample {
-  Sample { standing, trips: [Trip { shipment, bag }] }
+fn plan_of(names: [Name]) -> Plan {
+  Plan { contents: names.map(name => :sample(name)), limits: usual_limits }
 }
 
-// The edit starts with two shipments of a and b, whose bags read 1 and 2. Only the first is closed,
-// and only a is accepted.
-fn is_allowed(make_edit: fn(edit MineBook)) -> Bool {
-  var lab = LabBook(), before = MineBook {}, tx = saved_state.fake_tx("lab", Moment.epoch())
-  for _ in 0..2 {
-    number = lab.add_shipment(tx, "lab", 2)
-    lab.add_readings(tx, number, [
-      BagReading { bag: 1, copper: 1 },
+fn verdict_of(held: [Bool]) -> Verdict { Verdict { marks: [], held, findings: [] } }
+
+// Each trip is a shipment and a bag.
+fn State.set(edit self, name: Str, standing: Standing, trips: [(Int, Bag)]) {
+  @mine.samples.put(name, Sample {
+    standing,
+    trips: trips.map(((shipment, bag)) => Trip { shipment, bag }),
+  })
+}
+
+// Shipment 1 had a, b and c. It's closed, with a accepted and the others held. Shipment 2 is open,
+// and has b again, d and e. In both, bag 2 was read first as 2, then bag 1 as 1, and bag 3 never.
+fn two_shipments(tx: Tx) -> State {
+  var state = State {}
+  for plan in [plan_of(["a", "b", "c"]), plan_of(["b", "d", "e"])] {
+    number = state.lab.add_shipment(tx, "lab", 3)
+    state.lab.add_readings(tx, number, [
       BagReading { bag: 2, copper: 2 },
+      BagReading { bag: 1, copper: 1 },
     ])
-    before.plans.put(number, plan)
+    state.mine.plans.put(number, plan)
   }
 
-  lab.close(tx, 1, allows_unread: false)
-  before.references.put("ref", reference)
-  before.verdicts.put(1, Verdict { marks: [], held: [], findings: [] })
-  before.samples.put("a", sample_in(1, 1, :accepted(1)))
-  before.samples.put("b", sample_in(1, 2, :at_laboratory))
+  state.lab.close(tx, 1, allows_unread: true)
+  state.mine.references.put("ref", reference)
+  state.mine.verdicts.put(1, verdict_of([true, false]))
+  state.set("a", :accepted(1), [(1, 1)])
+  state.set("b", :at_laboratory, [(1, 2), (2, 1)])
+  state.set("c", :repeat_ordered, [(1, 3)])
+  state.set("d", :at_laboratory, [(2, 2)])
+  state.set("e", :at_laboratory, [(2, 3)])
+  state
+}
+
+// The name of the first rule that the edit breaks, or "" if it breaks none.
+fn broken_by(make_edit: fn(edit State, Tx)) -> Text {
+  var tx = saved_state.fake_tx("lab", Moment.epoch())
+  before = two_shipments(tx)
   var after = copy before
-  make_edit(edit after)
-  saved_state.run_rules(State { lab: copy lab, mine: before }, State { lab, mine: after }, edit tx)
-  tx.broken_rule is none
+  make_edit(edit after, tx)
+  saved_state.run_rules(before, after, edit tx)
+  tx.broken_rule?.text() else ""
 }
 
-test "references, plans, verdicts and samples are kept" {
-  expect is_allowed(book => book.plans.put(3, plan))
-  expect not is_allowed(book => book.plans.put(2, Plan { ..plan, contents: [] }))
-  expect not is_allowed(book => book.references.put("ref", Reference { ..reference, copper: 3 }))
-  expect not is_allowed(book => book.verdicts.remove(1))
-  expect not is_allowed(book => book.samples.remove("b"))
+// Closes shipment 2 properly, holding d's turn and releasing b's, and then makes the edit.
+fn broken_by_closing(make_edit: fn(edit State)) -> Text {
+  broken_by((state, tx) => {
+    state.lab.close(tx, 2, allows_unread: true)
+    state.mine.verdicts.put(2, verdict_of([true, false]))
+    state.set("b", :accepted(1), [(1, 2), (2, 1)])
+    state.set("d", :repeat_ordered, [(2, 2)])
+    state.set("e", :repeat_ordered, [(2, 3)])
+    make_edit(edit state)
+  })
 }
 
-test "an accepted reading is final" {
-  expect is_allowed(book => book.samples.put("b", sample_in(1, 2, :repeat_ordered)))
-  expect not is_allowed(book => book.samples.put("a", sample_in(1, 1, :repeat_ordered)))
+// Sends c and f properly in shipment 3, and then makes the edit.
+fn broken_by_sending(make_edit: fn(edit State)) -> Text {
+  broken_by((state, tx) => {
+    state.mine.plans.put(state.lab.add_shipment(tx, "lab", 2), plan_of(["c", "f"]))
+    state.set("c", :at_laboratory, [(1, 3), (3, 1)])
+    state.set("f", :at_laboratory, [(3, 2)])
+    make_edit(edit state)
+  })
 }
 
-test "an accepted reading is the laboratory's, for that sample's bag" {
-  expect is_allowed(book => book.samples.put("b", sample_in(1, 2, :accepted(2))))
-  expect not is_allowed(book => book.samples.put("b", sample_in(1, 2, :accepted(3))))
-  expect not is_allowed(book => book.samples.put("b", sample_in(1, 1, :accepted(1))))
-  expect not is_allowed(book => book.samples.put("b", sample_in(2, 2, :accepted(2))))
+test "a proper sending or closing breaks no rule" {
+  expect broken_by_sending(_ => {}) == ""
+  expect broken_by_closing(_ => {}) == ""
+}
+
+test "references, plans and verdicts are kept" {
+  rule = "a reference, a plan or a verdict is never changed or removed"
+  expect broken_by((it, _) => it.mine.references.put("new", reference)) == ""
+  expect broken_by((it, _) => it.mine.plans.put(2, plan_of([]))) == rule
+  expect broken_by((it, _) => it.mine.references.put("ref", Reference { ..reference, copper: 3 }))
+    == rule
+  expect broken_by((it, _) => it.mine.verdicts.remove(1)) == rule
 }
 
 test "a sample's history only grows" {
-  trips: List<Trip> = [Trip { shipment: 1, bag: 2 }, Trip { shipment: 2, bag: 2 }]
-  expect is_allowed(book => book.samples.put("b", Sample { standing: :at_laboratory, trips }))
-  expect not is_allowed(book => book.samples.put("b", sample_in(2, 2, :at_laboratory)))
+  rule = "a sample's history only grows"
+  expect broken_by((it, _) => it.mine.samples.remove("b")) == rule
+  expect broken_by_sending(it => it.set("c", :at_laboratory, [(3, 1)])) == rule
+}
+
+test "an accepted reading is final" {
+  expect broken_by((it, _) => it.set("a", :repeat_ordered, [(1, 1)]))
+    == "an accepted reading is final"
+}
+
+test "a sample isn't sent while it's still at a laboratory" {
+  expect broken_by_sending(it => it.set("d", :at_laboratory, [(2, 2), (3, 2)]))
+    == "a sample is sent again only if it's due a repeat"
+}
+
+test "a verdict is saved only as its shipment closes" {
+  rule = "a verdict is saved only as its shipment closes"
+  expect broken_by((it, _) => it.mine.verdicts.put(2, verdict_of([false, false]))) == rule
+  expect broken_by((it, _) => it.mine.verdicts.put(3, verdict_of([]))) == rule
+}
+
+const follows = "a sample's status and reading follow the verdict on its own bag"
+
+test "an accepted reading is the laboratory's, for that sample's bag" {
+  expect broken_by_closing(it => it.set("b", :accepted(3), [(1, 2), (2, 1)])) == follows
+  expect broken_by_closing(it => it.set("b", :accepted(2), [(1, 2), (2, 1)])) == follows
+  expect broken_by_closing(it => it.set("z", :accepted(1), [(2, 1)])) == follows
+  expect broken_by_closing(it => it.set("z", :accepted(1), [])) == follows
+}
+
+test "a sample isn't accepted if its bag was held, wasn't read, or is still sealed" {
+  expect broken_by_closing(it => it.set("d", :accepted(2), [(2, 2)])) == follows
+  expect broken_by_closing(it => it.set("e", :accepted(0), [(2, 3)])) == follows
+  expect broken_by_closing(it => it.mine.verdicts.put(2, verdict_of([]))) == follows
+  expect broken_by((it, _) => it.set("d", :accepted(2), [(2, 2)])) == follows
+}
+
+test "a repeat isn't ordered of a bag that was released, or is still out" {
+  expect broken_by_closing(it => it.set("b", :repeat_ordered, [(1, 2), (2, 1)])) == follows
+  expect broken_by((it, _) => it.set("d", :repeat_ordered, [(2, 2)])) == follows
+  expect broken_by((it, _) => it.set("c", :at_laboratory, [(1, 3)])) == follows
+}
+
+test "sending or closing a shipment leaves none of its samples behind" {
+  rule = "sending or closing a shipment leaves none of its samples behind"
+  expect broken_by_closing(it => it.set("e", :at_laboratory, [(2, 3)])) == rule
+  expect broken_by_sending(it => it.mine.samples.remove("f")) == rule
+  expect broken_by_sending(it => it.set("c", :repeat_ordered, [(1, 3)])) == rule
+  expect broken_by((it, tx) => {
+    it.lab.close(tx, 2, allows_unread: true)
+    it.set("b", :repeat_ordered, [(1, 2), (2, 1)])
+    it.set("d", :repeat_ordered, [(2, 2)])
+    it.set("e", :repeat_ordered, [(2, 3)])
+  }) == rule
+
+  expect broken_by_sending(it => it.mine.plans.put(3, Plan {
+    contents: [:sample("c"), :sample("f"), :blank],
+    limits: usual_limits,
+  })) == rule
+
+  expect broken_by((it, tx) => { _ = it.lab.add_shipment(tx, "lab", 2) }) == rule
 }

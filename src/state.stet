@@ -39,13 +39,34 @@ pub State is saved_state.Stored {
     accepted_stays = tx.keeps_rule("an accepted reading is final", mine.keeps_accepted(before.mine))
     proved require accepted_stays
 
-    tx.guard_rule(
+    read_by_own_laboratory = tx.keeps_rule(
       "only the laboratory that was sent a bag can read it, while it's open",
       lab.reads_only_open_bags_of(before.lab, tx.user_id),
     )
-    tx.guard_rule(
-      "an accepted reading is the laboratory's, for that sample's bag",
-      mine.accepts_true_readings(before.mine, lab),
+    proved require read_by_own_laboratory
+
+    sent_when_due = tx.keeps_rule(
+      "a sample is sent again only if it's due a repeat",
+      mine.sends_only_due_samples(before.mine),
     )
+    proved require sent_when_due
+
+    judged_on_closing = tx.keeps_rule(
+      "a verdict is saved only as its shipment closes",
+      mine.judges_on_closing(before.mine, lab, before.lab),
+    )
+    proved require judged_on_closing
+
+    verdicts_followed = tx.keeps_rule(
+      "a sample's status and reading follow the verdict on its own bag",
+      mine.follows_verdicts(before.mine, lab),
+    )
+    proved require verdicts_followed
+
+    none_left_behind = tx.keeps_rule(
+      "sending or closing a shipment leaves none of its samples behind",
+      mine.accounts_for_shipments(lab, before.lab),
+    )
+    proved require none_left_behind
   }
 }
