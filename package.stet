@@ -12,3 +12,5 @@ limits src/main.stet
   only src/lab_routes may use src/lab_book.LabBook.own_readings
   // Only the mine sees other laboratories' shipments.
   only src/mine_routes may use src/lab_book.LabBook.list_all
+  // That would get a change past the proofs in State.rules.
+  nobody may use saved_state.Tx.skip_proof

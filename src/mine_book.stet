@@ -5,6 +5,7 @@ import server/http
 import server/saved_state { Tx }
 import server/store
 import ./controls { Assay, Bag, Limits }
+import ./findings
 import ./grades { Copper, Name, Reference }
 import ./lab_book { LabBook }
 import ./mixing { Content }
@@ -73,6 +74,19 @@ pub data Order { laboratory: Text, samples: List<Name>, references: List<Name>, 
 // Mixes the samples with controls, and returns the new shipment's number. New samples and repeats
 // can go together.
 pub fn MineBook.send(edit self, _by: Engineer, edit lab: LabBook, tx: Tx, order: Order) -> Int {
+  claim if succeeds {
+    @plans.row(result) is some(plan)
+      and plan.limits == order.limits
+      and (every name: Name {
+        plan.contents.count_of(:sample(name)) == order.samples.count_of(name)
+      })
+      and mixing.has_controls_for(
+        plan.contents,
+        order.samples,
+        order.references.filter_map(name => @references.row(name)),
+      )
+  }
+
   references = order.references.map(name => {
     error.check_field("references", @references.get(name), "has a name that isn't registered")
   })
@@ -161,6 +175,8 @@ pub fn MineBook.close(
   shipment: Int,
   allows_unread: Bool,
 ) {
+  claim if succeeds { @has_fair_verdict(shipment, lab) }
+
   lab.close(tx, shipment, allows_unread)
   plan = @plan(by, shipment)
   if plan.contents.size != lab.shipment(shipment).bag_count { panic("a plan has every bag") }
@@ -168,7 +184,8 @@ pub fn MineBook.close(
   judged = verdict.judge(run, plan.limits)
   released = judged.released(run)
   @settle(shipment, plan.contents, released)
-  spec held = judged.held
+  spec saved = judged
+  prove is_fair_on(saved, run, plan, lab, shipment)
   @verdicts.insert(shipment, judged)
   prove every bag: Bag {
     outcome(released, bag) == @standing_after(Trip { shipment, bag }, lab)
@@ -181,7 +198,7 @@ pub fn MineBook.close(
         if run[turn].bag == bag { turn == reading.turn }
       }
 
-      prove released.get(bag) == if held[reading.turn] { none } else { some(reading.copper) }
+      prove released.get(bag) == if saved.held[reading.turn] { none } else { some(reading.copper) }
     } else {
       prove not released.has(bag)
     }
@@ -335,7 +352,29 @@ proof fn only_one_place(contents: [Content], a: Int, b: Int) {
   prove a == b or contents[..last].count_of(contents[min(a, b)]) >= 1
 }
 
+spec fn is_fair_on(judged: Verdict, run: [Assay], plan: Plan, lab: LabBook, shipment: Int) -> Bool {
+  opaque
+  is_run_of(run, plan, lab, shipment)
+    and judged.is_fair(run, plan.limits)
+    and findings.are_due(judged.findings, run, plan.limits)
+}
+
+// The saved verdict keeps the hold rule, on the saved readings and the plan that was sent.
+spec fn MineBook.has_fair_verdict(self, shipment: Int, lab: LabBook) -> Bool {
+  @plans.row(shipment) is some(plan)
+    and @verdicts.row(shipment) is some(judged)
+    and any run: List<Assay> { is_fair_on(judged, run, plan, lab, shipment) }
+}
+
 // The rest are for `State.rules`, and compare the book with what it was before a change.
+
+pub spec fn MineBook.judges_fairly(self, before: MineBook, lab: LabBook) -> Bool {
+  every shipment: Int {
+    if before.verdicts.row(shipment) is none and @verdicts.row(shipment) is not none {
+      @has_fair_verdict(shipment, lab)
+    }
+  }
+}
 
 pub fn MineBook.keeps_records(self, before: MineBook) -> Bool {
   // A new table won't compile until it's listed here.

@@ -68,5 +68,10 @@ pub State is saved_state.Stored {
       mine.accounts_for_shipments(lab, before.lab),
     )
     proved require none_left_behind
+
+    // This is only proved, since to test it would be to judge each shipment twice.
+    if not tx.skips_proof {
+      proved require mine.judges_fairly(before.mine, lab)
+    }
   }
 }
