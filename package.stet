@@ -7,10 +7,16 @@ limits src/main.stet
   // `including` lets an operator link a subfolder to another disk, which they name in MORE_DATA.
   may edit ($DATA or data) including $MORE_DATA
   // The laboratory's routes mustn't find out what's in a bag.
-  only src/mine_routes, src/mine_replies, src/state may use src/mine_book.stet except src/mine_book.SampleIndexes.add_keys
+  only src/mine_routes, src/mine_replies, src/secrecy, src/state may use src/mine_book.stet except src/mine_book.SampleIndexes.add_keys
   // The mine can't look at readings that are still sealed.
   only src/lab_routes may use src/lab_book.LabBook.own_readings
+  only src/lab_routes, src/secrecy may use src/lab_routes.own_readings
+  // These are all that can edit the laboratories' book, and secrecy.stet covers each.
+  only src/mine_book may use src/lab_book.LabBook.add_shipment, src/lab_book.LabBook.close
+  only src/lab_routes may use src/lab_book.LabBook.add_readings
   // Only the mine sees other laboratories' shipments.
   only src/mine_routes may use src/lab_book.LabBook.list_all
+  // It's only for proofs, and could reach both books.
+  nobody may use src/secrecy.stet
   // That would get a change past the proofs in State.rules.
   nobody may use saved_state.Tx.skip_proof

@@ -12,6 +12,7 @@ import server/saved_state
 import ./accounts { Role }
 import ./lab_routes
 import ./mine_routes
+import ./secrecy
 import ./state { database }
 
 fn add_routes(edit router: http.Router<Text>) {

@@ -13,6 +13,9 @@ import ./paging { Listing, PageSize, Wanted }
 import ./state { database }
 
 pub fn add_routes(edit router: http.Router<Text>) {
+  // No laboratory gets in to any of these.
+  claim before http.Router.adds(_, route, _) { route.entry is :staff }
+
   // allow(mass-assignment): Every field of a reference is copied from its certificate.
   router.write("POST /references", add_reference)
   router.read("GET /references", list_references)

@@ -1,0 +1,93 @@
+// Proves that nothing a laboratory is sent depends on what's in a bag. Nothing calls this code.
+//
+// Each function takes one step in two worlds that have the same LabBook and may differ in all else,
+// and shows that a laboratory can't tell them apart afterward. So it can't after any number of
+// steps.
+import error
+import server/saved_state { Tx }
+import ./lab_book { BagReading, LabBook, Progress }
+import ./lab_routes { Readings }
+import ./mine_book { Engineer, MineBook, Order }
+import ./paging { Listing, Wanted }
+import ./state { State }
+
+// The routes in lab_routes.stet, with their inputs. Add a case for each new one.
+pub type Ask =
+  | list_shipments(Wanted)
+  | show_readings(number: Int)
+  | add_readings(number: Int, readings: List<BagReading>)
+
+type Answer =
+  | shipments(Listing<Progress>)
+  | readings(Readings)
+  | added(Progress)
+  | refused(error.Error)
+
+fn answer(edit state: State, tx: Tx, ask: Ask) -> Answer {
+  match ask {
+    :list_shipments(wanted) => Answer.shipments(lab_routes.own_shipments(state, tx.user_id, wanted))
+    :show_readings(number) => Answer.readings(lab_routes.own_readings(state, tx.user_id, number))
+    :add_readings(number, readings) =>
+      Answer.added(lab_routes.submit(edit state, tx, number, readings))
+  } catch refusal {
+    :refused(refusal)
+  }
+}
+
+// A laboratory gets the same reply or refusal, and leaves the same book.
+pub fn replies_tell_nothing(edit one: State, edit other: State, tx: Tx, ask: Ask) -> ProofOnly<Bool>
+    fails nothing {
+  proved require identical(one.lab, other.lab)
+  claim result
+
+  (first, second) = (answer(edit one, tx, ask), answer(edit other, tx, ask))
+  proof_only(identical(first, second) and identical(one.lab, other.lab))
+}
+
+// Any two shipments of as many samples look the same, whatever their samples, references and limits
+// are, and however each shuffle falls.
+pub fn sending_tells_only_the_size(
+  edit one: State,
+  edit other: State,
+  by: Engineer,
+  tx: Tx,
+  orders: (Order, Order),
+) -> ProofOnly<Bool> fails nothing {
+  proved require identical(one.lab, other.lab)
+  claim result
+
+  if orders.0.laboratory != orders.1.laboratory or orders.0.samples.size != orders.1.samples.size {
+    return proof_only(true)
+  }
+
+  // An order that's refused saves nothing, and only the engineer hears of it.
+  _ = one.mine.send(by, edit one.lab, tx, orders.0) catch _ { return proof_only(true) }
+  _ = other.mine.send(by, edit other.lab, tx, orders.1) catch _ { return proof_only(true) }
+  proof_only(identical(one.lab, other.lab))
+}
+
+// Closing works in both worlds or in neither, and looks the same whatever the verdicts are.
+pub fn closing_tells_nothing(
+  edit one: State,
+  edit other: State,
+  by: Engineer,
+  tx: Tx,
+  number: Int,
+  allows_unread: Bool,
+) -> ProofOnly<Bool> fails nothing {
+  proved require identical(one.lab, other.lab)
+  claim result
+
+  // `State.rules` sees to it that each shipment has a plan.
+  _ = one.mine.plan(by, number) catch _ { return proof_only(true) }
+  _ = other.mine.plan(by, number) catch _ { return proof_only(true) }
+
+  first = is_closed(edit one, by, tx, number, allows_unread)
+  second = is_closed(edit other, by, tx, number, allows_unread)
+  proof_only(first == second and (not first or identical(one.lab, other.lab)))
+}
+
+fn is_closed(edit state: State, by: Engineer, tx: Tx, number: Int, allows_unread: Bool) -> Bool {
+  state.mine.close(by, edit state.lab, tx, number, allows_unread) catch _ { return false }
+  true
+}
