@@ -427,6 +427,37 @@ test "a laboratory can't tell what it was sent, or how it did" with scenarios {
   })
 }
 
+// Random numbers go by the scene's step, so two worlds usually shuffle alike. An idle step makes
+// the second differ. Nothing else does, so the test fails if the engineer sees the same packing
+// lists.
+test "a laboratory can't tell where the controls are in a larger shipment" with scenarios {
+  set_time_limit(120s)
+  two_worlds.run(with_server, worlds => {
+    (erin, lab) = open_mine()
+    for number in 1..=2 {
+      body = order(List.filled_by(45, i => "{number}-{i}"))
+      _ = worlds.secretly_either(
+        owner: erin,
+        outsiders: [lab, anonymous()],
+        () => erin.post("/shipments", body),
+        () => {
+          scenarios.wait(0s)
+          erin.post("/shipments", body)
+        },
+      )
+    }
+
+    // Each bag has a reply of its own. A 2 would pass for a reference, and fail for a blank.
+    for bag in 1..=57 {
+      expect submit(lab, 1, [(bag, "2")]).status() == 200
+      expect refusal(submit(lab, 1, [(bag, "0")])) == "409 already_read"
+    }
+
+    expect erin.post("/shipments/1/close", "").status() == 200
+    expect submit(lab, 2, List.filled_by(28, i => (2 * i + 1, "0"))).status() == 200
+  })
+}
+
 test "when two engineers send the same sample, only one shipment has it" with scenarios {
   with_server(() => {
     (erin, _) = open_mine()
