@@ -1,6 +1,10 @@
 # Notes
 
 ## Open questions
+- **Should rule 6 hold against the engineer who adds a laboratory?** Today it doesn't until the
+  laboratory changes the password that the engineer chose. Forcing a change wouldn't be enough, since
+  the engineer could make it first. Leaving `copper` out of `GET /lab/shipments/:number/readings`
+  until closing would be, but a laboratory could then no longer check what it had submitted.
 - **Should a passing blank or duplicate end the hold of a failed reference?** The spec says that a
   hold ends at "the passing controls on either side", so it does. But those two can't show a bad
   calibration. So drift holds everything out to the neighboring references, and a shipment in which

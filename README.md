@@ -60,6 +60,10 @@ Everyone has `POST /login` (`name`, `password`), `POST /password` (`password`, `
 which is the last page's `next`. An error has a code in `error`, and a `message`. To retry a write
 safely, send an `Idempotency-Key` header.
 
+**A laboratory should change its password before it submits anything.** The engineer who adds its
+account chooses the first one. Until it's replaced, they can log in as the laboratory, and see sealed
+readings or submit some. Changing it ends every session that was opened with it.
+
 ## How a shipment is judged
 
 Every 20 samples, or fewer, get a blank, a duplicate and two references, and all the bags are

@@ -458,6 +458,51 @@ test "a laboratory can't tell where the controls are in a larger shipment" with 
   })
 }
 
+test "the mine can't tell what a laboratory read until it closes the shipment" with scenarios {
+  set_time_limit(120s)
+  two_worlds.run(
+    with_server,
+    worlds => {
+      (erin, lab) = open_mine()
+      _ = test_and_close(erin, lab, ship(erin, ["a"]), "a=1 dup=1 ref=0 ref=0 blank=0")
+      packing = ship(erin, ["a", "b"])
+      _ = worlds.secretly_either(
+        owner: lab,
+        outsiders: [erin, log_in("admin")],
+        () => submit(lab, 2, readings_for(packing, "ref=2 a=1 blank=0 dup=1 ref=2 b=1")),
+        () => submit(lab, 2, readings_for(packing, "b=7 blank=3 ref=0 a=5 ref=9 dup=4")),
+      )
+      worlds.also_get([
+        "/samples?status=at_laboratory", "/samples?status=accepted",
+        "/samples?status=repeat_ordered",
+      ])
+    },
+    except: ["POST /shipments/:number/close"],
+  )
+}
+
+// README.md says that the seal stops here.
+test "whoever has a laboratory's first password can see its readings, until it's replaced"
+    with scenarios {
+  with_server(() => {
+    (erin, lab) = open_mine()
+    _ = ship(erin, ["a"])
+    expect submit(lab, 1, [(1, "1.2345")]).status() == 200
+    impostor = as_user("impostor")
+      .with_login(anonymous().post("/login", "name=lab&password=lab+password", :form))
+    expect impostor.get("/lab/shipments/1/readings").contains("1.2345")
+
+    change = `{"password":"lab password","new_password":"only we know this"}`
+    expect lab.post("/password", change).status() == 200
+    expect impostor.get("/lab/shipments/1/readings").status() == 401
+    expect anonymous().post("/login", "name=lab&password=lab+password", :form).status() == 401
+
+    // Nor can the mine get back in by making the account again.
+    expect erin.delete("/accounts/lab").status() == 204
+    expect refusal(erin.post("/accounts", new_account("lab", "laboratory"))) == "409 taken"
+  })
+}
+
 test "when two engineers send the same sample, only one shipment has it" with scenarios {
   with_server(() => {
     (erin, _) = open_mine()
