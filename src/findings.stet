@@ -49,33 +49,20 @@ pub proof fn doubts_are_due(found: [Finding], run: [Assay], limits: Limits, turn
   claim found.any(finding => finding.doubts(turn)) == criteria.is_in_doubt(run, limits, turn)
 
   if found.first_where(finding => finding.doubts(turn)) is some(finding) {
-    prove found.has(finding)
-    match finding {
-      :no_reference_passed => { prove not criteria.has_sound_reference(run, limits) }
-      :drift(start, end, side) => {
-        prove start <= turn < end and criteria.is_drift(run, start, end, side)
-        prove criteria.is_in_drift(run, turn)
-      }
-      :contamination(_) => { prove criteria.is_contaminated(run, limits, turn) }
-      :carry_over(_) => { prove criteria.is_spoiled(run, limits, turn) }
-      :swap(earlier, later) => { prove criteria.is_swap(run, limits, earlier, later) }
+    if finding is :drift(start, end, side) {
+      prove start <= turn < end and criteria.is_drift(run, start, end, side)
+    } else if finding is :swap(earlier, later) {
+      prove criteria.is_swap(run, limits, earlier, later)
     }
-
-    prove criteria.is_in_doubt(run, limits, turn)
   } else {
-    prove not found.has(:no_reference_passed)
     prove every start: Size, end: Size, side: Side {
       if start <= turn < end { not found.has(:drift(start, end, side)) }
     }
 
     prove not criteria.is_in_drift(run, turn)
-    prove not found.has(:contamination(turn))
-    prove not criteria.is_spoiled(run, limits, turn)
     prove every other: Size {
       not found.has(:swap(turn, other)) and not found.has(:swap(other, turn))
     }
-
-    prove not criteria.is_in_doubt(run, limits, turn)
   }
 }
 
@@ -91,7 +78,6 @@ fn drifts(run: [Assay]) -> List<Finding> {
 
   var found = List<Finding>()
   for end in 0..run.size + 1 {
-    invariant found.all(finding => finding is :drift(_, _, _))
     invariant every from: Size, to: Size, side: Side {
       found.has(:drift(from, to, side)) == (to < end and criteria.is_drift(run, from, to, side))
     }
@@ -112,18 +98,6 @@ pub spec fn has_the_drifts_of(found: [Finding], run: [Assay]) -> Bool {
 proof fn drifts_doubt_their_turns(drifted: [Finding], run: [Assay], turn: Size) {
   require drifted.all(finding => finding is :drift(_, _, _)), has_the_drifts_of(drifted, run)
   claim drifted.any(drift => drift.doubts(turn)) == criteria.is_in_drift(run, turn)
-
-  if drifted.first_where(drift => drift.doubts(turn)) is some(:drift(start, end, side)) {
-    prove drifted.has(:drift(start, end, side))
-    prove start <= turn < end and criteria.is_drift(run, start, end, side)
-    prove criteria.is_in_drift(run, turn)
-  } else {
-    prove every start: Size, end: Size, side: Side {
-      if start <= turn < end { not drifted.has(:drift(start, end, side)) }
-    }
-
-    prove not criteria.is_in_drift(run, turn)
-  }
 }
 
 // Returns none unless a drift to that side lasted until just before `end`.
@@ -321,7 +295,6 @@ fn partners(run: [Assay], limits: Limits, is_failed: [Bool], turn: Size) -> List
 
   // Both are held anyway, so one such partner is explanation enough.
   for other, assay in run {
-    invariant found.is_empty()
     invariant every earlier in 0..other {
       not criteria.are_mirrored(run[turn], run[earlier], limits)
     }

@@ -5,9 +5,9 @@
 // steps.
 import error
 import server/saved_state { Tx }
-import ./lab_book { BagReading, LabBook, Progress }
+import ./lab_book { BagReading, Progress }
 import ./lab_routes { Readings }
-import ./mine_book { Engineer, MineBook, Order }
+import ./mine_book { Engineer, Order }
 import ./paging { Listing, Wanted }
 import ./state { State }
 

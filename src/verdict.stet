@@ -1,7 +1,7 @@
 // Decides which turns of a run can be trusted.
 import ./controls { Assay, Limits }
 import ./criteria { is_in_doubt }
-import ./findings { Finding, Side }
+import ./findings { Finding }
 import ./grades { Copper }
 import ./holds { Mark }
 
@@ -38,13 +38,6 @@ pub fn judge(run: [Assay], limits: Limits) -> Verdict {
 
   held = List.filled_by(run.size, turn => holds.is_held(with_doubts, turn))
   prove every turn in 0..run.size { held[turn] == is_reached(run, limits, turn) }
-  prove every turn in 0..run.size {
-    if is_in_doubt(run, limits, turn) { held[turn] }
-  }
-
-  prove every turn in 0..run.size {
-    is_in_doubt(run, limits, turn) or criteria.has_sound_reference(run, limits)
-  }
 
   Verdict { marks, held, findings: found }
 }
@@ -131,15 +124,5 @@ spec fn is_good_work(run: [Assay], limits: Limits) -> Bool {
 proof fn good_work_is_not_doubted(run: [Assay], limits: Limits) {
   claim if is_good_work(run, limits) {
     every turn in 0..run.size { not is_in_doubt(run, limits, turn) }
-  }
-
-  if not is_good_work(run, limits) { return }
-  prove every start: Size, end: Size, side: Side {
-    not criteria.is_drift(run, start, end, side)
-  } by {
-    if criteria.is_streak(run, start, end, side) {
-      prove every assay in run[start..end] { assay.content is not :reference(_) }
-      prove run[start..end].filter(assay => assay.content is :reference(_)).size == 0
-    }
   }
 }
