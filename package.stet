@@ -10,7 +10,7 @@ limits src/main.stet
   only src/mine_routes, src/mine_replies, src/secrecy, src/state may use src/mine_book.stet except src/mine_book.SampleIndexes.add_keys
   // The mine can't look at readings that are still sealed.
   only src/lab_routes may use src/lab_book.LabBook.own_readings
-  only src/lab_routes, src/secrecy may use src/lab_routes.own_readings
+  only src/lab_routes, src/secrecy may use src/lab_routes.own_readings, src/lab_routes.submit
   // These are all that can edit the laboratories' book, and secrecy.stet covers each.
   only src/mine_book may use src/lab_book.LabBook.add_shipment, src/lab_book.LabBook.close
   only src/lab_routes may use src/lab_book.LabBook.add_readings

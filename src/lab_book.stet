@@ -54,6 +54,10 @@ pub data BagReading is Json { bag: Bag, copper: Copper }
 pub fn LabBook.add_readings(edit self, tx: Tx, number: Int, readings: [BagReading]) {
   claim succeeds == (old self).may_add(tx.user_id, number, readings)
   claim if succeeds {
+    @readings.count_in(:under(number)) == (old @readings).count_in(:under(number)) + readings.size
+  }
+
+  claim if succeeds {
     every index, given in readings {
       @readings.row((number, given.bag)) is some(saved)
         and saved.copper == given.copper
