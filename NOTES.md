@@ -26,7 +26,8 @@
 4. A sample has at most one accepted reading, and it's the one that the laboratory gave for its bag.
 5. A reading is never changed or erased.
 6. Nobody sees a shipment's readings at the mine until it's closed, and nobody can change what the
-   controls were, or how they're judged, once it's sent.
+   controls were, or how they're judged, once it's sent. The first question above says where that
+   stops today.
 
 ## Other rules
 - One server is one mine. Its engineers share everything, and see a packing list from the start,

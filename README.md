@@ -82,7 +82,7 @@ have several or none.
 | Finding | When | It doubts |
 |-|-|-|
 | `drift` | References in a row are out on one side: two by over two deviations, or four by over one | Everything between the references before and after that streak |
-| `contamination` | A control fails high after a bag that read at least twice as much, and ten times the excess. A reference inside a drift isn't called contaminated | That control |
+| `contamination` | A bag fails high after a bag that read at least twice as much, and ten times the excess. A reference inside a drift isn't called contaminated | That bag |
 | `carry_over` | Two or more blanks were contaminated | Each unchecked sample to which the previous bag could have added more than both `limits.blank` and `limits.duplicate_percent` of its reading |
 | `swap` | Two failed bags would pass with each other's readings, or one would with that of an unchecked sample next to it, by turn or by number | Both bags |
 | `no_reference_passed` | Nothing shows that the instrument was right | Everything |
@@ -97,24 +97,73 @@ Controls can't show a fault that touched none of them, such as a swap of two rea
 
 ## What's proved, and what isn't
 
-**Proved,** for every input:
-- Mixing puts each sample in exactly one bag of its own, however the shuffle falls.
-- A control passes or fails exactly by the limits above.
-- Given the unmasked run, nothing is released between a failed control and the passing controls on
-  either side, or if a finding doubts it, or unless a reference passed. Nor is anything held that
-  isn't in the stretch of a failure or a doubt.
-- No route can change or erase a reading, a reference, a packing list, a shipment's limits or a
-  verdict. None can reopen a shipment, shorten a sample's history, or change a sample once its
-  reading is accepted. These trust the store's library, and are also checked at every write.
-- The two functions that give the mine readings give none from a shipment that's still open.
+The proofs cover every input. They trust the server's and the store's libraries, and say nothing of a
+request that panics, which saves nothing.
 
-**Checked at every write:** a reading comes from the shipment's own laboratory while it's open, and
-an accepted reading is the one that was given for that sample's bag.
+### What a laboratory learns
+**Proved:** the replies and refusals of its three routes don't depend on anything in the mine's own
+records. Sending tells it only when a shipment went and how many samples it has, however the shuffle
+falls. Closing tells it only when that happened, whatever the verdict is. Each route for references,
+shipments and samples needs a member of staff.
 
-**Checked by the compiler:** the laboratory's routes can't call the module that stores what's in
-each bag.
+**Where that stops:** the proof, in src/secrecy.stet, is of the functions that the handlers call, and
+a new route has to be added to it by hand. The compiler checks that the laboratory's routes can't
+call the module that stores what's in each bag. Nothing covers how long a reply takes, or what the
+engineers give away, as by the size of a shipment of repeats. The count of bags also shows how many
+are controls, though not which.
 
-**Only tested:** that the shuffle is even, and has the right controls; that a laboratory's replies
-are the same whatever it was sent and however it did; matching readings to bags; finding drift,
-contamination and swaps, and which bags they doubt; that closing turns the verdict into accepted
-readings and repeats; the reports; who may call each route; and races, crashes and full disks.
+**Only tested:** that the shuffle is even; that the whole server's replies to a laboratory are the
+same in two worlds with different samples, verdicts or places for the controls; and who counts as
+staff.
+
+### Sending and reading
+**Proved:**
+- A shipment that's sent has the limits that it was given, and each of its samples in exactly one
+  bag. Every 20 samples, or fewer, have one blank, one duplicate and two of the named references.
+  Each duplicate is of a different sample of that shipment.
+- Readings are accepted exactly when the shipment is open and is the caller's, and each is the first
+  for one of its bags. They're saved as given, in the order given.
+
+**Only tested:** that a valid shipment is accepted, and that its references take turns.
+
+### Judging
+**Proved** of every verdict that any route saves, from the saved readings and the plan that was sent:
+- Each reading is matched with its own bag, and with the reading of its twin if there is one.
+- Drift, contamination, carry-over, swaps and `no_reference_passed` are found exactly when the table
+  above says, and doubt exactly the bags that it says. src/criteria.stet restates that table.
+- A bag is held exactly if it's in the stretch of a failure, by the limits above, or of such a doubt.
+  So nothing is released between a failed control and the passing controls on either side, or unless
+  a reference passed.
+
+It's also proved that nothing is held in a run where no check failed, some reference was read, and
+every reference was within one deviation.
+
+**Where that stops:** nothing proves that these thresholds suit a given mine, or that a finding is
+what really happened. Each closing checks, as it runs, that the saved turns have no gap, and that the
+plan's samples are still in its bags. That a closing gets past those checks is only tested.
+
+### The stored data
+**Proved** for every route, and also checked at every write:
+- A sample is at the laboratory while its shipment is open. Closing accepts it, with the reading of
+  its own bag, exactly if the verdict released that bag, and otherwise orders a repeat. No sample of
+  the shipment is left out.
+- A sample is sent only if it's new or due a repeat. Its history only grows, and nothing about it
+  changes once its reading is accepted.
+- A reading comes only from the account of the shipment's laboratory, while the shipment is open.
+- No reading, reference, packing list, shipment's limits or verdict is changed or erased. A verdict
+  is saved only as its shipment closes, and no shipment is reopened.
+
+These are about each change, so they don't look again at rows that an earlier release saved.
+
+### Sealed readings
+**Proved:** the two functions that give the mine readings give none from a shipment that's still
+open. The compiler keeps the mine's routes from the laboratory's own way to them.
+
+**Where that stops:** at the laboratory's password, which the engineer who added it knows until it's
+changed, and at the data's folder, which isn't encrypted. An engineer can also close a shipment early.
+
+**Only tested:** that no reply to the mine, short of closing, depends on a sealed reading.
+
+### Also only tested
+Reading requests and writing replies, including the packing list and the report; the lists; accounts
+and logging in; and races, crashes and full disks.
