@@ -103,8 +103,8 @@ request that panics, which saves nothing.
 ### What a laboratory learns
 **Proved:** the replies and refusals of its three routes don't depend on anything in the mine's own
 records. Sending tells it only when a shipment went and how many samples it has, however the shuffle
-falls. Closing tells it only when that happened, whatever the verdict is. Each route for references,
-shipments and samples needs a member of staff.
+falls. Closing tells it only when that happened, whatever the verdict is. Each route under
+`/references`, `/shipments` and `/samples` needs a member of staff.
 
 **Where that stops:** the proof, in src/secrecy.stet, is of the functions that the handlers call, and
 a new route has to be added to it by hand. The compiler checks that the laboratory's routes can't
