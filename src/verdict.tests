@@ -45,3 +45,9 @@ test "a sample that may have been swapped is held with its stretch, wherever it 
 test "a habit of carrying over holds stretches whose own controls passed" {
   expect held("a=5 blank=0.1 b=5 blank=0.1 ref=2 c=5 d=0.2 ref=2 e=1") == "a b c d"
 }
+
+// The sample e is barren, and both of its halves read only the 2% that the blanks picked up too.
+test "halves that agree don't clear a sample of carry-over, since both may have picked it up" {
+  expect held("a=5 blank=0.1 b=5 blank=0.1 ref=2 c=5 e=0.1 ref=2 d=5 e'=0.1 f=1 ref=2 g=1")
+    == "a b c e d f"
+}
