@@ -1,4 +1,7 @@
-import ./controls { usual_limits }
+import random
+import ./controls { Bag, usual_limits }
+import ./grades { Name, Percent, Reference }
+import ./mixing { Content }
 import ./runs { run_of }
 
 // The names of the real samples that are held.
@@ -50,4 +53,46 @@ test "a habit of carrying over holds stretches whose own controls passed" {
 test "halves that agree don't clear a sample of carry-over, since both may have picked it up" {
   expect held("a=5 blank=0.1 b=5 blank=0.1 ref=2 c=5 e=0.1 ref=2 d=5 e'=0.1 f=1 ref=2 g=1")
     == "a b c e d f"
+}
+
+// What's really in the bag, in parts per million. A sample is named after its grade, as in "7:250".
+fn true_ppm(content: Content) -> Int {
+  match content {
+    :blank => 0
+    :reference(reference) => reference.copper.units
+    :sample(name) | :duplicate(name) => name.cut(':').1?.to_int() else panic("it has no grade")
+  }
+}
+
+// A laboratory whose only fault is that each bag picks up this percentage of the one before.
+fn dusty_run(bags: [Content], percent: Int) -> List<Assay> {
+  var readings = List<(Bag, Copper)>(), previous = 0
+  for index, content in bags {
+    // A blank's dust is rounded up, so that it never shows less of a share than a sample got.
+    dust = (previous * percent + (if content is :blank { 99 } else { 0 })) / 100
+    previous = true_ppm(content) + dust
+    readings.push((index + 1, Copper(Percent.units(previous))))
+  }
+
+  controls.unmask(bags, readings)
+}
+
+// This goes by the rock's true grade, which no rule of judging can see.
+test "once two blanks show dust, no sample is released with more of it than the limits allow" (
+  seed: Int,
+) {
+  var rng = random.new(seed)
+  samples = List.filled_by(rng.between(21, 200), i => {
+    Name("{i}:{rng.below(if rng.chance(0.7) { 30_000 } else { 1_000 })}")
+  })
+
+  bags = mixing.mix(samples, [Reference { name: "ref", copper: 2, deviation: 0.05 }])
+  run = dusty_run(bags, percent: rng.between(1, 9))
+  if run.count(assay => assay.content is :blank and assay.copper > 0.01) < 2 { return }
+
+  for bag, copper in judge(run, usual_limits).released(run) {
+    if bags[bag - 1] is not :sample(_) { continue }
+    dust = copper.units - true_ppm(bags[bag - 1])
+    expect dust <= 100 or dust * 10 <= copper.units
+  }
 }
