@@ -83,15 +83,16 @@ have several or none.
 |-|-|-|
 | `drift` | References in a row are out on one side: two by over two deviations, or four by over one | Everything between the references before and after that streak |
 | `contamination` | A bag fails high after a bag that read at least twice as much, and ten times the excess. A reference inside a drift isn't called contaminated | That bag |
-| `carry_over` | Two or more blanks were contaminated | Each unchecked sample to which the previous bag could have added more than both `limits.blank` and `limits.duplicate_percent` of its reading |
+| `carry_over` | Two or more blanks were contaminated | Each sample or duplicate to which the previous bag could have added more than both `limits.blank` and `limits.duplicate_percent` of its reading |
 | `swap` | Two failed bags would pass with each other's readings, or one would with that of an unchecked sample next to it, by turn or by number | Both bags |
 | `no_reference_passed` | Nothing shows that the instrument was right | Everything |
 
 An unchecked sample is one that has no twin to compare with, and that includes a duplicate whose
 sample wasn't read. Each contaminated blank read some share of the bag before it, and carry-over goes
-by the second largest of those shares, since one dirty blank may be an accident. Where several
-failed bags fit a failed one, it's paired with the first in testing order, since all are held anyway.
-The two halves of one sample are never paired.
+by the second largest of those shares, since one dirty blank may be an accident. It doubts either half
+of a split sample even if they agree, since both may have picked up dust. Where several failed bags
+fit a failed one, it's paired with the first in testing order, since all are held anyway. The two
+halves of one sample are never paired.
 
 Controls can't show a fault that touched none of them, such as a swap of two real samples.
 

@@ -75,11 +75,11 @@ pub spec fn share_spoils(run: [Assay], limits: Limits, blank: Int, turn: Int) ->
     and 100 * carried_times_whole > run[turn].copper.units * limits.duplicate_percent * whole
 }
 
-// Nothing checks this bag, and two contaminated blanks each have a share that would spoil it. So
-// it's the second largest share that decides.
+// It's a sample or a duplicate, and two contaminated blanks each have a share that would spoil it.
+// So it's the second largest share that decides.
 pub spec fn is_spoiled(run: [Assay], limits: Limits, turn: Int) -> Bool {
   1 <= turn < run.size
-    and due_ppm(run[turn]) is none
+    and run[turn].content is :sample(_) | :duplicate(_)
     and any first in 1..run.size, second in 1..run.size {
       first < second
         and is_dirty_blank(run, limits, first)

@@ -200,7 +200,8 @@ fn spoiled_turns(run: [Assay], limits: Limits, tainted: [Size]) -> List<Size> {
       spoiled.has(other) == (other < turn and criteria.is_spoiled(run, limits, other))
     }
 
-    if run[turn].expected() is not none { continue }
+    // A twin that agrees is no excuse, since it may have picked up as much.
+    if run[turn].content is :blank | :reference(_) { continue }
     if two_would_spoil(run, limits, blanks, turn) { spoiled.push(turn) }
   }
 
