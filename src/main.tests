@@ -653,3 +653,17 @@ test "a sample's name is refused unless it can be looked up afterward" with scen
     }
   })
 }
+
+// A spreadsheet can add a no-break space or a byte order mark, and some systems split accents off.
+test "a sample isn't sent again under a name that only differs invisibly" with scenarios {
+  with_server(() => {
+    (erin, lab) = open_mine()
+    _ = test_and_close(erin, lab, ship(erin, ["Río-1"]), "Río-1=1 dup=1 ref=2 ref=2 blank=0")
+    for name in ["Río-1\u{a0}", "\u{feff}Río-1", "Río-\u{200b}1", "Río-1\u{85}", "Ri\u{301}o-1"] {
+      reply = erin.post("/shipments", order(["new", name]))
+      expect reply.status() == 400 and reply.text_at("field") == "samples[1]"
+    }
+
+    expect erin.post("/references", mid_grade.replace("CU-2", "CU-2\u{a0}")).status() == 400
+  })
+}
