@@ -1,5 +1,6 @@
 // The names and amounts that the rest of the program is written in.
 import json { Json }
+import unicode
 
 pub type Percent = Decimal(4)
 
@@ -20,6 +21,13 @@ fn is_name(text: Str) -> Bool {
 }
 
 const separators = ascii_set(`/\;`)
+
+// Names are compared byte for byte, so a new one mustn't differ from another in a way that can't be
+// seen. This isn't part of `Name`, which also has to fit the names that earlier releases saved.
+pub fn is_plainly_spelled(name: Str) -> Bool {
+  name.chars.all(char => unicode.is_printable(char) and not unicode.is_default_ignorable(char))
+    and unicode.nfc(name) == name
+}
 
 pub type Deviation = Percent where 0 < it <= 100
 

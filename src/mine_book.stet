@@ -306,6 +306,13 @@ pub fn MineBook.keeps_records(self, before: MineBook) -> Bool {
     and verdicts.all_old_rows(before.verdicts, _ => false)
 }
 
+pub fn MineBook.adds_only_plain_names(self, before: MineBook) -> Bool {
+  @references.all_changes(before.references, (name, _, _) => grades.is_plainly_spelled(name))
+    and @samples.all_changes(before.samples, (name, was, _) => {
+      was is not none or grades.is_plainly_spelled(name)
+    })
+}
+
 pub fn MineBook.keeps_histories(self, before: MineBook) -> Bool {
   @samples.all_changes(before.samples, (_, was, now) => {
     earlier = was else return true

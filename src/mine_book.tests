@@ -90,6 +90,12 @@ test "references, plans and verdicts are kept" {
   expect broken_by((it, _) => it.mine.verdicts.remove(1)) == rule
 }
 
+test "a new name is plainly spelled" {
+  rule = "a new name is plainly spelled"
+  expect broken_by((it, _) => it.mine.references.put("ref\u{a0}", reference)) == rule
+  expect broken_by_sending(it => it.set("a\u{200b}", :at_laboratory, [(3, 2)])) == rule
+}
+
 test "a sample's history only grows" {
   rule = "a sample's history only grows"
   expect broken_by((it, _) => it.mine.samples.remove("b")) == rule

@@ -32,6 +32,10 @@ pub State is saved_state.Stored {
     )
     proved require records_stay
 
+    names_are_plain =
+      tx.keeps_rule("a new name is plainly spelled", mine.adds_only_plain_names(before.mine))
+    proved require names_are_plain
+
     histories_grow =
       tx.keeps_rule("a sample's history only grows", mine.keeps_histories(before.mine))
     proved require histories_grow
