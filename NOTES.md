@@ -42,5 +42,7 @@
 - A shipment's references take turns, in a random order, so a small shipment may not use them all.
 - Names of samples and references are unique across the mine, and their case matters. A name has 1
   to 100 bytes, with no space at either end, no control code, and no "." or ".." between slashes,
-  backslashes or semicolons.
+  backslashes or semicolons. A new one can't have an invisible character or any space but the plain
+  one, and has to be in Unicode's composed form (NFC). Names that were saved without that check still
+  work.
 - A disabled account can't be enabled again, and its name stays taken. Only the settings add an admin.

@@ -150,6 +150,8 @@ plan's samples are still in its bags. That a closing gets past those checks is o
   the shipment is left out.
 - A sample is sent only if it's new or due a repeat. Its history only grows, and nothing about it
   changes once its reading is accepted.
+- A new name of a sample or a reference passes the check for invisible differences, such as a
+  no-break space. That the check finds them all is only tested.
 - A reading comes only from the account of the shipment's laboratory, while the shipment is open.
 - No reading, reference, packing list, shipment's limits or verdict is changed or erased. A verdict
   is saved only as its shipment closes, and no shipment is reopened.

@@ -58,11 +58,18 @@ pub MineBook is store.Tables
 pub fn MineBook.new() -> MineBook { MineBook {} }
 
 pub fn MineBook.add_reference(edit self, _by: Engineer, reference: Reference) {
+  check_new_name(reference.name) catch e { fail error.with_field(e, "name") }
   if @references.has(reference.name) {
     fail error.conflict("a reference already has that name", code: "taken")
   }
 
   @references.insert(reference.name, reference)
+}
+
+fn check_new_name(name: Str) {
+  if not grades.is_plainly_spelled(name) {
+    fail error.bad_request("has an unusual space or an invisible character, or isn't in NFC form")
+  }
 }
 
 pub fn MineBook.list_references(self, _by: Engineer, wanted: Wanted) -> Listing<Reference> {
@@ -156,6 +163,8 @@ fn MineBook.dispatch(edit self, name: Name, trip: Trip) {
       :accepted(_) => fail error.conflict("already has an accepted reading", code: "accepted")
       :repeat_ordered => trips = sample.trips
     }
+  } else {
+    check_new_name(name)
   }
 
   trips.push(trip)

@@ -96,6 +96,20 @@ test "a new name is plainly spelled" {
   expect broken_by_sending(it => it.set("a\u{200b}", :at_laboratory, [(3, 2)])) == rule
 }
 
+test "a sample and a reference that an earlier release saved under odd names can still be sent" {
+  var tx = saved_state.fake_tx("erin", Moment.epoch())
+  var before = two_shipments(saved_state.fake_tx("lab", Moment.epoch()))
+  name: Name = "old\u{a0}"
+  before.set(name, :repeat_ordered, [(1, 3)])
+  before.mine.references.put(name, Reference { ..reference, name })
+
+  var after = copy before
+  order = Order { laboratory: "lab", samples: [name], references: [name], limits: usual_limits }
+  expect after.mine.send(Engineer {}, edit after.lab, tx, order) == 3
+  saved_state.run_rules(before, after, edit tx)
+  expect tx.broken_rule is none
+}
+
 test "a sample's history only grows" {
   rule = "a sample's history only grows"
   expect broken_by((it, _) => it.mine.samples.remove("b")) == rule

@@ -25,7 +25,7 @@ spec fn MineBook.only_sends(self, before: MineBook, shipment: Int, contents: [Co
   every name: Text {
     @samples.row(name) == before.samples.row(name)
       or (@is_sent(name, shipment, contents) and match before.samples.row(name) {
-        none => true
+        none => grades.is_plainly_spelled(name)
         some(earlier) => earlier.standing is :repeat_ordered
           and @samples.row(name) is some(later)
           and later.trips.size >= earlier.trips.size
