@@ -62,7 +62,8 @@ safely, send an `Idempotency-Key` header.
 
 **A laboratory should change its password before it submits anything.** The engineer who adds its
 account chooses the first one. Until it's replaced, they can log in as the laboratory, and see sealed
-readings or submit some. Changing it ends every session that was opened with it.
+readings or submit some, even after their own account is disabled. Changing it ends every session that
+was opened with it.
 
 ## How a shipment is judged
 
@@ -94,7 +95,10 @@ of a split sample even if they agree, since both may have picked up dust. Where 
 fit a failed one, it's paired with the first in testing order, since all are held anyway. The two
 halves of one sample are never paired.
 
-Controls can't show a fault that touched none of them, such as a swap of two real samples.
+Controls can't show a fault that touched none of them, such as a swap of two real samples. A fault
+that one did show can also reach past the stretch that's held, as when a blank is swapped with a
+distant sample. The open questions in NOTES.md list those cases. The testing order is the
+laboratory's own word.
 
 ## What's proved, and what isn't
 
@@ -142,6 +146,9 @@ every reference was within one deviation.
 **Where that stops:** nothing proves that these thresholds suit a given mine, or that a finding is
 what really happened. Each closing checks, as it runs, that the saved turns have no gap, and that the
 plan's samples are still in its bags. That a closing gets past those checks is only tested.
+
+**Only tested:** that when each bag picks up the same 1 to 9% of the one before, and two blanks fail,
+no sample is accepted with more dust than the usual limits allow.
 
 ### The stored data
 **Proved** for every route, and also checked at every write:
