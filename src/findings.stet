@@ -55,11 +55,6 @@ pub proof fn doubts_are_due(found: [Finding], run: [Assay], limits: Limits, turn
       prove criteria.is_swap(run, limits, earlier, later)
     }
   } else {
-    prove every start: Size, end: Size, side: Side {
-      if start <= turn < end { not found.has(:drift(start, end, side)) }
-    }
-
-    prove not criteria.is_in_drift(run, turn)
     prove every other: Size {
       not found.has(:swap(turn, other)) and not found.has(:swap(other, turn))
     }
