@@ -667,3 +667,62 @@ test "a sample isn't sent again under a name that only differs invisibly" with s
     expect erin.post("/references", mid_grade.replace("CU-2", "CU-2\u{a0}")).status() == 400
   })
 }
+
+// Which sample is split is left to chance. The tests below call it S, so it trades names with S.
+fn Packing.alias(self, name: Str) -> Text {
+  split = @bags.first_where(it => it.kind == "duplicate")?.name else panic("one is split")
+  if name == split { "S" } else if name == "S" { split } else { name }
+}
+
+// Sends the samples A, B, C, D and S, and submits `run`, in which S is the one that was split.
+fn read_five(engineer: TestClient, lab: TestClient, run: Str) -> Packing {
+  packing = ship(engineer, ["A", "B", "C", "D", "S"])
+  aliased = Packing {
+    ..packing,
+    bags: packing.bags.map(it => Packed { ..it, name: packing.alias(it.name) }),
+  }
+
+  expect submit(lab, packing.number, readings_for(aliased, run)).status() == 200
+  packing
+}
+
+data Found { kind: Text, bags: List<Int> }
+data Line { bag: Int }
+data Report is json.Json { released: List<Text>, findings: List<Found>, readings: List<Line> }
+
+// Each finding's kind, and the turns of its bags, counted from 1.
+fn findings_in(reply: Reply) -> List<Text> {
+  report = json.decode<Report>(reply.body)
+  bags = report.readings.map(it => it.bag)
+  report.findings.map(it => {
+    "{it.kind} {it.bags.map(bag => (bags.find(bag) else panic("it wasn't read")) + 1)}"
+  })
+}
+
+fn released_in(reply: Reply, packing: Packing) -> Text {
+  json.decode<Report>(reply.body).released.map(name => packing.alias(name)).sorted().join(" ")
+}
+
+fn run_with_second_reference(copper: Str) -> Text {
+  "A=0.5 ref=2 S=0.5 dup=0.5 B=0.5 blank=0 C=0.5 ref={copper} D=0.5"
+}
+
+test "a failed reference holds samples back to a passing one, past a blank and a duplicate"
+    with scenarios {
+  with_server(() => {
+    (erin, lab) = open_mine()
+    packing = read_five(erin, lab, run_with_second_reference(each("3", "2.1501")))
+    report = erin.post("/shipments/1/close", "")
+    expect released_in(report, packing) == "A"
+    expect findings_in(report) == ["failed_reference [8]"]
+  })
+}
+
+test "a reference that's just three deviations out holds nothing" with scenarios {
+  with_server(() => {
+    (erin, lab) = open_mine()
+    packing = read_five(erin, lab, run_with_second_reference("2.15"))
+    report = erin.post("/shipments/1/close", "")
+    expect released_in(report, packing) == "A B C D S" and findings_in(report) == []
+  })
+}
