@@ -64,6 +64,7 @@ pub fn Verdict.released(self, run: [Assay]) -> Map<Int, Copper> {
 pub spec fn Verdict.is_fair(self, run: [Assay], limits: Limits) -> Bool {
   @held.size == run.size
     and holds_every_failure(@held, run, limits)
+    and holds_every_bad_calibration(@held, run, limits)
     and holds_every_doubt(@held, run, limits)
     and holds_only_with_cause(@held, run, limits)
 }
@@ -79,8 +80,23 @@ spec fn holds_every_failure(held: [Bool], run: [Assay], limits: Limits) -> Bool 
   }
 }
 
-// So does a bag that's in doubt, and a passing control that's in doubt doesn't end a hold. Nothing
-// is released unless some reference was read right.
+// Once a reference has failed, only another reference can show that the calibration is right.
+spec fn holds_every_bad_calibration(held: [Bool], run: [Assay], limits: Limits) -> Bool {
+  every failed in 0..run.size, turn in 0..run.size {
+    if run[failed].content is :reference(_)
+        and run[failed].is_wrong(limits)
+        and held.get(turn) != true {
+      any between in 0..run.size {
+        is_between(between, turn, failed)
+          and run[between].content is :reference(_)
+          and not run[between].is_wrong(limits)
+      }
+    }
+  }
+}
+
+// A bag that's in doubt counts as a failure, and a passing control that's in doubt doesn't end a
+// hold. Nothing is released unless some reference was read right.
 spec fn holds_every_doubt(held: [Bool], run: [Assay], limits: Limits) -> Bool {
   every turn in 0..run.size {
     if held.get(turn) != true {

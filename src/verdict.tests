@@ -77,16 +77,41 @@ fn dusty_run(bags: [Content], percent: Int) -> List<Assay> {
   controls.unmask(bags, readings)
 }
 
-// This goes by the rock's true grade, which no rule of judging can see.
+// Mixes that many samples with their controls. Some are nearly barren.
+fn drawn_bags(edit rng: random.Rng, count: Int) -> List<Content> {
+  samples = List.filled_by(count, i => {
+    Name("{i}:{rng.below(if rng.chance(0.7) { 30_000 } else { 1_000 })}")
+  })
+
+  mixing.mix(samples, [Reference { name: "ref", copper: 2, deviation: 0.05 }])
+}
+
+// These go by the rock's true grade, which no rule of judging can see.
+test "once a reference shows a spell of bad calibration, no sample from that spell is released" (
+  seed: Int,
+) {
+  var rng = random.new(seed)
+  bags = drawn_bags(edit rng, rng.between(1, 200))
+  start = rng.below(bags.size)
+  (end, percent) = (rng.between(start + 1, bags.size), each(50, 92, 108, 150))
+  if not bags[start..end].any(content => content is :reference(_)) { return }
+
+  readings: List<(Bag, Copper)> = List.filled_by(bags.size, index => {
+    ppm = true_ppm(bags[index]) * (if start <= index < end { percent } else { 100 }) / 100
+    (index + 1, Copper(Percent.units(ppm)))
+  })
+
+  run = controls.unmask(bags, readings)
+  for bag, copper in judge(run, usual_limits).released(run) {
+    expect copper.units == true_ppm(bags[bag - 1])
+  }
+}
+
 test "once two blanks show dust, no sample is released with more of it than the limits allow" (
   seed: Int,
 ) {
   var rng = random.new(seed)
-  samples = List.filled_by(rng.between(21, 200), i => {
-    Name("{i}:{rng.below(if rng.chance(0.7) { 30_000 } else { 1_000 })}")
-  })
-
-  bags = mixing.mix(samples, [Reference { name: "ref", copper: 2, deviation: 0.05 }])
+  bags = drawn_bags(edit rng, rng.between(21, 200))
   run = dusty_run(bags, percent: rng.between(1, 9))
   if run.count(assay => assay.content is :blank and assay.copper > 0.01) < 2 { return }
 
