@@ -11,15 +11,11 @@
   the bag before. A shipment of 20 samples or fewer has only one blank, and a laboratory that carries
   over 12% is past that tenth. In both cases only the failed controls' stretches are held, and dusty
   samples elsewhere are accepted. Counting one blank, or a larger share, would cost more repeats.
-- **Should a passing blank or duplicate end the hold of a failed reference?** The spec says that a
-  hold ends at "the passing controls on either side", so it does. But those two can't show a bad
-  calibration. So drift holds everything out to the neighboring references, and a shipment in which
-  no reference passed is held whole. One failed reference alone still holds only its own stretch, so
-  samples past the next blank are accepted even if the instrument was already reading 50% high.
 
 ## Rules that must always hold
 1. Nothing that a laboratory can see tells it which bags are controls, even after closing.
-2. A failed control holds every sample back to the passing controls on either side.
+2. A failed control holds every sample back to the passing controls on either side. No sample is
+   accepted between a failed reference and the passing references on either side.
 3. Unless its shipment is voided, a good stretch is released. Every other sample is ordered again, and
    none is lost.
 4. A sample has at most one accepted reading, and it's the one that the laboratory gave for its bag.

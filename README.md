@@ -82,6 +82,7 @@ have several or none.
 
 | Finding | When | It doubts |
 |-|-|-|
+| `failed_reference` | A reference fails, whatever other findings name it | Everything between the passing references before and after it, or out to the run's end where there's none |
 | `drift` | References in a row are out on one side: two by over two deviations, or four by over one | Everything between the references before and after that streak |
 | `contamination` | A bag fails high after a bag that read at least twice as much, and ten times the excess. A reference inside a drift isn't called contaminated | That bag |
 | `carry_over` | Two or more blanks were contaminated | Each sample or duplicate to which the previous bag could have added more than both `limits.blank` and `limits.duplicate_percent` of its reading |
@@ -97,8 +98,7 @@ halves of one sample are never paired.
 
 Controls can't show a fault that touched none of them, such as a swap of two real samples. A fault
 that one did show can also reach past the stretch that's held, as when a blank is swapped with a
-distant sample. The open questions in NOTES.md list those cases. The testing order is the
-laboratory's own word.
+distant sample. NOTES.md lists those cases. The testing order is the laboratory's own word.
 
 ## What's proved, and what isn't
 
@@ -134,11 +134,12 @@ staff.
 ### Judging
 **Proved** of every verdict that any route saves, from the saved readings and the plan that was sent:
 - Each reading is matched with its own bag, and with the reading of its twin if there is one.
-- Drift, contamination, carry-over, swaps and `no_reference_passed` are found exactly when the table
-  above says, and doubt exactly the bags that it says. src/criteria.stet restates that table.
+- Failed references, drift, contamination, carry-over, swaps and `no_reference_passed` are found
+  exactly when the table above says, and doubt exactly the bags that it says. src/criteria.stet
+  restates that table.
 - A bag is held exactly if it's in the stretch of a failure, by the limits above, or of such a doubt.
-  So nothing is released between a failed control and the passing controls on either side, or unless
-  a reference passed.
+  So nothing is released between a failed control and the passing controls on either side, between a
+  failed reference and the passing references on either side, or unless a reference passed.
 
 It's also proved that nothing is held in a run where no check failed, some reference was read, and
 every reference was within one deviation.
@@ -147,8 +148,9 @@ every reference was within one deviation.
 what really happened. Each closing checks, as it runs, that the saved turns have no gap, and that the
 plan's samples are still in its bags. That a closing gets past those checks is only tested.
 
-**Only tested:** that when each bag picks up the same 1 to 9% of the one before, and two blanks fail,
-no sample is accepted with more dust than the usual limits allow.
+**Only tested:** that no sample is accepted from a spell of bad calibration in which a reference
+failed; and that when each bag picks up the same 1 to 9% of the one before, and two blanks fail, no
+sample is accepted with more dust than the usual limits allow.
 
 ### The stored data
 **Proved** for every route, and also checked at every write:

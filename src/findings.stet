@@ -5,19 +5,20 @@ import ./grades { Copper }
 
 pub type Side = high | low
 
-// The numbers are turns. A drift lasts from `start` up to, but not including, `end`.
+// The numbers are turns. A doubt lasts from `start` up to, but not including, `end`.
 pub type Finding =
   | no_reference_passed
   | drift(start: Size, end: Size, side: Side)
   | contamination(turn: Size)
   | carry_over(turns: List<Size>)
   | swap(earlier: Size, later: Size)
+  | failed_reference(turn: Size, start: Size, end: Size)
 
 // Whether the finding casts doubt on the reading at this turn, even if that passed its own check.
 pub fn Finding.doubts(self, turn: Int) -> Bool {
   match self {
     :no_reference_passed => true
-    :drift(start, end, _) => start <= turn < end
+    :drift(start, end, _) | :failed_reference(_, start, end) => start <= turn < end
     :contamination(tainted) => turn == tainted
     :carry_over(turns) => turns.any(it => it == turn)
     :swap(earlier, later) => turn == earlier or turn == later
@@ -32,7 +33,13 @@ pub fn examine(run: [Assay], limits: Limits) -> List<Finding> {
   // Blanks and duplicates would pass a laboratory that read everything at double its grade.
   if not run.any(assay => is_passing_reference(assay, limits)) { found.push(:no_reference_passed) }
   drifted = drifts(run)
-  found + drifted + contaminations(run, limits, drifted) + swaps(run, limits)
+  found += drifted + contaminations(run, limits, drifted) + swaps(run, limits)
+  prove found.has(:no_reference_passed) != criteria.has_sound_reference(run, limits)
+  prove has_the_drifts_of(found, run)
+  prove has_the_contamination_of(found, run, limits)
+  prove has_the_swaps_of(found, run, limits)
+  prove found.all(finding => finding is not :failed_reference(_, _, _))
+  found + failed_references(run, limits)
 }
 
 // These are all the findings that the run calls for, and no others.
@@ -41,6 +48,7 @@ pub spec fn are_due(found: [Finding], run: [Assay], limits: Limits) -> Bool {
     and has_the_drifts_of(found, run)
     and has_the_contamination_of(found, run, limits)
     and has_the_swaps_of(found, run, limits)
+    and has_the_failed_references_of(found, run, limits)
 }
 
 // The findings doubt just the turns that README.md says they do.
@@ -63,6 +71,46 @@ pub proof fn doubts_are_due(found: [Finding], run: [Assay], limits: Limits, turn
 
 fn is_passing_reference(assay: Assay, limits: Limits) -> Bool {
   assay.content is :reference(_) and assay.mark(limits) is :passed
+}
+
+// A blank or a duplicate can't show that the calibration is right, so a failed reference doubts
+// everything out to the passing references.
+fn failed_references(run: [Assay], limits: Limits) -> List<Finding> {
+  claim result.all(finding => finding is :failed_reference(_, _, _))
+  claim has_the_failed_references_of(result, run, limits)
+
+  var found = List<Finding>()
+  for turn, assay in run {
+    invariant every other: Size {
+      (any finding in found { finding is :failed_reference(it, _, _) and it == other })
+        == (other < turn and criteria.is_failed_reference(run, limits, other))
+    }
+
+    invariant every finding in found {
+      finding is :failed_reference(it, start, end)
+        and start <= it < end
+        and criteria.is_gap(run, limits, start, end)
+    }
+
+    if assay.content is not :reference(_) or assay.mark(limits) is not :failed { continue }
+    before = run[..turn].find_last_where(it => is_passing_reference(it, limits)) else -1
+    after = run[turn..].find_where(it => is_passing_reference(it, limits)) else (run.size - turn)
+    found.push(:failed_reference(turn, before + 1, turn + after))
+  }
+
+  found
+}
+
+pub spec fn has_the_failed_references_of(found: [Finding], run: [Assay], limits: Limits) -> Bool {
+  (every turn: Size {
+    (any finding in found { finding is :failed_reference(it, _, _) and it == turn })
+      == criteria.is_failed_reference(run, limits, turn)
+  })
+    and every finding in found {
+      if finding is :failed_reference(turn, start, end) {
+        start <= turn < end and criteria.is_gap(run, limits, start, end)
+      }
+    }
 }
 
 // Drift is a streak of references that lean one way. It may have begun just after the reference

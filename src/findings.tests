@@ -3,6 +3,14 @@ import ./runs { run_of }
 
 fn found(text: Str, bags: [Int] = []) -> List<Finding> { examine(run_of(text, bags), usual_limits) }
 
+test "a failed reference doubts all that's between the passing ones, or out to the run's end" {
+  expect found("a=1 ref=2 b=1 blank=0 ref=3 b'=1 c=1 ref=2 d=1") == [:failed_reference(4, 2, 7)]
+  expect found("a=1 blank=0 ref=1.8499 ref=2") == [:failed_reference(2, 0, 3)]
+  expect found("ref=2 ref=3 ref=1 ref=2")
+    == [:failed_reference(1, 1, 3), :failed_reference(2, 1, 3)]
+  expect found("ref=3") == [:no_reference_passed, :failed_reference(0, 0, 1)]
+}
+
 test "two references in a row that are over two deviations out on one side are drift" {
   expect found("ref=2 a=1 ref=2.11 b=1 ref=2.11 c=1 ref=2") == [:drift(1, 6, :high)]
   expect found("a=1 ref=1.89 ref=1.89 b=1") == [:drift(0, 4, :low)]
@@ -18,7 +26,8 @@ test "so are four in a row that are over one deviation out" {
 }
 
 test "drift is dated from when the references began to lean" {
-  expect found("ref=2 ref=2.06 ref=2.12 ref=2.3") == [:drift(1, 4, :high)]
+  expect found("ref=2 ref=2.06 ref=2.12 ref=2.3")
+    == [:drift(1, 4, :high), :failed_reference(3, 3, 4)]
 }
 
 test "a run can drift twice" {
@@ -29,26 +38,27 @@ test "a run can drift twice" {
 test "a control that fails a little high just after a rich bag is contaminated" {
   expect found("ref=2 a=8 blank=0.08") == [:contamination(2)]
   expect found("ref=2 a=8 blank=0.8") == [:contamination(2)]
-  expect found("ref=2 a=20 ref=2.4") == [:contamination(2)]
+  expect found("ref=2 a=20 ref=2.4") == [:contamination(2), :failed_reference(2, 1, 3)]
   expect found("ref=2 a=0.3 blank=0 b=9 a'=0.5") == [:contamination(4)]
 }
 
 test "other failures aren't blamed on the bag before" {
   expect found("ref=2 a=8 blank=0.01") == []
   expect found("ref=2 a=8 blank=0.8001") == []
-  expect found("ref=2 a=20 ref=1.7") == []
-  expect found("ref=2 a=3 ref=2.2") == []
+  expect found("ref=2 a=20 ref=1.7") == [:failed_reference(2, 1, 3)]
+  expect found("ref=2 a=3 ref=2.2") == [:failed_reference(2, 1, 3)]
   expect found("blank=0.08 a=8 ref=2") == []
 }
 
 test "two failed controls that have each other's readings were swapped, however far apart" {
-  expect found("blank=2 a=1 ref=2 b=1 ref=0") == [:swap(0, 4)]
+  expect found("blank=2 a=1 ref=2 b=1 ref=0") == [:swap(0, 4), :failed_reference(4, 3, 5)]
   expect found("a=0 ref=2 a'=1 ref=2 blank=1") == [:swap(0, 4)]
 }
 
 test "a failed control may have been swapped with a neighbor that has its reading" {
   expect found("ref=2 a=0.7 blank=0.9 b=0") == [:swap(2, 3)]
-  expect found("ref=2 a=2.05 ref=0.9 b=1.95") == [:swap(1, 2), :swap(2, 3)]
+  expect found("ref=2 a=2.05 ref=0.9 b=1.95")
+    == [:swap(1, 2), :swap(2, 3), :failed_reference(2, 1, 4)]
   expect found("blank=0.9 a=1 ref=2 b=0", bags: [2, 3, 4, 1]) == [:swap(0, 3)]
 }
 
@@ -67,8 +77,12 @@ test "once two blanks are contaminated, so is any poor sample that follows a ric
 }
 
 test "a reference that drifted isn't also called contaminated, though a blank may be" {
-  expect found("ref=2 a=9 ref=2.2 b=9 blank=0.1 ref=2.2")
-    == [:drift(1, 6, :high), :contamination(4)]
+  expect found("ref=2 a=9 ref=2.2 b=9 blank=0.1 ref=2.2") == [
+    :drift(1, 6, :high),
+    :contamination(4),
+    :failed_reference(2, 1, 6),
+    :failed_reference(5, 1, 6),
+  ]
 }
 
 test "carry-over goes by the second largest of the blanks' shares, in whatever order they came" {
@@ -79,5 +93,11 @@ test "carry-over goes by the second largest of the blanks' shares, in whatever o
 }
 
 test "each failed bag is paired with only the first failed bag that fits it" {
-  expect found("blank=2 ref=0 ref=2 blank=2 ref=0") == [:swap(0, 1), :swap(1, 3), :swap(0, 4)]
+  expect found("blank=2 ref=0 ref=2 blank=2 ref=0") == [
+    :swap(0, 1),
+    :swap(1, 3),
+    :swap(0, 4),
+    :failed_reference(1, 0, 2),
+    :failed_reference(4, 3, 5),
+  ]
 }

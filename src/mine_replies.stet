@@ -141,6 +141,11 @@ fn explain(finding: Finding, run: [Assay]) -> FindingReply {
       bags: [run[earlier].bag, run[later].bag],
       message: "Bags {run[earlier].bag} and {run[later].bag} read as if their labels were swapped.",
     }
+    :failed_reference(turn, start, end) => FindingReply {
+      kind: "failed_reference",
+      bags: [run[turn].bag],
+      message: "Bag {run[turn].bag} is a reference that failed, which casts doubt on turns {start + 1} to {end}.",
+    }
   }
 }
 

@@ -21,9 +21,13 @@ test "a clean run is released whole" {
   expect held("") == ""
 }
 
-test "a failed control holds only its own stretch" {
+test "a failed blank holds only its own stretch" {
   expect held("a=0.3 ref=2 b=0.3 blank=0.2 c=0.3 ref=2 d=0.3") == "b c"
-  expect held("a=1 blank=0 b=1 ref=3 c=1 a'=1 d=1 ref=2") == "b c"
+}
+
+test "a failed reference holds samples out to the passing references" {
+  expect held("a=1 blank=0 b=1 ref=3 c=1 a'=1 d=1 ref=2") == "a b c d"
+  expect held("a=1 ref=2 b=1 blank=0 c=1 ref=3 d=1 a'=1 e=1 ref=2 f=1") == "b c d e"
 }
 
 test "duplicates that disagree hold the stretches of both" {
