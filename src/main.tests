@@ -726,3 +726,36 @@ test "a reference that's just three deviations out holds nothing" with scenarios
     expect released_in(report, packing) == "A B C D S" and findings_in(report) == []
   })
 }
+
+test "in a small shipment, its one dusty blank holds a poor sample that followed a rich one"
+    with scenarios {
+  with_server(() => {
+    (erin, lab) = open_mine()
+    packing = read_five(erin, lab, "A=5 blank=0.1 ref=2 B=1 S=1 dup=1 C=5 D=0.1 ref=2")
+    report = erin.post("/shipments/1/close", "")
+    expect released_in(report, packing) == "B S"
+    expect findings_in(report) == ["contamination [1, 2]", "carry_over [8]"]
+  })
+}
+
+test "a blank that picks up 12% is carry-over, unless it's the only such blank of six or more"
+    with scenarios {
+  (sample_count, dirty_count, kinds, released_count) = each(
+    (101, 1, "contamination", 101),
+    (101, 2, "contamination contamination carry_over", 0),
+    (100, 1, "contamination carry_over", 0),
+  )
+
+  with_server(() => {
+    (erin, lab) = open_mine()
+    (samples, groups) = (List.filled_by(sample_count, i => "{i}"), sample_count.ceil_div(20))
+    run = "ref=2 blank=0.24 ref=2 ".repeat(dirty_count)
+      + "ref=2 blank=0 ref=2 ".repeat(groups - dirty_count)
+      + samples.map(name => "{name}=1").join(" ")
+      + " dup=1".repeat(groups)
+
+    report = json.decode<Report>(test_and_close(erin, lab, ship(erin, samples), run).body)
+    expect report.findings.map(it => it.kind).join(" ") == kinds
+    expect report.released.size == released_count
+  })
+}
