@@ -111,13 +111,16 @@ test "once a reference shows a spell of bad calibration, no sample from that spe
   }
 }
 
-test "once two blanks show dust, no sample is released with more of it than the limits allow" (
+test "once the blanks show dust, no sample is released with more of it than the limits allow" (
   seed: Int,
 ) {
   var rng = random.new(seed)
-  bags = drawn_bags(edit rng, rng.between(21, 200))
-  run = dusty_run(bags, percent: rng.between(1, 9))
-  if run.count(assay => assay.content is :blank and assay.copper > 0.01) < 2 { return }
+  bags = drawn_bags(edit rng, rng.between(1, 200))
+  run = dusty_run(bags, percent: each(rng.between(1, 9), rng.between(10, 49)))
+
+  // One blank in six may fail by accident.
+  blanks = run.filter(assay => assay.content is :blank)
+  if blanks.count(blank => blank.copper > 0.01) < (if blanks.size < 6 { 1 } else { 2 }) { return }
 
   for bag, copper in judge(run, usual_limits).released(run) {
     if bags[bag - 1] is not :sample(_) { continue }
