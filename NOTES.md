@@ -7,10 +7,6 @@
   until closing would be, but a laboratory could then no longer check what it had submitted. Neither
   stops that engineer from submitting made-up readings that pass every control, even after their own
   account is disabled. That would take a password that the mine never handles, as by a mailed link.
-- **Should more dust be called carry-over?** It takes two blanks that each read at most a tenth of
-  the bag before. A shipment of 20 samples or fewer has only one blank, and a laboratory that carries
-  over 12% is past that tenth. In both cases only the failed controls' stretches are held, and dusty
-  samples elsewhere are accepted. Counting one blank, or a larger share, would cost more repeats.
 
 ## Rules that must always hold
 1. Nothing that a laboratory can see tells it which bags are controls, even after closing.
@@ -36,6 +32,7 @@
   which can't show a bad calibration.
 - The samples before a run's first control, or after its last, stand or fall with the control beside
   them. A control can't be fixed at an end, or its place would give it away.
+- A blank that reads over half of the bag before it isn't taken for dust, and holds only its stretch.
 - A swap with a distant sample isn't looked for. The control's stretch is held, but that sample may be
   accepted.
 - One passing reference is enough, however many controls are unread, since a laboratory can't choose

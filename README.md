@@ -84,17 +84,17 @@ have several or none.
 |-|-|-|
 | `failed_reference` | A reference fails, whatever other findings name it | Everything between the passing references before and after it, or out to the run's end where there's none |
 | `drift` | References in a row are out on one side: two by over two deviations, or four by over one | Everything between the references before and after that streak |
-| `contamination` | A bag fails high after a bag that read at least twice as much, and ten times the excess. A reference inside a drift isn't called contaminated | That bag |
-| `carry_over` | Two or more blanks were contaminated | Each sample or duplicate to which the previous bag could have added more than both `limits.blank` and `limits.duplicate_percent` of its reading |
+| `contamination` | A bag fails high after a bag that read at least twice as much and, unless it's a blank, ten times the excess. A reference inside a drift isn't called contaminated | That bag |
+| `carry_over` | A blank was contaminated, or two were if six or more were read | Each sample or duplicate to which the previous bag could have added more than both `limits.blank` and `limits.duplicate_percent` of its reading |
 | `swap` | Two failed bags would pass with each other's readings, or one would with that of an unchecked sample next to it, by turn or by number | Both bags |
 | `no_reference_passed` | Nothing shows that the instrument was right | Everything |
 
 An unchecked sample is one that has no twin to compare with, and that includes a duplicate whose
 sample wasn't read. Each contaminated blank read some share of the bag before it, and carry-over goes
-by the second largest of those shares, since one dirty blank may be an accident. It doubts either half
-of a split sample even if they agree, since both may have picked up dust. Where several failed bags
-fit a failed one, it's paired with the first in testing order, since all are held anyway. The two
-halves of one sample are never paired.
+by the largest of those shares. If six or more blanks were read, it goes by the second largest, since
+one among so many may be an accident. It doubts either half of a split sample even if they agree,
+since both may have picked up dust. Where several failed bags fit a failed one, it's paired with the
+first in testing order, since all are held anyway. The two halves of one sample are never paired.
 
 Controls can't show a fault that touched none of them, such as a swap of two real samples. A fault
 that one did show can also reach past the stretch that's held, as when a blank is swapped with a
@@ -149,8 +149,8 @@ what really happened. Each closing checks, as it runs, that the saved turns have
 plan's samples are still in its bags. That a closing gets past those checks is only tested.
 
 **Only tested:** that no sample is accepted from a spell of bad calibration in which a reference
-failed; and that when each bag picks up the same 1 to 9% of the one before, and two blanks fail, no
-sample is accepted with more dust than the usual limits allow.
+failed; and that when each bag picks up the same 1 to 49% of the one before, and a blank fails (or two
+do, of six or more), no sample is accepted with more dust than the usual limits allow.
 
 ### The stored data
 **Proved** for every route, and also checked at every write:

@@ -48,8 +48,8 @@ pub spec fn due_ppm(assay: Assay) -> Int? {
   }
 }
 
-// It failed high, after a bag that read at least twice as much, and ten times the excess. A
-// reference inside a drift doesn't count.
+// It failed high, after a bag that read at least twice as much and, unless it's a blank, ten times
+// the excess. A reference inside a drift doesn't count.
 pub spec fn is_contaminated(run: [Assay], limits: Limits, turn: Int) -> Bool {
   if not (1 <= turn < run.size) { return false }
   (previous, ppm) = (run[turn - 1].copper.units, run[turn].copper.units)
@@ -57,7 +57,7 @@ pub spec fn is_contaminated(run: [Assay], limits: Limits, turn: Int) -> Bool {
     and due_ppm(run[turn]) is some(due)
     and ppm > due
     and previous >= 2 * ppm
-    and previous >= 10 * (ppm - due)
+    and (run[turn].content is :blank or previous >= 10 * (ppm - due))
     and not (run[turn].content is :reference(_) and is_in_drift(run, turn))
 }
 
@@ -75,17 +75,23 @@ pub spec fn share_spoils(run: [Assay], limits: Limits, blank: Int, turn: Int) ->
     and 100 * carried_times_whole > run[turn].copper.units * limits.duplicate_percent * whole
 }
 
-// It's a sample or a duplicate, and two contaminated blanks each have a share that would spoil it.
-// So it's the second largest share that decides.
+// It's a sample or a duplicate, and a contaminated blank has a share that would spoil it. If six or
+// more blanks were read, two must. So it's the largest share that decides, or the second largest.
 pub spec fn is_spoiled(run: [Assay], limits: Limits, turn: Int) -> Bool {
   1 <= turn < run.size
     and run[turn].content is :sample(_) | :duplicate(_)
-    and any first in 1..run.size, second in 1..run.size {
-      first < second
-        and is_dirty_blank(run, limits, first)
-        and is_dirty_blank(run, limits, second)
-        and share_spoils(run, limits, first, turn)
-        and share_spoils(run, limits, second, turn)
+    and if run.count(assay => assay.content is :blank) < 6 {
+      any blank in 1..run.size {
+        is_dirty_blank(run, limits, blank) and share_spoils(run, limits, blank, turn)
+      }
+    } else {
+      any first in 1..run.size, second in 1..run.size {
+        first < second
+          and is_dirty_blank(run, limits, first)
+          and is_dirty_blank(run, limits, second)
+          and share_spoils(run, limits, first, turn)
+          and share_spoils(run, limits, second, turn)
+      }
     }
 }
 

@@ -226,8 +226,8 @@ fn tainted_turns(run: [Assay], limits: Limits, drifted: [Finding]) -> List<Size>
   tainted
 }
 
-// One dirty blank may be an accident. Two show a habit, which also spoils the poor samples that
-// follow rich ones where no control happened to be.
+// Dirty blanks show a habit, which also spoils the poor samples that follow rich ones where no
+// control happened to be. Among many blanks, one may be an accident, so it takes two.
 fn spoiled_turns(run: [Assay], limits: Limits, tainted: [Size]) -> List<Size> {
   proved require every turn: Size {
     tainted.has(turn) == criteria.is_contaminated(run, limits, turn)
@@ -237,6 +237,7 @@ fn spoiled_turns(run: [Assay], limits: Limits, tainted: [Size]) -> List<Size> {
 
   // Only a blank measures cleanly how much is carried over.
   blanks = tainted.filter(turn => run[turn].content is :blank)
+  is_one_enough = run.count(assay => assay.content is :blank) <= 5
   var spoiled = List<Size>()
   for turn in 1..run.size {
     invariant every other: Size {
@@ -245,7 +246,13 @@ fn spoiled_turns(run: [Assay], limits: Limits, tainted: [Size]) -> List<Size> {
 
     // A twin that agrees is no excuse, since it may have picked up as much.
     if run[turn].content is :blank | :reference(_) { continue }
-    if two_would_spoil(run, limits, blanks, turn) { spoiled.push(turn) }
+    is_spoiled = if is_one_enough {
+      blanks.any(blank => would_spoil(run, limits, blank, turn))
+    } else {
+      two_would_spoil(run, limits, blanks, turn)
+    }
+
+    if is_spoiled { spoiled.push(turn) }
   }
 
   spoiled
@@ -273,17 +280,20 @@ fn would_spoil(run: [Assay], limits: Limits, blank: Size, turn: Size) -> Bool {
   previous.units * part.units * 100 > tolerance_times_100 * whole.units
 }
 
-// Dust that's left in a mill adds a small share of the previous bag's grade to a much poorer one.
+// Dust that's left in a mill adds a share of the previous bag's grade to a poorer one. A blank has
+// no copper of its own, so there even a large share is taken for dust.
 fn is_carried_over(assay: Assay, previous: Copper) -> Bool {
   claim result
     == (criteria.due_ppm(assay) is some(due)
       and assay.copper.units > due
       and previous.units >= 2 * assay.copper.units
-      and previous.units >= 10 * (assay.copper.units - due))
+      and (assay.content is :blank or previous.units >= 10 * (assay.copper.units - due)))
 
   expected = assay.expected() else return false
   excess = assay.copper - expected
-  excess > 0 and excess * 10 <= previous and assay.copper * 2 <= previous
+  excess > 0
+    and assay.copper * 2 <= previous
+    and (assay.content is :blank or excess * 10 <= previous)
 }
 
 // Pairs each failure with the bags whose labels it may have been swapped with.

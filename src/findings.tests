@@ -42,9 +42,16 @@ test "a control that fails a little high just after a rich bag is contaminated" 
   expect found("ref=2 a=0.3 blank=0 b=9 a'=0.5") == [:contamination(4)]
 }
 
+test "a failed blank is contaminated if the bag before read at least twice as much" {
+  expect found("ref=2 a=8 blank=0.8001") == [:contamination(2)]
+  expect found("ref=2 a=8 blank=4") == [:contamination(2), :carry_over([1])]
+  expect found("ref=2 a=8 blank=4.0001") == []
+}
+
 test "other failures aren't blamed on the bag before" {
   expect found("ref=2 a=8 blank=0.01") == []
-  expect found("ref=2 a=8 blank=0.8001") == []
+  expect found("ref=2 a=8 ref=2.8001") == [:failed_reference(2, 1, 3)]
+  expect found("ref=2 a=0.3 blank=0 b=9 a'=1.2001") == []
   expect found("ref=2 a=20 ref=1.7") == [:failed_reference(2, 1, 3)]
   expect found("ref=2 a=3 ref=2.2") == [:failed_reference(2, 1, 3)]
   expect found("blank=0.08 a=8 ref=2") == []
@@ -52,7 +59,7 @@ test "other failures aren't blamed on the bag before" {
 
 test "two failed controls that have each other's readings were swapped, however far apart" {
   expect found("blank=2 a=1 ref=2 b=1 ref=0") == [:swap(0, 4), :failed_reference(4, 3, 5)]
-  expect found("a=0 ref=2 a'=1 ref=2 blank=1") == [:swap(0, 4)]
+  expect found("a=0 ref=2 a'=1 ref=2 blank=1") == [:contamination(4), :carry_over([2]), :swap(0, 4)]
 }
 
 test "a failed control may have been swapped with a neighbor that has its reading" {
@@ -64,16 +71,24 @@ test "a failed control may have been swapped with a neighbor that has its readin
 
 test "a distant sample, a passing control or a bag's own twin isn't a partner in a swap" {
   expect found("blank=0.9 a=1 ref=2 b=0") == []
-  expect found("ref=2 blank=0.9 blank=0") == []
+  expect found("ref=2 blank=0.9 blank=0") == [:contamination(1)]
   expect found("ref=2 a=1 a'=1.5") == []
 }
 
-test "once two blanks are contaminated, so is any poor sample that follows a rich one" {
-  dirty = "ref=2 a=5 blank=0.1 b=10 blank=0.4"
-  expect found("{dirty} c=5 d=0.99") == [:contamination(2), :contamination(4), :carry_over([6])]
-  expect found("{dirty} c=5 d=1") == [:contamination(2), :contamination(4)]
-  expect found("{dirty} c=0.5 d=0.02") == [:contamination(2), :contamination(4)]
-  expect found("ref=2 a=5 blank=0.1 c=5 d=0.2") == [:contamination(2)]
+fn clean_blanks(count: Size) -> Text { " blank=0".repeat(count) }
+
+test "once two blanks of six are contaminated, so is any poor sample that follows a rich one" {
+  (dirty, rest) = ("ref=2 a=5 blank=0.1 b=10 blank=0.4", clean_blanks(4))
+  expect found("{dirty} c=5 d=0.99{rest}")
+    == [:contamination(2), :contamination(4), :carry_over([6])]
+  expect found("{dirty} c=5 d=1{rest}") == [:contamination(2), :contamination(4)]
+  expect found("{dirty} c=0.5 d=0.02{rest}") == [:contamination(2), :contamination(4)]
+  expect found("ref=2 a=5 blank=0.1 c=5 d=0.2{clean_blanks(5)}") == [:contamination(2)]
+}
+
+test "where at most five blanks were read, one is enough" {
+  expect found("ref=2 a=5 blank=0.1 c=5 d=0.2{clean_blanks(each(0, 4))}")
+    == [:contamination(2), :carry_over([4])]
 }
 
 test "a reference that drifted isn't also called contaminated, though a blank may be" {
@@ -85,11 +100,13 @@ test "a reference that drifted isn't also called contaminated, though a blank ma
   ]
 }
 
-test "carry-over goes by the second largest of the blanks' shares, in whatever order they came" {
+test "carry-over goes by the largest share of five, or the second of six, in whatever order" {
   (a, b, c) = each(("0.1", "0.3", "0.9"), ("0.9", "0.1", "0.3"), ("0.3", "0.9", "0.1"))
   dirty = "ref=2 a=10 blank={a} b=10 blank={b} c=10 blank={c}"
-  expect found("{dirty} d=10 e=2.9999").last() == :carry_over([8])
-  expect found("{dirty} d=10 e=3").last() == :contamination(6)
+  expect found("{dirty} d=10 e=8.9999{clean_blanks(2)}").last() == :carry_over([8])
+  expect found("{dirty} d=10 e=9{clean_blanks(2)}").last() == :contamination(6)
+  expect found("{dirty} d=10 e=2.9999{clean_blanks(3)}").last() == :carry_over([8])
+  expect found("{dirty} d=10 e=3{clean_blanks(3)}").last() == :contamination(6)
 }
 
 test "each failed bag is paired with only the first failed bag that fits it" {

@@ -317,7 +317,7 @@ test "a held sample is sent again until it passes, and keeps its earlier reading
   with_server(() => {
     (erin, lab) = open_mine()
     rival = add_account("rival", "laboratory")
-    _ = test_and_close(erin, lab, ship(erin, ["a", "b"]), "a=1 dup=1 ref=2 ref=2 blank=0.5 b=1.01")
+    _ = test_and_close(erin, lab, ship(erin, ["a", "b"]), "a=1 dup=1 ref=2 ref=2 blank=1.5 b=1.01")
     expect erin.get("/samples/a").json_at("copper") == "1.0000"
     expect erin.get("/samples/b").text_at("status") == "repeat_ordered"
     expect refusal(erin.post("/shipments", order(["b", "a"]))) == "409 accepted"
@@ -356,7 +356,7 @@ test "the mine can list its references, its shipments, and its samples by status
   with_server(() => {
     (erin, lab) = open_mine()
     packing = ship(erin, ["c", "b", "a"])
-    _ = test_and_close(erin, lab, packing, "a=1 dup=1 ref=2 ref=2 b=1 blank=0.5 c=1")
+    _ = test_and_close(erin, lab, packing, "a=1 dup=1 ref=2 ref=2 b=1 blank=1.5 c=1")
     _ = ship(erin, ["d"])
     expect names_in(erin.get("/references")) == "CU-2"
     expect names_in(erin.get("/samples?status=accepted")) == "a"
@@ -560,7 +560,7 @@ test "whatever fails, readings that were acknowledged are kept, and closing is a
     with scenarios {
   with_server(() => {
     (erin, lab) = open_mine()
-    readings = readings_for(ship(erin, ["a", "b"]), "a=1 dup=1 ref=2 ref=2 blank=0.5 b=1")
+    readings = readings_for(ship(erin, ["a", "b"]), "a=1 dup=1 ref=2 ref=2 blank=1.5 b=1")
     (submitted, closed) = simulate(() => {
       (
         submit(with_key(lab, "read"), 1, readings),
@@ -582,7 +582,7 @@ test "whatever fails, readings that were acknowledged are kept, and closing is a
   })
 }
 
-// The spec's rule, for a run in which only the given blanks failed.
+// The spec's rule, for a run in which only the given blanks failed, and read too much to be dust.
 fn model_held(run: [Packed], spoiled: Set<Int>) -> List<Text> {
   var held = List<Text>()
   for stretch in run.split_where(it => it.kind != "sample" and not spoiled.has(it.bag)) {
@@ -616,7 +616,7 @@ test "over several rounds in any testing order, each sample ends with its one go
       blanks = packing.bags.filter(it => it.kind == "blank").map(it => it.bag)
       spoiled = Set.of(rng.sample(blanks, if round < 3 { blanks.size.ceil_div(2) } else { 0 }))
       readings = packing.bags.map(
-        it => (it.bag, if spoiled.has(it.bag) { "0.5" } else { true_reading(it, round) })
+        it => (it.bag, if spoiled.has(it.bag) { "1.5" } else { true_reading(it, round) })
       )
       expect submit(lab, packing.number, readings).status() == 200
 
@@ -735,6 +735,19 @@ test "in a small shipment, its one dusty blank holds a poor sample that followed
     report = erin.post("/shipments/1/close", "")
     expect released_in(report, packing) == "B S"
     expect findings_in(report) == ["contamination [1, 2]", "carry_over [8]"]
+    expect report.text_at("findings.1.message").starts_with("A blank was contaminated")
+  })
+}
+
+test "a report of slight dust in several blanks keeps the wording of earlier releases"
+    with scenarios {
+  with_server(() => {
+    (erin, lab) = open_mine()
+    packing = ship(erin, List.filled_by(21, i => "{i}"))
+    run = "ref=2 blank=0.2 ref=2 blank=0.2 ref=2 0=0.5"
+    expect submit(lab, 1, readings_for(packing, run)).status() == 200
+    expect erin.post("/shipments/1/close?incomplete=true", "").text_at("findings.2.message")
+      == "Several blanks were contaminated, and these samples also followed much richer bags."
   })
 }
 

@@ -76,7 +76,7 @@ pub fn report(number: Int, opened: Opened) -> Report {
     released: released.sorted(),
     repeats: repeats.sorted(),
     held_stretches: held_stretches(readings),
-    findings: verdict.findings.map(finding => explain(finding, run)),
+    findings: verdict.findings.map(finding => explain(finding, opened)),
     unread_bags,
     readings,
   }
@@ -111,7 +111,8 @@ fn held_stretches(lines: [ReportLine]) -> List<Stretch> {
   stretches
 }
 
-fn explain(finding: Finding, run: [Assay]) -> FindingReply {
+fn explain(finding: Finding, opened: Opened) -> FindingReply {
+  run = opened.run
   match finding {
     :no_reference_passed => FindingReply {
       kind: "no_reference_passed",
@@ -134,7 +135,7 @@ fn explain(finding: Finding, run: [Assay]) -> FindingReply {
     :carry_over(turns) => FindingReply {
       kind: "carry_over",
       bags: turns.map(turn => run[turn].bag),
-      message: "Several blanks were contaminated, and these samples also followed much richer bags.",
+      message: carry_over_message(opened),
     }
     :swap(earlier, later) => FindingReply {
       kind: "swap",
@@ -146,6 +147,22 @@ fn explain(finding: Finding, run: [Assay]) -> FindingReply {
       bags: [run[turn].bag],
       message: "Bag {run[turn].bag} is a reference that failed, which casts doubt on turns {start + 1} to {end}.",
     }
+  }
+}
+
+// Every report that an earlier release closed has the first wording, and keeps it.
+fn carry_over_message(opened: Opened) -> Text {
+  run = opened.run
+  slightly_dirty_blanks = opened.verdict.findings.count(finding => {
+    finding is :contamination(turn)
+      and run[turn].content is :blank
+      and run[turn].copper * 10 <= run[turn - 1].copper
+  })
+
+  if slightly_dirty_blanks >= 2 {
+    "Several blanks were contaminated, and these samples also followed much richer bags."
+  } else {
+    "A blank was contaminated, and the same share of the bag before would spoil these samples."
   }
 }
 
