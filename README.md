@@ -40,9 +40,10 @@ Copper is a percentage from 0 to 100, with up to four decimal places.
 | `POST /references` | Registers `name`, `copper` and `deviation`, which is one standard deviation |
 | `GET /references` | Lists them |
 | `POST /shipments` | Takes `laboratory`, up to 2,000 `samples`, the `references` to draw on, and optionally `limits`. Returns the packing list |
-| `GET /shipments` | Lists them, newest first, as `testing`, `reported` (every bag is read) or `closed` |
+| `GET /shipments` | Lists them, newest first, as `testing`, `reported` (every bag is read), `closed` or `voided` |
 | `GET /shipments/:number/packing-list` | What to put in each numbered bag. Keep it from the laboratory |
 | `POST /shipments/:number/close` | Unmasks and judges it, and returns the report. If bags are unread, it needs `?incomplete=true` |
+| `POST /shipments/:number/void` | Closes an open one, read or not, accepts nothing, and returns the report. Takes a `reason` of 1 to 500 bytes |
 | `GET /shipments/:number/report` | `released`, `repeats`, `held_stretches`, `findings`, `unread_bags`, and the unmasked `readings` |
 | `GET /samples?status=…` | The samples that are `at_laboratory`, `repeat_ordered` or `accepted` |
 | `GET /samples/:name` | One sample's status, its accepted `copper`, and its `history` of readings |
@@ -88,6 +89,7 @@ have several or none.
 | `carry_over` | A blank was contaminated, or two were if six or more were read | Each sample or duplicate to which the previous bag could have added more than both `limits.blank` and `limits.duplicate_percent` of its reading |
 | `swap` | Two failed bags would pass with each other's readings, or one would with that of an unchecked sample next to it, by turn or by number | Both bags |
 | `no_reference_passed` | Nothing shows that the instrument was right | Everything |
+| `voided` | The mine voided the shipment. The message gives the reason | Everything |
 
 An unchecked sample is one that has no twin to compare with, and that includes a duplicate whose
 sample wasn't read. Each contaminated blank read some share of the bag before it, and carry-over goes
@@ -108,8 +110,8 @@ request that panics, which saves nothing.
 ### What a laboratory learns
 **Proved:** the replies and refusals of its three routes don't depend on anything in the mine's own
 records. Sending tells it only when a shipment went and how many samples it has, however the shuffle
-falls. Closing tells it only when that happened, whatever the verdict is. Each route under
-`/references`, `/shipments` and `/samples` needs a member of staff.
+falls. Closing tells it only when that happened, whatever the verdict is, and voiding looks just like
+closing. Each route under `/references`, `/shipments` and `/samples` needs a member of staff.
 
 **Where that stops:** the proof, in src/secrecy.stet, is of the functions that the handlers call, and
 a new route has to be added to it by hand. The compiler checks that the laboratory's routes can't
@@ -118,8 +120,8 @@ engineers give away, as by the size of a shipment of repeats. The count of bags 
 are controls, though not which.
 
 **Only tested:** that the shuffle is even; that the whole server's replies to a laboratory are the
-same in two worlds with different samples, verdicts or places for the controls; and who counts as
-staff.
+same in two worlds with different samples, verdicts or places for the controls, or where one shipment
+is voided and the other closed; and who counts as staff.
 
 ### Sending and reading
 **Proved:**
@@ -140,6 +142,7 @@ staff.
 - A bag is held exactly if it's in the stretch of a failure, by the limits above, or of such a doubt.
   So nothing is released between a failed control and the passing controls on either side, between a
   failed reference and the passing references on either side, or unless a reference passed.
+- A verdict is marked as voided exactly if its shipment was, and then it holds every bag.
 
 It's also proved that nothing is held in a run where no check failed, some reference was read, and
 every reference was within one deviation.
@@ -156,7 +159,7 @@ do, of six or more), no sample is accepted with more dust than the usual limits 
 **Proved** for every route, and also checked at every write:
 - A sample is at the laboratory while its shipment is open. Closing accepts it, with the reading of
   its own bag, exactly if the verdict released that bag, and otherwise orders a repeat. No sample of
-  the shipment is left out.
+  the shipment is left out, and none is accepted from a voided one.
 - A sample is sent only if it's new or due a repeat. Its history only grows, and nothing about it
   changes once its reading is accepted.
 - A new name of a sample or a reference passes the check for invisible differences, such as a
@@ -172,9 +175,10 @@ These are about each change, so they don't look again at rows that an earlier re
 open. The compiler keeps the mine's routes from the laboratory's own way to them.
 
 **Where that stops:** at the laboratory's password, which the engineer who added it knows until it's
-changed, and at the data's folder, which isn't encrypted. An engineer can also close a shipment early.
+changed, and at the data's folder, which isn't encrypted. An engineer can also close or void a shipment
+early.
 
-**Only tested:** that no reply to the mine, short of closing, depends on a sealed reading.
+**Only tested:** that no reply to the mine, short of closing or voiding, depends on a sealed reading.
 
 ### Also only tested
 Reading requests and writing replies, including the packing list and the report; the lists; accounts

@@ -424,6 +424,7 @@ test "a laboratory can't tell what it was sent, or how it did" with scenarios {
     expect submit(lab, 1, List.filled_by(6, i => (i + 1, "1"))).status() == 200
     expect erin.post("/shipments/1/close", "").status() == 200
     expect submit(lab, 2, [(3, "1")]).status() == 200
+    for outsider in [lab, anonymous()] { _ = void_shipment(outsider, 2) }
   })
 }
 
@@ -455,6 +456,7 @@ test "a laboratory can't tell where the controls are in a larger shipment" with 
 
     expect erin.post("/shipments/1/close", "").status() == 200
     expect submit(lab, 2, List.filled_by(28, i => (2 * i + 1, "0"))).status() == 200
+    for outsider in [lab, anonymous()] { _ = void_shipment(outsider, 2) }
   })
 }
 
@@ -477,7 +479,7 @@ test "the mine can't tell what a laboratory read until it closes the shipment" w
         "/samples?status=repeat_ordered",
       ])
     },
-    except: ["POST /shipments/:number/close"],
+    except: ["POST /shipments/:number/close", "POST /shipments/:number/void"],
   )
 }
 
@@ -770,5 +772,106 @@ test "a blank that picks up 12% is carry-over, unless it's the only such blank o
     report = json.decode<Report>(test_and_close(erin, lab, ship(erin, samples), run).body)
     expect report.findings.map(it => it.kind).join(" ") == kinds
     expect report.released.size == released_count
+  })
+}
+
+fn void_shipment(caller: TestClient, number: Int, reason: Str = "list leaked") -> Reply {
+  caller.post("/shipments/{number}/void", json.object().put("reason", reason).finish())
+}
+
+test "voiding accepts nothing and erases nothing, and the samples can be sent again"
+    with scenarios {
+  with_server(() => {
+    (erin, lab) = open_mine()
+    _ = read_five(erin, lab, run_with_second_reference("2.15"))
+    report = void_shipment(erin, 1)
+    expect report.json_at("released") == "[]" and report.int_at("repeats.size") == 5
+    expect findings_in(report) == ["voided []"]
+    expect report.text_at("findings.0.message").contains("list leaked")
+    expect report.json_at("readings.1").ends_with(`"check":"passed","held":true}`)
+
+    kill()
+    start([])
+    expect erin.get("/shipments/1/report").body == report.body
+    expect erin.get("/shipments").text_at("items.0.status") == "voided"
+    expect lab.get("/lab/shipments").text_at("items.0.status") == "closed"
+    expect names_in(erin.get("/samples?status=repeat_ordered")) == "A B C D S"
+
+    _ = read_five(erin, lab, run_with_second_reference("2").replace("0.5", "0.6"))
+    expect erin.post("/shipments/2/close", "").int_at("released.size") == 5
+    for name in ["A", "B", "C", "D", "S"] {
+      sample = erin.get("/samples/{name}")
+      expect sample.json_at("history.0.copper") == "0.5000" and sample.json_at("copper") == "0.6000"
+    }
+  })
+}
+
+test "a shipment can't be voided once its grades have been seen, or closed once it's voided"
+    with scenarios {
+  with_server(() => {
+    (erin, lab) = open_mine()
+    _ = read_five(erin, lab, run_with_second_reference("2.15"))
+    voided = void_shipment(erin, 1)
+    _ = read_five(erin, lab, run_with_second_reference("2.15"))
+    closed = erin.post("/shipments/2/close", "")
+    expect refusal(void_shipment(erin, 1, "again")) == "409 closed"
+    expect refusal(erin.post("/shipments/1/close", "")) == "409 closed"
+    expect refusal(void_shipment(erin, 2)) == "409 closed"
+
+    expect [1, 2].map(number => erin.get("/shipments/{number}/report").body)
+      == [voided.body, closed.body]
+    expect [0, 1].map(i => erin.get("/shipments").text_at("items.{i}.status"))
+      == ["closed", "voided"]
+    expect names_in(erin.get("/samples?status=accepted")) == "A B C D S"
+  })
+}
+
+test "voiding takes staff and a reason of 1 to 500 bytes, but no readings" with scenarios {
+  with_server(() => {
+    (erin, lab) = open_mine()
+    _ = ship(erin, ["a"])
+    longest = "é".repeat(250)
+    expect void_shipment(erin, 1, "").status() == 400
+    expect void_shipment(erin, 1, longest + "!").status() == 400
+    expect erin.post("/shipments/1/void", "\{}").status() == 400
+    expect void_shipment(lab, 1).status() == 403
+    expect void_shipment(erin, 2).status() == 404
+
+    report = void_shipment(erin, 1, longest)
+    expect findings_in(report) == ["no_reference_passed []", "voided []"]
+    expect report.json_at("repeats") == `["a"]` and report.int_at("unread_bags.size") == 5
+    expect refusal(submit(lab, 1, [(1, "1")])) == "409 closed"
+  })
+}
+
+test "a laboratory can't tell that its shipment was voided" with scenarios {
+  two_worlds.run(with_server, worlds => {
+    (erin, lab) = open_mine()
+    _ = read_five(erin, lab, run_with_second_reference("2"))
+    _ = worlds.secretly_either(
+      owner: erin,
+      outsiders: [lab, anonymous()],
+      () => erin.post("/shipments/1/close", ""),
+      () => void_shipment(erin, 1),
+    )
+    expect refusal(submit(lab, 1, [(1, "1")])) == "409 closed"
+    for outsider in [lab, anonymous()] { _ = void_shipment(outsider, 1) }
+  })
+}
+
+test "when voiding races with closing, one of them decides for every sample" with scenarios {
+  with_server(() => {
+    (erin, lab) = open_mine()
+    admin = log_in("admin")
+    _ = read_five(erin, lab, run_with_second_reference("2"))
+    statuses = simulate(only: [], () => tasks.map_index(2, i => {
+      (if i == 0 { void_shipment(erin, 1) } else { admin.post("/shipments/1/close", "") }).status()
+    }))
+
+    expect statuses.sorted() == [200, 409]
+    expect (
+      erin.get("/shipments").text_at("items.0.status"),
+      names_in(erin.get("/samples?status=accepted")),
+    ) == if statuses[0] == 200 { ("voided", "") } else { ("closed", "A B C D S") }
   })
 }

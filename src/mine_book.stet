@@ -12,7 +12,7 @@ import ./grades { Copper, Name, Reference }
 import ./lab_book { LabBook }
 import ./mixing { Content }
 import ./paging { Listing, Wanted }
-import ./verdict { Verdict }
+import ./verdict { Reason, Verdict }
 
 // Shows that a request came from one of the mine's own people.
 pub check Engineer {}
@@ -175,7 +175,10 @@ pub fn MineBook.plan(self, _by: Engineer, shipment: Int) -> Plan {
   error.found(@plans.get(shipment))
 }
 
-// Accepts the readings of the good stretches, and orders a repeat of every other sample.
+pub type Ending = judge(allows_unread: Bool) | void(Reason)
+
+// Accepts the readings of the good stretches, and orders a repeat of every other sample. Voiding
+// accepts none, and is a closing like any other in the laboratory's book.
 //
 // The verdict is saved, so that a report stays as it was if a later release judges differently.
 pub fn MineBook.close(
@@ -184,15 +187,17 @@ pub fn MineBook.close(
   edit lab: LabBook,
   tx: Tx,
   shipment: Int,
-  allows_unread: Bool,
+  ending: Ending,
 ) {
   claim if succeeds { @has_fair_verdict(shipment, lab) }
+  claim if succeeds { @is_voided(by, shipment) == (ending is :void(_)) }
 
-  lab.close(tx, shipment, allows_unread)
+  lab.close(tx, shipment, allows_unread: ending is :judge(true) | :void(_))
   plan = @plan(by, shipment)
   if plan.contents.size != lab.shipment(shipment).bag_count { panic("a plan has every bag") }
   run = unmasked_run(plan, lab, shipment)
-  judged = verdict.judge(run, plan.limits)
+  var judged = verdict.judge(run, plan.limits)
+  if ending is :void(reason) { judged = judged.voided(reason) }
   released = judged.released(run)
   @settle(shipment, plan.contents, released)
   spec saved = judged
@@ -270,6 +275,10 @@ pub fn MineBook.opened(self, by: Engineer, lab: LabBook, shipment: Int) -> Opene
   Opened { plan, run, verdict: @verdicts.get(shipment) else panic("closing saves a verdict") }
 }
 
+pub fn MineBook.is_voided(self, _by: Engineer, shipment: Int) -> Bool {
+  @verdicts.read(shipment, it => it.voided_for is not none) == true
+}
+
 pub fn MineBook.sample(self, _by: Engineer, name: Str) -> Sample { error.found(@samples.get(name)) }
 
 pub fn MineBook.list_samples(
@@ -285,11 +294,16 @@ pub fn MineBook.list_samples(
 spec fn is_fair_on(judged: Verdict, run: [Assay], plan: Plan, lab: LabBook, shipment: Int) -> Bool {
   opaque
   is_run_of(run, plan, lab, shipment)
-    and judged.is_fair(run, plan.limits)
+    and (if judged.voided_for is none {
+      judged.is_fair(run, plan.limits)
+    } else {
+      judged.holds_all_of(run)
+    })
     and findings.are_due(judged.findings, run, plan.limits)
 }
 
-// The saved verdict keeps the hold rule, on the saved readings and the plan that was sent.
+// The saved verdict keeps the hold rule, on the saved readings and the plan that was sent. If the
+// shipment was voided, it holds them all.
 spec fn MineBook.has_fair_verdict(self, shipment: Int, lab: LabBook) -> Bool {
   @plans.row(shipment) is some(plan)
     and @verdicts.row(shipment) is some(judged)
@@ -350,6 +364,15 @@ pub fn MineBook.judges_on_closing(
     before.verdicts,
     (number, _, _) => lab_before.is_open(number) and not lab.is_open(number),
   )
+}
+
+pub fn MineBook.accepts_nothing_voided(self, before: MineBook) -> Bool {
+  @samples.all_changes(before.samples, (_, _, now) => {
+    sample = now else return true
+    sample.standing is not :accepted(_)
+      or (sample.trips.last() is some(trip)
+        and @verdicts.read(trip.shipment, it => it.voided_for is none) == true)
+  })
 }
 
 pub fn MineBook.follows_verdicts(self, before: MineBook, lab: LabBook) -> Bool {

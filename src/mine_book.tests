@@ -148,6 +148,12 @@ test "a sample isn't accepted if its bag was held, wasn't read, or is still seal
   expect broken_by((it, _) => it.set("d", :accepted(2), [(2, 2)])) == follows
 }
 
+test "nothing is accepted from a voided shipment" {
+  voided = Verdict { ..verdict_of([true, false]), voided_for: "list leaked" }
+  expect broken_by_closing(it => it.mine.verdicts.put(2, voided))
+    == "nothing is accepted from a voided shipment"
+}
+
 test "a repeat isn't ordered of a bag that was released, or is still out" {
   expect broken_by_closing(it => it.set("b", :repeat_ordered, [(1, 2), (2, 1)])) == follows
   expect broken_by((it, _) => it.set("d", :repeat_ordered, [(2, 2)])) == follows

@@ -1,5 +1,4 @@
 // What the mine's engineers are sent.
-import format
 import json { Json }
 import ./controls { Assay, Bag, Limits }
 import ./findings { Finding }
@@ -70,13 +69,22 @@ pub fn report(number: Int, opened: Opened) -> Report {
     if trusted.has(bag) { released.push(name) } else { repeats.push(name) }
   }
 
+  var findings = verdict.findings.map(finding => explain(finding, opened))
+  if verdict.voided_for is some(reason) {
+    findings.push(FindingReply {
+      kind: "voided",
+      bags: [],
+      message: "The shipment was voided: {reason}",
+    })
+  }
+
   readings = List.filled_by(run.size, turn => report_line(opened, turn))
   Report {
     number,
     released: released.sorted(),
     repeats: repeats.sorted(),
     held_stretches: held_stretches(readings),
-    findings: verdict.findings.map(finding => explain(finding, opened)),
+    findings,
     unread_bags,
     readings,
   }
@@ -184,4 +192,25 @@ pub fn sample_reply(name: Str, sample: Sample, lab: LabBook) -> SampleReply {
   SampleReply { name, status: sample.status(), copper, history }
 }
 
-pub data ShipmentReply is Json { laboratory: Text, progress: format.Flat<Progress> }
+// The laboratory's own `Status` has no `voided`, so that it can't be told.
+type ShipmentStatus = testing | reported | closed | voided
+
+pub data ShipmentReply is Json {
+  laboratory: Text,
+  number: Int,
+  status: ShipmentStatus,
+  bags: Int,
+  bags_read: Int,
+  sent_at: Moment,
+}
+
+pub fn shipment_reply(laboratory: Str, progress: Progress, is_voided: Bool) -> ShipmentReply {
+  status: ShipmentStatus = match progress.status {
+    :testing => :testing
+    :reported => :reported
+    :closed => if is_voided { :voided } else { :closed }
+  }
+
+  Progress { number, status: _, bags, bags_read, sent_at } = progress
+  ShipmentReply { laboratory, number, status, bags, bags_read, sent_at }
+}

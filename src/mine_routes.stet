@@ -1,16 +1,16 @@
 // The routes for the mine's engineers.
 import error
-import format
 import json { Json }
 import server/http { Created, Reply, Request, Response, Staff }
 import server/verbs { Verbs }
 import ./accounts
 import ./controls { WholePercent, usual_limits, Limits }
 import ./grades { Copper, Name, Reference }
-import ./mine_book { Order, SampleStatus, engineer }
+import ./mine_book { Ending, Order, SampleStatus, engineer }
 import ./mine_replies { PackingList, Report, SampleReply, ShipmentReply }
 import ./paging { Listing, PageSize, Wanted }
 import ./state { database }
+import ./verdict { Reason }
 
 pub fn add_routes(edit router: http.Router<Text>) {
   // No laboratory gets in to any of these.
@@ -23,6 +23,7 @@ pub fn add_routes(edit router: http.Router<Text>) {
   router.read("GET /shipments", list_shipments)
   router.read("GET /shipments/:number/packing-list", show_packing_list)
   router.write("POST /shipments/:number/close", close)
+  router.write("POST /shipments/:number/void", void)
   router.read("GET /shipments/:number/report", show_report)
   router.read("GET /samples", list_samples)
   router.read("GET /samples/:name*", show_sample)
@@ -72,12 +73,16 @@ fn send(caller: Staff<Text>, request: Request, new: NewShipment) -> Response {
   })
 }
 
-fn list_shipments(_: Staff<Text>, request: Request, wanted: Wanted) -> Listing<ShipmentReply> {
-  shipments = database.read(request, state => state.lab.list_all(wanted))
+fn list_shipments(caller: Staff<Text>, request: Request, wanted: Wanted) -> Listing<ShipmentReply> {
+  shipments = database.read(request, state => {
+    state.lab.list_all(wanted).map(((id, progress)) => {
+      (id, progress, state.mine.is_voided(engineer(caller), progress.number))
+    })
+  })
+
   known = database.members()
-  shipments.map(((id, progress)) => ShipmentReply {
-    laboratory: accounts.name_of(known, id),
-    progress: format.Flat(progress),
+  shipments.map(((id, progress, is_voided)) => {
+    mine_replies.shipment_reply(accounts.name_of(known, id), progress, is_voided)
   })
 }
 
@@ -91,9 +96,19 @@ fn show_packing_list(caller: Staff<Text>, request: Request, number: Int) -> Pack
 data Closing is http.Query { incomplete: Bool = false }
 
 fn close(caller: Staff<Text>, request: Request, number: Int, closing: Closing) -> Response {
+  end_shipment(caller, request, number, :judge(allows_unread: closing.incomplete))
+}
+
+data Voiding is Json { reason: Reason }
+
+fn void(caller: Staff<Text>, request: Request, number: Int, voiding: Voiding) -> Response {
+  end_shipment(caller, request, number, :void(voiding.reason))
+}
+
+fn end_shipment(caller: Staff<Text>, request: Request, number: Int, ending: Ending) -> Response {
   database.write(request, caller, (state, tx) => {
     by = engineer(caller)
-    state.mine.close(by, edit state.lab, tx, number, allows_unread: closing.incomplete)
+    state.mine.close(by, edit state.lab, tx, number, ending)
     http.json_of(200, mine_replies.report(number, state.mine.opened(by, state.lab, number)))
   })
 }

@@ -7,7 +7,7 @@ import error
 import server/saved_state { Tx }
 import ./lab_book { BagReading, Progress }
 import ./lab_routes { Readings }
-import ./mine_book { Engineer, Order }
+import ./mine_book { Ending, Engineer, Order }
 import ./paging { Listing, Wanted }
 import ./state { State }
 
@@ -66,14 +66,15 @@ pub fn sending_tells_only_the_size(
   proof_only(identical(one.lab, other.lab))
 }
 
-// Closing works in both worlds or in neither, and looks the same whatever the verdicts are.
+// Closing works in both worlds or in neither, and looks the same whatever the verdicts are, and
+// whether either was voided. Only a closing that needs every bag to be read may fail by itself.
 pub fn closing_tells_nothing(
   edit one: State,
   edit other: State,
   by: Engineer,
   tx: Tx,
   number: Int,
-  allows_unread: Bool,
+  endings: (Ending, Ending),
 ) -> ProofOnly<Bool> fails nothing {
   proved require identical(one.lab, other.lab)
   claim result
@@ -82,12 +83,19 @@ pub fn closing_tells_nothing(
   _ = one.mine.plan(by, number) catch _ { return proof_only(true) }
   _ = other.mine.plan(by, number) catch _ { return proof_only(true) }
 
-  first = is_closed(edit one, by, tx, number, allows_unread)
-  second = is_closed(edit other, by, tx, number, allows_unread)
-  proof_only(first == second and (not first or identical(one.lab, other.lab)))
+  first = is_closed(edit one, by, tx, number, endings.0)
+  second = is_closed(edit other, by, tx, number, endings.1)
+  are_as_strict = (endings.0 is :judge(false)) == (endings.1 is :judge(false))
+  proof_only(
+    if first and second {
+      identical(one.lab, other.lab)
+    } else {
+      first == second or not are_as_strict
+    }
+  )
 }
 
-fn is_closed(edit state: State, by: Engineer, tx: Tx, number: Int, allows_unread: Bool) -> Bool {
-  state.mine.close(by, edit state.lab, tx, number, allows_unread) catch _ { return false }
+fn is_closed(edit state: State, by: Engineer, tx: Tx, number: Int, ending: Ending) -> Bool {
+  state.mine.close(by, edit state.lab, tx, number, ending) catch _ { return false }
   true
 }

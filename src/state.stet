@@ -67,6 +67,12 @@ pub State is saved_state.Stored {
     )
     proved require verdicts_followed
 
+    voided_is_refused = tx.keeps_rule(
+      "nothing is accepted from a voided shipment",
+      mine.accepts_nothing_voided(before.mine),
+    )
+    proved require voided_is_refused
+
     none_left_behind = tx.keeps_rule(
       "sending or closing a shipment leaves none of its samples behind",
       mine.accounts_for_shipments(lab, before.lab),

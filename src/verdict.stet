@@ -5,11 +5,18 @@ import ./findings { Finding }
 import ./grades { Copper }
 import ./holds { Mark }
 
+pub type Reason = Text where 1 <= it.size <= 500
+
 // `marks` has how each turn did in its own check, and `held` whether it's in a held stretch.
-pub data Verdict { marks: List<Mark>, held: List<Bool>, findings: List<Finding> }
+pub data Verdict {
+  marks: List<Mark>,
+  held: List<Bool>,
+  findings: List<Finding>,
+  voided_for: Reason? = none,
+}
 
 pub fn judge(run: [Assay], limits: Limits) -> Verdict {
-  claim result.is_fair(run, limits)
+  claim result.is_fair(run, limits) and result.voided_for is none
   claim findings.are_due(result.findings, run, limits)
   claim result.marks == run.map(assay => assay.mark(limits))
 
@@ -42,6 +49,11 @@ pub fn judge(run: [Assay], limits: Limits) -> Verdict {
   Verdict { marks, held, findings: found }
 }
 
+// Keeps the checks and the findings, and holds everything.
+pub fn Verdict.voided(take self, reason: Reason) -> Verdict {
+  Verdict { ..self, held: List.filled(@held.size, true), voided_for: reason }
+}
+
 // The readings that can be trusted, by bag. A bag that was held, or never read, has none.
 pub fn Verdict.released(self, run: [Assay]) -> Map<Int, Copper> {
   require @held.size == run.size
@@ -67,6 +79,10 @@ pub spec fn Verdict.is_fair(self, run: [Assay], limits: Limits) -> Bool {
     and holds_every_bad_calibration(@held, run, limits)
     and holds_every_doubt(@held, run, limits)
     and holds_only_with_cause(@held, run, limits)
+}
+
+pub spec fn Verdict.holds_all_of(self, run: [Assay]) -> Bool {
+  @held.size == run.size and @held.all(is_held => is_held)
 }
 
 // A failed control holds everything back to the passing controls on either side.
