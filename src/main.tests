@@ -13,18 +13,28 @@ fn with_server(scene: fn()) {
   scenarios.run(main, settings: ["ADMIN_NAME=admin", "ADMIN_PASSWORD=admin password"], scene)
 }
 
+fn try_password(name: Str, password: Str) -> Reply {
+  anonymous().post("/login", json.object().put("name", name).put("password", password).finish())
+}
+
 fn log_in(name: Str) -> TestClient {
-  as_user(name)
-    .with_login(anonymous().post("/login", "name={name}&password={name}+password", :form))
+  as_user(name).with_login(try_password(name, "{name} password"))
 }
 
 fn new_account(name: Str, role: Str) -> Text {
   json.object().put("name", name).put("password", "{name} password").put("role", role).finish()
 }
 
+fn change_password(caller: TestClient, from: Str, to: Str) -> Reply {
+  caller.post("/password", json.object().put("password", from).put("new_password", to).finish())
+}
+
+// A laboratory starts by replacing the password that the mine chose.
 fn add_account(name: Str, role: Str) -> TestClient {
   expect log_in("admin").post("/accounts", new_account(name, role)).status() == 201
-  log_in(name)
+  if role != "laboratory" { return log_in(name) }
+  as_user(name)
+    .with_login(change_password(log_in(name), "{name} password", "{name}'s own password"))
 }
 
 fn refusal(reply: Reply) -> Text { "{reply.status()} {reply.text_at("error")}" }
@@ -85,9 +95,8 @@ test "a disabled account is shut out at once" with scenarios {
 
 test "a laboratory can replace the password that the mine gave it" with scenarios {
   with_server(() => {
-    lab = add_account("lab", "laboratory")
-    change = `{"password":"lab password","new_password":"only we know this"}`
-    expect lab.post("/password", change).status() == 200
+    expect log_in("admin").post("/accounts", new_account("lab", "laboratory")).status() == 201
+    expect change_password(log_in("lab"), "lab password", "only we know this").status() == 200
     expect anonymous().post("/login", "name=lab&password=lab+password", :form).status() == 401
     expect anonymous().post("/login", "name=lab&password=only+we+know+this", :form).status() == 200
   })
@@ -484,20 +493,18 @@ test "the mine can't tell what a laboratory read until it closes the shipment" w
 }
 
 // README.md says that the seal stops here.
-test "whoever has a laboratory's first password can see its readings, until it's replaced"
+test "whoever has a laboratory's second password can see its readings, until it's replaced"
     with scenarios {
   with_server(() => {
     (erin, lab) = open_mine()
     _ = ship(erin, ["a"])
     expect submit(lab, 1, [(1, "1.2345")]).status() == 200
-    impostor = as_user("impostor")
-      .with_login(anonymous().post("/login", "name=lab&password=lab+password", :form))
+    impostor = as_user("impostor").with_login(try_password("lab", "lab's own password"))
     expect impostor.get("/lab/shipments/1/readings").contains("1.2345")
 
-    change = `{"password":"lab password","new_password":"only we know this"}`
-    expect lab.post("/password", change).status() == 200
+    expect change_password(lab, "lab's own password", "only we know this").status() == 200
     expect impostor.get("/lab/shipments/1/readings").status() == 401
-    expect anonymous().post("/login", "name=lab&password=lab+password", :form).status() == 401
+    expect try_password("lab", "lab's own password").status() == 401
 
     // Nor can the mine get back in by making the account again.
     expect erin.delete("/accounts/lab").status() == 204
@@ -873,5 +880,73 @@ test "when voiding races with closing, one of them decides for every sample" wit
       erin.get("/shipments").text_at("items.0.status"),
       names_in(erin.get("/samples?status=accepted")),
     ) == if statuses[0] == 200 { ("voided", "") } else { ("closed", "A B C D S") }
+  })
+}
+
+// An engineer adds the laboratory "lab", and sends it a shipment. Returns that engineer.
+fn ship_to_new_laboratory() -> TestClient {
+  erin = add_account("erin", "engineer")
+  expect erin.post("/references", mid_grade).status() == 201
+  expect erin.post("/accounts", new_account("lab", "laboratory")).status() == 201
+  _ = ship(erin, ["a"])
+  erin
+}
+
+fn call_each_route(lab: TestClient, bag: Int) -> List<Reply> {
+  [lab.get("/lab/shipments"), lab.get("/lab/shipments/1/readings"), submit(lab, 1, [(bag, "9.9")])]
+}
+
+fn is_kept_out(lab: TestClient) -> Bool {
+  call_each_route(lab, 1)
+    .all(reply => reply.status() == 403 and reply.text_at("error") == "first_password")
+}
+
+test "a former engineer can't submit with the password that they chose for a laboratory"
+    with scenarios {
+  with_server(() => {
+    _ = ship_to_new_laboratory()
+    admin = log_in("admin")
+    expect admin.delete("/accounts/erin").status() == 204
+    expect is_kept_out(log_in("lab"))
+    expect admin.get("/shipments").int_at("items.0.bags_read") == 0
+  })
+}
+
+test "a new laboratory's routes work once it has really changed its first password" with scenarios {
+  with_server(() => {
+    _ = ship_to_new_laboratory()
+    first = log_in("lab")
+    expect change_password(first, "lab password", "lab password").status() == 400
+    expect change_password(first, "a wrong guess", "only we know this").status() == 403
+    expect is_kept_out(first)
+    expect log_in("lab").post("/logout", "").status() == 204
+
+    kill()
+    start([])
+    expect is_kept_out(first)
+    lab = as_user("lab")
+      .with_login(change_password(log_in("lab"), "lab password", "only we know this"))
+    expect call_each_route(lab, 1).map(reply => reply.status()) == [200, 200, 200]
+
+    kill()
+    start([])
+    expect call_each_route(lab, 2).map(reply => reply.status()) == [200, 200, 200]
+    expect call_each_route(first, 3).map(reply => reply.status()) == [401, 401, 401]
+    expect try_password("lab", "lab password").status() == 401
+  })
+}
+
+test "no account can change its password to the same one, however its accents are encoded"
+    with scenarios {
+  with_server(() => {
+    reply = change_password(add_account("erin", "engineer"), "erin password", "río de cobre")
+    erin = as_user("erin").with_login(reply)
+    (whole, split) = ("río de cobre", "ri\u{301}o de cobre")
+    for (from, to) in [(whole, whole), (whole, split), (split, whole)] {
+      expect change_password(erin, from, to).status() == 400
+    }
+
+    expect change_password(erin, "a wrong guess", "a wrong guess").status() == 403
+    expect change_password(log_in("admin"), "admin password", "admin password").status() == 400
   })
 }
