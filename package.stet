@@ -14,6 +14,7 @@ limits src/main.stet
   // These are all that can edit the laboratories' book, and secrecy.stet covers each.
   only src/mine_book may use src/lab_book.LabBook.add_shipment, src/lab_book.LabBook.close
   only src/lab_routes may use src/lab_book.LabBook.add_readings
+  only src/accounts, src/secrecy may use src/lab_book.LabBook.begin_first_password, src/lab_book.LabBook.end_first_password
   // Only the mine sees other laboratories' shipments.
   only src/mine_routes may use src/lab_book.LabBook.list_all
   // It's only for proofs, and could reach both books.

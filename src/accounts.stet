@@ -4,6 +4,7 @@ import json { Json }
 import server/account { Password }
 import server/http { Anyone, Created, NoLimit, Reply, Request, Response, SignedIn, Staff }
 import server/members
+import server/saved_state { Draft }
 import server/verbs { Verbs }
 import ./state { database }
 
@@ -61,9 +62,10 @@ fn add_account(caller: Staff<Text>, request: Request, new: NewAccount) -> Respon
   }
 
   hash = members.hash_password(new.password, database)
-  database.write(request, caller, (_, tx) => {
+  database.write(request, caller, (state, tx) => {
     member = members.add_account(edit tx, new.name, hash, database)
     members.set_role(edit tx, member.id, new.role.rank, members.as_staff(caller), database)
+    if new.role is :laboratory { state.lab.begin_first_password(member.id) }
     Created(AccountReply { name: member.name, role: new.role }).respond()
   })
 }
@@ -86,6 +88,9 @@ fn change_password(caller: SignedIn<Text>, request: Request, change: PasswordCha
     change.password,
     change.new_password,
     database,
-    (_, member) => member.to_response(),
+    (Draft { state, tx }, member) => {
+      state.lab.end_first_password(tx)
+      member.to_response()
+    },
   )
 }

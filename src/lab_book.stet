@@ -22,11 +22,26 @@ pub data Reading { turn: Size, copper: Copper, received_at: Moment }
 pub type LabBook {
   shipments: store.Table<Int, Shipment, store.InMemory, ShipmentIndexes> = store.Table(),
   readings: store.Table<(Int, Int), Reading> = store.Table(),  // by shipment and bag
+
+  // The laboratories that still have the password that the mine chose, by id. Those that an earlier
+  // release added were never listed.
+  first_passwords: store.Table<Text, ()> = store.Table(),
 }
 
 pub LabBook is store.Tables
 
 pub fn LabBook.new() -> LabBook { LabBook {} }
+
+pub fn LabBook.begin_first_password(edit self, laboratory: Str) {
+  @first_passwords.put(laboratory, ())
+}
+
+// Call this when whoever is making the change has replaced their password.
+pub fn LabBook.end_first_password(edit self, tx: Tx) { @first_passwords.remove(tx.user_id) }
+
+spec fn LabBook.has_first_password(self, laboratory: Str) -> Bool {
+  @first_passwords.row(laboratory) is not none
+}
 
 // Returns the shipment's number.
 pub fn LabBook.add_shipment(edit self, tx: Tx, laboratory: Str, bag_count: Size) -> Int {
@@ -100,9 +115,11 @@ pub fn LabBook.add_readings(edit self, tx: Tx, number: Int, readings: [BagReadin
   }
 }
 
-// The shipment is this laboratory's and is open, and each reading is the first for one of its bags.
+// The laboratory has replaced its first password, the shipment is its own and is open, and each
+// reading is the first for one of its bags.
 spec fn LabBook.may_add(self, laboratory: Str, number: Int, readings: [BagReading]) -> Bool {
-  @shipments.row(number) is some(shipment)
+  not @has_first_password(laboratory)
+    and @shipments.row(number) is some(shipment)
     and shipment.laboratory == laboratory
     and shipment.closed_at is none
     and every at in 0..readings.size { @is_unread(shipment, number, readings, at) }
@@ -160,6 +177,8 @@ pub spec fn LabBook.reading_of(self, number: Int, bag: Int) -> Reading? {
 pub spec fn LabBook.shipment_at(self, number: Int) -> Shipment? { @shipments.row(number) }
 
 pub fn LabBook.own_readings(self, laboratory: Str, number: Int) -> List<BagReading> {
+  claim if @has_first_password(laboratory) { fails }
+
   _ = @own_shipment(laboratory, number)
   @in_testing_order(number)
 }
@@ -220,6 +239,8 @@ pub fn LabBook.progress(self, number: Int) -> Progress {
 
 // The newest come first.
 pub fn LabBook.list_own(self, laboratory: Str, wanted: Wanted) -> Listing<Progress> {
+  claim if @has_first_password(laboratory) { fails }
+
   rows = @shipments.all_with_key(it => it.laboratory, laboratory).reversed()
   paging.listing(rows.page(wanted.from, wanted.limit, (number, _) => @progress(number)))
 }
@@ -264,4 +285,15 @@ pub fn LabBook.reads_only_open_bags_of(self, before: LabBook, laboratory: Str) -
       and 1 <= bag <= shipment.bag_count
       and shipment.closed_at is none
   })
+}
+
+pub fn LabBook.reads_nothing_by_first_password(self, before: LabBook, laboratory: Str) -> Bool {
+  @readings.all_changes(before.readings, (_, _, _) => not before.first_passwords.has(laboratory))
+}
+
+pub fn LabBook.ends_only_first_password_of(self, before: LabBook, laboratory: Str) -> Bool {
+  @first_passwords.all_changes(
+    before.first_passwords,
+    (id, _, now) => now is not none or id == laboratory,
+  )
 }

@@ -44,6 +44,27 @@ pub fn replies_tell_nothing(edit one: State, edit other: State, tx: Tx, ask: Ask
   proof_only(identical(first, second) and identical(one.lab, other.lab))
 }
 
+// Adding a laboratory, and its change of password, leave the same book.
+pub fn accounts_tell_nothing(
+  edit one: State,
+  edit other: State,
+  tx: Tx,
+  added: Text?,
+) -> ProofOnly<Bool> fails nothing {
+  proved require identical(one.lab, other.lab)
+  claim result
+
+  if added is some(laboratory) {
+    one.lab.begin_first_password(laboratory)
+    other.lab.begin_first_password(laboratory)
+  } else {
+    one.lab.end_first_password(tx)
+    other.lab.end_first_password(tx)
+  }
+
+  proof_only(identical(one.lab, other.lab))
+}
+
 // Any two shipments of as many samples look the same, whatever their samples, references and limits
 // are, and however each shuffle falls.
 pub fn sending_tells_only_the_size(

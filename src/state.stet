@@ -49,6 +49,18 @@ pub State is saved_state.Stored {
     )
     proved require read_by_own_laboratory
 
+    read_by_own_password = tx.keeps_rule(
+      "a laboratory submits nothing until it has changed its first password",
+      lab.reads_nothing_by_first_password(before.lab, tx.user_id),
+    )
+    proved require read_by_own_password
+
+    changed_by_laboratory = tx.keeps_rule(
+      "a first password is replaced only from the laboratory's own account",
+      lab.ends_only_first_password_of(before.lab, tx.user_id),
+    )
+    proved require changed_by_laboratory
+
     sent_when_due = tx.keeps_rule(
       "a sample is sent again only if it's due a repeat",
       mine.sends_only_due_samples(before.mine),
