@@ -1,12 +1,9 @@
 # Notes
 
 ## Open questions
-- **Should rule 6 hold against the engineer who adds a laboratory?** Today it doesn't until the
-  laboratory changes the password that the engineer chose. Forcing a change wouldn't be enough, since
-  the engineer could make it first. Leaving `copper` out of `GET /lab/shipments/:number/readings`
-  until closing would be, but a laboratory could then no longer check what it had submitted. Neither
-  stops that engineer from submitting made-up readings that pass every control, even after their own
-  account is disabled. That would take a password that the mine never handles, as by a mailed link.
+- **May a laboratory go back to its first password?** Only a change to the current one is refused. If
+  it later changes back, the engineer who chose the first can get in again. Refusing that would mean
+  keeping the first password's hash.
 
 ## Rules that must always hold
 1. Nothing that a laboratory can see tells it which bags are controls, even after closing.
@@ -17,10 +14,11 @@
 4. A sample has at most one accepted reading, and it's the one that the laboratory gave for its bag.
 5. A reading is never changed or erased.
 6. Nobody sees a shipment's readings at the mine until it's closed, and nobody can change what the
-   controls were, or how they're judged, once it's sent. The first question above says where that
-   stops today.
+   controls were, or how they're judged, once it's sent. That stops at an engineer who knows a
+   laboratory's password, as README.md says.
 7. Nothing from a voided shipment is ever accepted or erased, and the laboratory can't tell that it
    was voided.
+8. A new laboratory's account can't submit or see readings until its first password is changed.
 
 ## Other rules
 - One server is one mine. Its engineers share everything, and see a packing list from the start,
@@ -51,4 +49,6 @@
   backslashes or semicolons. A new one can't have an invisible character or any space but the plain
   one, and has to be in Unicode's composed form (NFC). Names that were saved without that check still
   work. Different characters that look alike, such as a Latin and a Cyrillic A, make different names.
+- Two passwords are the same if they differ only in how their accents are encoded. A wrong old password
+  still gets 403, whatever the new one is.
 - A disabled account can't be enabled again, and its name stays taken. Only the settings add an admin.

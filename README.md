@@ -17,10 +17,12 @@ In another shell:
     call() { token=$1 route=$2; shift 2; curl -s -w '\n' -H "Authorization: Bearer $token" "127.0.0.1:8080$route" "$@"; }
 
     MINE=$(log_in admin 'a long password')
-    call $MINE /accounts --json '{"name": "acme", "password": "another long one", "role": "laboratory"}'
+    call $MINE /accounts --json '{"name": "acme", "password": "a first password", "role": "laboratory"}'
     call $MINE /references --json '{"name": "CU-2", "copper": 2.0, "deviation": 0.05}'
     call $MINE /shipments --json '{"laboratory": "acme", "references": ["CU-2"], "samples": ["DH1-01"]}'
 
+    FIRST=$(log_in acme 'a first password')
+    call $FIRST /password --json '{"password": "a first password", "new_password": "another long one"}'
     LAB=$(log_in acme 'another long one')
     call $LAB /lab/shipments
     call $LAB /lab/shipments/1/readings --json '{"readings": [{"bag": 1, "copper": 0.8},
@@ -61,10 +63,15 @@ Everyone has `POST /login` (`name`, `password`), `POST /password` (`password`, `
 which is the last page's `next`. An error has a code in `error`, and a `message`. To retry a write
 safely, send an `Idempotency-Key` header.
 
-**A laboratory should change its password before it submits anything.** The engineer who adds its
-account chooses the first one. Until it's replaced, they can log in as the laboratory, and see sealed
-readings or submit some, even after their own account is disabled. Changing it ends every session that
-was opened with it.
+**A new laboratory has to change its password first,** since the engineer who adds its account chooses
+the first one. Until then its three routes give 403 `first_password`, though it can be sent shipments.
+Changing a password ends every session that was opened with it, and changing it to the same one gets
+400, for any account.
+
+**The limit** is that the engineer could make the change first, and hand over the second password.
+Until that one is replaced, they can log in as the laboratory, and see sealed readings or submit some,
+even after their own account is disabled. A laboratory that an earlier release added isn't made to
+change its password, so it should do that by itself.
 
 ## How a shipment is judged
 
@@ -128,10 +135,13 @@ is voided and the other closed; and who counts as staff.
 - A shipment that's sent has the limits that it was given, and each of its samples in exactly one
   bag. Every 20 samples, or fewer, have one blank, one duplicate and two of the named references.
   Each duplicate is of a different sample of that shipment.
-- Readings are accepted exactly when the shipment is open and is the caller's, and each is the first
-  for one of its bags. They're saved as given, in the order given.
+- Readings are accepted exactly when the shipment is open and is the caller's, the caller isn't
+  listed as having its first password, and each is the first for one of its bags. They're saved as
+  given, in the order given.
+- A laboratory that's so listed is shown neither its shipments nor its readings.
 
-**Only tested:** that a valid shipment is accepted, and that its references take turns.
+**Only tested:** that a valid shipment is accepted, and that its references take turns; and that each
+new laboratory is put on that list, and stays there until it really changes its password.
 
 ### Judging
 **Proved** of every verdict that any route saves, from the saved readings and the plan that was sent:
@@ -164,7 +174,8 @@ do, of six or more), no sample is accepted with more dust than the usual limits 
   changes once its reading is accepted.
 - A new name of a sample or a reference passes the check for invisible differences, such as a
   no-break space. That the check finds them all is only tested.
-- A reading comes only from the account of the shipment's laboratory, while the shipment is open.
+- A reading comes only from the account of the shipment's laboratory, while the shipment is open,
+  and never while it's listed as having its first password. No other account can take it off that list.
 - No reading, reference, packing list, shipment's limits or verdict is changed or erased. A verdict
   is saved only as its shipment closes, and no shipment is reopened.
 
@@ -174,8 +185,8 @@ These are about each change, so they don't look again at rows that an earlier re
 **Proved:** the two functions that give the mine readings give none from a shipment that's still
 open. The compiler keeps the mine's routes from the laboratory's own way to them.
 
-**Where that stops:** at the laboratory's password, which the engineer who added it knows until it's
-changed, and at the data's folder, which isn't encrypted. An engineer can also close or void a shipment
+**Where that stops:** at the laboratory's password, which an engineer may know (see the limit under
+Routes), and at the data's folder, which isn't encrypted. An engineer can also close or void a shipment
 early.
 
 **Only tested:** that no reply to the mine, short of closing or voiding, depends on a sealed reading.

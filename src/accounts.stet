@@ -1,6 +1,7 @@
 // Who works for the mine and who for a laboratory, and how they log in. Nobody signs themselves up.
 import error
 import json { Json }
+import unicode
 import server/account { Password }
 import server/http { Anyone, Created, NoLimit, Reply, Request, Response, SignedIn, Staff }
 import server/members
@@ -32,13 +33,12 @@ pub fn add_routes(edit router: http.Router<Text>) {
   // These hash a password, so they get a longer time limit.
   router.with(members.slow, group => {
     group.write("POST /login", log_in)
-    group.write("POST /password", change_password)
 
-    // This keeps the password's request from being hashed and saved for an idempotency key.
-    group.with(
-      http.Options { sensitive: true },
-      inner => inner.write("POST /accounts", add_account),
-    )
+    // This keeps a password's request from being hashed and saved for an idempotency key.
+    group.with(http.Options { sensitive: true }, inner => {
+      inner.write("POST /accounts", add_account)
+      inner.write("POST /password", change_password)
+    })
   })
 }
 
@@ -79,16 +79,25 @@ fn disable_account(caller: Staff<Text>, request: Request, name: Str) -> Response
   })
 }
 
-data PasswordChange is Json { password: Password, new_password: Password }
+// These are texts because a `Password` can't be compared.
+data PasswordChange is Json { password: Text, new_password: Text }
 
 fn change_password(caller: SignedIn<Text>, request: Request, change: PasswordChange) -> Response {
   members.new_password(
     request,
     caller,
-    change.password,
-    change.new_password,
+    Password(change.password),
+    Password(change.new_password),
     database,
     (Draft { state, tx }, member) => {
+      // By now the old one is known to be right. Passwords are hashed in their NFC form.
+      if unicode.nfc(change.new_password) == unicode.nfc(change.password) {
+        fail error.with_field(
+          error.bad_request("is the password that you already have", code: "bad_password"),
+          "new_password",
+        )
+      }
+
       state.lab.end_first_password(tx)
       member.to_response()
     },

@@ -43,6 +43,12 @@ spec fn LabBook.has_first_password(self, laboratory: Str) -> Bool {
   @first_passwords.row(laboratory) is not none
 }
 
+pub fn LabBook.check_own_password(self, laboratory: Str) {
+  if @first_passwords.has(laboratory) {
+    fail error.forbidden("change the password that the mine gave you first", code: "first_password")
+  }
+}
+
 // Returns the shipment's number.
 pub fn LabBook.add_shipment(edit self, tx: Tx, laboratory: Str, bag_count: Size) -> Int {
   number = @shipments.size() + 1
@@ -58,6 +64,7 @@ pub fn LabBook.is_open(self, number: Int) -> Bool {
 
 // Another laboratory's shipment gets 404, as if it didn't exist.
 fn LabBook.own_shipment(self, laboratory: Str, number: Int) -> Shipment {
+  @check_own_password(laboratory)
   shipment = @shipment(number)
   if shipment.laboratory != laboratory { fail error.not_found() }
   shipment
@@ -241,6 +248,7 @@ pub fn LabBook.progress(self, number: Int) -> Progress {
 pub fn LabBook.list_own(self, laboratory: Str, wanted: Wanted) -> Listing<Progress> {
   claim if @has_first_password(laboratory) { fails }
 
+  @check_own_password(laboratory)
   rows = @shipments.all_with_key(it => it.laboratory, laboratory).reversed()
   paging.listing(rows.page(wanted.from, wanted.limit, (number, _) => @progress(number)))
 }

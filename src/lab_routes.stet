@@ -18,8 +18,19 @@ pub fn add_routes(edit router: http.Router<Text>) {
   })
 }
 
-fn list_shipments(caller: SignedIn<Text>, request: Request, wanted: Wanted) -> Listing<Progress> {
-  database.read(request, state => own_shipments(state, caller.id, wanted))
+// The book refuses a first password too. This does it before the request's inputs are read.
+check Laboratory { by: SignedIn<Text> }
+
+Laboratory is verbs.Caller<Text> {
+  checks = ["own password"]
+  fn admit(take by: SignedIn<Text>, _given: (), edit _tx: verbs.NoDatabase) -> Laboratory {
+    database.state().lab.check_own_password(by.id)
+    Laboratory { by }
+  }
+}
+
+fn list_shipments(caller: Laboratory, request: Request, wanted: Wanted) -> Listing<Progress> {
+  database.read(request, state => own_shipments(state, caller.by.id, wanted))
 }
 
 pub fn own_shipments(state: State, laboratory: Str, wanted: Wanted) -> Listing<Progress> {
@@ -28,16 +39,16 @@ pub fn own_shipments(state: State, laboratory: Str, wanted: Wanted) -> Listing<P
 
 pub data Readings is Json { readings: List<BagReading> }
 
-fn show_readings(caller: SignedIn<Text>, request: Request, number: Int) -> Readings {
-  database.read(request, state => own_readings(state, caller.id, number))
+fn show_readings(caller: Laboratory, request: Request, number: Int) -> Readings {
+  database.read(request, state => own_readings(state, caller.by.id, number))
 }
 
 pub fn own_readings(state: State, laboratory: Str, number: Int) -> Readings {
   Readings { readings: state.lab.own_readings(laboratory, number) }
 }
 
-fn add_readings(caller: SignedIn<Text>, request: Request, number: Int, new: Readings) -> Response {
-  database.write(request, caller, (state, tx) => {
+fn add_readings(caller: Laboratory, request: Request, number: Int, new: Readings) -> Response {
+  database.write(request, caller.by, (state, tx) => {
     http.json_of(200, submit(edit state, tx, number, new.readings))
   })
 }

@@ -919,6 +919,7 @@ test "a new laboratory's routes work once it has really changed its first passwo
     expect change_password(first, "lab password", "lab password").status() == 400
     expect change_password(first, "a wrong guess", "only we know this").status() == 403
     expect is_kept_out(first)
+    expect refusal(first.post("/lab/shipments/9/readings", "\{}")) == "403 first_password"
     expect log_in("lab").post("/logout", "").status() == 204
 
     kill()

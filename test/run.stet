@@ -7,6 +7,7 @@ import unix
 import web
 
 data Login is Json { name: Text, password: Text }
+data PasswordChange is Json { password: Text, new_password: Text }
 data Session is Json { token: Text }
 data Named is Json { name: Text }
 data Order is Json { laboratory: Text, references: List<Text>, samples: List<Text> }
@@ -19,6 +20,7 @@ data Report is Json { released: List<Text>, repeats: List<Text> }
 
 const most_samples = 2_000
 const password = "a long password"
+const first_password = "the mine's choice"
 
 // Starts the server, and waits until it says that it's ready.
 fn start() -> exec.Child {
@@ -38,10 +40,10 @@ fn start() -> exec.Child {
   server
 }
 
-fn log_in(name: Str) -> web.Client {
+fn log_in(name: Str, given: Str = password) -> web.Client {
   url = settings.url("URL") else panic("URL isn't set")
   var api = web.Client { site: web.site(url) }
-  token = api.post_json<Session>("/login", json.encode(Login { name, password })).token
+  token = api.post_json<Session>("/login", json.encode(Login { name, password: given })).token
   api.auth = web.bearer_from_secret(copy token, url)
   api
 }
@@ -72,9 +74,11 @@ fn main() {
   mine = log_in("admin")
   _ = mine.post_json<Named>(
     "/accounts",
-    `{"name":"lab","password":"a long password","role":"laboratory"}`,
+    `{"name":"lab","password":"the mine's choice","role":"laboratory"}`,
   )
   _ = mine.post_json<Named>("/references", `{"name":"CU-2","copper":2,"deviation":0.05}`)
+  change = PasswordChange { password: first_password, new_password: password }
+  _ = log_in("lab", first_password).post_json<Named>("/password", json.encode(change))
   lab = log_in("lab")
   samples = List.filled_by(most_samples, i => i.zero_pad(100))
 
