@@ -193,4 +193,4 @@ early.
 
 ### Also only tested
 Reading requests and writing replies, including the packing list and the report; the lists; accounts
-and logging in; and races, crashes and full disks.
+and logging in; opening the data of the release before; and races, crashes and full disks.

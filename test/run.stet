@@ -1,14 +1,13 @@
 // Takes the largest shipment through the built server, with real sockets, files and CPU limits.
-// First every control fails, which is the most work to explain, and then the repeat is read well.
+// First every control fails, which is the most work to explain. The repeats are read well, but the
+// first of them is voided.
 import exec
 import json { Json }
-import settings
 import unix
 import web
+import ./built { log_in, password, start }
 
-data Login is Json { name: Text, password: Text }
 data PasswordChange is Json { password: Text, new_password: Text }
-data Session is Json { token: Text }
 data Named is Json { name: Text }
 data Order is Json { laboratory: Text, references: List<Text>, samples: List<Text> }
 data Packed { bag: Int, kind: Text }
@@ -19,34 +18,7 @@ data Progress is Json { status: Text }
 data Report is Json { released: List<Text>, repeats: List<Text> }
 
 const most_samples = 2_000
-const password = "a long password"
 const first_password = "the mine's choice"
-
-// Starts the server, and waits until it says that it's ready.
-fn start() -> exec.Child {
-  program = settings.program("PROGRAM") else panic("PROGRAM isn't set")
-  options = exec.Start {
-    output: :pipe,
-    error: :inherit,
-    env: [
-      exec.Variable { name: "ADMIN_NAME", value: "admin" },
-      exec.Variable { name: "ADMIN_PASSWORD", value: password },
-    ],
-    overrides: exec.any_environment(),
-  }
-
-  :started(server) = exec.start(program, options) else panic("the server didn't start")
-  if Exec.stream(server, :output)?.next() is none { panic("the server didn't start") }
-  server
-}
-
-fn log_in(name: Str, given: Str = password) -> web.Client {
-  url = settings.url("URL") else panic("URL isn't set")
-  var api = web.Client { site: web.site(url) }
-  token = api.post_json<Session>("/login", json.encode(Login { name, password: given })).token
-  api.auth = web.bearer_from_secret(copy token, url)
-  api
-}
 
 fn send_and_read(mine: web.Client, lab: web.Client, samples: [Text], copper_in: fn(Str) -> Int) {
   order = Order { laboratory: "lab", references: ["CU-2"], samples }
@@ -86,13 +58,16 @@ fn main() {
   first = mine.post_json<Report>("/shipments/1/close", "\{}")
   if first.repeats != samples { panic("a bad reading was released") }
   send_and_read(mine, lab, first.repeats, good_reading)
+  voided = mine.post_json<Report>("/shipments/2/void", `{"reason":"list leaked"}`)
+  if voided.repeats != samples { panic("a voided reading was released") }
+  send_and_read(mine, lab, voided.repeats, good_reading)
 
   // It's all really on the disk.
   _ = exec.stop(server, :kill, 0s)
   server = start()
   if mine.get_json<Report>("/shipments/1/report") != first { panic("the report changed") }
-  second = mine.post_json<Report>("/shipments/2/close", "\{}")
-  if second.released != samples { panic("a good reading was held") }
+  last = mine.post_json<Report>("/shipments/3/close", "\{}")
+  if last.released != samples { panic("a good reading was held") }
 
   // On Windows, :term is a kill.
   stopped = exec.stop(server, :term, 10s)

@@ -1,0 +1,2 @@
+
+2298592497 8175 17 2 4622
