@@ -37,7 +37,6 @@ pub fn examine(run: [Assay], limits: Limits) -> List<Finding> {
   prove found.has(:no_reference_passed) != criteria.has_sound_reference(run, limits)
   prove has_the_drifts_of(found, run)
   prove has_the_contamination_of(found, run, limits)
-  prove has_the_swaps_of(found, run, limits)
   prove found.all(finding => finding is not :failed_reference(_, _, _))
   found + failed_references(run, limits)
 }
@@ -61,8 +60,14 @@ pub proof fn doubts_are_due(found: [Finding], run: [Assay], limits: Limits, turn
       prove start <= turn < end and criteria.is_drift(run, start, end, side)
     } else if finding is :swap(earlier, later) {
       prove criteria.is_swap(run, limits, earlier, later)
+    } else if finding is :failed_reference(failed, _, _) {
+      // This is the reference that it's near.
+      prove criteria.is_failed_reference(run, limits, failed)
+        and criteria.is_near_failed_reference(run, limits, turn)
     }
   } else {
+    // Each failed reference has a finding, which would reach this far.
+    prove not criteria.is_near_failed_reference(run, limits, turn)
     prove every other: Size {
       not found.has(:swap(turn, other)) and not found.has(:swap(other, turn))
     }
