@@ -14,8 +14,8 @@
 4. A sample has at most one accepted reading, and it's the one that the laboratory gave for its bag.
 5. A reading is never changed or erased.
 6. Nobody sees a shipment's readings at the mine until it's closed, and nobody can change what the
-   controls were, or how they're judged, once it's sent. That stops at an engineer who knows a
-   laboratory's password, as README.md says.
+   controls were, or how they're judged, once it's sent. The seal stops at an engineer who knows a
+   laboratory's password, as README.md says, and an upgrade may bring new rules of judging.
 7. Nothing from a voided shipment is ever accepted or erased, and the laboratory can't tell that it
    was voided.
 8. A new laboratory's account can't submit or see readings until its first password is changed.
@@ -30,7 +30,7 @@
   which can't show a bad calibration.
 - The samples before a run's first control, or after its last, stand or fall with the control beside
   them. A control can't be fixed at an end, or its place would give it away.
-- A blank that reads over half of the bag before it isn't taken for dust, and holds only its stretch.
+- A blank that reads over half of the bag before it fails, but isn't taken for dust.
 - A swap with a distant sample isn't looked for. The control's stretch is held, but that sample may be
   accepted.
 - One passing reference is enough, however many controls are unread, since a laboratory can't choose

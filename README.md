@@ -149,13 +149,15 @@ new laboratory is put on that list, and stays there until it really changes its 
 - Failed references, drift, contamination, carry-over, swaps and `no_reference_passed` are found
   exactly when the table above says, and doubt exactly the bags that it says. src/criteria.stet
   restates that table.
-- A bag is held exactly if it's in the stretch of a failure, by the limits above, or of such a doubt.
-  So nothing is released between a failed control and the passing controls on either side, between a
-  failed reference and the passing references on either side, or unless a reference passed.
-- A verdict is marked as voided exactly if its shipment was, and then it holds every bag.
+- Unless the verdict is voided, a bag is held exactly if it's in the stretch of a failure, by the
+  limits above, or of such a doubt. So nothing is released between a failed control and the passing
+  controls on either side, between a failed reference and the passing references on either side, or
+  unless a reference passed.
+- A voided verdict holds every bag.
 
-It's also proved that nothing is held in a run where no check failed, some reference was read, and
-every reference was within one deviation.
+It's also proved that the function that closes a shipment voids its verdict exactly when it's asked
+to, and that judging holds nothing in a run where no check failed, some reference was read, and every
+reference was within one deviation.
 
 **Where that stops:** nothing proves that these thresholds suit a given mine, or that a finding is
 what really happened. Each closing checks, as it runs, that the saved turns have no gap, and that the
