@@ -1,16 +1,14 @@
 # Notes
 
 ## Open questions
-- **May a laboratory go back to its first password?** Only a change to the current one is refused. If
-  it later changes back, the engineer who chose the first can get in again. Refusing that would mean
-  keeping the first password's hash.
+None.
 
 ## Rules that must always hold
 1. Nothing that a laboratory can see tells it which bags are controls, even after closing.
 2. A failed control holds every sample back to the passing controls on either side. No sample is
    accepted between a failed reference and the passing references on either side.
 3. Unless its shipment is voided, a good stretch is released. Every other sample is ordered again, and
-   none is lost.
+   none is lost. An umpire sample is neither released nor ordered again.
 4. A sample has at most one accepted reading, and it's the one that the laboratory gave for its bag.
 5. A reading is never changed or erased.
 6. Nobody sees a shipment's readings at the mine until it's closed, and nobody can change what the
@@ -19,6 +17,9 @@
 7. Nothing from a voided shipment is ever accepted or erased, and the laboratory can't tell that it
    was voided.
 8. A new laboratory's account can't submit or see readings until its first password is changed.
+9. An umpire's reading is never accepted, never changes an accepted reading, and never orders a repeat.
+10. A laboratory can't tell an umpire sample from any other bag, or see any record or comparison.
+11. No record or dispute depends on a reading in an open or voided shipment.
 
 ## Other rules
 - One server is one mine. Its engineers share everything, and see a packing list from the start,
@@ -40,8 +41,17 @@
 - An engineer closes a shipment, and sends its repeats in a new one. Its size can hint at how many
   samples were held, so it's best to send repeats along with new samples.
 - A saved verdict stays as it is. A shipment is judged by the rules of the release that closes it.
-- A sample can be sent only if it's new or due a repeat, and a repeat may go to any laboratory. An
-  order for a repeat can't be withdrawn.
+- A sample can be in `samples` only if it's new or due a repeat, and a repeat may go to any
+  laboratory. An order for a repeat can't be withdrawn.
+- Any laboratory may umpire a sample but the one whose reading was accepted. That includes one whose
+  own reading of it was held, and one that has umpired it before.
+- A name that's listed twice gets 400 before any 409. Then `samples` is checked. Then each of the three
+  refusals is tried on the whole of `umpire` before the next is, so the list's order doesn't pick one.
+- An umpire's bag is judged like any sample's. So if it was split and its halves disagree, that's a
+  failed control, which holds the new samples around it. Disagreeing with the accepted reading holds
+  nothing.
+- A comparison is saved as its shipment closes, and stays as it is.
+- A record's `since` goes by the shipment that a reading was accepted from, and not by the umpire's.
 - A duplicate's reading is only a check. The accepted reading is always that of the sample's own bag.
 - A shipment's references take turns, in a random order, so a small shipment may not use them all.
 - Names of samples and references are unique across the mine, and their case matters. A name has 1
@@ -51,4 +61,6 @@
   work. Different characters that look alike, such as a Latin and a Cyrillic A, make different names.
 - Two passwords are the same if they differ only in how their accents are encoded. A wrong old password
   still gets 403, whatever the new one is.
+- A laboratory may go back to its first password. That's its own choice, though the engineer who chose
+  that password can then get in again.
 - A disabled account can't be enabled again, and its name stays taken. Only the settings add an admin.
