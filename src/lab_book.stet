@@ -58,6 +58,8 @@ pub fn LabBook.add_shipment(edit self, tx: Tx, laboratory: Str, bag_count: Size)
 
 pub fn LabBook.shipment(self, number: Int) -> Shipment { error.found(@shipments.get(number)) }
 
+pub fn LabBook.laboratory_of(self, number: Int) -> Text? { @shipments.get(number)?.laboratory }
+
 pub fn LabBook.is_open(self, number: Int) -> Bool {
   @shipments.get(number) is some(shipment) and shipment.closed_at is none
 }

@@ -951,3 +951,160 @@ test "no account can change its password to the same one, however its accents ar
     expect change_password(log_in("admin"), "admin password", "admin password").status() == 400
   })
 }
+
+// An engineer and three laboratories. The reference R has a grade of 2 and a deviation of 0.05.
+data Mine { erin: TestClient, labs: Map<Text, TestClient> }
+
+fn mine_with_umpires() -> Mine {
+  erin = add_account("erin", "engineer")
+  expect erin.post("/references", mid_grade.replace("CU-2", "R")).status() == 201
+  names: List<Text> = ["acme", "best", "core"]
+  Mine { erin, labs: Map.of(names, name => (name, add_account(name, "laboratory"))) }
+}
+
+fn Mine.lab(self, name: Str) -> TestClient { @labs.get(name) else panic("it has no account") }
+
+// The names are separated by spaces. An empty list is left out.
+fn umpire_order(laboratory: Str, samples: Str, umpire: Str) -> Text {
+  var body = json.object().put("laboratory", laboratory).put("references", ["R"])
+  if samples != "" { body = body.put("samples", samples.words().list()) }
+  if umpire != "" { body = body.put("umpire", umpire.words().list()) }
+  body.finish()
+}
+
+fn Mine.order(self, laboratory: Str, samples: Str = "", umpire: Str = "") -> Reply {
+  @erin.post("/shipments", umpire_order(laboratory, samples, umpire))
+}
+
+// Submits `run` as `readings_for` takes it, but a bare `dup` reads the same as its sample.
+fn Mine.read(self, laboratory: Str, sent: Reply, run: Str) {
+  expect sent.status() == 201
+  packing = json.decode<Packing>(sent.body)
+  split = packing.bags.first_where(it => it.kind == "duplicate")?.name else panic("one is split")
+  same = run.words().first_where(word => word.starts_with("{split}=")) else ""
+  words: List<Text> = run.words().map(word => {
+    if word == "dup" { same.replace("{split}=", "dup=") } else { word }
+  })
+
+  readings = readings_for(packing, words.join(" "))
+  expect submit(@lab(laboratory), packing.number, readings).status() == 200
+}
+
+// Returns the report.
+fn Mine.close(self, number: Int) -> Reply {
+  report = @erin.post("/shipments/{number}/close?incomplete=true", "")
+  expect report.status() == 200
+  report
+}
+
+fn Mine.read_and_close(self, laboratory: Str, sent: Reply, run: Str) -> Reply {
+  @read(laboratory, sent, run)
+  @close(sent.int_at("number"))
+}
+
+// This is shipment 1. Returns its report.
+fn Mine.accept_four(self) -> Reply {
+  run = "ref=2.02 A=1 B=7 C=0.002 D=0.95 dup blank=0 ref=2.05"
+  @read_and_close("acme", @order("acme", "A B C D"), run)
+}
+
+// This is shipment 2, which is left open. Returns its packing list.
+fn Mine.umpire_four(self, d: Str = "1.05") -> Reply {
+  sent = @order("best", "E", umpire: "D B A C")
+  @read("best", sent, "ref=2 A=1.05 B=10 C=0.012 D={d} E=0.5 dup blank=0 ref=2")
+  sent
+}
+
+fn names_of_kind(packing: Reply, kind: Str) -> Text {
+  bags = json.decode<Packing>(packing.body).bags
+  bags.filter(it => it.kind == kind).map(it => it.name).sorted().join(" ")
+}
+
+test "an umpire sample is mixed in like any other, and stays accepted as it was" with scenarios {
+  with_server(() => {
+    mine = mine_with_umpires()
+    expect mine.accept_four().json_at("released") == `["A","B","C","D"]`
+    packing = mine.umpire_four()
+    expect packing.int_at("bags.size") == 9
+    expect names_of_kind(packing, "umpire") == "A B C D" and names_of_kind(packing, "sample") == "E"
+
+    sealed = mine.erin.get("/samples/B")
+    expect sealed.text_at("status") == "accepted" and sealed.json_at("copper") == "7.0000"
+    expect sealed.json_at("history.0").ends_with(`"copper":7.0000}`)
+    expect sealed.json_at("history.1")
+      == `{"shipment":2,"bag":` + sealed.json_at("history.1.bag") + `,"umpire":true}`
+    expect names_in(mine.erin.get("/samples?status=at_laboratory")) == "E"
+
+    report = mine.close(2)
+    expect report.json_at("released") == `["E"]` and report.json_at("repeats") == "[]"
+    expect report.json_at("readings.2").contains(`"kind":"umpire","name":"B","copper":10.0000`)
+    b = mine.erin.get("/samples/B")
+    expect b.json_at("copper") == "7.0000" and b.json_at("history.1.copper") == "10.0000"
+    expect names_in(mine.erin.get("/samples?status=accepted")) == "A B C D E"
+  })
+}
+
+test "an umpire sample that's held or unread isn't repeated, or named in a stretch" with scenarios {
+  with_server(() => {
+    mine = mine_with_umpires()
+    _ = mine.accept_four()
+    sent = mine.order("best", "E", umpire: "A B")
+    report = mine.read_and_close("best", sent, "ref=3 A=1 E=1 blank=0 ref=3")
+    expect report.json_at("repeats") == `["E"]` and report.json_at("released") == "[]"
+    expect report.json_at("held_stretches") == `[{"first_turn":1,"last_turn":5,"samples":["E"]}]`
+    expect names_in(mine.erin.get("/samples?status=accepted")) == "A B C D"
+    expect refusal(mine.order("core", umpire: "E")) == "409 not_accepted"
+    expect mine.order("best", umpire: "A B").status() == 201
+  })
+}
+
+fn numbered_names(prefix: Str, count: Size) -> Text {
+  List.filled_by(count, i => "{prefix}{i}").join(" ")
+}
+
+test "a shipment with a sample that can't be umpired is refused whole" with scenarios {
+  with_server(() => {
+    mine = mine_with_umpires()
+    _ = mine.accept_four()
+    _ = mine.read_and_close("core", mine.order("core", "F"), "ref=2 F=1 dup blank=0 ref=2")
+    _ = mine.umpire_four()
+    before = mine.erin.get("/samples?status=accepted").body
+    for (reply, expected) in [
+      (mine.order("acme", umpire: "A"), "409 same_laboratory umpire[0]"),
+      (mine.order("core", umpire: "A"), "409 at_laboratory umpire[0]"),
+      (mine.order("core", umpire: "E"), "409 not_accepted umpire[0]"),
+      (mine.order("acme", "G", umpire: "F never"), "409 not_accepted umpire[1]"),
+      (mine.order("core", umpire: "A F E"), "409 not_accepted umpire[2]"),
+      (mine.order("core", umpire: "A F"), "409 same_laboratory umpire[1]"),
+      (mine.order("core", "A"), "409 accepted samples[0]"),
+      (mine.order("core", "A", umpire: "A"), "400 bad_request umpire[0]"),
+      (mine.order("acme", umpire: "F F"), "400 bad_request umpire[1]"),
+      (mine.order("core", "A A"), "400 bad_request samples[1]"),
+      (mine.order("core"), "400 bad_request samples"),
+      (mine.order("acme", numbered_names("s", 2_000), umpire: "F"), "400 bad_request samples"),
+      (mine.order("acme", umpire: numbered_names("s", 2_001)), "400 bad_request samples"),
+    ] {
+      expect "{refusal(reply)} {reply.text_at("field")}" == expected
+    }
+
+    empty = `{"laboratory":"acme","references":["R"],"samples":[],"umpire":[]}`
+    expect mine.erin.post("/shipments", empty).status() == 400
+    expect mine.erin.get("/samples?status=accepted").body == before
+    expect names_in(mine.erin.get("/samples?status=at_laboratory")) == "E"
+    expect mine.erin.post("/shipments", empty.replace("[]}", `["F"]}`)).int_at("number") == 4
+  })
+}
+
+test "when two engineers send the same sample to umpires, only one shipment has it" with scenarios {
+  with_server(() => {
+    mine = mine_with_umpires()
+    _ = mine.accept_four()
+    (engineers, umpires) = ([mine.erin, log_in("admin")], ["best", "core"])
+    statuses = simulate(only: [], () => tasks.map_index(2, i => {
+      engineers[i].post("/shipments", umpire_order(umpires[i], "", "A")).status()
+    }))
+
+    expect statuses.sorted() == [201, 409]
+    expect mine.erin.get("/samples/A").int_at("history.size") == 2
+  })
+}

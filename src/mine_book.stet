@@ -1,6 +1,6 @@
 // What the mine knows and a laboratory mustn't. The tables are private, and each method that reads
 // or edits them takes an Engineer.
-part proofs/mine_book
+part umpiring, proofs/mine_book
 
 import error
 import server/http
@@ -20,15 +20,20 @@ pub check Engineer {}
 pub fn engineer(_caller: http.Staff<Text>) -> Engineer { Engineer {} }
 
 // A shipment's secret: what's in each bag, from bag 1 on, and how its controls will be judged.
-pub data Plan { contents: List<Content>, limits: Limits }
+//
+// `umpired` names the samples that are only being read again. In `contents` they're samples like
+// any other, so that mixing and judging can't treat them differently.
+pub data Plan { contents: List<Content>, limits: Limits, umpired: Set<Text> = Set() }
 
 // One time that a sample went to a laboratory.
 pub data Trip { shipment: Int, bag: Bag }
 
 pub type Standing = at_laboratory | repeat_ordered | accepted(Copper)
 
-// `trips` has the latest last.
-pub data Sample { standing: Standing, trips: List<Trip> }
+// Its history is its `trips`, which end once a reading is accepted, and then its `umpirings`. Both
+// have the latest last.
+pub data Sample { standing: Standing, trips: List<Trip>, umpirings: List<Umpiring> = [] }
+  where umpirings.is_empty() or standing is :accepted(_)
 
 pub type SampleStatus = at_laboratory | repeat_ordered | accepted
 
@@ -77,21 +82,28 @@ pub fn MineBook.list_references(self, _by: Engineer, wanted: Wanted) -> Listing<
 }
 
 // `laboratory` is the id of its account.
-pub data Order { laboratory: Text, samples: List<Name>, references: List<Name>, limits: Limits }
-  where not references.is_empty()
+pub data Order {
+  laboratory: Text,
+  samples: List<Name>,
+  umpire: List<Name> = [],
+  references: List<Name>,
+  limits: Limits,
+} where not references.is_empty()
 
-// Mixes the samples with controls, and returns the new shipment's number. New samples and repeats
-// can go together.
+// Mixes the samples with controls, and returns the new shipment's number. New samples, repeats and
+// umpire samples can go together.
 pub fn MineBook.send(edit self, _by: Engineer, edit lab: LabBook, tx: Tx, order: Order) -> Int {
   claim if succeeds {
     @plans.row(result) is some(plan)
       and plan.limits == order.limits
       and (every name: Name {
-        plan.contents.count_of(:sample(name)) == order.samples.count_of(name)
+        plan.contents.count_of(:sample(name))
+            == order.samples.count_of(name) + order.umpire.count_of(name)
+          and plan.umpired.has(name) == order.umpire.has(name)
       })
       and mixing.has_controls_for(
         plan.contents,
-        order.samples,
+        order.samples + order.umpire,
         order.references.filter_map(name => @references.row(name)),
       )
   }
@@ -100,14 +112,35 @@ pub fn MineBook.send(edit self, _by: Engineer, edit lab: LabBook, tx: Tx, order:
     error.check_field("references", @references.get(name), "has a name that isn't registered")
   })
 
-  contents = mixing.mix(order.samples, references)
+  check_listed_once(order)
+  contents = mixing.mix(order.samples + order.umpire, references)
   shipment = lab.add_shipment(tx, order.laboratory, contents.size)
   @dispatch_all(order.samples, shipment, contents)
-  plan = Plan { contents, limits: order.limits }
+  @check_umpire(order, lab)
+  plan = Plan {
+    contents,
+    limits: order.limits,
+    umpired: Set.of(order.umpire.map(name => Text(name))),
+  }
+
+  @dispatch_to_umpire(shipment, plan)
   spec saved = plan
   @plans.insert(shipment, plan)
   prove @is_accounted_for(shipment, saved, lab)
   shipment
+}
+
+fn check_listed_once(order: Order) {
+  var seen = Set<Text>()
+  for index, name in order.samples + order.umpire {
+    if seen.has(name) {
+      in_umpire = index - order.samples.size
+      field = if in_umpire < 0 { "samples[{index}]" } else { "umpire[{in_umpire}]" }
+      fail error.with_field(error.bad_request("is listed twice"), field)
+    }
+
+    seen.add(name)
+  }
 }
 
 fn MineBook.dispatch_all(edit self, names: [Name], shipment: Int, contents: [Content]) {
@@ -136,10 +169,8 @@ fn MineBook.dispatch_all(edit self, names: [Name], shipment: Int, contents: [Con
           and @is_sent(other, shipment, contents))
     }
 
-    // Each sample has a bag, so it's only missing if an earlier one of that name took it.
-    field = "samples[{index}]"
-    bag = error.check_field(field, bags.swap_remove(name), "is listed twice")
-    @dispatch(name, Trip { shipment, bag }) catch e { fail error.with_field(e, field) }
+    bag = bags.swap_remove(name) else panic("each sample has a bag of its own")
+    @dispatch(name, Trip { shipment, bag }) catch e { fail error.with_field(e, "samples[{index}]") }
   }
 
   prove every index, content in contents {
@@ -168,7 +199,7 @@ fn MineBook.dispatch(edit self, name: Name, trip: Trip) {
   }
 
   trips.push(trip)
-  @samples.put(name, Sample { standing: :at_laboratory, trips })
+  @samples.put(name, Sample { standing: :at_laboratory, trips, umpirings: [] })
 }
 
 pub fn MineBook.plan(self, _by: Engineer, shipment: Int) -> Plan {
@@ -178,7 +209,8 @@ pub fn MineBook.plan(self, _by: Engineer, shipment: Int) -> Plan {
 pub type Ending = judge(allows_unread: Bool) | void(Reason)
 
 // Accepts the readings of the good stretches, and orders a repeat of every other sample. Voiding
-// accepts none, and is a closing like any other in the laboratory's book.
+// accepts none, and is a closing like any other in the laboratory's book. An umpire sample stays
+// accepted as it was.
 //
 // The verdict is saved, so that a report stays as it was if a later release judges differently.
 pub fn MineBook.close(
@@ -199,7 +231,7 @@ pub fn MineBook.close(
   var judged = verdict.judge(run, plan.limits)
   if ending is :void(reason) { judged = judged.voided(reason) }
   released = judged.released(run)
-  @settle(shipment, plan.contents, released)
+  @settle(shipment, plan, released)
   spec saved = judged
   prove is_fair_on(saved, run, plan, lab, shipment)
   @verdicts.insert(shipment, judged)
@@ -223,15 +255,16 @@ pub fn MineBook.close(
   prove @is_accounted_for(shipment, plan, lab)
 }
 
-fn MineBook.settle(edit self, shipment: Int, contents: [Content], released: Map<Int, Copper>) {
-  claim @only_settles(old self, shipment, contents, released)
-  claim @has_settled(shipment, contents, released, contents.size)
+fn MineBook.settle(edit self, shipment: Int, plan: Plan, released: Map<Int, Copper>) {
+  claim @only_settles(old self, shipment, plan.contents, released)
+  claim @has_settled(shipment, plan.contents, released, plan.contents.size)
 
-  for index, content in contents {
-    invariant @only_settles(old self, shipment, contents, released)
-    invariant @has_settled(shipment, contents, released, index)
+  for index, content in plan.contents {
+    invariant @only_settles(old self, shipment, plan.contents, released)
+    invariant @has_settled(shipment, plan.contents, released, index)
 
     :sample(name) = content else continue
+    if plan.umpired.has(name) { continue }
     var sample = @samples.get(name) else panic("sending saves each sample")
     if sample.standing is not :at_laboratory
         or sample.trips.last() != Trip { shipment, bag: index + 1 } {
@@ -339,12 +372,20 @@ pub fn MineBook.adds_only_plain_names(self, before: MineBook) -> Bool {
 pub fn MineBook.keeps_histories(self, before: MineBook) -> Bool {
   @samples.all_changes(before.samples, (_, was, now) => {
     earlier = was else return true
-    now is some(later) and later.trips.first_items(earlier.trips.size) == earlier.trips
+    now is some(later)
+      and later.trips.first_items(earlier.trips.size) == earlier.trips
+      and later.umpirings.first_items(earlier.umpirings.size) == earlier.umpirings
   })
 }
 
 pub fn MineBook.keeps_accepted(self, before: MineBook) -> Bool {
-  @samples.all_old_rows(before.samples, sample => sample.standing is not :accepted(_))
+  @samples.all_changes(before.samples, (_, was, now) => {
+    earlier = was else return true
+    earlier.standing is not :accepted(_)
+      or (now is some(later)
+        and later.standing == earlier.standing
+        and later.trips == earlier.trips)
+  })
 }
 
 pub fn MineBook.sends_only_due_samples(self, before: MineBook) -> Bool {
@@ -396,8 +437,13 @@ pub fn MineBook.accounts_for_shipments(self, lab: LabBook, lab_before: LabBook) 
 
 fn MineBook.is_accounted_for(self, shipment: Int, plan: Plan, lab: LabBook) -> Bool {
   every index in 0..plan.contents.size {
+    trip = Trip { shipment, bag: index + 1 }
     plan.contents[index] is not :sample(name)
-      or @is_up_to_date(name, Trip { shipment, bag: index + 1 }, lab)
+      or if plan.umpired.has(name) {
+        @samples.get(name)?.umpirings.last()?.trip == trip
+      } else {
+        @is_up_to_date(name, trip, lab)
+      }
   }
 }
 
@@ -408,10 +454,11 @@ fn MineBook.is_up_to_date(self, name: Str, trip: Trip, lab: LabBook) -> Bool {
 }
 
 fn MineBook.has_in_bag(self, trip: Trip, name: Str) -> Bool {
-  @plans.read(
-    trip.shipment,
-    plan => plan.contents.get(trip.bag - 1) is some(:sample(it)) and it == name,
-  ) == true
+  @plans.read(trip.shipment, plan => {
+    plan.contents.get(trip.bag - 1) is some(:sample(it))
+      and it == name
+      and not plan.umpired.has(name)
+  }) == true
 }
 
 // Where a sample should stand if this was its latest trip. It goes by the saved reading and the

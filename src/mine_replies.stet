@@ -5,16 +5,16 @@ import ./findings { Finding }
 import ./grades { Copper }
 import ./holds { Mark }
 import ./lab_book { LabBook, Progress, Shipment }
-import ./mine_book { Opened, Plan, Sample, SampleStatus }
-import ./mixing { Content }
+import ./mine_book { Opened, Plan, Sample, SampleStatus, Trip }
 
-type Kind = sample | blank | reference | duplicate
+type Kind = sample | umpire | blank | reference | duplicate
 
 // `name` is the sample's or the reference's. For a duplicate, it's the sample to split.
 data PackedBag { bag: Bag, kind: Kind, name: Text? }
 
-fn packed(bag: Bag, content: Content) -> PackedBag {
-  match content {
+fn packed(bag: Bag, plan: Plan) -> PackedBag {
+  match plan.contents[bag - 1] {
+    :sample(name) if plan.umpired.has(name) => PackedBag { bag, kind: :umpire, name }
     :sample(name) => PackedBag { bag, kind: :sample, name }
     :blank => PackedBag { bag, kind: :blank, name: none }
     :reference(reference) => PackedBag { bag, kind: :reference, name: reference.name }
@@ -26,7 +26,7 @@ pub data PackingList { number: Int, sent_at: Moment, limits: Limits, bags: List<
 pub PackingList is Json
 
 pub fn packing_list(number: Int, shipment: Shipment, plan: Plan) -> PackingList {
-  bags = List.filled_by(plan.contents.size, index => packed(index + 1, plan.contents[index]))
+  bags = List.filled_by(plan.contents.size, index => packed(index + 1, plan))
   PackingList { number, sent_at: shipment.sent_at, limits: plan.limits, bags }
 }
 
@@ -45,7 +45,8 @@ data ReportLine {
 data Stretch { first_turn: Int, last_turn: Int, samples: List<Text> }
 data FindingReply { kind: Text, bags: List<Bag>, message: Text }
 
-// Each of the shipment's samples is in either `released` or `repeats`.
+// Each of the shipment's samples is in either `released` or `repeats`, unless it's an umpire
+// sample.
 pub data Report {
   number: Int,
   released: List<Text>,
@@ -66,6 +67,7 @@ pub fn report(number: Int, opened: Opened) -> Report {
     bag = index + 1
     if not read_bags.has(bag) { unread_bags.push(bag) }
     :sample(name) = content else continue
+    if plan.umpired.has(name) { continue }
     if trusted.has(bag) { released.push(name) } else { repeats.push(name) }
   }
 
@@ -92,7 +94,7 @@ pub fn report(number: Int, opened: Opened) -> Report {
 
 fn report_line(opened: Opened, turn: Size) -> ReportLine {
   assay = opened.run[turn]
-  PackedBag { bag, kind, name } = packed(assay.bag, assay.content)
+  PackedBag { bag, kind, name } = packed(assay.bag, opened.plan)
   ReportLine {
     turn: turn + 1,
     bag,
@@ -175,18 +177,28 @@ fn carry_over_message(opened: Opened) -> Text {
 }
 
 // `copper` is left out while the shipment is open, or if the bag was never read.
-data TripReply { shipment: Int, bag: Bag, copper: Copper? }
+data TripReply { shipment: Int, bag: Bag, copper: Copper?, umpire: Bool? }
+
+fn trip_reply(trip: Trip, lab: LabBook, is_umpire: Bool) -> TripReply {
+  TripReply {
+    shipment: trip.shipment,
+    bag: trip.bag,
+    copper: lab.unsealed_reading(trip.shipment, trip.bag)?.copper,
+    umpire: only_if_true(is_umpire),
+  }
+}
+
+fn only_if_true(flag: Bool) -> Bool? {
+  if flag { true } else { none }
+}
 
 // `copper` is the accepted reading, and `history` has every time that the sample was sent.
 pub data SampleReply { name: Text, status: SampleStatus, copper: Copper?, history: List<TripReply> }
 pub SampleReply is Json
 
 pub fn sample_reply(name: Str, sample: Sample, lab: LabBook) -> SampleReply {
-  history = sample.trips.map(trip => TripReply {
-    shipment: trip.shipment,
-    bag: trip.bag,
-    copper: lab.unsealed_reading(trip.shipment, trip.bag)?.copper,
-  })
+  history = sample.trips.map(trip => trip_reply(trip, lab, is_umpire: false))
+    + sample.umpirings.map(it => trip_reply(it.trip, lab, is_umpire: true))
 
   copper: Copper? = if sample.standing is :accepted(accepted) { accepted } else { none }
   SampleReply { name, status: sample.status(), copper, history }

@@ -41,7 +41,8 @@ fn list_references(caller: Staff<Text>, request: Request, wanted: Wanted) -> Lis
 }
 
 // Other writers wait while a shipment is sent or closed, so its size has a limit.
-type SampleNames = List<Name> where 1 <= it.size <= 2_000
+const most_samples = 2_000
+
 type ReferenceNames = List<Name> where 1 <= it.size <= 200
 
 data WantedLimits {
@@ -51,18 +52,25 @@ data WantedLimits {
 
 data NewShipment is Json {
   laboratory: Text,
-  samples: SampleNames,
+  samples: List<Name> = [],
+  umpire: List<Name> = [],
   references: ReferenceNames,
   limits: WantedLimits = WantedLimits {},
 }
 
 fn send(caller: Staff<Text>, request: Request, new: NewShipment) -> Response {
+  if not (1 <= new.samples.size + new.umpire.size <= most_samples) {
+    refusal = error.bad_request("must have 1 to {most_samples} items, along with those in umpire")
+    fail error.with_field(refusal, "samples")
+  }
+
   database.write(request, caller, (state, tx) => {
     by = engineer(caller)
     laboratory = accounts.laboratory_id(tx.members, new.laboratory)
     order = Order {
       laboratory: error.check_field("laboratory", laboratory, "isn't an active laboratory"),
       samples: new.samples,
+      umpire: new.umpire,
       references: new.references,
       limits: Limits { blank: new.limits.blank, duplicate_percent: new.limits.duplicate_percent },
     }

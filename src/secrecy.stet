@@ -66,7 +66,7 @@ pub fn accounts_tell_nothing(
 }
 
 // Any two shipments of as many samples look the same, whatever their samples, references and limits
-// are, and however each shuffle falls.
+// are, however many are umpire samples, and however each shuffle falls.
 pub fn sending_tells_only_the_size(
   edit one: State,
   edit other: State,
@@ -77,7 +77,9 @@ pub fn sending_tells_only_the_size(
   proved require identical(one.lab, other.lab)
   claim result
 
-  if orders.0.laboratory != orders.1.laboratory or orders.0.samples.size != orders.1.samples.size {
+  if orders.0.laboratory != orders.1.laboratory
+      or orders.0.samples.size + orders.0.umpire.size
+        != orders.1.samples.size + orders.1.umpire.size {
     return proof_only(true)
   }
 
