@@ -112,7 +112,7 @@ pub fn Assay.is_twin_of(self, other: Assay) -> Bool {
   }
 }
 
-fn agree(a: Copper, b: Copper, limits: Limits) -> Bool {
+pub fn agree(a: Copper, b: Copper, limits: Limits) -> Bool {
   gap = (a - b).abs()
   gap <= limits.blank or gap * 200 <= (a + b) * limits.duplicate_percent
 }

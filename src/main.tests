@@ -1108,3 +1108,92 @@ test "when two engineers send the same sample to umpires, only one shipment has 
     expect mine.erin.get("/samples/A").int_at("history.size") == 2
   })
 }
+
+data Compared { name: Text, result: Text }
+data Comparisons is json.Json { comparisons: List<Compared> }
+
+fn results_in(report: Reply) -> Text {
+  json.decode<Comparisons>(report.body).comparisons.map(it => "{it.name} {it.result}").join(", ")
+}
+
+fn Mine.disputed(self) -> Text { names_in(@erin.get("/samples?status=disputed")) }
+
+test "closing compares each umpire sample, and one that disagrees is disputed" with scenarios {
+  with_server(() => {
+    mine = mine_with_umpires()
+    expect mine.accept_four().json_at("comparisons") == "[]"
+    _ = mine.umpire_four()
+    expect mine.disputed() == "" and not mine.erin.get("/samples/B").contains("disputed")
+    expect refusal(mine.erin.get("/shipments/2/report")) == "409 sealed"
+
+    report = mine.close(2)
+    expect results_in(report) == "A agrees, B disagrees, C agrees, D agrees"
+    expect report.json_at("comparisons.1")
+      == `{"name":"B","accepted":7.0000,"copper":10.0000,"result":"disagrees"}`
+
+    kill()
+    start([])
+    expect mine.erin.get("/shipments/2/report").body == report.body
+    expect mine.disputed() == "B" and not mine.erin.get("/samples/A").contains("disputed")
+    expect mine.erin.get("/samples/B").body
+      .starts_with(`{"name":"B","status":"accepted","copper":7.0000,"disputed":true,`)
+    expect names_in(mine.erin.get("/samples?status=accepted")) == "A B C D E"
+  })
+}
+
+test "a comparison goes by the limits of the umpire's shipment" with scenarios {
+  with_server(() => {
+    mine = mine_with_umpires()
+    _ = mine.accept_four()
+    _ = mine.umpire_four(d: "1.0501")
+    expect results_in(mine.close(2)) == "A agrees, B disagrees, C agrees, D disagrees"
+    next = mine.erin.get("/samples?status=disputed&limit=1").text_at("next")
+    expect names_in(mine.erin.get("/samples?status=disputed&from={next}")) == "D"
+
+    limits = `,"limits":{"blank":0.005,"duplicate_percent":40}}`
+    sent = mine.erin.post("/shipments", umpire_order("core", "", "B C").replace("}", limits))
+    report = mine.read_and_close("core", sent, "ref=2 B=10 C=0.012 dup blank=0 ref=2")
+    expect results_in(report) == "B agrees, C disagrees" and mine.disputed() == "C D"
+  })
+}
+
+// These are shipments 3, which fails, and 4, which is voided. Returns their reports.
+fn Mine.umpire_b_in_vain(self) -> List<Reply> {
+  held = @read_and_close("core", @order("core", umpire: "B"), "ref=3 B=7.1 dup blank=0 ref=3")
+  @read("core", @order("core", umpire: "B"), good_run_of_b)
+  [held, void_shipment(@erin, 4)]
+}
+
+const good_run_of_b = "ref=2 B=7.1 dup blank=0 ref=2"
+
+test "a dispute lasts until a conclusive comparison agrees" with scenarios {
+  with_server(() => {
+    mine = mine_with_umpires()
+    _ = (mine.accept_four(), mine.umpire_four())
+    first = mine.close(2)
+    for report in mine.umpire_b_in_vain() {
+      expect report.json_at("comparisons")
+        == `[{"name":"B","accepted":7.0000,"copper":7.1000,"result":"inconclusive"}]`
+      expect report.json_at("repeats") == "[]" and report.int_at("readings.size") == 5
+    }
+
+    mine.read("core", mine.order("core", umpire: "B"), good_run_of_b)
+    expect mine.disputed() == "B"
+    expect results_in(mine.close(5)) == "B agrees" and mine.disputed() == ""
+    b = mine.erin.get("/samples/B")
+    expect b.body.starts_with(`{"name":"B","status":"accepted","copper":7.0000,"history"`)
+    expect b.int_at("history.size") == 5
+    expect mine.erin.get("/shipments/2/report").body == first.body
+  })
+}
+
+test "an umpire sample that wasn't read is inconclusive, even if its duplicate was" with scenarios {
+  with_server(() => {
+    mine = mine_with_umpires()
+    _ = mine.accept_four()
+    report = mine.read_and_close("best", mine.order("best", umpire: "A"), "ref=2 dup=5 blank=0")
+    expect report.json_at("comparisons")
+      == `[{"name":"A","accepted":1.0000,"result":"inconclusive"}]`
+    expect mine.disputed() == ""
+  })
+}

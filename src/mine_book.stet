@@ -45,10 +45,16 @@ pub fn Sample.status(self) -> SampleStatus {
   }
 }
 
-data SampleIndexes { status: store.Index<Text> }
+// A sample is listed under its status, and a disputed one is also listed as that.
+pub type SampleList = at_laboratory | repeat_ordered | accepted | disputed
+
+data SampleIndexes { list: store.Index<Text> }
 
 SampleIndexes is store.Indexes<Text, Sample> {
-  fn add_keys(edit self, _name: Text, sample: Sample) { @status.add(sample.status().name) }
+  fn add_keys(edit self, _name: Text, sample: Sample) {
+    @list.add(sample.status().name)
+    if sample.is_disputed() { @list.add(SampleList.disputed.name) }
+  }
 }
 
 pub type MineBook {
@@ -210,7 +216,7 @@ pub type Ending = judge(allows_unread: Bool) | void(Reason)
 
 // Accepts the readings of the good stretches, and orders a repeat of every other sample. Voiding
 // accepts none, and is a closing like any other in the laboratory's book. An umpire sample stays
-// accepted as it was.
+// accepted as it was, and is compared with its new reading.
 //
 // The verdict is saved, so that a report stays as it was if a later release judges differently.
 pub fn MineBook.close(
@@ -264,19 +270,26 @@ fn MineBook.settle(edit self, shipment: Int, plan: Plan, released: Map<Int, Copp
     invariant @has_settled(shipment, plan.contents, released, index)
 
     :sample(name) = content else continue
-    if plan.umpired.has(name) { continue }
     var sample = @samples.get(name) else panic("sending saves each sample")
-    if sample.standing is not :at_laboratory
-        or sample.trips.last() != Trip { shipment, bag: index + 1 } {
-      panic("a sample is in one open shipment at most")
-    }
-
-    sample.standing = match released.get(index + 1) {
-      some(copper) => :accepted(copper)
-      none => :repeat_ordered
+    trip = Trip { shipment, bag: index + 1 }
+    if plan.umpired.has(name) {
+      sample.compare(trip, released.get(trip.bag), plan.limits)
+    } else {
+      sample.settle(trip, released.get(trip.bag))
     }
 
     @samples.put(name, sample)
+  }
+}
+
+fn Sample.settle(edit self, trip: Trip, trusted: Copper?) {
+  if @standing is not :at_laboratory or @trips.last() != trip {
+    panic("a sample is in one open shipment at most")
+  }
+
+  @standing = match trusted {
+    some(copper) => :accepted(copper)
+    none => :repeat_ordered
   }
 }
 
@@ -317,10 +330,10 @@ pub fn MineBook.sample(self, _by: Engineer, name: Str) -> Sample { error.found(@
 pub fn MineBook.list_samples(
   self,
   _by: Engineer,
-  status: SampleStatus,
+  list: SampleList,
   wanted: Wanted,
 ) -> Listing<(Text, Sample)> {
-  rows = @samples.all_with_key(it => it.status, status.name)
+  rows = @samples.all_with_key(it => it.list, list.name)
   paging.listing(rows.page(wanted.from, wanted.limit, (name, sample) => (name, sample)))
 }
 
@@ -374,7 +387,11 @@ pub fn MineBook.keeps_histories(self, before: MineBook) -> Bool {
     earlier = was else return true
     now is some(later)
       and later.trips.first_items(earlier.trips.size) == earlier.trips
-      and later.umpirings.first_items(earlier.umpirings.size) == earlier.umpirings
+      and every index, umpiring in earlier.umpirings {
+        later.umpirings.get(index) is some(kept)
+          and kept.trip == umpiring.trip
+          and (umpiring.result is none or kept.result == umpiring.result)
+      }
   })
 }
 

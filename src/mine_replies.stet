@@ -5,7 +5,7 @@ import ./findings { Finding }
 import ./grades { Copper }
 import ./holds { Mark }
 import ./lab_book { LabBook, Progress, Shipment }
-import ./mine_book { Opened, Plan, Sample, SampleStatus, Trip }
+import ./mine_book { Comparison, Opened, Plan, Sample, SampleStatus, Trip }
 
 type Kind = sample | umpire | blank | reference | duplicate
 
@@ -55,11 +55,12 @@ pub data Report {
   findings: List<FindingReply>,
   unread_bags: List<Bag>,
   readings: List<ReportLine>,
+  comparisons: List<Comparison>,
 }
 
 pub Report is Json
 
-pub fn report(number: Int, opened: Opened) -> Report {
+pub fn report(number: Int, opened: Opened, take comparisons: List<Comparison>) -> Report {
   Opened { plan, run, verdict } = opened
   (trusted, read_bags) = (verdict.released(run), Set.of(run.map(assay => assay.bag)))
   var released = List<Text>(), repeats = List<Text>(), unread_bags = List<Bag>()
@@ -89,6 +90,7 @@ pub fn report(number: Int, opened: Opened) -> Report {
     findings,
     unread_bags,
     readings,
+    comparisons,
   }
 }
 
@@ -193,7 +195,14 @@ fn only_if_true(flag: Bool) -> Bool? {
 }
 
 // `copper` is the accepted reading, and `history` has every time that the sample was sent.
-pub data SampleReply { name: Text, status: SampleStatus, copper: Copper?, history: List<TripReply> }
+pub data SampleReply {
+  name: Text,
+  status: SampleStatus,
+  copper: Copper?,
+  disputed: Bool?,
+  history: List<TripReply>,
+}
+
 pub SampleReply is Json
 
 pub fn sample_reply(name: Str, sample: Sample, lab: LabBook) -> SampleReply {
@@ -201,7 +210,8 @@ pub fn sample_reply(name: Str, sample: Sample, lab: LabBook) -> SampleReply {
     + sample.umpirings.map(it => trip_reply(it.trip, lab, is_umpire: true))
 
   copper: Copper? = if sample.standing is :accepted(accepted) { accepted } else { none }
-  SampleReply { name, status: sample.status(), copper, history }
+  disputed = only_if_true(sample.is_disputed())
+  SampleReply { name, status: sample.status(), copper, disputed, history }
 }
 
 // The laboratory's own `Status` has no `voided`, so that it can't be told.

@@ -6,10 +6,10 @@ import server/verbs { Verbs }
 import ./accounts
 import ./controls { WholePercent, usual_limits, Limits }
 import ./grades { Copper, Name, Reference }
-import ./mine_book { Ending, Order, SampleStatus, engineer }
+import ./mine_book { Ending, Engineer, Order, SampleList, engineer }
 import ./mine_replies { PackingList, Report, SampleReply, ShipmentReply }
 import ./paging { Listing, PageSize, Wanted }
-import ./state { database }
+import ./state { State, database }
 import ./verdict { Reason }
 
 pub fn add_routes(edit router: http.Router<Text>) {
@@ -117,18 +117,21 @@ fn end_shipment(caller: Staff<Text>, request: Request, number: Int, ending: Endi
   database.write(request, caller, (state, tx) => {
     by = engineer(caller)
     state.mine.close(by, edit state.lab, tx, number, ending)
-    http.json_of(200, mine_replies.report(number, state.mine.opened(by, state.lab, number)))
+    http.json_of(200, report_of(state, by, number))
   })
 }
 
 fn show_report(caller: Staff<Text>, request: Request, number: Int) -> Report {
-  database.read(request, state => {
-    mine_replies.report(number, state.mine.opened(engineer(caller), state.lab, number))
-  })
+  database.read(request, state => report_of(state, engineer(caller), number))
+}
+
+fn report_of(state: State, by: Engineer, number: Int) -> Report {
+  opened = state.mine.opened(by, state.lab, number)
+  mine_replies.report(number, opened, state.mine.comparisons(by, state.lab, number))
 }
 
 data WantedSamples is http.Query {
-  status: SampleStatus,
+  status: SampleList,
   from: Text = "",
   limit: PageSize = paging.usual_size,
 }

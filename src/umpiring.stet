@@ -1,8 +1,15 @@
-// Has a second laboratory read accepted samples again.
+// Has a second laboratory read accepted samples again, and compares the two readings.
 part of mine_book
 
-// One time that an accepted sample went to an umpire.
-pub data Umpiring { trip: Trip }
+// It's inconclusive if the umpire's bag was unread or held.
+pub type Agreement = agrees | disagrees | inconclusive
+
+// One time that an accepted sample went to an umpire. `result` is saved as that shipment closes.
+pub data Umpiring { trip: Trip, result: Agreement? = none }
+
+pub fn Sample.is_disputed(self) -> Bool {
+  @umpirings.last_where(it => it.result is some(:agrees | :disagrees))?.result is some(:disagrees)
+}
 
 // Each refusal is tried on every name before the next is.
 fn MineBook.check_umpire(self, order: Order, lab: LabBook) {
@@ -47,4 +54,36 @@ fn MineBook.dispatch_to_umpire(edit self, shipment: Int, plan: Plan) {
     sample.umpirings.push(Umpiring { trip: Trip { shipment, bag: index + 1 } })
     @samples.put(name, sample)
   }
+}
+
+// `trusted` is the umpire's reading, unless its bag was unread or held.
+fn Sample.compare(edit self, trip: Trip, trusted: Copper?, limits: Limits) {
+  :accepted(accepted) = @standing else panic("an umpire sample has been accepted")
+  if @umpirings.pop() != (Umpiring { trip }) { panic("a sample is in one open shipment at most") }
+  result: Agreement = match trusted {
+    some(copper) => if controls.agree(accepted, copper, limits) { :agrees } else { :disagrees }
+    none => :inconclusive
+  }
+
+  @umpirings.push(Umpiring { trip, result })
+}
+
+// `copper` is the umpire's reading, if it gave one.
+pub data Comparison { name: Text, accepted: Copper, copper: Copper?, result: Agreement }
+
+// One for each umpire sample of a closed shipment, sorted by name.
+pub fn MineBook.comparisons(self, by: Engineer, lab: LabBook, shipment: Int) -> List<Comparison> {
+  @plan(by, shipment).umpired.keys().sorted().map(name => {
+    sample = @samples.get(name) else panic("an umpire sample has been accepted")
+    umpiring = sample.umpirings.last_where(it => it.trip.shipment == shipment)
+      else panic("sending saves each umpiring")
+    sample.comparison(name, umpiring, lab) else panic("closing saves each result")
+  })
+}
+
+// Returns none while the umpire's shipment is open.
+fn Sample.comparison(self, name: Str, umpiring: Umpiring, lab: LabBook) -> Comparison? {
+  :accepted(accepted) = @standing else panic("an umpire sample has been accepted")
+  copper = lab.unsealed_reading(umpiring.trip.shipment, umpiring.trip.bag)?.copper
+  Comparison { name, accepted, copper, result: try umpiring.result }
 }
