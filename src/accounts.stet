@@ -16,10 +16,16 @@ pub table Role | rank: Int {
   admin        | 2
 }
 
+// Returns none unless a laboratory has that name. It may be disabled.
+pub fn laboratory(accounts: members.Members, name: Str) -> members.Member? {
+  member = try accounts.any_by_name(name)
+  if member.role == Role.laboratory.rank { member } else { none }
+}
+
 // Returns none unless an active laboratory has that name.
 pub fn laboratory_id(accounts: members.Members, name: Str) -> Text? {
-  member = try accounts.any_by_name(name)
-  if member.role == Role.laboratory.rank and not member.disabled { member.id } else { none }
+  member = try laboratory(accounts, name)
+  if member.disabled { none } else { member.id }
 }
 
 pub fn name_of(accounts: members.Members, id: Str) -> Text {

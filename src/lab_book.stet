@@ -262,6 +262,10 @@ pub fn LabBook.list_all(self, wanted: Wanted) -> Listing<(Text, Progress)> {
   }))
 }
 
+pub fn LabBook.numbers_sent_to(self, laboratory: Str) -> List<Int> {
+  @shipments.all_with_key(it => it.laboratory, laboratory).keys()
+}
+
 // The rest are for `State.rules`, and compare the book with what it was before a change.
 
 pub fn LabBook.only_closes_shipments(self, before: LabBook) -> Bool {

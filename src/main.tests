@@ -396,7 +396,7 @@ fn set_up_customer(name: Str) -> Customer {
   Customer {
     people: [lab],
     staff: [admin],
-    staff_only: ["/accounts/*", "/references", "/shipments/*", "/samples/*"],
+    staff_only: ["/accounts/*", "/references", "/shipments/*", "/samples/*", "/laboratories/*"],
   }
 }
 
@@ -1195,5 +1195,97 @@ test "an umpire sample that wasn't read is inconclusive, even if its duplicate w
     expect report.json_at("comparisons")
       == `[{"name":"A","accepted":1.0000,"result":"inconclusive"}]`
     expect mine.disputed() == ""
+  })
+}
+
+fn Mine.record(self, path: Str) -> Reply {
+  reply = @erin.get("/laboratories/{path}")
+  expect reply.status() == 200
+  reply
+}
+
+fn counts_in(record: Reply) -> List<Int> {
+  ["shipments", "released", "repeats"].map(field => record.int_at(field))
+}
+
+test "a record counts a laboratory's closed shipments, even once it's disabled" with scenarios {
+  with_server(() => {
+    mine = mine_with_umpires()
+    expect mine.record("acme").body
+      == `{"shipments":0,"released":0,"repeats":0,"blanks":{"passed":0,"failed":0},`
+        + `"duplicates":{"passed":0,"failed":0},"references":[],"leans":"neither"}`
+
+    _ = mine.accept_four()
+    record = mine.record("acme").body
+    expect record
+      == `{"shipments":1,"released":4,"repeats":0,"blanks":{"passed":1,"failed":0},`
+        + `"duplicates":{"passed":1,"failed":0},`
+        + `"references":[{"name":"R","passed":2,"failed":0,"bias_percent":1.75}],"leans":"neither"}`
+
+    expect mine.lab("acme").get("/laboratories/acme").status() == 403
+    expect mine.erin.get("/laboratories/acme?since=first").status() == 400
+    for name in ["erin", "admin", "nobody"] {
+      expect mine.erin.get("/laboratories/{name}").status() == 404
+    }
+
+    expect mine.erin.delete("/accounts/acme").status() == 204
+    expect mine.record("acme").body == record
+  })
+}
+
+test "a record has failed controls and unread samples, but nothing open or voided" with scenarios {
+  with_server(() => {
+    mine = mine_with_umpires()
+    _ = mine.read_and_close("acme", mine.order("acme", "A"), "ref=2.01 A=1 dup=2 blank=1.5 ref=3")
+    _ = mine.read_and_close("acme", mine.order("acme", "A"), "dup=1 ref=2.02")
+    record = mine.record("acme")
+    expect counts_in(record) == [2, 0, 2]
+    expect ["blanks", "duplicates"].all(kind => record.json_at(kind) == `{"passed":0,"failed":1}`)
+    expect record.json_at("references")
+      == `[{"name":"R","passed":2,"failed":1,"bias_percent":1.00}]`
+
+    mine.read("acme", mine.order("acme", "A"), "ref=2 A=1 dup blank=0 ref=2")
+    expect mine.record("acme").body == record.body
+    expect void_shipment(mine.erin, 3).status() == 200 and mine.record("acme").body == record.body
+  })
+}
+
+// Sends one new sample, which has to be accepted.
+fn Mine.accept_one(self, laboratory: Str, name: Str, references: (Str, Str), copper: Str = "1") {
+  run = "ref={references.0} {name}={copper} dup blank=0 ref={references.1}"
+  expect @read_and_close(laboratory, @order(laboratory, name), run).int_at("released.size") == 1
+}
+
+test "a laboratory that always reads a little high comes to lean that way" with scenarios {
+  with_server(() => {
+    mine = mine_with_umpires()
+    _ = mine.accept_four()
+    for i in 1..=4 { mine.accept_one("core", "s{i}", ("2.04", "2.04")) }
+    expect mine.record("core").text_at("leans") == "neither"
+
+    mine.accept_one("core", "s5", ("2.04", "2.04"))
+    (whole, later) = (mine.record("core"), mine.record("core?since=3"))
+    expect whole.text_at("leans") == "high" and whole.json_at("references.0.bias_percent") == "2.00"
+    expect later.text_at("leans") == "neither" and later.int_at("shipments") == 4
+
+    mine.accept_one("core", "s6", ("1.99", "2"))
+    expect mine.record("core").text_at("leans") == "neither"
+    mine.accept_one("core", "s7", ("2.04", "2.04"))
+    expect mine.record("core").text_at("leans") == "high"
+  })
+}
+
+test "a reference's bias is rounded away from zero, and a barren one has none" with scenarios {
+  with_server(() => {
+    mine = mine_with_umpires()
+    mine.accept_one("acme", "A", ("2.0001", "2.0001"))
+    mine.accept_one("best", "B", ("1.9999", "1.9999"))
+    expect ["acme", "best"].map(name => mine.record(name).json_at("references.0.bias_percent"))
+      == ["0.01", "-0.01"]
+
+    expect mine.erin.post("/references", `{"name":"Q","copper":0,"deviation":0.01}`).status() == 201
+    sent = mine.erin.post("/shipments", umpire_order("acme", "C", "").replace(`"R"`, `"Q"`))
+    _ = mine.read_and_close("acme", sent, "ref=0.01 ref=0.02")
+    expect mine.record("acme").json_at("references.0") == `{"name":"Q","passed":2,"failed":0}`
   })
 }

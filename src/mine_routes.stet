@@ -9,6 +9,7 @@ import ./grades { Copper, Name, Reference }
 import ./mine_book { Ending, Engineer, Order, SampleList, engineer }
 import ./mine_replies { PackingList, Report, SampleReply, ShipmentReply }
 import ./paging { Listing, PageSize, Wanted }
+import ./records { Record }
 import ./state { State, database }
 import ./verdict { Reason }
 
@@ -27,6 +28,7 @@ pub fn add_routes(edit router: http.Router<Text>) {
   router.read("GET /shipments/:number/report", show_report)
   router.read("GET /samples", list_samples)
   router.read("GET /samples/:name*", show_sample)
+  router.read("GET /laboratories/:name", show_record)
 }
 
 fn add_reference(caller: Staff<Text>, request: Request, reference: Reference) -> Response {
@@ -152,4 +154,20 @@ fn show_sample(caller: Staff<Text>, request: Request, name: http.WithSlashes) ->
   database.read(request, state => {
     mine_replies.sample_reply(name.text, state.mine.sample(engineer(caller), name.text), state.lab)
   })
+}
+
+data WantedShipments is http.Query { since: Int = 1 }
+
+fn show_record(
+  caller: Staff<Text>,
+  request: Request,
+  name: Str,
+  wanted: WantedShipments,
+) -> Record {
+  laboratory = error.found(accounts.laboratory(database.members(), name)).id
+  tally = database.read(request, state => {
+    records.tally(state.mine, engineer(caller), state.lab, laboratory, wanted.since)
+  })
+
+  tally.record()
 }

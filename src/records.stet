@@ -1,0 +1,127 @@
+// What a laboratory's closed shipments say about it. Nothing that judges a shipment reads this.
+import json { Json }
+import ./grades { Copper, Reference }
+import ./holds { Mark }
+import ./lab_book { LabBook }
+import ./mine_book { Engineer, MineBook, Opened }
+
+// A control that had nothing to be checked against neither passes nor fails.
+data Checks { passed: Int = 0, failed: Int = 0 }
+
+fn Checks.add(edit self, mark: Mark) {
+  match mark {
+    :passed => @passed += 1
+    :failed => @failed += 1
+    :unchecked => {}
+  }
+}
+
+data ReferenceTally { grade: Copper, checks: Checks = Checks {}, readings: List<Copper> = [] }
+
+// The running totals that a record is worked out from.
+pub type Tally {
+  shipments: Int = 0,
+  released: Int = 0,
+  repeats: Int = 0,
+  blanks: Checks = Checks {},
+  duplicates: Checks = Checks {},
+  references: Map<Text, ReferenceTally> = Map(),  // by name
+}
+
+// Covers the laboratory's closed shipments that are numbered `since` or more, and weren't voided.
+pub fn tally(mine: MineBook, by: Engineer, lab: LabBook, laboratory: Str, since: Int) -> Tally {
+  var totals = Tally {}
+  for number in lab.numbers_sent_to(laboratory) {
+    if number < since or lab.is_open(number) or mine.is_voided(by, number) { continue }
+    totals.add_shipment(mine.opened(by, lab, number))
+  }
+
+  totals
+}
+
+fn Tally.add_shipment(edit self, opened: Opened) {
+  Opened { plan, run, verdict } = opened
+  var released = 0
+  for turn, assay in run {
+    match assay.content {
+      :sample(name) => if not plan.umpired.has(name) and not verdict.held[turn] { released += 1 }
+      :blank => @blanks.add(verdict.marks[turn])
+      :duplicate(_) => @duplicates.add(verdict.marks[turn])
+      :reference(reference) => @add_reference(reference, assay.copper, verdict.marks[turn])
+    }
+  }
+
+  @shipments += 1
+  @released += released
+
+  // This goes by the plan, since a sample that was never read is repeated too.
+  @repeats += plan.contents.count(it => it is :sample(_)) - plan.umpired.size - released
+}
+
+fn Tally.add_reference(edit self, reference: Reference, copper: Copper, mark: Mark) {
+  edit totals =
+    @references.get_or_insert(reference.name, ReferenceTally { grade: reference.copper })
+  totals.checks.add(mark)
+  totals.readings.push(copper)
+}
+
+type Bias = Decimal(2)
+type Lean = high | low | neither
+
+data ReferenceRecord { name: Text, passed: Int, failed: Int, bias_percent: Bias? }
+
+pub data Record {
+  shipments: Int,
+  released: Int,
+  repeats: Int,
+  blanks: Checks,
+  duplicates: Checks,
+  references: List<ReferenceRecord>,
+  leans: Lean,
+}
+
+pub Record is Json
+
+pub fn Tally.record(self) -> Record {
+  references = @references.map((name, it) => ReferenceRecord {
+    name,
+    passed: it.checks.passed,
+    failed: it.checks.failed,
+    bias_percent: bias_percent(twice_the_median(it.readings), over: 2 * it.grade.units),
+  })
+
+  var above = 0, below = 0
+  for _, it in @references {
+    above += it.readings.count(copper => copper > it.grade)
+    below += it.readings.count(copper => copper < it.grade)
+  }
+
+  Record {
+    shipments: @shipments,
+    released: @released,
+    repeats: @repeats,
+    blanks: @blanks,
+    duplicates: @duplicates,
+    references: references.sorted_by(it => it.name[..]),
+    leans: lean(above, below),
+  }
+}
+
+// It's in parts per million, and doubled so that the mean of the middle two needs no rounding.
+fn twice_the_median(readings: [Copper]) -> Int {
+  require not readings.is_empty()
+
+  sorted = readings.sorted()
+  sorted[(sorted.size - 1) / 2].units + sorted[sorted.size / 2].units
+}
+
+// How far `amount` exceeds `over`, as a percentage of `over`. Returns none if that's 0.
+fn bias_percent(amount: Int, over: Int) -> Bias? {
+  if over == 0 { return none }
+  Bias.from_ratio(100 * (amount - over), over, :half_up) else panic("a bias fits in a Decimal")
+}
+
+// Takes how many reference readings were above their grades, and how many below.
+fn lean(above: Int, below: Int) -> Lean {
+  if above >= 2 * below + 10 { :high } else if below >= 2 * above + 10 { :low } else { :neither }
+}
