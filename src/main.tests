@@ -1213,14 +1213,15 @@ test "a record counts a laboratory's closed shipments, even once it's disabled" 
     mine = mine_with_umpires()
     expect mine.record("acme").body
       == `{"shipments":0,"released":0,"repeats":0,"blanks":{"passed":0,"failed":0},`
-        + `"duplicates":{"passed":0,"failed":0},"references":[],"leans":"neither"}`
+        + `"duplicates":{"passed":0,"failed":0},"references":[],"leans":"neither","umpires":[]}`
 
     _ = mine.accept_four()
     record = mine.record("acme").body
     expect record
       == `{"shipments":1,"released":4,"repeats":0,"blanks":{"passed":1,"failed":0},`
         + `"duplicates":{"passed":1,"failed":0},`
-        + `"references":[{"name":"R","passed":2,"failed":0,"bias_percent":1.75}],"leans":"neither"}`
+        + `"references":[{"name":"R","passed":2,"failed":0,"bias_percent":1.75}],`
+        + `"leans":"neither","umpires":[]}`
 
     expect mine.lab("acme").get("/laboratories/acme").status() == 403
     expect mine.erin.get("/laboratories/acme?since=first").status() == 400
@@ -1287,5 +1288,69 @@ test "a reference's bias is rounded away from zero, and a barren one has none" w
     sent = mine.erin.post("/shipments", umpire_order("acme", "C", "").replace(`"R"`, `"Q"`))
     _ = mine.read_and_close("acme", sent, "ref=0.01 ref=0.02")
     expect mine.record("acme").json_at("references.0") == `{"name":"Q","passed":2,"failed":0}`
+  })
+}
+
+test "a record has what each umpire made of the laboratory's accepted readings" with scenarios {
+  with_server(() => {
+    mine = mine_with_umpires()
+    _ = mine.accept_four()
+    before = ["acme", "best"].map(name => mine.record(name).body)
+    _ = mine.umpire_four()
+    expect ["acme", "best"].map(name => mine.record(name).body) == before
+
+    _ = mine.close(2)
+    best = `{"laboratory":"best","agreed":3,"disagreed":1,"bias_percent":-26.09}`
+    expect mine.record("acme").json_at("umpires") == "[{best}]"
+    expect counts_in(mine.record("best")) == [1, 1, 0]
+      and mine.record("best").json_at("umpires") == "[]"
+
+    _ = mine.umpire_b_in_vain()
+    expect mine.record("acme").json_at("umpires") == "[{best}]"
+    _ = mine.read_and_close("core", mine.order("core", umpire: "B"), good_run_of_b)
+    core = `{"laboratory":"core","agreed":1,"disagreed":0,"bias_percent":-1.41}`
+    expect mine.record("acme").json_at("umpires") == "[{best},{core}]"
+    expect mine.record("acme?since=2").json_at("umpires") == "[]"
+    expect counts_in(mine.record("core")) == [2, 0, 0]
+    expect mine.record("core").json_at("references")
+      == `[{"name":"R","passed":2,"failed":2,"bias_percent":25.00}]`
+
+    records = mine.labs.map((name, _) => mine.record(name).body)
+    for name in ["acme", "best"] { expect mine.erin.delete("/accounts/{name}").status() == 204 }
+    kill()
+    start([])
+    expect mine.labs.map((name, _) => mine.record(name).body) == records
+  })
+}
+
+test "an umpire that read nothing but 0 has no bias, and each of its comparisons counts"
+    with scenarios {
+  with_server(() => {
+    mine = mine_with_umpires()
+    mine.accept_one("acme", "A", ("2", "2"), copper: "0.005")
+    _ = mine.read_and_close("best", mine.order("best", umpire: "A"), "ref=2 A=0 dup blank=0 ref=2")
+    expect mine.record("acme").json_at("umpires")
+      == `[{"laboratory":"best","agreed":1,"disagreed":0}]`
+
+    _ = mine.read_and_close(
+      "best",
+      mine.order("best", umpire: "A"),
+      "ref=2 A=0.04 dup blank=0 ref=2",
+    )
+    expect mine.record("acme").json_at("umpires")
+      == `[{"laboratory":"best","agreed":1,"disagreed":1,"bias_percent":-75.00}]`
+  })
+}
+
+test "a sample that was repeated elsewhere is the laboratory's whose reading was accepted"
+    with scenarios {
+  with_server(() => {
+    mine = mine_with_umpires()
+    _ = mine.read_and_close("acme", mine.order("acme", "B"), "B=5")
+    mine.accept_one("best", "B", ("2", "2"), copper: "7")
+    expect refusal(mine.order("best", umpire: "B")) == "409 same_laboratory"
+    _ = mine.read_and_close("acme", mine.order("acme", umpire: "B"), good_run_of_b)
+    expect mine.record("acme").json_at("umpires") == "[]"
+    expect mine.record("best").text_at("umpires.0.laboratory") == "acme"
   })
 }

@@ -48,12 +48,17 @@ pub fn Sample.status(self) -> SampleStatus {
 // A sample is listed under its status, and a disputed one is also listed as that.
 pub type SampleList = at_laboratory | repeat_ordered | accepted | disputed
 
-data SampleIndexes { list: store.Index<Text> }
+// `umpired_from` finds the samples that have been umpired, by the shipment that they were accepted
+// from.
+data SampleIndexes { list: store.Index<Text>, umpired_from: store.Index<Int> }
 
 SampleIndexes is store.Indexes<Text, Sample> {
   fn add_keys(edit self, _name: Text, sample: Sample) {
     @list.add(sample.status().name)
     if sample.is_disputed() { @list.add(SampleList.disputed.name) }
+    if not sample.umpirings.is_empty() and sample.trips.last() is some(trip) {
+      @umpired_from.add(trip.shipment)
+    }
   }
 }
 

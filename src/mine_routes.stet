@@ -169,5 +169,6 @@ fn show_record(
     records.tally(state.mine, engineer(caller), state.lab, laboratory, wanted.since)
   })
 
-  tally.record()
+  known = database.members()
+  tally.record(id => accounts.name_of(known, id))
 }

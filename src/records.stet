@@ -3,7 +3,7 @@ import json { Json }
 import ./grades { Copper, Reference }
 import ./holds { Mark }
 import ./lab_book { LabBook }
-import ./mine_book { Engineer, MineBook, Opened }
+import ./mine_book { Comparison, Engineer, MineBook, Opened }
 
 // A control that had nothing to be checked against neither passes nor fails.
 data Checks { passed: Int = 0, failed: Int = 0 }
@@ -18,6 +18,9 @@ fn Checks.add(edit self, mark: Mark) {
 
 data ReferenceTally { grade: Copper, checks: Checks = Checks {}, readings: List<Copper> = [] }
 
+// The sums are in parts per million.
+data UmpireTally { agreed: Int = 0, disagreed: Int = 0, accepted_sum: Int = 0, umpire_sum: Int = 0 }
+
 // The running totals that a record is worked out from.
 pub type Tally {
   shipments: Int = 0,
@@ -26,6 +29,7 @@ pub type Tally {
   blanks: Checks = Checks {},
   duplicates: Checks = Checks {},
   references: Map<Text, ReferenceTally> = Map(),  // by name
+  umpires: Map<Text, UmpireTally> = Map(),        // by id
 }
 
 // Covers the laboratory's closed shipments that are numbered `since` or more, and weren't voided.
@@ -34,6 +38,9 @@ pub fn tally(mine: MineBook, by: Engineer, lab: LabBook, laboratory: Str, since:
   for number in lab.numbers_sent_to(laboratory) {
     if number < since or lab.is_open(number) or mine.is_voided(by, number) { continue }
     totals.add_shipment(mine.opened(by, lab, number))
+    for (umpire, comparison) in mine.comparisons_of_accepted(by, lab, number) {
+      totals.add_comparison(umpire, comparison)
+    }
   }
 
   totals
@@ -65,10 +72,19 @@ fn Tally.add_reference(edit self, reference: Reference, copper: Copper, mark: Ma
   totals.readings.push(copper)
 }
 
+fn Tally.add_comparison(edit self, umpire: Str, comparison: Comparison) {
+  if comparison.result is :inconclusive { return }
+  edit totals = @umpires.get_or_insert(umpire, UmpireTally {})
+  if comparison.result is :agrees { totals.agreed += 1 } else { totals.disagreed += 1 }
+  totals.accepted_sum += comparison.accepted.units
+  totals.umpire_sum += comparison.copper?.units else panic("an unread bag is inconclusive")
+}
+
 type Bias = Decimal(2)
 type Lean = high | low | neither
 
 data ReferenceRecord { name: Text, passed: Int, failed: Int, bias_percent: Bias? }
+data UmpireRecord { laboratory: Text, agreed: Int, disagreed: Int, bias_percent: Bias? }
 
 pub data Record {
   shipments: Int,
@@ -78,16 +94,25 @@ pub data Record {
   duplicates: Checks,
   references: List<ReferenceRecord>,
   leans: Lean,
+  umpires: List<UmpireRecord>,
 }
 
 pub Record is Json
 
-pub fn Tally.record(self) -> Record {
+// `name_of` gives the name of the laboratory that has an id.
+pub fn Tally.record(self, name_of: fn(Str) -> Text) -> Record {
   references = @references.map((name, it) => ReferenceRecord {
     name,
     passed: it.checks.passed,
     failed: it.checks.failed,
     bias_percent: bias_percent(twice_the_median(it.readings), over: 2 * it.grade.units),
+  })
+
+  umpires = @umpires.map((id, it) => UmpireRecord {
+    laboratory: name_of(id),
+    agreed: it.agreed,
+    disagreed: it.disagreed,
+    bias_percent: bias_percent(it.accepted_sum, over: it.umpire_sum),
   })
 
   var above = 0, below = 0
@@ -104,6 +129,7 @@ pub fn Tally.record(self) -> Record {
     duplicates: @duplicates,
     references: references.sorted_by(it => it.name[..]),
     leans: lean(above, below),
+    umpires: umpires.sorted_by(it => it.laboratory[..]),
   }
 }
 

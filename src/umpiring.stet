@@ -81,6 +81,24 @@ pub fn MineBook.comparisons(self, by: Engineer, lab: LabBook, shipment: Int) -> 
   })
 }
 
+// Every comparison of a reading that was accepted from that shipment, with the id of its umpire.
+pub fn MineBook.comparisons_of_accepted(
+  self,
+  _by: Engineer,
+  lab: LabBook,
+  shipment: Int,
+) -> List<(Text, Comparison)> {
+  var found = List<(Text, Comparison)>()
+  for (name, sample) in @samples.all_with_key(it => it.umpired_from, shipment).to_list() {
+    for umpiring in sample.umpirings {
+      comparison = sample.comparison(name, umpiring, lab) else continue
+      found.push((lab.shipment(umpiring.trip.shipment).laboratory, comparison))
+    }
+  }
+
+  found
+}
+
 // Returns none while the umpire's shipment is open.
 fn Sample.comparison(self, name: Str, umpiring: Umpiring, lab: LabBook) -> Comparison? {
   :accepted(accepted) = @standing else panic("an umpire sample has been accepted")
