@@ -1,4 +1,4 @@
-// Starts the built server for a script, and logs in to it.
+// Starts the built server for a script, logs in to it, and takes shipments through it.
 import exec
 import json { Json }
 import settings
@@ -6,6 +6,23 @@ import web
 
 data Login is Json { name: Text, password: Text }
 data Session is Json { token: Text }
+data NewAccount is Json { name: Text, password: Text, role: Text }
+data PasswordChange is Json { password: Text, new_password: Text }
+data Named is Json { name: Text }
+data Packed { bag: Int, kind: Text }
+data Packing is Json { number: Int, bags: List<Packed> }
+data Reading { bag: Int, copper: Int }
+data Readings is Json { readings: List<Reading> }
+data Progress is Json { status: Text }
+
+pub data Order {
+  laboratory: Text,
+  references: List<Text> = ["CU-2"],
+  samples: List<Text> = [],
+  umpire: List<Text> = [],
+}
+
+Order is Json
 
 pub const password = "a long password"
 
@@ -33,4 +50,32 @@ pub fn log_in(name: Str, given: Str = password) -> web.Client {
   token = api.post_json<Session>("/login", json.encode(Login { name, password: given })).token
   api.auth = web.bearer_from_secret(copy token, url)
   api
+}
+
+// This is the one that an `Order` uses by default.
+pub fn add_reference(mine: web.Client) {
+  _ = mine.post_json<Named>("/references", `{"name":"CU-2","copper":2,"deviation":0.05}`)
+}
+
+// Adds its account, replaces its first password, and logs in.
+pub fn add_laboratory(mine: web.Client, name: Str) -> web.Client {
+  account = NewAccount { name, password: "the mine's choice", role: "laboratory" }
+  _ = mine.post_json<Named>("/accounts", json.encode(account))
+  change = PasswordChange { password: account.password, new_password: password }
+  _ = log_in(name, account.password).post_json<Named>("/password", json.encode(change))
+  log_in(name)
+}
+
+// `copper_in` gives the reading for a kind of bag.
+pub fn send_and_read(mine: web.Client, lab: web.Client, order: Order, copper_in: fn(Str) -> Int) {
+  packing = mine.post_json<Packing>("/shipments", json.encode(order))
+  readings = packing.bags.map(it => Reading { bag: it.bag, copper: copper_in(it.kind) })
+  body = json.encode(Readings { readings })
+  progress = lab.post_json<Progress>("/lab/shipments/{packing.number}/readings", body)
+  if progress.status != "reported" { panic("a bag wasn't read") }
+}
+
+pub table good_reading(kind: Str) -> Int {
+  "blank" => 0
+  else    => 2
 }
