@@ -113,6 +113,8 @@ pub fn Assay.is_twin_of(self, other: Assay) -> Bool {
 }
 
 pub fn agree(a: Copper, b: Copper, limits: Limits) -> Bool {
+  claim result == not are_too_far_apart(a.units, b.units, limits)
+
   gap = (a - b).abs()
   gap <= limits.blank or gap * 200 <= (a + b) * limits.duplicate_percent
 }
@@ -139,12 +141,13 @@ pub spec fn Assay.is_wrong(self, limits: Limits) -> Bool {
       ppm < it.copper.units - 3 * it.deviation.units
         or ppm > it.copper.units + 3 * it.deviation.units
     }
-    :sample(_) | :duplicate(_) => {
-      twin = @twin else return false
-      gap = max(ppm, twin.units) - min(ppm, twin.units)
-      gap > limits.blank.units and 2 * 100 * gap > limits.duplicate_percent * (ppm + twin.units)
-    }
+    :sample(_) | :duplicate(_) => @twin is some(twin) and are_too_far_apart(ppm, twin.units, limits)
   }
+}
+
+spec fn are_too_far_apart(a: Int, b: Int, limits: Limits) -> Bool {
+  gap = max(a, b) - min(a, b)
+  gap > limits.blank.units and 2 * 100 * gap > limits.duplicate_percent * (a + b)
 }
 
 pub spec fn Assay.is_passing_control(self, limits: Limits) -> Bool {

@@ -56,6 +56,12 @@ pub fn LabBook.add_shipment(edit self, tx: Tx, laboratory: Str, bag_count: Size)
   number
 }
 
+pub spec fn LabBook.with_shipment(self, tx: Tx, laboratory: Str, bag_count: Int) -> LabBook {
+  var after = copy self
+  _ = after.add_shipment(tx, laboratory, Size(bag_count))
+  after
+}
+
 pub fn LabBook.shipment(self, number: Int) -> Shipment { error.found(@shipments.get(number)) }
 
 pub fn LabBook.laboratory_of(self, number: Int) -> Text? { @shipments.get(number)?.laboratory }

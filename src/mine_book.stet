@@ -119,6 +119,28 @@ pub fn MineBook.send(edit self, _by: Engineer, edit lab: LabBook, tx: Tx, order:
       )
   }
 
+  // This is all that the laboratory can learn.
+  claim if succeeds {
+    identical(
+      lab,
+      (old lab).with_shipment(
+        tx,
+        order.laboratory,
+        mixing.bag_count_for(order.samples.size + order.umpire.size),
+      ),
+    )
+  }
+
+  // `State.rules` is proved from these.
+  claim if succeeds {
+    @has_only_grown(old self) and @has_due_results(old self, lab)
+  }
+
+  claim if succeeds { @sends_only_due_samples(old self) }
+  claim if succeeds { @follows_verdicts(old self, lab) }
+  claim if succeeds { @umpires_only_due_samples(old self, lab) }
+  claim if succeeds { @accounts_for_shipments(lab, old lab) }
+
   references = order.references.map(name => {
     error.check_field("references", @references.get(name), "has a name that isn't registered")
   })
@@ -126,14 +148,15 @@ pub fn MineBook.send(edit self, _by: Engineer, edit lab: LabBook, tx: Tx, order:
   check_listed_once(order)
   contents = mixing.mix(order.samples + order.umpire, references)
   shipment = lab.add_shipment(tx, order.laboratory, contents.size)
-  @dispatch_all(order.samples, shipment, contents)
-  @check_umpire(order, lab)
   plan = Plan {
     contents,
     limits: order.limits,
     umpired: Set.of(order.umpire.map(name => Text(name))),
   }
 
+  proof samples_are_apart(plan.contents)
+  @dispatch_all(order.samples, shipment, plan)
+  @check_umpire(order, lab)
   @dispatch_to_umpire(shipment, plan)
   spec saved = plan
   @plans.insert(shipment, plan)
@@ -142,8 +165,19 @@ pub fn MineBook.send(edit self, _by: Engineer, edit lab: LabBook, tx: Tx, order:
 }
 
 fn check_listed_once(order: Order) {
+  claim if succeeds {
+    every name: Name {
+      order.samples.count_of(name) + order.umpire.count_of(name) <= 1
+    }
+  }
+
+  names = order.samples + order.umpire
   var seen = Set<Text>()
-  for index, name in order.samples + order.umpire {
+  for index, name in names {
+    invariant every other: Name {
+      names[..index].count_of(other) == if seen.has(other) { 1 } else { 0 }
+    }
+
     if seen.has(name) {
       in_umpire = index - order.samples.size
       field = if in_umpire < 0 { "samples[{index}]" } else { "umpire[{in_umpire}]" }
@@ -154,46 +188,34 @@ fn check_listed_once(order: Order) {
   }
 }
 
-fn MineBook.dispatch_all(edit self, names: [Name], shipment: Int, contents: [Content]) {
-  proved require every name: Name { contents.count_of(:sample(name)) == names.count_of(name) }
-  claim @only_sends(old self, shipment, contents)
+fn MineBook.dispatch_all(edit self, names: [Name], shipment: Int, plan: Plan) {
+  proved require has_each_sample_once(plan.contents)
+  proved require every name: Name {
+    names.has(name) == (plan.contents.has(:sample(name)) and not plan.umpired.has(name))
+  }
+
+  claim @only_sends(old self, shipment, plan)
   claim if succeeds {
-    every index, content in contents {
-      if content is :sample(name) { @stands(name, :at_laboratory, shipment, index + 1) }
+    every index, content in plan.contents {
+      if content is :sample(name) and not plan.umpired.has(name) {
+        @stands(name, :at_laboratory, shipment, index + 1)
+      }
     }
   }
 
   var bags = Map<Text, Bag>()
-  for index, content in contents {
-    invariant every name, bag in bags { holds_sample(contents, bag, name) }
+  for index, content in plan.contents {
+    invariant every name, bag in bags { holds_sample(plan.contents, bag, name) }
 
     if content is :sample(name) { bags[name] = index + 1 }
   }
 
   for index, name in names {
-    invariant @only_sends(old self, shipment, contents)
-    invariant every other, bag in bags { holds_sample(contents, bag, other) }
-    invariant every other: Name {
-      names[..index].count_of(other) == 0
-        or (names[..index].count_of(other) == 1
-          and not bags.has(other)
-          and @is_sent(other, shipment, contents))
-    }
+    invariant @only_sends(old self, shipment, plan)
+    invariant every done in 0..index { @is_sent(names[done], shipment, plan.contents) }
 
-    bag = bags.swap_remove(name) else panic("each sample has a bag of its own")
+    bag = bags.get(name) else panic("each sample has a bag")
     @dispatch(name, Trip { shipment, bag }) catch e { fail error.with_field(e, "samples[{index}]") }
-  }
-
-  prove every index, content in contents {
-    if content is :sample(name) { @stands(name, :at_laboratory, shipment, index + 1) }
-  } by {
-    if content is :sample(name) {
-      prove contents.count_of(:sample(name)) >= 1
-      prove names.count_of(name) == 1 and @is_sent(name, shipment, contents)
-      if @samples.row(name)?.trips.last() is some(trip) {
-        only_one_place(contents, index, trip.bag - 1)
-      }
-    }
   }
 }
 
@@ -235,6 +257,13 @@ pub fn MineBook.close(
   claim if succeeds { @has_fair_verdict(shipment, lab) }
   claim if succeeds { @is_voided(by, shipment) == (ending is :void(_)) }
 
+  // `State.rules` is proved from these.
+  claim if succeeds {
+    @has_only_grown(old self) and @has_due_results(old self, lab)
+  }
+
+  claim if succeeds { @accounts_for_shipments(lab, old lab) }
+
   lab.close(tx, shipment, allows_unread: ending is :judge(true) | :void(_))
   plan = @plan(by, shipment)
   if plan.contents.size != lab.shipment(shipment).bag_count { panic("a plan has every bag") }
@@ -267,12 +296,12 @@ pub fn MineBook.close(
 }
 
 fn MineBook.settle(edit self, shipment: Int, plan: Plan, released: Map<Int, Copper>) {
-  claim @only_settles(old self, shipment, plan.contents, released)
-  claim @has_settled(shipment, plan.contents, released, plan.contents.size)
+  claim @only_settles(old self, shipment, plan, released)
+  claim @has_settled(shipment, plan, released, plan.contents.size)
 
   for index, content in plan.contents {
-    invariant @only_settles(old self, shipment, plan.contents, released)
-    invariant @has_settled(shipment, plan.contents, released, index)
+    invariant @only_settles(old self, shipment, plan, released)
+    invariant @has_settled(shipment, plan, released, index)
 
     :sample(name) = content else continue
     var sample = @samples.get(name) else panic("sending saves each sample")
@@ -390,14 +419,18 @@ pub fn MineBook.adds_only_plain_names(self, before: MineBook) -> Bool {
 pub fn MineBook.keeps_histories(self, before: MineBook) -> Bool {
   @samples.all_changes(before.samples, (_, was, now) => {
     earlier = was else return true
-    now is some(later)
-      and later.trips.first_items(earlier.trips.size) == earlier.trips
-      and every index, umpiring in earlier.umpirings {
-        later.umpirings.get(index) is some(kept)
-          and kept.trip == umpiring.trip
-          and (umpiring.result is none or kept.result == umpiring.result)
-      }
+    now is some(later) and later.has_history_of(earlier)
   })
+}
+
+// An umpiring that was still open may have been given its result.
+fn Sample.has_history_of(self, earlier: Sample) -> Bool {
+  @trips.first_items(earlier.trips.size) == earlier.trips
+    and every index in 0..earlier.umpirings.size {
+      @umpirings.get(index) is some(kept)
+        and kept.trip == earlier.umpirings[index].trip
+        and (earlier.umpirings[index].result is none or kept == earlier.umpirings[index])
+    }
 }
 
 pub fn MineBook.keeps_accepted(self, before: MineBook) -> Bool {
@@ -429,20 +462,23 @@ pub fn MineBook.judges_on_closing(
   )
 }
 
+// This and the next rule leave a sample that was already accepted to `keeps_accepted`.
 pub fn MineBook.accepts_nothing_voided(self, before: MineBook) -> Bool {
-  @samples.all_changes(before.samples, (_, _, now) => {
+  @samples.all_changes(before.samples, (_, was, now) => {
     sample = now else return true
-    sample.standing is not :accepted(_)
+    was?.standing is some(:accepted(_))
+      or sample.standing is not :accepted(_)
       or (sample.trips.last() is some(trip)
         and @verdicts.read(trip.shipment, it => it.voided_for is none) == true)
   })
 }
 
 pub fn MineBook.follows_verdicts(self, before: MineBook, lab: LabBook) -> Bool {
-  @samples.all_changes(before.samples, (name, _, now) => {
+  @samples.all_changes(before.samples, (name, was, now) => {
+    if was?.standing is some(:accepted(_)) { return true }
     now is some(sample)
       and sample.trips.last() is some(trip)
-      and @has_in_bag(trip, name)
+      and @has_in_bag(trip, name, is_umpire: false)
       and sample.standing == @standing_after(trip, lab)
   })
 }
@@ -462,7 +498,7 @@ fn MineBook.is_accounted_for(self, shipment: Int, plan: Plan, lab: LabBook) -> B
     trip = Trip { shipment, bag: index + 1 }
     plan.contents[index] is not :sample(name)
       or if plan.umpired.has(name) {
-        @samples.get(name)?.umpirings.last()?.trip == trip
+        @is_umpiring_up_to_date(name, trip, lab)
       } else {
         @is_up_to_date(name, trip, lab)
       }
@@ -475,11 +511,11 @@ fn MineBook.is_up_to_date(self, name: Str, trip: Trip, lab: LabBook) -> Bool {
     and sample.standing == @standing_after(trip, lab)
 }
 
-fn MineBook.has_in_bag(self, trip: Trip, name: Str) -> Bool {
+fn MineBook.has_in_bag(self, trip: Trip, name: Str, is_umpire: Bool) -> Bool {
   @plans.read(trip.shipment, plan => {
     plan.contents.get(trip.bag - 1) is some(:sample(it))
       and it == name
-      and not plan.umpired.has(name)
+      and plan.umpired.has(name) == is_umpire
   }) == true
 }
 

@@ -46,8 +46,11 @@ fn two_shipments(tx: Tx) -> State {
 
 // The name of the first rule that the edit breaks, or "" if it breaks none.
 fn broken_by(make_edit: fn(edit State, Tx)) -> Text {
+  broken_from(two_shipments(saved_state.fake_tx("lab", Moment.epoch())), make_edit)
+}
+
+fn broken_from(before: State, make_edit: fn(edit State, Tx)) -> Text {
   var tx = saved_state.fake_tx("lab", Moment.epoch())
-  before = two_shipments(tx)
   var after = copy before
   make_edit(edit after, tx)
   saved_state.run_rules(before, after, edit tx)
@@ -119,6 +122,8 @@ test "a sample's history only grows" {
 test "an accepted reading is final" {
   expect broken_by((it, _) => it.set("a", :repeat_ordered, [(1, 1)]))
     == "an accepted reading is final"
+  expect broken_by((it, _) => it.set("a", :accepted(1), [(1, 1), (2, 1)]))
+    == "an accepted reading is final"
 }
 
 test "a sample isn't sent while it's still at a laboratory" {
@@ -178,4 +183,114 @@ test "sending or closing a shipment leaves none of its samples behind" {
   })) == rule
 
   expect broken_by((it, tx) => { _ = it.lab.add_shipment(tx, "lab", 2) }) == rule
+}
+
+// Each of a's umpirings is a shipment, in whose first bag it went, and a result.
+fn State.set_umpirings(
+  edit self,
+  umpirings: [(Int, Agreement?)],
+  standing: Standing = :accepted(1),
+) {
+  @mine.samples.put("a", Sample {
+    standing,
+    trips: [Trip { shipment: 1, bag: 1 }],
+    umpirings: umpirings.map(((shipment, result)) => Umpiring {
+      trip: Trip { shipment, bag: 1 },
+      result,
+    }),
+  })
+}
+
+fn State.add_umpire_shipment(edit self, tx: Tx, laboratory: Str) {
+  plan = Plan { ..plan_of(["a"]), umpired: Set.of([Text("a")]) }
+  @mine.plans.put(@lab.add_shipment(tx, laboratory, 1), plan)
+}
+
+// Shipment 3 is open, and in it the rival has read a as 5.
+fn with_umpire() -> State {
+  tx = saved_state.fake_tx("rival", Moment.epoch())
+  var state = two_shipments(saved_state.fake_tx("lab", Moment.epoch()))
+  state.add_umpire_shipment(tx, "rival")
+  state.lab.add_readings(tx, 3, [BagReading { bag: 1, copper: 5 }])
+  state.set_umpirings([(3, none)])
+  state
+}
+
+fn broken_by_umpiring(laboratory: Str, umpirings: [(Int, Agreement?)]) -> Text {
+  broken_by((it, tx) => {
+    it.add_umpire_shipment(tx, laboratory)
+    it.set_umpirings(umpirings)
+  })
+}
+
+fn broken_by_comparing(
+  judged: Verdict,
+  result: Agreement?,
+  standing: Standing = :accepted(1),
+) -> Text {
+  broken_from(with_umpire(), (it, tx) => {
+    it.lab.close(tx, 3, allows_unread: false)
+    it.mine.verdicts.put(3, judged)
+    it.set_umpirings([(3, result)], standing)
+  })
+}
+
+test "a sample is umpired only by another laboratory, and by one at a time" {
+  rule = "an accepted sample is umpired only by another laboratory, and by one at a time"
+  expect broken_by_umpiring("rival", [(3, none)]) == ""
+  expect broken_by_umpiring("lab", [(3, none)]) == rule
+  expect broken_by_umpiring("rival", [(3, none), (3, none)]) == rule
+  expect broken_from(with_umpire(), (it, tx) => {
+    it.add_umpire_shipment(tx, "third")
+    it.set_umpirings([(3, none), (4, none)])
+  }) == rule
+}
+
+test "a comparison follows the verdict, and nothing sealed or voided settles one" {
+  rule = "a comparison follows the verdict on the umpire's bag"
+  (released, held) = (verdict_of([false]), verdict_of([true]))
+  voided = Verdict { ..released, voided_for: "list leaked" }
+  cases: List<(Verdict, Agreement)> = [
+    (released, :disagrees),
+    (held, :inconclusive),
+    (voided, :inconclusive),
+  ]
+  for (judged, due) in cases {
+    for result in Agreement.all {
+      expect broken_by_comparing(judged, result) == if result == due { "" } else { rule }
+    }
+  }
+
+  expect broken_from(with_umpire(), (it, _) => it.set_umpirings([(3, :disagrees)])) == rule
+  expect broken_by((it, tx) => {
+    it.mine.plans.put(it.lab.add_shipment(tx, "rival", 1), plan_of(["a"]))
+    it.set_umpirings([(3, none)])
+  }) == rule
+}
+
+test "an umpire's reading is never accepted, and never orders a repeat" {
+  expect broken_by_comparing(verdict_of([false]), :agrees, :accepted(5))
+    == "an accepted reading is final"
+  for standing in [Standing.accepted(5), :repeat_ordered] {
+    var before = with_umpire()
+    before.set("a", :at_laboratory, [(3, 1)])
+    expect broken_from(before, (it, tx) => {
+      it.lab.close(tx, 3, allows_unread: false)
+      it.mine.verdicts.put(3, verdict_of([standing is :repeat_ordered]))
+      it.set("a", standing, [(3, 1)])
+    }) == follows
+  }
+}
+
+test "an umpire sample isn't left behind, and its result is kept" {
+  left = "sending or closing a shipment leaves none of its samples behind"
+  expect broken_by_umpiring("rival", []) == left
+  expect broken_by_comparing(verdict_of([false]), none) == left
+
+  grows = "a sample's history only grows"
+  var before = with_umpire()
+  expect broken_from(before, (it, _) => it.set_umpirings([])) == grows
+  before.set_umpirings([(3, :disagrees)])
+  expect broken_from(before, (it, _) => it.set_umpirings([(3, :agrees)])) == grows
+  expect broken_from(before, (it, _) => it.set("a", :accepted(1), [(1, 1)])) == grows
 }

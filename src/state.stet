@@ -85,6 +85,18 @@ pub State is saved_state.Stored {
     )
     proved require voided_is_refused
 
+    umpired_when_due = tx.keeps_rule(
+      "an accepted sample is umpired only by another laboratory, and by one at a time",
+      mine.umpires_only_due_samples(before.mine, lab),
+    )
+    proved require umpired_when_due
+
+    comparisons_followed = tx.keeps_rule(
+      "a comparison follows the verdict on the umpire's bag",
+      mine.compares_by_verdicts(before.mine, lab),
+    )
+    proved require comparisons_followed
+
     none_left_behind = tx.keeps_rule(
       "sending or closing a shipment leaves none of its samples behind",
       mine.accounts_for_shipments(lab, before.lab),

@@ -8,13 +8,29 @@ pub type Agreement = agrees | disagrees | inconclusive
 pub data Umpiring { trip: Trip, result: Agreement? = none }
 
 pub fn Sample.is_disputed(self) -> Bool {
+  claim result == any at in 0..@umpirings.size {
+    @umpirings[at].result is some(:disagrees)
+      and every later in at + 1..@umpirings.size { @umpirings[later].result is not some(:agrees) }
+  }
+
   @umpirings.last_where(it => it.result is some(:agrees | :disagrees))?.result is some(:disagrees)
 }
 
 // Each refusal is tried on every name before the next is.
 fn MineBook.check_umpire(self, order: Order, lab: LabBook) {
+  claim if succeeds {
+    every name in order.umpire {
+      @samples.row(name) is some(sample) and sample.may_be_umpired_by(order.laboratory, lab)
+    }
+  }
+
   var samples = List<Sample>()
   for index, name in order.umpire {
+    invariant samples.size == index
+    invariant every done, sample in samples {
+      @samples.row(order.umpire[done]) == sample and sample.standing is :accepted(_)
+    }
+
     if @samples.get(name) is some(sample) and sample.standing is :accepted(_) {
       samples.push(sample)
     } else {
@@ -47,7 +63,14 @@ fn Sample.is_with_umpire(self, lab: LabBook) -> Bool {
 }
 
 fn MineBook.dispatch_to_umpire(edit self, shipment: Int, plan: Plan) {
+  proved require has_each_sample_once(plan.contents)
+  claim @only_umpires(old self, shipment, plan, plan.contents.size)
+  claim @has_sent_to_umpire(shipment, plan, plan.contents.size)
+
   for index, content in plan.contents {
+    invariant @only_umpires(old self, shipment, plan, index)
+    invariant @has_sent_to_umpire(shipment, plan, index)
+
     :sample(name) = content else continue
     if not plan.umpired.has(name) { continue }
     var sample = @samples.get(name) else panic("an umpire sample has been accepted")
@@ -58,6 +81,8 @@ fn MineBook.dispatch_to_umpire(edit self, shipment: Int, plan: Plan) {
 
 // `trusted` is the umpire's reading, unless its bag was unread or held.
 fn Sample.compare(edit self, trip: Trip, trusted: Copper?, limits: Limits) {
+  claim @is_compared(old self, trip, trusted, limits)
+
   :accepted(accepted) = @standing else panic("an umpire sample has been accepted")
   if @umpirings.pop() != (Umpiring { trip }) { panic("a sample is in one open shipment at most") }
   result: Agreement = match trusted {
@@ -104,4 +129,69 @@ fn Sample.comparison(self, name: Str, umpiring: Umpiring, lab: LabBook) -> Compa
   :accepted(accepted) = @standing else panic("an umpire sample has been accepted")
   copper = lab.unsealed_reading(umpiring.trip.shipment, umpiring.trip.bag)?.copper
   Comparison { name, accepted, copper, result: try umpiring.result }
+}
+
+// The rest are for `State.rules`.
+
+pub fn MineBook.umpires_only_due_samples(self, before: MineBook, lab: LabBook) -> Bool {
+  @samples.all_changes(before.samples, (_, was, now) => {
+    later = now else return true
+    latest = later.umpirings.last() else return true
+    earlier = was else return false
+    later.umpirings.size == earlier.umpirings.size
+      or (later.umpirings.size == earlier.umpirings.size + 1
+        and lab.laboratory_of(latest.trip.shipment) is some(umpire)
+        and earlier.may_be_umpired_by(umpire, lab))
+  })
+}
+
+// It shares no step with `check_umpire`, which it checks.
+fn Sample.may_be_umpired_by(self, umpire: Str, lab: LabBook) -> Bool {
+  @standing is :accepted(_)
+    and @trips.last() is some(accepted)
+    and lab.laboratory_of(accepted.shipment) is some(first)
+    and first != umpire
+    and (@umpirings.last() is not some(previous) or not lab.is_open(previous.trip.shipment))
+}
+
+pub fn MineBook.compares_by_verdicts(self, before: MineBook, lab: LabBook) -> Bool {
+  @samples.all_changes(before.samples, (name, was, now) => {
+    later = now else return true
+    latest = later.umpirings.last() else return true
+    earlier = was else return false
+    later.umpirings == earlier.umpirings
+      or (later.changes_only_latest_of(earlier) and @is_due(name, later.standing, latest, lab))
+  })
+}
+
+fn Sample.changes_only_latest_of(self, earlier: Sample) -> Bool {
+  every index in 0..@umpirings.size - 1 { @umpirings.get(index) == earlier.umpirings.get(index) }
+}
+
+fn MineBook.is_due(self, name: Str, standing: Standing, umpiring: Umpiring, lab: LabBook) -> Bool {
+  @has_in_bag(umpiring.trip, name, is_umpire: true)
+    and umpiring.result == @result_after(umpiring.trip, standing, lab)
+}
+
+fn MineBook.is_umpiring_up_to_date(self, name: Str, trip: Trip, lab: LabBook) -> Bool {
+  @samples.get(name) is some(sample)
+    and sample.umpirings.last() is some(latest)
+    and latest.trip == trip
+    and latest.result == @result_after(trip, sample.standing, lab)
+}
+
+// What the umpire's trip should have come to. Like `standing_after`, it goes by what's saved.
+fn MineBook.result_after(self, trip: Trip, standing: Standing, lab: LabBook) -> Agreement? {
+  if lab.is_open(trip.shipment) { return none }
+  if @verdicts.read(trip.shipment, it => it.voided_for is none) != true { return :inconclusive }
+  match (standing, @standing_after(trip, lab), @plans.read(trip.shipment, it => it.limits)) {
+    (:accepted(first), :accepted(second), some(limits)) => if controls.agree(
+      first, second, limits,
+    ) {
+      :agrees
+    } else {
+      :disagrees
+    }
+    else => :inconclusive
+  }
 }
