@@ -393,6 +393,14 @@ fn set_up_customer(name: Str) -> Customer {
   expect submit(lab, first, List.filled_by(5, i => (i + 1, "0"))).status() == 200
   expect admin.post("/shipments/{first}/close", "").status() == 200
   expect submit(lab, admin.post("/shipments", body).int_at("number"), [(1, "1")]).status() == 200
+
+  // This laboratory also umpires a sample that was accepted from another.
+  other = add_account("{name}-other", "laboratory")
+  sample_b = body.replace("{name}-a", "{name}-b")
+  sent = admin.post("/shipments", sample_b.replace(json.quote(name), json.quote("{name}-other")))
+  packing = json.try_decode<Packing>(sent.body) else panic("it wasn't sent")
+  _ = test_and_close(admin, other, packing, "ref=2 {name}-b=1 dup=1 blank=0 ref=2")
+  expect admin.post("/shipments", sample_b.replace("samples", "umpire")).status() == 201
   Customer {
     people: [lab],
     staff: [admin],
@@ -485,7 +493,7 @@ test "the mine can't tell what a laboratory read until it closes the shipment" w
       )
       worlds.also_get([
         "/samples?status=at_laboratory", "/samples?status=accepted",
-        "/samples?status=repeat_ordered",
+        "/samples?status=repeat_ordered", "/laboratories/lab",
       ])
     },
     except: ["POST /shipments/:number/close", "POST /shipments/:number/void"],
@@ -1353,4 +1361,62 @@ test "a sample that was repeated elsewhere is the laboratory's whose reading was
     expect mine.record("acme").json_at("umpires") == "[]"
     expect mine.record("best").text_at("umpires.0.laboratory") == "acme"
   })
+}
+
+test "a laboratory can't tell umpire samples from new ones, or see what came of them"
+    with scenarios {
+  set_time_limit(120s)
+  two_worlds.run(with_server, worlds => {
+    mine = mine_with_umpires()
+    _ = mine.accept_four()
+    (acme, best) = (mine.lab("acme"), mine.lab("best"))
+    _ = worlds.secretly_either(
+      owner: mine.erin,
+      outsiders: [acme, best, anonymous()],
+      () => mine.order("best", "E", umpire: "A B C D"),
+      () => mine.order("best", "E F G H I"),
+    )
+
+    for bag in 1..=9 { expect submit(best, 2, [(bag, "2")]).status() == 200 }
+    _ = mine.close(2)
+    worlds.also_get(["/laboratories/acme", "/laboratories/best", "/samples?status=disputed"])
+    for outsider in [acme, best, anonymous()] { _ = void_shipment(outsider, 2) }
+  })
+}
+
+test "no record or dispute depends on what was read in an open or a voided shipment"
+    with scenarios {
+  (b, reference) = each(("7", "2"), ("70", "2.1"), ("7", "9"))
+  with_server(() => {
+    mine = mine_with_umpires()
+    _ = (mine.accept_four(), mine.umpire_four(), mine.close(2))
+    before = mine.labs.map((name, _) => mine.record(name).body)
+    run = "ref={reference} A={b} B={b} F=1 dup blank=0 ref={reference}"
+    mine.read("core", mine.order("core", "F", umpire: "A B"), run)
+    expect mine.labs.map((name, _) => mine.record(name).body) == before and mine.disputed() == "B"
+
+    expect void_shipment(mine.erin, 3).status() == 200
+    expect mine.labs.map((name, _) => mine.record(name).body) == before and mine.disputed() == "B"
+  })
+}
+
+test "the mine can't tell what an umpire read until it closes the shipment" with scenarios {
+  set_time_limit(120s)
+  two_worlds.run(
+    with_server,
+    worlds => {
+      mine = mine_with_umpires()
+      _ = mine.accept_four()
+      (best, packing) =
+        (mine.lab("best"), json.decode<Packing>(mine.order("best", umpire: "B").body))
+      _ = worlds.secretly_either(
+        owner: best,
+        outsiders: [mine.erin],
+        () => submit(best, 2, readings_for(packing, "ref=2 B=7 dup=7 blank=0 ref=2")),
+        () => submit(best, 2, readings_for(packing, "ref=2.1 B=1 dup=1 blank=0 ref=2")),
+      )
+      worlds.also_get(["/laboratories/acme", "/laboratories/best", "/samples?status=disputed"])
+    },
+    except: ["POST /shipments/:number/close", "POST /shipments/:number/void"],
+  )
 }

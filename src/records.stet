@@ -47,6 +47,8 @@ pub fn tally(mine: MineBook, by: Engineer, lab: LabBook, laboratory: Str, since:
 }
 
 fn Tally.add_shipment(edit self, opened: Opened) {
+  proved require opened.verdict.voided_for is none
+
   Opened { plan, run, verdict } = opened
   var released = 0
   for turn, assay in run {
@@ -143,6 +145,14 @@ fn twice_the_median(readings: [Copper]) -> Int {
 
 // How far `amount` exceeds `over`, as a percentage of `over`. Returns none if that's 0.
 fn bias_percent(amount: Int, over: Int) -> Bias? {
+  claim (result is none) == (over == 0)
+
+  // It's within half a hundredth, and a tie goes away from zero.
+  claim if result is some(bias) and over > 0 {
+    miss = 2 * (bias.units * over - 10_000 * (amount - over))
+    if amount >= over { -over < miss <= over } else { -over <= miss < over }
+  }
+
   if over == 0 { return none }
   Bias.from_ratio(100 * (amount - over), over, :half_up) else panic("a bias fits in a Decimal")
 }
