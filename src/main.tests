@@ -1420,3 +1420,148 @@ test "the mine can't tell what an umpire read until it closes the shipment" with
     except: ["POST /shipments/:number/close", "POST /shipments/:number/void"],
   )
 }
+
+// The rest of this file works out records and disputes from the reports alone, as README.md words
+// them, and shares no code with the server.
+type Grade = Decimal(4)
+type Hundredths = Decimal(2)
+
+data ReadLine {
+  kind: Text,
+  name: Text = "",
+  copper: Grade,
+  expected: Grade?,
+  check: Text,
+  held: Bool,
+}
+
+data FullComparison { name: Text, accepted: Grade, copper: Grade?, result: Text }
+
+data FullReport {
+  number: Int,
+  released: List<Text>,
+  repeats: List<Text>,
+  readings: List<ReadLine>,
+  comparisons: List<FullComparison>,
+}
+
+FullReport is json.Json
+
+// It was closed, and not voided.
+data Judged { laboratory: Text, report: FullReport }
+
+fn model_checks(take entry: json.Writer, lines: [ReadLine]) -> json.Writer {
+  entry
+    .put("passed", lines.count(it => it.check == "passed"))
+    .put("failed", lines.count(it => it.check == "failed"))
+}
+
+fn model_bias(take entry: json.Writer, amount: Int, base: Int) -> Text {
+  if base == 0 { return entry.finish() }
+  rounded = ((amount - base).abs() * 20_000 + base) / (2 * base)
+  entry.put("bias_percent", Hundredths.units(rounded * (amount - base).sign())).finish()
+}
+
+fn model_references(lines: [ReadLine]) -> List<Text> {
+  Set.of(lines.map(it => it.name)).keys().sorted().map(name => {
+    own = lines.filter(it => it.name == name)
+    var middle = own.map(it => it.copper.units).sorted()
+    while middle.size > 2 { middle = copy middle[1..middle.size - 1] }
+    grade = own[0].expected else panic("a reference has a grade")
+    entry = model_checks(json.object().put("name", name), own)
+    model_bias(entry, middle.sum(), middle.size * grade.units)
+  })
+}
+
+fn model_umpires(all: [Judged], accepted: [Text]) -> List<Text> {
+  ["acme", "best", "core"].filter_map(umpire => {
+    counted = all
+      .filter(it => it.laboratory == umpire)
+      .flat_map(it => it.report.comparisons)
+      .filter(it => accepted.has(it.name) and it.result != "inconclusive")
+
+    if counted.is_empty() { return none }
+    entry = json.object()
+      .put("laboratory", umpire)
+      .put("agreed", counted.count(it => it.result == "agrees"))
+      .put("disagreed", counted.count(it => it.result == "disagrees"))
+
+    umpire_sum = counted.sum(it => it.copper?.units else panic("it was read"))
+    some(model_bias(entry, counted.sum(it => it.accepted.units), umpire_sum))
+  })
+}
+
+fn expect_model_record(record: Reply, all: [Judged], laboratory: Str, since: Int) {
+  reports =
+    all.filter(it => it.laboratory == laboratory and it.report.number >= since).map(it => it.report)
+  (released, lines) = (reports.flat_map(it => it.released), reports.flat_map(it => it.readings))
+  expect counts_in(record) == [reports.size, released.size, reports.sum(it => it.repeats.size)]
+  for kind in ["blank", "duplicate"] {
+    expect record.json_at("{kind}s")
+      == model_checks(json.object(), lines.filter(it => it.kind == kind)).finish()
+  }
+
+  references = lines.filter(it => it.kind == "reference")
+  expect record.json_at("references") == "[{model_references(references).join(",")}]"
+  sides =
+    references.map(it => (it.copper - (it.expected else panic("it has a grade"))).units.sign())
+  (above, below) = (sides.count(it => it == 1), sides.count(it => it == -1))
+  expect (record.text_at("leans") == "high") == (above - 2 * below >= 10)
+  expect (record.text_at("leans") == "low") == (below - 2 * above >= 10)
+  expect record.json_at("umpires") == "[{model_umpires(all, released).join(",")}]"
+}
+
+// acme mostly reads a little high, and core a little low. Some readings are far out.
+fn drawn_reading(edit rng: random.Rng, laboratory: Str, bag: Packed) -> Text {
+  if bag.kind == "blank" {
+    return if rng.chance(0.1) { "1.5" } else { "0" }
+  }
+
+  ppm = if bag.name == "Q" { 10_000 } else { 20_000 }
+  lean = if laboratory == "acme" { 150 } else if laboratory == "core" { -150 } else { 0 }
+  slip = if rng.chance(if bag.kind == "umpire" { 0.3 } else { 0.05 }) { 5_000 } else { 0 }
+  Grade.units(ppm + lean + rng.between(-200, 200) + slip).text()
+}
+
+test "over many shipments, the records and disputes are what the reports add up to" with scenarios {
+  var rng = random.new(each(0..4))
+  with_server(() => {
+    mine = mine_with_umpires()
+    expect mine.erin.post("/references", `{"name":"Q","copper":1,"deviation":0.05}`).status() == 201
+    var all = List<Judged>(), due = List<Text>(), disputes = Map<Text, Bool>()
+    for number in 1..=30 {
+      laboratory = ["acme", "best", "core"][rng.below(3)]
+      others = all.filter(it => it.laboratory != laboratory).flat_map(it => it.report.released)
+      umpire = rng.sample(others.first_items(12), min(others.size, rng.below(6)))
+      samples = due.join(" ") + " " + numbered_names("{number}-", rng.between(1, 20))
+      body = umpire_order(laboratory, samples, umpire.join(" ")).replace(`"R"`, `"R","Q"`)
+      var bags = json.decode<Packing>(mine.erin.post("/shipments", body).body).bags
+      rng.shuffle(edit bags)
+      bags.truncate(bags.size - rng.below(3))
+      readings = bags.map(it => (it.bag, drawn_reading(edit rng, laboratory, it)))
+      expect submit(mine.lab(laboratory), number, readings).status() == 200
+
+      is_voided = rng.chance(0.15)
+      reply = if is_voided { void_shipment(mine.erin, number) } else { mine.close(number) }
+      report = json.decode<FullReport>(reply.body)
+      expect report.comparisons.map(it => it.name) == umpire.sorted()
+      for it in report.comparisons {
+        line = report.readings.first_where(line => line.kind == "umpire" and line.name == it.name)
+        expect it.copper == line?.copper and (it.result == "inconclusive") == (line?.held != false)
+        if it.result != "inconclusive" { disputes[it.name] = it.result == "disagrees" }
+      }
+
+      expect mine.disputed()
+        == disputes.filter((_, is_disputed) => is_disputed).keys().sorted().join(" ")
+      due = report.repeats
+      if not is_voided { all.push(Judged { laboratory, report }) }
+    }
+
+    expect disputes.any((_, is_disputed) => is_disputed)
+    for laboratory, _ in mine.labs {
+      for since in [0, 2, 5, 15, 31] {
+        expect_model_record(mine.record("{laboratory}?since={since}"), all, laboratory, since)
+      }
+    }
+  })
+}
