@@ -3,7 +3,8 @@
 An HTTP service that tells a mine whether an outside laboratory's copper readings can be trusted. It
 numbers each shipment and shuffles in blanks (barren rock), references (material of known grade) and
 duplicates. The laboratory submits its readings in testing order. Closing the shipment unmasks them,
-accepts the good stretches, and orders repeats of the rest.
+accepts the good stretches, and orders repeats of the rest. A second laboratory can umpire accepted
+samples, and each laboratory has a record over all of its shipments.
 
 ## Running it
 
@@ -41,14 +42,15 @@ Copper is a percentage from 0 to 100, with up to four decimal places.
 |-|-|
 | `POST /references` | Registers `name`, `copper` and `deviation`, which is one standard deviation |
 | `GET /references` | Lists them |
-| `POST /shipments` | Takes `laboratory`, up to 2,000 `samples`, the `references` to draw on, and optionally `limits`. Returns the packing list |
+| `POST /shipments` | Takes `laboratory`, 1 to 2,000 names in `samples` and `umpire` together, the `references` to draw on, and optionally `limits`. Returns the packing list |
 | `GET /shipments` | Lists them, newest first, as `testing`, `reported` (every bag is read), `closed` or `voided` |
 | `GET /shipments/:number/packing-list` | What to put in each numbered bag. Keep it from the laboratory |
 | `POST /shipments/:number/close` | Unmasks and judges it, and returns the report. If bags are unread, it needs `?incomplete=true` |
 | `POST /shipments/:number/void` | Closes an open one, read or not, accepts nothing, and returns the report. Takes a `reason` of 1 to 500 bytes |
-| `GET /shipments/:number/report` | `released`, `repeats`, `held_stretches`, `findings`, `unread_bags`, and the unmasked `readings` |
-| `GET /samples?status=…` | The samples that are `at_laboratory`, `repeat_ordered` or `accepted` |
-| `GET /samples/:name` | One sample's status, its accepted `copper`, and its `history` of readings |
+| `GET /shipments/:number/report` | `released`, `repeats`, `held_stretches`, `findings`, `unread_bags`, the unmasked `readings`, and `comparisons` |
+| `GET /samples?status=…` | The samples that are `at_laboratory`, `repeat_ordered`, `accepted` or `disputed` |
+| `GET /samples/:name` | One sample's status, its accepted `copper`, whether it's `disputed`, and its `history` of readings |
+| `GET /laboratories/:name` | A laboratory's record, even if it's disabled. `?since=N` keeps to shipments numbered N or more |
 | `POST /accounts` | Adds `name`, `password` and `role`. Engineers add a `laboratory`, and the admin an `engineer` too |
 | `DELETE /accounts/:name` | Disables an account of a lower role |
 
@@ -109,6 +111,54 @@ Controls can't show a fault that touched none of them, such as a swap of two rea
 that one did show can also reach past the stretch that's held, as when a blank is swapped with a
 distant sample. NOTES.md lists those cases. The testing order is the laboratory's own word.
 
+## Umpire samples
+
+To have another laboratory read accepted samples again, list them in a shipment's `umpire`. Either
+that or `samples` may be left out, and no name may come twice. The whole shipment gets 409 if one has
+no accepted reading (`not_accepted`), was accepted from this laboratory (`same_laboratory`), or is in
+an open shipment (`at_laboratory`), tried in that order.
+
+Its bag has the kind `umpire`, and is mixed, split and judged like any sample's. It's never released
+or repeated. The report's `comparisons` has its `name`, its `accepted` reading, the new `copper` if
+it was read, and a `result`:
+
+| Result | When |
+|-|-|
+| `inconclusive` | The bag was unread or held, as by voiding |
+| `agrees` | The two readings would pass as duplicates, by the limits of the umpire's shipment |
+| `disagrees` | They wouldn't |
+
+The sample stays `accepted` with the same reading, and can be umpired again. Each time, its history
+gains an entry with `"umpire": true`. It has `"disputed": true` while its latest conclusive comparison
+disagrees, and is then listed as both disputed and accepted.
+
+## Reading a laboratory's record
+
+A record covers the laboratory's closed shipments, and no open or voided one. It changes no verdict.
+
+| Field | What it has |
+|-|-|
+| `shipments`, `released`, `repeats` | Counts over those shipments. A sample counts each time that it was held |
+| `blanks`, `duplicates` | How many `passed` and `failed` their checks |
+| `references` | The same for each that was read, and `bias_percent`, by which its median reading exceeds its grade. Failed and held readings count |
+| `leans` | `high` if the reference readings above their grades number at least ten more than twice those below. The reverse is `low`, and anything else `neither` |
+| `umpires` | For each `laboratory` that conclusively compared readings accepted from those shipments, how many `agreed` and `disagreed`, and `bias_percent`, by which the sum of the accepted readings exceeds the sum of the umpire's. Each comparison counts, even several of one sample |
+
+A bias is a percentage of the grade, or of the umpire's sum, and is negative when this laboratory read
+low. It's rounded to two places, with halves away from zero, and left out if it would divide by zero.
+
+- **Start with `leans`.** A laboratory that always reads 2% high passes most of its checks, but soon
+  leans `high`, and each reference's bias says by how much. `neither` may only mean that there are too
+  few readings. Biases in opposite directions at different grades can cancel there too, so look at each.
+- **References only vouch for grades near their own.** To check richer ore, send some to an umpire. A
+  large bias there, beside good references, points to a fault that the references can't reach. The
+  richest samples weigh most in that bias.
+- **A disagreement doesn't say who is wrong.** Look at the umpire's own record, or try a third
+  laboratory. A bias from a few comparisons may be chance.
+- **Failed blanks** suggest dust or swapped bags, and **failed duplicates** poor splitting or precision.
+- **Use `since` after a laboratory has mended something,** or to see a recent fault that years of good
+  work would hide.
+
 ## What's proved, and what isn't
 
 The proofs cover every input. They trust the server's and the store's libraries, and say nothing of a
@@ -117,8 +167,9 @@ request that panics, which saves nothing.
 ### What a laboratory learns
 **Proved:** the replies and refusals of its three routes don't depend on anything in the mine's own
 records. Sending tells it only when a shipment went and how many samples it has, however the shuffle
-falls. Closing tells it only when that happened, whatever the verdict is, and voiding looks just like
-closing. Each route under `/references`, `/shipments` and `/samples` needs a member of staff.
+falls and however many of them are umpire samples. Closing tells it only when that happened, whatever
+the verdict and the comparisons are, and voiding looks just like closing. Each route under
+`/references`, `/shipments`, `/samples` and `/laboratories` needs a member of staff.
 
 **Where that stops:** the proof, in src/secrecy.stet, is of the functions that the handlers call, and
 a new route has to be added to it by hand. The compiler checks that the laboratory's routes can't
@@ -127,21 +178,23 @@ engineers give away, as by the size of a shipment of repeats. The count of bags 
 are controls, though not which.
 
 **Only tested:** that the shuffle is even; that the whole server's replies to a laboratory are the
-same in two worlds with different samples, verdicts or places for the controls, or where one shipment
-is voided and the other closed; and who counts as staff.
+same in two worlds with different samples, verdicts or places for the controls, with umpire samples
+or new ones, or where one shipment is voided and the other closed; and who counts as staff.
 
 ### Sending and reading
 **Proved:**
 - A shipment that's sent has the limits that it was given, and each of its samples in exactly one
-  bag. Every 20 samples, or fewer, have one blank, one duplicate and two of the named references.
-  Each duplicate is of a different sample of that shipment.
+  bag. Its umpire samples are just those that were listed as such, and count as samples here. Every
+  20 samples, or fewer, have one blank, one duplicate and two of the named references. Each duplicate
+  is of a different sample of that shipment.
 - Readings are accepted exactly when the shipment is open and is the caller's, the caller isn't
   listed as having its first password, and each is the first for one of its bags. They're saved as
   given, in the order given.
 - A laboratory that's so listed is shown neither its shipments nor its readings.
 
-**Only tested:** that a valid shipment is accepted, and that its references take turns; and that each
-new laboratory is put on that list, and stays there until it really changes its password.
+**Only tested:** that a valid shipment is accepted, which refusal an invalid one gets, and that its
+references take turns; and that each new laboratory is put on that list, and stays there until it
+really changes its password.
 
 ### Judging
 **Proved** of every verdict that any route saves, from the saved readings and the plan that was sent:
@@ -169,11 +222,16 @@ do, of six or more), no sample is accepted with more dust than the usual limits 
 
 ### The stored data
 **Proved** for every route, and also checked at every write:
-- A sample is at the laboratory while its shipment is open. Closing accepts it, with the reading of
-  its own bag, exactly if the verdict released that bag, and otherwise orders a repeat. No sample of
-  the shipment is left out, and none is accepted from a voided one.
-- A sample is sent only if it's new or due a repeat. Its history only grows, and nothing about it
-  changes once its reading is accepted.
+- Unless it's an umpire sample, a sample is at the laboratory while its shipment is open. Closing
+  accepts it, with the reading of its own bag, exactly if the verdict released that bag, and otherwise
+  orders a repeat. No sample of the shipment is left out, and none is accepted from a voided one.
+- A sample is sent only if it's new or due a repeat, or to an umpire. Its history only grows. Once its
+  reading is accepted, nothing about it changes but its umpires' entries. No umpire's bag gives a
+  sample its reading or orders its repeat.
+- Only an accepted sample goes to an umpire. That's never the laboratory that it was accepted from, and
+  never while its last umpire's shipment is open.
+- An umpire sample has no result while its shipment is open. Closing gives each one the result in the
+  table above, which then never changes. In a voided shipment that's always `inconclusive`.
 - A new name of a sample or a reference passes the check for invisible differences, such as a
   no-break space. That the check finds them all is only tested.
 - A reading comes only from the account of the shipment's laboratory, while the shipment is open,
@@ -182,6 +240,16 @@ do, of six or more), no sample is accepted with more dust than the usual limits 
   is saved only as its shipment closes, and no shipment is reopened.
 
 These are about each change, so they don't look again at rows that an earlier release saved.
+
+### Disputes and records
+**Proved:** a sample counts as disputed exactly if one of its saved results disagrees and no later one
+agrees, so no reading in an open or voided shipment starts or ends a dispute. A record's counts and
+references take in no open or voided shipment. The function that works out a bias rounds it as said
+above, and gives none exactly when it would divide by zero.
+
+**Only tested:** the list of disputed samples, and all else in a record, which is compared with a plain
+model of the reports. That includes the medians, the sums, the lean, and that its `umpires` leave out
+open and voided shipments.
 
 ### Sealed readings
 **Proved:** the two functions that give the mine readings give none from a shipment that's still
@@ -195,4 +263,4 @@ early.
 
 ### Also only tested
 Reading requests and writing replies, including the packing list and the report; the lists; accounts
-and logging in; opening the data of the release before; and races, crashes and full disks.
+and logging in; opening the data of the two releases before; and races, crashes and full disks.
