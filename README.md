@@ -138,7 +138,7 @@ A record covers the laboratory's closed shipments, and no open or voided one. It
 
 | Field | What it has |
 |-|-|
-| `shipments`, `released`, `repeats` | Counts over those shipments. A sample counts each time that it was held |
+| `shipments`, `released`, `repeats` | Counts over those shipments. A sample counts each time that it was ordered again |
 | `blanks`, `duplicates` | How many `passed` and `failed` their checks |
 | `references` | The same for each that was read, and `bias_percent`, by which its median reading exceeds its grade. Failed and held readings count |
 | `leans` | `high` if the reference readings above their grades number at least ten more than twice those below. The reverse is `low`, and anything else `neither` |

@@ -211,6 +211,7 @@ fn MineBook.dispatch_all(edit self, names: [Name], shipment: Int, plan: Plan) {
   }
 
   for index, name in names {
+    // Nothing else has changed, and the names so far are in their bags.
     invariant @only_sends(old self, shipment, plan)
     invariant every done in 0..index { @is_sent(names[done], shipment, plan.contents) }
 
