@@ -1,7 +1,11 @@
 # Notes
 
 ## Open questions
-None.
+- **Should a correction reach a shipment that's already sent, and still open?** The ticket says that
+  "from then on" shipments are judged by the new figures, but rule 6 says that nobody can change how
+  controls are judged once they're sent. The rule is kept, so only shipments sent after a correction go
+  by it. An open one that has the wrong figures may hold good readings, or accept ones that match the
+  mistake, so void it and send its samples again.
 
 ## Rules that must always hold
 1. Nothing that a laboratory can see tells it which bags are controls, even after closing.
@@ -20,6 +24,9 @@ None.
 9. An umpire's reading is never accepted, never changes an accepted reading, and never orders a repeat.
 10. A laboratory can't tell an umpire sample from any other bag, or see any record or comparison.
 11. No record or dispute depends on a reading in an open or voided shipment.
+12. Correcting a reference changes no closed shipment's report, and no sample's status or accepted
+    reading.
+13. No figures that a reference ever had are lost.
 
 ## Other rules
 - One server is one mine. Its engineers share everything, and see a packing list from the start,
@@ -54,6 +61,9 @@ None.
 - A record's `since` goes by the shipment that a reading was accepted from, and not by the umpire's.
 - A duplicate's reading is only a check. The accepted reading is always that of the sample's own bag.
 - A shipment's references take turns, in a random order, so a small shipment may not use them all.
+- A correction with a bad body gets 400, even if its name is unknown. It can't rename a reference.
+- Going back to figures that a reference once had is a correction like any other, so `earlier` can
+  list the same figures twice.
 - Names of samples and references are unique across the mine, and their case matters. A name has 1
   to 100 bytes, with no space at either end, no control code, and no "." or ".." between slashes,
   backslashes or semicolons. A new one can't have an invisible character or any space but the plain
