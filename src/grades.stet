@@ -33,3 +33,8 @@ pub type Deviation = Percent where 0 < it <= 100
 
 // Material of known grade, with the standard deviation that its certificate gives.
 pub data Reference is Json { name: Name, copper: Copper, deviation: Deviation }
+
+// What a certificate says, which may have been mistyped or be reissued.
+pub data Figures is Json { copper: Copper, deviation: Deviation }
+
+pub fn Reference.figures(self) -> Figures { Figures { copper: @copper, deviation: @deviation } }

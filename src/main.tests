@@ -404,7 +404,7 @@ fn set_up_customer(name: Str) -> Customer {
   Customer {
     people: [lab],
     staff: [admin],
-    staff_only: ["/accounts/*", "/references", "/shipments/*", "/samples/*", "/laboratories/*"],
+    staff_only: ["/accounts/*", "/references/*", "/shipments/*", "/samples/*", "/laboratories/*"],
   }
 }
 
@@ -1419,6 +1419,99 @@ test "the mine can't tell what an umpire read until it closes the shipment" with
     },
     except: ["POST /shipments/:number/close", "POST /shipments/:number/void"],
   )
+}
+
+fn figures(copper: Str, deviation: Str) -> Text {
+  `{"copper":` + copper + `,"deviation":` + deviation + "}"
+}
+
+fn correct(caller: TestClient, name: Str, copper: Str, deviation: Str = "0.05") -> Reply {
+  caller.put("/references/{name.percent_encode()}", figures(copper, deviation))
+}
+
+test "a correction replaces a reference's figures, and lists the earlier ones" with scenarios {
+  with_server(() => {
+    erin = add_account("erin", "engineer")
+    registered = `{"name":"CU-2","copper":2.0000,"deviation":0.0500}`
+    expect erin.post("/references", mid_grade).body == registered
+    expect correct(erin, "CU-2", "2.00").body == registered
+    expect erin.get("/references").json_at("items") == "[{registered}]"
+
+    expect erin.post("/references", mid_grade.replace("CU-2", "CU-3")).status() == 201
+    first = correct(erin, "CU-2", "100")
+    expect first.status() == 200
+      and first.body
+        == `{"name":"CU-2","copper":100.0000,"deviation":0.0500,`
+          + `"earlier":[{"copper":2.0000,"deviation":0.0500}]}`
+    expect correct(erin, "CU-2", "100").body == first.body
+
+    _ = (correct(erin, "CU-2", "2"), correct(erin, "CU-2", "2", "100"))
+    last = correct(erin, "CU-2", "0", "0.0001")
+    earlier = [("2", "0.0500"), ("100", "0.0500"), ("2", "0.0500"), ("2", "100.0000")].map(
+      ((copper, deviation)) => figures("{copper}.0000", deviation)
+    )
+    expect last.json_at("earlier") == "[{earlier.join(",")}]"
+
+    kill()
+    start([])
+    expect erin.get("/references").json_at("items")
+      == "[{last.body},{registered.replace("CU-2", "CU-3")}]"
+  })
+}
+
+test "a refused correction changes nothing" with scenarios {
+  with_server(() => {
+    (erin, lab) = open_mine()
+    expect correct(erin, "CU-2", "2", "0.01").status() == 200
+    before = erin.get("/references").body
+    for name in ["never", "cu-2", "CU-2 "] { expect correct(erin, name, "3").status() == 404 }
+    expect correct(erin, "never", "3", "0").status() == 400
+    for body in [
+      figures("3", "0"),
+      figures("3", "100.0001"),
+      figures("100.0001", "0.05"),
+      figures("-1", "0.05"),
+      figures("2.00001", "0.05"),
+      figures("3", "null"),
+      `{"copper":3}`,
+      `{"deviation":0.05}`,
+      `{"copper":3,"deviation":0.05,"earlier":[]}`,
+      `{"copper":3,"deviation":0.05,"name":"CU-3"}`,
+    ] {
+      expect erin.put("/references/CU-2", body).status() == 400
+    }
+
+    with_earlier = `{"name":"new","copper":3,"deviation":1,"earlier":[{"copper":2,"deviation":1}]}`
+    expect erin.post("/references", with_earlier).status() == 400
+    expect correct(lab, "CU-2", "3").status() == 403
+    expect correct(anonymous(), "CU-2", "3").status() == 401
+    expect refusal(erin.post("/references", mid_grade)) == "409 taken"
+    expect erin.get("/references").body == before
+  })
+}
+
+test "a reference can be corrected whatever its name" with scenarios {
+  with_server(() => {
+    admin = log_in("admin")
+    for name in [
+      "CU/7",
+      "/x",
+      "x/",
+      "a//b",
+      "100%",
+      "%2e%2e",
+      "é ü",
+      `a\b`,
+      "a?b#c",
+      "a;b",
+      "...",
+    ] {
+      body = mid_grade.replace(`"CU-2"`, json.quote(name))
+      expect admin.post("/references", body).status() == 201
+      reply = correct(admin, name, "3")
+      expect reply.text_at("name") == name and reply.int_at("earlier.size") == 1
+    }
+  })
 }
 
 // The rest of this file works out records and disputes from the reports alone, as README.md words

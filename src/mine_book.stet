@@ -8,7 +8,7 @@ import server/saved_state { Tx }
 import server/store
 import ./controls { Assay, Bag, Limits }
 import ./findings
-import ./grades { Copper, Name, Reference }
+import ./grades { Copper, Figures, Name, Reference }
 import ./lab_book { LabBook }
 import ./mixing { Content }
 import ./paging { Listing, Wanted }
@@ -64,6 +64,11 @@ SampleIndexes is store.Indexes<Text, Sample> {
 
 pub type MineBook {
   references: store.Table<Text, Reference> = store.Table(),
+
+  // The figures that corrections replaced, oldest first, by the reference's name. They aren't in
+  // `Reference`, since a plan has a copy of that in each of its reference bags.
+  replaced: store.Table<Text, List<Figures>> = store.Table(),
+
   plans: store.Table<Int, Plan> = store.Table(),        // by shipment
   verdicts: store.Table<Int, Verdict> = store.Table(),  // by shipment
   samples: store.Table<Text, Sample, store.InMemory, SampleIndexes> = store.Table(),
@@ -86,6 +91,28 @@ fn check_new_name(name: Str) {
   if not grades.is_plainly_spelled(name) {
     fail error.bad_request("has an unusual space or an invisible character, or isn't in NFC form")
   }
+}
+
+// A shipment that's already sent keeps the figures in its plan, even if it's still open, since
+// nobody may change how it's judged.
+pub fn MineBook.correct_reference(edit self, by: Engineer, name: Str, figures: Figures) {
+  reference = @reference(by, name)
+  if reference.figures() == figures { return }
+
+  @replaced.put(name, @earlier_figures(by, name) + [reference.figures()])
+  @references.put(name, Reference {
+    ..reference,
+    copper: figures.copper,
+    deviation: figures.deviation,
+  })
+}
+
+pub fn MineBook.reference(self, _by: Engineer, name: Str) -> Reference {
+  error.found(@references.get(name))
+}
+
+pub fn MineBook.earlier_figures(self, _by: Engineer, name: Str) -> List<Figures> {
+  @replaced.get(name) else []
 }
 
 pub fn MineBook.list_references(self, _by: Engineer, wanted: Wanted) -> Listing<Reference> {
@@ -403,15 +430,35 @@ pub spec fn MineBook.judges_fairly(self, before: MineBook, lab: LabBook) -> Bool
 
 pub fn MineBook.keeps_records(self, before: MineBook) -> Bool {
   // A new table won't compile until it's listed here.
-  MineBook { references, plans, verdicts, samples: _ } = self
+  MineBook { references: _, replaced: _, plans, verdicts, samples: _ } = self
 
-  references.all_old_rows(before.references, _ => false)
-    and plans.all_old_rows(before.plans, _ => false)
+  plans.all_old_rows(before.plans, _ => false)
     and verdicts.all_old_rows(before.verdicts, _ => false)
 }
 
+pub fn MineBook.keeps_figures(self, before: MineBook) -> Bool {
+  @references.all_changes(before.references, (name, _, _) => @keeps_figures_of(name, before))
+    and @replaced.all_changes(before.replaced, (name, _, _) => @keeps_figures_of(name, before))
+}
+
+// The reference is still there, and its earlier figures gained just those that were replaced.
+fn MineBook.keeps_figures_of(self, name: Str, before: MineBook) -> Bool {
+  now = @references.get(name) else return false
+  var due = before.replaced.get(name) else []
+  if before.references.get(name) is some(was) {
+    if now.name != was.name { return false }
+    if now != was {
+      due.push(Figures { copper: was.copper, deviation: was.deviation })
+    }
+  }
+
+  (@replaced.get(name) else []) == due
+}
+
 pub fn MineBook.adds_only_plain_names(self, before: MineBook) -> Bool {
-  @references.all_changes(before.references, (name, _, _) => grades.is_plainly_spelled(name))
+  @references.all_changes(before.references, (name, was, _) => {
+    was is not none or grades.is_plainly_spelled(name)
+  })
     and @samples.all_changes(before.samples, (name, was, _) => {
       was is not none or grades.is_plainly_spelled(name)
     })

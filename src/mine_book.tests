@@ -84,13 +84,45 @@ test "a proper sending or closing breaks no rule" {
   expect broken_by_closing(_ => {}) == ""
 }
 
-test "references, plans and verdicts are kept" {
-  rule = "a reference, a plan or a verdict is never changed or removed"
-  expect broken_by((it, _) => it.mine.references.put("new", reference)) == ""
+test "plans and verdicts are kept" {
+  rule = "a plan or a verdict is never changed or removed"
   expect broken_by((it, _) => it.mine.plans.put(2, plan_of([]))) == rule
-  expect broken_by((it, _) => it.mine.references.put("ref", Reference { ..reference, copper: 3 }))
-    == rule
   expect broken_by((it, _) => it.mine.verdicts.remove(1)) == rule
+}
+
+const keeps_figures = "a reference keeps its name, and all the figures that it has had"
+
+test "a reference isn't removed, or changed without a trace" {
+  expect broken_by((it, _) => it.mine.references.put("new", reference)) == ""
+  expect broken_by((it, _) => it.mine.references.remove("ref")) == keeps_figures
+  for changed in [Reference { ..reference, copper: 3 }, Reference { ..reference, deviation: 1 }] {
+    expect broken_by((it, _) => it.mine.references.put("ref", changed)) == keeps_figures
+  }
+}
+
+test "a reference's earlier figures gain just those that were replaced" {
+  (first, second) = (Figures { copper: 1, deviation: 0.05 }, reference.figures())
+  corrected = Reference { ..reference, copper: 3 }
+  var before = State {}
+  before.mine.references.put("ref", reference)
+  before.mine.replaced.put("ref", [first])
+  cases: List<(Reference, List<Figures>, Text)> = [
+    (corrected, [first, second], ""),
+    (corrected, [second], keeps_figures),
+    (corrected, [second, first], keeps_figures),
+    (corrected, [first, corrected.figures()], keeps_figures),
+    (Reference { ..corrected, name: "other" }, [first, second], keeps_figures),
+    (reference, [first, second], keeps_figures),
+    (reference, [], keeps_figures),
+  ]
+  for (now, earlier, broken) in cases {
+    expect broken_from(before, (it, _) => {
+      it.mine.references.put("ref", now)
+      it.mine.replaced.put("ref", earlier)
+    }) == broken
+  }
+
+  expect broken_from(before, (it, _) => it.mine.replaced.remove("ref")) == keeps_figures
 }
 
 test "a new name is plainly spelled" {
@@ -111,6 +143,17 @@ test "a sample and a reference that an earlier release saved under odd names can
   expect after.mine.send(Engineer {}, edit after.lab, tx, order) == 3
   saved_state.run_rules(before, after, edit tx)
   expect tx.broken_rule is none
+}
+
+test "a reference that an earlier release saved under an odd name can be corrected" {
+  name: Name = "old\u{a0}"
+  var before = State {}
+  before.mine.references.put(name, Reference { ..reference, name })
+  expect broken_from(before, (it, _) => {
+    it.mine.correct_reference(Engineer {}, name, Figures { copper: 3, deviation: 1 }) catch _ {
+      panic("it's registered")
+    }
+  }) == ""
 }
 
 test "a sample's history only grows" {

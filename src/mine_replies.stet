@@ -2,10 +2,28 @@
 import json { Json }
 import ./controls { Assay, Bag, Limits }
 import ./findings { Finding }
-import ./grades { Copper }
+import ./grades { Copper, Deviation, Figures, Name, Reference }
 import ./holds { Mark }
 import ./lab_book { LabBook, Progress, Shipment }
 import ./mine_book { Comparison, Opened, Plan, Sample, SampleStatus, Trip }
+
+// `earlier` is left out unless the reference has been corrected.
+pub data ReferenceReply is Json {
+  name: Name,
+  copper: Copper,
+  deviation: Deviation,
+  earlier: List<Figures>?,
+}
+
+pub fn reference_reply(reference: Reference, take earlier: List<Figures>) -> ReferenceReply {
+  Reference { name, copper, deviation } = reference
+  ReferenceReply {
+    name,
+    copper,
+    deviation,
+    earlier: if earlier.is_empty() { none } else { earlier },
+  }
+}
 
 type Kind = sample | umpire | blank | reference | duplicate
 

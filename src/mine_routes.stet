@@ -5,9 +5,9 @@ import server/http { Created, Reply, Request, Response, Staff }
 import server/verbs { Verbs }
 import ./accounts
 import ./controls { WholePercent, usual_limits, Limits }
-import ./grades { Copper, Name, Reference }
+import ./grades { Copper, Figures, Name, Reference }
 import ./mine_book { Ending, Engineer, Order, SampleList, engineer }
-import ./mine_replies { PackingList, Report, SampleReply, ShipmentReply }
+import ./mine_replies { PackingList, ReferenceReply, Report, SampleReply, ShipmentReply }
 import ./paging { Listing, PageSize, Wanted }
 import ./records { Record }
 import ./state { State, database }
@@ -19,6 +19,9 @@ pub fn add_routes(edit router: http.Router<Text>) {
 
   // allow(mass-assignment): Every field of a reference is copied from its certificate.
   router.write("POST /references", add_reference)
+
+  // allow(mass-assignment): So are both of the figures that correct it.
+  router.write("PUT /references/:name*", correct_reference)
   router.read("GET /references", list_references)
   router.with(http.Options { max_body: 2 << 20 }, group => group.write("POST /shipments", send))
   router.read("GET /shipments", list_shipments)
@@ -38,8 +41,34 @@ fn add_reference(caller: Staff<Text>, request: Request, reference: Reference) ->
   })
 }
 
-fn list_references(caller: Staff<Text>, request: Request, wanted: Wanted) -> Listing<Reference> {
-  database.read(request, state => state.mine.list_references(engineer(caller), wanted))
+fn correct_reference(
+  caller: Staff<Text>,
+  request: Request,
+  name: http.WithSlashes,
+  figures: Figures,
+) -> Response {
+  database.write(request, caller, (state, _) => {
+    by = engineer(caller)
+    state.mine.correct_reference(by, name.text, figures)
+    reference = state.mine.reference(by, name.text)
+    http.json_of(
+      200,
+      mine_replies.reference_reply(reference, state.mine.earlier_figures(by, name.text)),
+    )
+  })
+}
+
+fn list_references(
+  caller: Staff<Text>,
+  request: Request,
+  wanted: Wanted,
+) -> Listing<ReferenceReply> {
+  database.read(request, state => {
+    by = engineer(caller)
+    state.mine.list_references(by, wanted).map(reference => {
+      mine_replies.reference_reply(reference, state.mine.earlier_figures(by, reference.name))
+    })
+  })
 }
 
 // Other writers wait while a shipment is sent or closed, so its size has a limit.

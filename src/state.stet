@@ -27,10 +27,16 @@ pub State is saved_state.Stored {
     proved require readings_stay
 
     records_stay = tx.keeps_rule(
-      "a reference, a plan or a verdict is never changed or removed",
+      "a plan or a verdict is never changed or removed",
       mine.keeps_records(before.mine),
     )
     proved require records_stay
+
+    figures_stay = tx.keeps_rule(
+      "a reference keeps its name, and all the figures that it has had",
+      mine.keeps_figures(before.mine),
+    )
+    proved require figures_stay
 
     names_are_plain =
       tx.keeps_rule("a new name is plainly spelled", mine.adds_only_plain_names(before.mine))
