@@ -1514,19 +1514,107 @@ test "a reference can be corrected whatever its name" with scenarios {
   })
 }
 
-// The rest of this file works out records and disputes from the reports alone, as README.md words
-// them, and shares no code with the server.
+// R is registered at 2.2 by mistake, so five samples are held though acme reads it perfectly.
+fn mine_with_mistyped_reference() -> Mine {
+  erin = add_account("erin", "engineer")
+  expect erin.post("/references", `{"name":"R","copper":2.2,"deviation":0.05}`).status() == 201
+  mine = Mine { erin, labs: Map.of_pairs([(Text("acme"), add_account("acme", "laboratory"))]) }
+  for name in ["A", "B", "C", "D", "E"] {
+    _ = mine.read_and_close("acme", mine.order("acme", name), "ref=2 {name}=1 dup blank=0 ref=2")
+  }
+
+  mine
+}
+
+// The first so many.
+fn Mine.reports(self, count: Size) -> List<Text> {
+  List.filled_by(count, i => @erin.get("/shipments/{i + 1}/report").body)
+}
+
+test "a correction mends a laboratory's bias and lean, but no report, check or sample"
+    with scenarios {
+  with_server(() => {
+    mine = mine_with_mistyped_reference()
+    (before, reports) = (mine.record("acme"), mine.reports(5))
+    samples = mine.erin.get("/samples?status=repeat_ordered")
+    expect not mine.erin.get("/references").contains("earlier")
+    expect counts_in(before) == [5, 0, 5] and before.text_at("leans") == "low"
+    expect before.json_at("references")
+      == `[{"name":"R","passed":0,"failed":10,"bias_percent":-9.09}]`
+
+    corrected = correct(mine.erin, "R", "2.0")
+    expect corrected.json_at("earlier") == "[{figures("2.2000", "0.0500")}]"
+    expect mine.erin.get("/references").json_at("items") == "[{corrected.body}]"
+    expect mine.reports(5) == reports and reports.all(it => it.contains(`"expected":2.2000`))
+    expect mine.erin.get("/samples?status=repeat_ordered").body == samples.body
+    expect names_in(samples) == "A B C D E"
+    expect mine.record("acme").body
+      == before.body.replace("-9.09", "0.00").replace("low", "neither")
+
+    _ = correct(mine.erin, "R", "0")
+    expect mine.record("acme").body
+      == before.body.replace(`,"bias_percent":-9.09`, "").replace("low", "high")
+  })
+}
+
+test "a shipment that's sent after a correction is judged by it" with scenarios {
+  with_server(() => {
+    mine = mine_with_mistyped_reference()
+    _ = correct(mine.erin, "R", "2.0")
+    run = "ref=2.02 A=1 B=1 C=1 D=1 E=1 dup blank=0 ref=2.04"
+    good = mine.read_and_close("acme", mine.order("acme", "A B C D E"), run)
+    expect good.int_at("released.size") == 5 and good.json_at("readings.0.expected") == "2.0000"
+    expect counts_in(mine.record("acme")) == [6, 5, 5]
+    expect mine.record("acme").json_at("references")
+      == `[{"name":"R","passed":2,"failed":10,"bias_percent":0.00}]`
+
+    for _ in 0..2 {
+      expect correct(mine.erin, "R", "2.0", "0.01").json_at("earlier")
+        == "[{figures("2.2000", "0.0500")},{figures("2.0000", "0.0500")}]"
+    }
+
+    expect mine.reports(6)[5] == good.body
+    for name in ["A", "B", "C", "D", "E"] {
+      sample = mine.erin.get("/samples/{name}")
+      expect sample.text_at("status") == "accepted" and sample.json_at("copper") == "1.0000"
+    }
+
+    bad = mine.read_and_close("acme", mine.order("acme", "F"), "ref=2.04 F=1 dup blank=0 ref=2.04")
+    expect [0, 4].all(turn => bad.text_at("readings.{turn}.check") == "failed")
+    expect bad.json_at("repeats") == `["F"]`
+
+    before = (mine.erin.get("/references").body, mine.reports(7), mine.record("acme").body)
+    kill()
+    start([])
+    expect (mine.erin.get("/references").body, mine.reports(7), mine.record("acme").body) == before
+  })
+}
+
+// Otherwise an engineer could pass or fail a shipment at will. This is rule 6 in NOTES.md.
+test "a shipment that's open during a correction is judged by the figures that it was sent with"
+    with scenarios {
+  (copper, released, bias) = each(("2", `["A"]`, "-20.00"), ("2.5", "[]", "0.00"))
+  is_read_first = each(true, false)
+  with_server(() => {
+    mine = mine_with_umpires()
+    (sent, run) = (mine.order("acme", "A"), "ref={copper} A=1 dup blank=0 ref={copper}")
+    if is_read_first { mine.read("acme", sent, run) }
+    expect correct(mine.erin, "R", "2.5").status() == 200
+    if not is_read_first { mine.read("acme", sent, run) }
+
+    report = mine.close(1)
+    expect report.json_at("released") == released
+      and report.json_at("readings.0.expected") == "2.0000"
+    expect mine.record("acme").json_at("references.0.bias_percent") == bias
+  })
+}
+
+// The rest of this file works out records and disputes from the reports and the present grades, as
+// README.md words them, and shares no code with the server.
 type Grade = Decimal(4)
 type Hundredths = Decimal(2)
 
-data ReadLine {
-  kind: Text,
-  name: Text = "",
-  copper: Grade,
-  expected: Grade?,
-  check: Text,
-  held: Bool,
-}
+data ReadLine { kind: Text, name: Text = "", copper: Grade, check: Text, held: Bool }
 
 data FullComparison { name: Text, accepted: Grade, copper: Grade?, result: Text }
 
@@ -1555,14 +1643,17 @@ fn model_bias(take entry: json.Writer, amount: Int, base: Int) -> Text {
   entry.put("bias_percent", Hundredths.units(rounded * (amount - base).sign())).finish()
 }
 
-fn model_references(lines: [ReadLine]) -> List<Text> {
+fn grade_in(grades: Map<Text, Grade>, name: Str) -> Grade {
+  grades.get(name) else panic("a reference has a grade")
+}
+
+fn model_references(lines: [ReadLine], grades: Map<Text, Grade>) -> List<Text> {
   Set.of(lines.map(it => it.name)).keys().sorted().map(name => {
     own = lines.filter(it => it.name == name)
     var middle = own.map(it => it.copper.units).sorted()
     while middle.size > 2 { middle = copy middle[1..middle.size - 1] }
-    grade = own[0].expected else panic("a reference has a grade")
     entry = model_checks(json.object().put("name", name), own)
-    model_bias(entry, middle.sum(), middle.size * grade.units)
+    model_bias(entry, middle.sum(), middle.size * grade_in(grades, name).units)
   })
 }
 
@@ -1584,7 +1675,13 @@ fn model_umpires(all: [Judged], accepted: [Text]) -> List<Text> {
   })
 }
 
-fn expect_model_record(record: Reply, all: [Judged], laboratory: Str, since: Int) {
+fn expect_model_record(
+  record: Reply,
+  all: [Judged],
+  grades: Map<Text, Grade>,
+  laboratory: Str,
+  since: Int,
+) {
   reports =
     all.filter(it => it.laboratory == laboratory and it.report.number >= since).map(it => it.report)
   (released, lines) = (reports.flat_map(it => it.released), reports.flat_map(it => it.readings))
@@ -1595,9 +1692,8 @@ fn expect_model_record(record: Reply, all: [Judged], laboratory: Str, since: Int
   }
 
   references = lines.filter(it => it.kind == "reference")
-  expect record.json_at("references") == "[{model_references(references).join(",")}]"
-  sides =
-    references.map(it => (it.copper - (it.expected else panic("it has a grade"))).units.sign())
+  expect record.json_at("references") == "[{model_references(references, grades).join(",")}]"
+  sides = references.map(it => (it.copper - grade_in(grades, it.name)).units.sign())
   (above, below) = (sides.count(it => it == 1), sides.count(it => it == -1))
   expect (record.text_at("leans") == "high") == (above - 2 * below >= 10)
   expect (record.text_at("leans") == "low") == (below - 2 * above >= 10)
@@ -1618,10 +1714,13 @@ fn drawn_reading(edit rng: random.Rng, laboratory: Str, bag: Packed) -> Text {
 
 test "over many shipments, the records and disputes are what the reports add up to" with scenarios {
   var rng = random.new(each(0..4))
+  is_corrected = each(false, true)
   with_server(() => {
     mine = mine_with_umpires()
     expect mine.erin.post("/references", `{"name":"Q","copper":1,"deviation":0.05}`).status() == 201
     var all = List<Judged>(), due = List<Text>(), disputes = Map<Text, Bool>()
+    var grades = Map<Text, Grade>()
+    (grades["Q"], grades["R"]) = (1, 2)
     for number in 1..=30 {
       laboratory = ["acme", "best", "core"][rng.below(3)]
       others = all.filter(it => it.laboratory != laboratory).flat_map(it => it.report.released)
@@ -1633,6 +1732,12 @@ test "over many shipments, the records and disputes are what the reports add up 
       bags.truncate(bags.size - rng.below(3))
       readings = bags.map(it => (it.bag, drawn_reading(edit rng, laboratory, it)))
       expect submit(mine.lab(laboratory), number, readings).status() == 200
+
+      if is_corrected and rng.chance(0.3) {
+        (name, ppm) = if rng.chance(0.5) { ("Q", 10_000) } else { ("R", 20_000) }
+        grades[name] = Grade.units(ppm + rng.between(-400, 400))
+        expect correct(mine.erin, name, grade_in(grades, name).text()).status() == 200
+      }
 
       is_voided = rng.chance(0.15)
       reply = if is_voided { void_shipment(mine.erin, number) } else { mine.close(number) }
@@ -1653,7 +1758,8 @@ test "over many shipments, the records and disputes are what the reports add up 
     expect disputes.any((_, is_disputed) => is_disputed)
     for laboratory, _ in mine.labs {
       for since in [0, 2, 5, 15, 31] {
-        expect_model_record(mine.record("{laboratory}?since={since}"), all, laboratory, since)
+        record = mine.record("{laboratory}?since={since}")
+        expect_model_record(record, all, grades, laboratory, since)
       }
     }
   })

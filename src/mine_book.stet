@@ -111,6 +111,11 @@ pub fn MineBook.reference(self, _by: Engineer, name: Str) -> Reference {
   error.found(@references.get(name))
 }
 
+// The present grade of a reference that a shipment has used.
+pub fn MineBook.grade_of(self, _by: Engineer, name: Str) -> Copper {
+  @references.read(name, it => it.copper) else panic("no reference is ever removed")
+}
+
 pub fn MineBook.earlier_figures(self, _by: Engineer, name: Str) -> List<Figures> {
   @replaced.get(name) else []
 }

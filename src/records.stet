@@ -1,6 +1,6 @@
 // What a laboratory's closed shipments say about it. Nothing that judges a shipment reads this.
 import json { Json }
-import ./grades { Copper, Reference }
+import ./grades { Copper }
 import ./holds { Mark }
 import ./lab_book { LabBook }
 import ./mine_book { Comparison, Engineer, MineBook, Opened }
@@ -16,6 +16,7 @@ fn Checks.add(edit self, mark: Mark) {
   }
 }
 
+// `grade` is the present one, even for readings that were judged by figures since corrected.
 data ReferenceTally { grade: Copper, checks: Checks = Checks {}, readings: List<Copper> = [] }
 
 // The sums are in parts per million.
@@ -37,7 +38,7 @@ pub fn tally(mine: MineBook, by: Engineer, lab: LabBook, laboratory: Str, since:
   var totals = Tally {}
   for number in lab.numbers_sent_to(laboratory) {
     if number < since or lab.is_open(number) or mine.is_voided(by, number) { continue }
-    totals.add_shipment(mine.opened(by, lab, number))
+    totals.add_shipment(mine.opened(by, lab, number), grade_of: name => mine.grade_of(by, name))
     for (umpire, comparison) in mine.comparisons_of_accepted(by, lab, number) {
       totals.add_comparison(umpire, comparison)
     }
@@ -46,7 +47,7 @@ pub fn tally(mine: MineBook, by: Engineer, lab: LabBook, laboratory: Str, since:
   totals
 }
 
-fn Tally.add_shipment(edit self, opened: Opened) {
+fn Tally.add_shipment(edit self, opened: Opened, grade_of: fn(Str) -> Copper) {
   proved require opened.verdict.voided_for is none
 
   Opened { plan, run, verdict } = opened
@@ -56,7 +57,8 @@ fn Tally.add_shipment(edit self, opened: Opened) {
       :sample(name) => if not plan.umpired.has(name) and not verdict.held[turn] { released += 1 }
       :blank => @blanks.add(verdict.marks[turn])
       :duplicate(_) => @duplicates.add(verdict.marks[turn])
-      :reference(reference) => @add_reference(reference, assay.copper, verdict.marks[turn])
+      :reference(reference) =>
+        @add_reference(reference.name, assay.copper, verdict.marks[turn], grade_of)
     }
   }
 
@@ -67,9 +69,14 @@ fn Tally.add_shipment(edit self, opened: Opened) {
   @repeats += plan.contents.count(it => it is :sample(_)) - plan.umpired.size - released
 }
 
-fn Tally.add_reference(edit self, reference: Reference, copper: Copper, mark: Mark) {
-  edit totals =
-    @references.get_or_insert(reference.name, ReferenceTally { grade: reference.copper })
+fn Tally.add_reference(
+  edit self,
+  name: Str,
+  copper: Copper,
+  mark: Mark,
+  grade_of: fn(Str) -> Copper,
+) {
+  edit totals = @references.get_or_insert_by(name, () => ReferenceTally { grade: grade_of(name) })
   totals.checks.add(mark)
   totals.readings.push(copper)
 }
