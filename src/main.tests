@@ -401,6 +401,7 @@ fn set_up_customer(name: Str) -> Customer {
   packing = json.try_decode<Packing>(sent.body) else panic("it wasn't sent")
   _ = test_and_close(admin, other, packing, "ref=2 {name}-b=1 dup=1 blank=0 ref=2")
   expect admin.post("/shipments", sample_b.replace("samples", "umpire")).status() == 201
+  expect correct(admin, "{name}-ref", "2", "0.04").status() == 200
   Customer {
     people: [lab],
     staff: [admin],
@@ -1606,6 +1607,60 @@ test "a shipment that's open during a correction is judged by the figures that i
     expect report.json_at("released") == released
       and report.json_at("readings.0.expected") == "2.0000"
     expect mine.record("acme").json_at("references.0.bias_percent") == bias
+  })
+}
+
+test "when two corrections race with a shipment, no figures are lost, and it has one grade"
+    with scenarios {
+  with_server(() => {
+    mine = mine_with_umpires()
+    (engineers, coppers) = ([mine.erin, log_in("admin")], ["3.0000", "4.0000"])
+    replies = simulate(only: [], () => tasks.map_index(3, i => {
+      if i < 2 { correct(engineers[i], "R", coppers[i]) } else { mine.order("acme", "A") }
+    }))
+
+    expect replies.map(reply => reply.status()) == [200, 200, 201]
+    last = if replies[0].int_at("earlier.size") == 2 { 0 } else { 1 }
+    expect mine.erin.get("/references").json_at("items") == "[{replies[last].body}]"
+    expect replies[last].json_at("copper") == coppers[last]
+    expect replies[last].json_at("earlier")
+      == "[{figures("2.0000", "0.0500")},{figures(coppers[1 - last], "0.0500")}]"
+
+    report = mine.read_and_close("acme", replies[2], "ref=2 ref=2")
+    expect report.json_at("readings.0.expected") == report.json_at("readings.1.expected")
+  })
+}
+
+test "whatever fails, a correction is all or nothing, and a late retry doesn't undo the next"
+    with scenarios {
+  with_server(() => {
+    erin = open_mine().0
+    before = erin.get("/references").json_at("items.0")
+    first = simulate(() => correct(with_key(erin, "correct"), "CU-2", "3"))
+    saved = erin.get("/references").json_at("items.0")
+    retry = correct(with_key(erin, "correct"), "CU-2", "3")
+    expect retry.json_at("earlier") == "[{figures("2.0000", "0.0500")}]"
+    expect saved == retry.body or (saved == before and first.end is not :status(200))
+
+    next = correct(erin, "CU-2", "4")
+    expect correct(with_key(erin, "correct"), "CU-2", "3").body == retry.body
+    expect erin.get("/references").json_at("items.0") == next.body
+  })
+}
+
+test "a laboratory can't tell that a reference in its shipment was corrected" with scenarios {
+  set_time_limit(120s)
+  two_worlds.run(with_server, worlds => {
+    (erin, lab) = open_mine()
+    packing = ship(erin, ["a"])
+    _ = worlds.secretly_either(
+      owner: erin,
+      outsiders: [lab, anonymous()],
+      () => correct(erin, "CU-2", "2"),
+      () => correct(erin, "CU-2", "3"),
+    )
+    _ = test_and_close(erin, lab, packing, "ref=2 a=1 dup=1 blank=0 ref=2")
+    for outsider in [lab, anonymous()] { _ = void_shipment(outsider, 1) }
   })
 }
 
