@@ -9,11 +9,15 @@ data Session is Json { token: Text }
 data NewAccount is Json { name: Text, password: Text, role: Text }
 data PasswordChange is Json { password: Text, new_password: Text }
 data Named is Json { name: Text }
+data Corrected is Json { earlier: List<Figures> }
 data Packed { bag: Int, kind: Text }
 data Packing is Json { number: Int, bags: List<Packed> }
 data Reading { bag: Int, copper: Int }
 data Readings is Json { readings: List<Reading> }
 data Progress is Json { status: Text }
+
+pub type Percent = Decimal(4)
+pub data Figures is Json { copper: Percent, deviation: Percent }
 
 pub data Order {
   laboratory: Text,
@@ -56,6 +60,15 @@ pub fn log_in(name: Str, given: Str = password) -> web.Client {
 pub fn add_reference(mine: web.Client) {
   _ = mine.post_json<Named>("/references", `{"name":"CU-2","copper":2,"deviation":0.05}`)
 }
+
+// Returns the reference's earlier figures.
+pub fn correct(mine: web.Client, name: Str, figures: Figures) -> List<Figures> {
+  body = json.encode(figures)
+  request = web.Request { method: "PUT", body: :bytes("application/json", body) }
+  mine.request("/references/{name}", request).parse_json<Corrected>().earlier
+}
+
+pub fn body_of(mine: web.Client, path: Url) -> Text { mine.get_json<json.RawJson>(path).text() }
 
 // Adds its account, replaces its first password, and logs in.
 pub fn add_laboratory(mine: web.Client, name: Str) -> web.Client {

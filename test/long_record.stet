@@ -1,8 +1,11 @@
 // Times the record of a laboratory with 500 closed shipments of 200 samples. An umpire has read a
-// tenth of them again.
+// tenth of them again, and their reference has been corrected 1,000 times.
 import exec
 import json { Json }
-import ./built { Order, add_laboratory, add_reference, good_reading, log_in, send_and_read, start }
+import ./built {
+  Figures, Order, Percent, add_laboratory, add_reference, correct, good_reading, log_in,
+  send_and_read, start,
+}
 
 data Closed is Json { number: Int }
 data Umpire { laboratory: Text, agreed: Int }
@@ -25,6 +28,11 @@ fn main() {
     order = Order { laboratory: "umpire", umpire: to_umpire.split_off(to_umpire.size - 2_000) }
     send_and_read(mine, umpire, order, good_reading)
     _ = mine.post_json<Closed>("/shipments/{number}/close", "\{}")
+  }
+
+  for count in 1..=1_000 {
+    figures = Figures { copper: 2, deviation: Percent.units(count + 1_000) }
+    if correct(mine, "CU-2", figures).size != count { panic("some figures were lost") }
   }
 
   began = Clock.monotonic()

@@ -6,16 +6,13 @@
 import exec
 import io
 import json { Json }
-import web
-import ./built { Order, good_reading, log_in, send_and_read, start }
+import ./built { Order, body_of, good_reading, log_in, send_and_read, start }
 
 data Named { name: Text }
 data Names is Json { items: List<Named> }
 
 const old_data = embed "before_umpires/data/"
 const old_reports: [u8] = embed "before_umpires/reports.txt"
-
-fn body_of(mine: web.Client, path: Url) -> Text { mine.get_json<json.RawJson>(path).text() }
 
 fn record_with(umpires: Str) -> Text {
   `{"shipments":2,"released":2,"repeats":1,"blanks":{"passed":2,"failed":0},`

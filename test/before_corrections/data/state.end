@@ -1,0 +1,2 @@
+
+2904411496 13435 21 2 4622
