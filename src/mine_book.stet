@@ -96,6 +96,23 @@ fn check_new_name(name: Str) {
 // A shipment that's already sent keeps the figures in its plan, even if it's still open, since
 // nobody may change how it's judged.
 pub fn MineBook.correct_reference(edit self, by: Engineer, name: Str, figures: Figures) {
+  claim succeeds == ((old @references).row(name) is not none)
+  claim if fails { identical(self, old self) }
+  claim if succeeds {
+    @references.row(name) is some(now)
+      and now.copper == figures.copper
+      and now.deviation == figures.deviation
+  }
+
+  // No other reference changes, and no plan, verdict or sample.
+  claim @references.differs_only_at(old @references, name)
+  claim identical(self, MineBook { ..old self, references: @references, replaced: @replaced })
+
+  // No figures are lost.
+  claim every other: Text, had: Figures {
+    if (old self).has_had(other, had) { @has_had(other, had) }
+  }
+
   reference = @reference(by, name)
   if reference.figures() == figures { return }
 
@@ -105,6 +122,13 @@ pub fn MineBook.correct_reference(edit self, by: Engineer, name: Str, figures: F
     copper: figures.copper,
     deviation: figures.deviation,
   })
+}
+
+spec fn MineBook.has_had(self, name: Str, figures: Figures) -> Bool {
+  (@references.row(name) is some(it)
+      and it.copper == figures.copper
+      and it.deviation == figures.deviation)
+    or (@replaced.row(name) is some(earlier) and earlier.has(figures))
 }
 
 pub fn MineBook.reference(self, _by: Engineer, name: Str) -> Reference {

@@ -161,6 +161,22 @@ fn report_of(state: State, by: Engineer, number: Int) -> Report {
   mine_replies.report(number, opened, state.mine.comparisons(by, state.lab, number))
 }
 
+// This is only a proof, and nothing calls it.
+pub fn correcting_changes_no_report(
+  edit state: State,
+  by: Engineer,
+  name: Str,
+  figures: Figures,
+  number: Int,
+) -> ProofOnly<Bool> fails nothing {
+  claim result
+
+  before = report_of(state, by, number) catch _ { return proof_only(true) }
+  state.mine.correct_reference(by, name, figures) catch _ {}
+  after = report_of(state, by, number) catch _ { return proof_only(false) }
+  proof_only(identical(before, after))
+}
+
 data WantedSamples is http.Query {
   status: SampleList,
   from: Text = "",
