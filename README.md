@@ -41,7 +41,8 @@ Copper is a percentage from 0 to 100, with up to four decimal places.
 | For engineers and the admin | |
 |-|-|
 | `POST /references` | Registers `name`, `copper` and `deviation`, which is one standard deviation |
-| `GET /references` | Lists them |
+| `PUT /references/:name` | Corrects its `copper` and `deviation`, and returns it |
+| `GET /references` | Lists them, each with any `earlier` figures |
 | `POST /shipments` | Takes `laboratory`, 1 to 2,000 names in `samples` and `umpire` together, the `references` to draw on, and optionally `limits`. Returns the packing list |
 | `GET /shipments` | Lists them, newest first, as `testing`, `reported` (every bag is read), `closed` or `voided` |
 | `GET /shipments/:number/packing-list` | What to put in each numbered bag. Keep it from the laboratory |
@@ -111,6 +112,25 @@ Controls can't show a fault that touched none of them, such as a swap of two rea
 that one did show can also reach past the stretch that's held, as when a blank is swapped with a
 distant sample. NOTES.md lists those cases. The testing order is the laboratory's own word.
 
+## Correcting a reference
+
+If a certificate was mistyped or reissued, send both figures, even if only one has changed. A slash in
+the name is written `%2F`.
+
+    call $MINE /references/CU-2 -X PUT --json '{"copper": 2.1, "deviation": 0.05}'
+
+The reply and the list then have `earlier`, with the `copper` and `deviation` that each correction
+replaced, oldest first. Giving the figures that it already has changes nothing.
+
+- **Shipments that are sent afterward** are judged by the new figures.
+- **One that's still open keeps the figures that it was sent with,** since nobody may change how a
+  shipment is judged once it's sent. Closing it could hold good readings, or accept ones that match the
+  mistake. To avoid that, void it and send its samples again.
+- **A closed one stays as it is,** with its report and its samples' statuses and accepted readings. Send
+  its repeats as usual, and send to an umpire any accepted samples that you now doubt.
+- **A laboratory's record** takes the new grade for `bias_percent` and `leans`, even for old readings.
+  Its `passed` and `failed` still count the checks in the reports.
+
 ## Umpire samples
 
 To have another laboratory read accepted samples again, list them in a shipment's `umpire`. Either
@@ -140,8 +160,8 @@ A record covers the laboratory's closed shipments, and no open or voided one. It
 |-|-|
 | `shipments`, `released`, `repeats` | Counts over those shipments. A sample counts each time that it was ordered again |
 | `blanks`, `duplicates` | How many `passed` and `failed` their checks |
-| `references` | The same for each that was read, and `bias_percent`, by which its median reading exceeds its grade. Failed and held readings count |
-| `leans` | `high` if the reference readings above their grades number at least ten more than twice those below. The reverse is `low`, and anything else `neither` |
+| `references` | The same for each that was read, and `bias_percent`, by which its median reading exceeds its present grade. Failed and held readings count |
+| `leans` | `high` if the reference readings above their present grades number at least ten more than twice those below. The reverse is `low`, and anything else `neither` |
 | `umpires` | For each `laboratory` that conclusively compared readings accepted from those shipments, how many `agreed` and `disagreed`, and `bias_percent`, by which the sum of the accepted readings exceeds the sum of the umpire's. Each comparison counts, even several of one sample |
 
 A bias is a percentage of the grade, or of the umpire's sum, and is negative when this laboratory read
@@ -179,14 +199,15 @@ are controls, though not which.
 
 **Only tested:** that the shuffle is even; that the whole server's replies to a laboratory are the
 same in two worlds with different samples, verdicts or places for the controls, with umpire samples
-or new ones, or where one shipment is voided and the other closed; and who counts as staff.
+or new ones, with a reference corrected or not, or where one shipment is voided and the other closed;
+and who counts as staff.
 
 ### Sending and reading
 **Proved:**
 - A shipment that's sent has the limits that it was given, and each of its samples in exactly one
   bag. Its umpire samples are just those that were listed as such, and count as samples here. Every
-  20 samples, or fewer, have one blank, one duplicate and two of the named references. Each duplicate
-  is of a different sample of that shipment.
+  20 samples, or fewer, have one blank, one duplicate and two of the named references, with the figures
+  that they have at that time. Each duplicate is of a different sample of that shipment.
 - Readings are accepted exactly when the shipment is open and is the caller's, the caller isn't
   listed as having its first password, and each is the first for one of its bags. They're saved as
   given, in the order given.
@@ -236,10 +257,21 @@ do, of six or more), no sample is accepted with more dust than the usual limits 
   no-break space. That the check finds them all is only tested.
 - A reading comes only from the account of the shipment's laboratory, while the shipment is open,
   and never while it's listed as having its first password. No other account can take it off that list.
-- No reading, reference, packing list, shipment's limits or verdict is changed or erased. A verdict
-  is saved only as its shipment closes, and no shipment is reopened.
+- No reading, packing list, shipment's limits or verdict is changed or erased, and nor are the
+  references' figures that a shipment was sent with. A verdict is saved only as its shipment closes,
+  and no shipment is reopened.
+- No reference is removed or renamed. When its figures change, the ones that were replaced go on the end
+  of its earlier figures, which change in no other way.
 
 These are about each change, so they don't look again at rows that an earlier release saved.
+
+### Corrections
+**Proved** of the function that corrects a reference: it succeeds exactly if the name is registered, and
+then that reference has the figures that were given. It loses no figures, and changes no other
+reference's present ones, no sample, and nothing in any closed shipment's report. If it's refused, it
+changes nothing.
+
+**Only tested:** that each name can be reached by its path, and that replies show `earlier` as it's saved.
 
 ### Disputes and records
 **Proved:** a sample counts as disputed exactly if one of its saved results disagrees and no later one
@@ -248,8 +280,8 @@ references take in no open or voided shipment. The function that works out a bia
 above, and gives none exactly when it would divide by zero.
 
 **Only tested:** the list of disputed samples, and all else in a record, which is compared with a plain
-model of the reports. That includes the medians, the sums, the lean, and that its `umpires` leave out
-open and voided shipments.
+model of the reports. That includes the medians, the sums, the lean, that it goes by the present grades,
+and that its `umpires` leave out open and voided shipments.
 
 ### Sealed readings
 **Proved:** the two functions that give the mine readings give none from a shipment that's still
@@ -263,4 +295,4 @@ early.
 
 ### Also only tested
 Reading requests and writing replies, including the packing list and the report; the lists; accounts
-and logging in; opening the data of the two releases before; and races, crashes and full disks.
+and logging in; opening the data of three earlier releases; and races, crashes and full disks.
