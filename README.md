@@ -182,20 +182,24 @@ low. It's rounded to two places, with halves away from zero, and left out if it 
 ## What's proved, and what isn't
 
 The proofs cover every input. They trust the server's and the store's libraries, and say nothing of a
-request that panics, which saves nothing.
+request that panics, which saves nothing. They don't cover what an earlier release saved. A shipment
+that was closed then keeps its verdict, even if today's rules would hold more.
 
 ### What a laboratory learns
-**Proved:** the replies and refusals of its three routes don't depend on anything in the mine's own
-records. Sending tells it only when a shipment went and how many samples it has, however the shuffle
-falls and however many of them are umpire samples. Closing tells it only when that happened, whatever
-the verdict and the comparisons are, and voiding looks just like closing. Each route under
-`/references`, `/shipments`, `/samples` and `/laboratories` needs a member of staff.
+**Proved:**
+- The replies and refusals of its three routes don't depend on anything in the mine's own records.
+- Sending tells it only the shipment's number, when it went and how many samples it has, however the
+  shuffle falls and however many of them are umpire samples.
+- Closing tells it only that the shipment is closed, whatever the verdict and the comparisons are.
+  Voiding looks just like closing.
+- Each route under `/references`, `/shipments`, `/samples` and `/laboratories` needs a member of staff.
 
 **Where that stops:** the proof, in src/secrecy.stet, is of the functions that the handlers call, and
 a new route has to be added to it by hand. The compiler checks that the laboratory's routes can't
-call the module that stores what's in each bag. Nothing covers how long a reply takes, or what the
-engineers give away, as by the size of a shipment of repeats. The count of bags also shows how many
-are controls, though not which.
+call the module that stores what's in each bag. Nothing covers how long a reply takes, what a
+laboratory guesses from the rock and its own readings, or what the engineers give away, as by the size
+of a shipment of repeats. The count of bags shows how many are controls, though not which. Gaps in a
+laboratory's shipment numbers show how many went to others.
 
 **Only tested:** that the shuffle is even; that the whole server's replies to a laboratory are the
 same in two worlds with different samples, verdicts or places for the controls, with umpire samples
@@ -208,38 +212,43 @@ and who counts as staff.
   bag. Its umpire samples are just those that were listed as such, and count as samples here. Every
   20 samples, or fewer, have one blank, one duplicate and two of the named references, with the figures
   that they have at that time. Each duplicate is of a different sample of that shipment.
-- Readings are accepted exactly when the shipment is open and is the caller's, the caller isn't
-  listed as having its first password, and each is the first for one of its bags. They're saved as
-  given, in the order given.
-- A laboratory that's so listed is shown neither its shipments nor its readings.
+- A laboratory's readings are saved exactly when the shipment is open and is its own, each is the first
+  for one of its bags, and the laboratory isn't locked. They're saved as given, in the order given.
+- A locked laboratory is shown neither its shipments nor its readings. Locked means that it's marked as
+  still having its first password.
 
-**Only tested:** that a valid shipment is accepted, which refusal an invalid one gets, and that its
-references take turns; and that each new laboratory is put on that list, and stays there until it
-really changes its password.
+**Only tested:** that a valid shipment is sent, which refusal an invalid one gets, and that its
+references take turns; and that each new laboratory is locked, and stays so until it really changes
+its password.
 
 ### Judging
-**Proved** of every verdict that any route saves, from the saved readings and the plan that was sent:
+**Proved** of every verdict that any route saves. It goes by the saved readings, and by the packing list,
+limits and references' figures that the shipment was sent with, even if those figures were wrong.
 - Each reading is matched with its own bag, and with the reading of its twin if there is one.
 - Failed references, drift, contamination, carry-over, swaps and `no_reference_passed` are found
   exactly when the table above says, and doubt exactly the bags that it says. src/criteria.stet
   restates that table.
-- Unless the verdict is voided, a bag is held exactly if it's in the stretch of a failure, by the
-  limits above, or of such a doubt. So nothing is released between a failed control and the passing
-  controls on either side, between a failed reference and the passing references on either side, or
-  unless a reference passed.
-- A voided verdict holds every bag.
+- Unless the shipment is voided, a bag that was read is held exactly if it's in the stretch of a failed
+  or doubted bag. So nothing is released between a failed control and the passing controls on either
+  side, or between a failed reference and the passing references on either side. If no reference passed,
+  nothing is released at all.
+- A voided shipment has every bag held.
 
-It's also proved that the function that closes a shipment voids its verdict exactly when it's asked
-to, and that judging holds nothing in a run where no check failed, some reference was read, and every
-reference was within one deviation.
+It's also proved that the function that closes a shipment voids it exactly when it's asked to, and that
+judging holds nothing in a run where no check failed, some reference was read, and every reference was
+within one deviation.
 
 **Where that stops:** nothing proves that these thresholds suit a given mine, or that a finding is
-what really happened. Each closing checks, as it runs, that the saved turns have no gap, and that the
-plan's samples are still in its bags. That a closing gets past those checks is only tested.
+what really happened. Each closing checks, as it runs, that the saved testing order has no gap, and that
+its samples are still recorded as being in their bags. That it gets past those checks is only tested.
 
-**Only tested:** that no sample is accepted from a spell of bad calibration in which a reference
-failed; and that when each bag picks up the same 1 to 49% of the one before, and a blank fails (or two
-do, of six or more), no sample is accepted with more dust than the usual limits allow.
+**Only tested,** in two simple cases:
+- When a shipment uses one reference, and a spell of bad calibration makes it fail each time that it's
+  read, no sample from that spell is accepted. But a passing reference can end a hold. So with a tight
+  reference and a loose one, a fault that fails only the tight one can leave wrong readings accepted.
+- When each bag gains the same 1 to 49% of the reading before it, and a blank fails (or two do, of six or
+  more), no sample is accepted with more dust than the usual limits allow. Dust that behaves otherwise
+  can get through, even after a blank has failed.
 
 ### The stored data
 **Proved** for every route, and also checked at every write:
@@ -256,14 +265,12 @@ do, of six or more), no sample is accepted with more dust than the usual limits 
 - A new name of a sample or a reference passes the check for invisible differences, such as a
   no-break space. That the check finds them all is only tested.
 - A reading comes only from the account of the shipment's laboratory, while the shipment is open,
-  and never while it's listed as having its first password. No other account can take it off that list.
+  and never while that account is locked. No other account can unlock it.
 - No reading, packing list, shipment's limits or verdict is changed or erased, and nor are the
   references' figures that a shipment was sent with. A verdict is saved only as its shipment closes,
   and no shipment is reopened.
 - No reference is removed or renamed. When its figures change, the ones that were replaced go on the end
   of its earlier figures, which change in no other way.
-
-These are about each change, so they don't look again at rows that an earlier release saved.
 
 ### Corrections
 **Proved** of the function that corrects a reference: it succeeds exactly if the name is registered, and
@@ -271,17 +278,21 @@ then that reference has the figures that were given. It loses no figures, and ch
 reference's present ones, no sample, and nothing in any closed shipment's report. If it's refused, it
 changes nothing.
 
-**Only tested:** that each name can be reached by its path, and that replies show `earlier` as it's saved.
+**Only tested:** that a name can be reached by its path (REVIEWS.md has one that can't), and that replies
+show `earlier` as it's saved.
 
 ### Disputes and records
-**Proved:** a sample counts as disputed exactly if one of its saved results disagrees and no later one
-agrees, so no reading in an open or voided shipment starts or ends a dispute. A record's counts and
-references take in no open or voided shipment. The function that works out a bias rounds it as said
-above, and gives none exactly when it would divide by zero.
+**Proved:**
+- A sample counts as disputed exactly if one of its comparisons disagrees and no later one agrees. So no
+  reading in an open or voided shipment starts or ends a dispute.
+- The function that adds a shipment's samples and controls to a record is never given a voided one. An
+  open one's readings are sealed, as below.
+- The function that works out a bias rounds it as said above, and gives none exactly when it would
+  divide by zero.
 
 **Only tested:** the list of disputed samples, and all else in a record, which is compared with a plain
-model of the reports. That includes the medians, the sums, the lean, that it goes by the present grades,
-and that its `umpires` leave out open and voided shipments.
+model of the reports. That includes which shipments it covers, its counts, medians, sums and lean, that
+it goes by the present grades, and that its `umpires` leave out open and voided shipments.
 
 ### Sealed readings
 **Proved:** the two functions that give the mine readings give none from a shipment that's still
