@@ -52,3 +52,51 @@ and it follows the rule as written.
 The gaps that the owner has already settled are as NOTES.md describes them. A sample that was swapped
 with a distant blank was accepted as barren in 42 of 50 shipments. A fault in the last six bags of 24
 had a sample accepted in 24 of 50. One passing reference released 2,000 samples with 399 controls unread.
+
+## 2027-01-09, second review, of 974cc3f
+No new bug, and four more gaps for the owner to decide. Each was seen on the built server. The code is
+the same as in the review above, so its bug and its three gaps still stand.
+
+### What was tried
+- Accounts: 37 odd names, passwords that differ only slightly, logins racing a change of password, and
+  readings that were half sent when the account was disabled or the shipment was closed.
+- Odd readings, limits, queries and cursors, and retries of the largest sending and closing. Neither the
+  headers nor the odd paths that a laboratory tried gave anything away.
+- The shuffle, over 6,000 shipments and six fresh servers. No order came twice, and no bag was favored.
+- Whole laboratories: honest, stuck on one value, with a steady background, and cheating. The honest one,
+  with 2.5% noise, had over 98% of its samples released.
+- 200 faulty shipments from each of two earlier releases, with 40 left half read, and then upgraded.
+  No old report changed, and the open ones closed. Going back a release lost nothing, or was refused.
+- Twelve stops and kills while twelve callers sent and closed shipments of 2,000, which lost nothing that
+  was acknowledged. Also full memory, 200 repeats of 2,000 samples, a flipped bit and a linked data folder.
+- Data that's replaced under a running server. Writes get 503 within three seconds, but one that's sent
+  at once can get 201 and be missing after a restart. If a file is overwritten in place, they go on getting
+  201, and the next start refuses the data as damaged. That's the store's way, so stop it before restoring.
+
+### For the owner to decide
+**1. Should anything be accepted when every blank fails?** Register R at 2.0 and 0.05, and give 2.0 for
+every bag, as a stuck instrument or a filled-down column might. The references and duplicates pass, so each
+failed blank holds only its own stretch. In shipments of 20, 2,425 of 4,000 samples were accepted at 2.0
+for good, and in shipments of 2,000, 3,350 of 6,000 were. No report had a finding, though barren rock read
+2% each time. To see it with one sample, read the blank first. A steady background gets through less
+often: with 0.03 added to every bag, 349 of 4,000 samples in shipments of 20 were accepted 10 to 30% high,
+and none in shipments of 2,000. This follows the hold rule in SPEC.md. But a reference that fails holds
+everything unless another passes, and there's no such rule for blanks.
+
+**2. Should there be a way to shut out an admin?** Someone who leaves with the admin's password keeps
+every packing list, and can add and disable engineers. Restarting with a new `ADMIN_PASSWORD` changes
+nothing and gives no warning: the old password and sessions still work, and the new password doesn't.
+A new `ADMIN_NAME` adds a second admin, but their `DELETE /accounts/admin` gets 403 `outranked`. The only
+cure is `POST /password`, by someone who still knows the password. README.md says only that an account of
+a lower role can be disabled.
+
+**3. What should happen when a laboratory loses its password?** Nobody can reset it, and a disabled
+account can't be enabled, so it needs an account under a new name. That counts as another laboratory. Its
+record starts empty, and it may umpire its own readings. Accept U from acme at 3.0, and have beta read it
+at 1.0, so that it's disputed. Disable acme, add acme2, and have that umpire U at 3.0. It `agrees`, and
+U leaves the disputed list on the word of the laboratory that was doubted.
+
+**4. Should a laboratory that recognizes the reference be caught?** README.md names this gap, and its own
+readings show a laboratory which grade keeps coming back. With R at 2.0 and 0.05, one gave 2.0 for any bag
+within 0.1 of that, and read all others 30% high. All 2,000 samples in 100 shipments were accepted, with no
+finding. An umpire could show it, but nothing asks for one, or for more than one reference.
