@@ -230,25 +230,25 @@ test "a shipment is only for the laboratory that it was sent to" with scenarios 
   })
 }
 
-// Each word of `run` is a bag and its reading, in testing order: `blank=0`, `ref=2`, `a=1.2` for
-// the sample a, or `dup=1.2` for the duplicate.
+// Each word of `run` is a bag and its reading, in testing order: `blank=0`, `ref=2` for any
+// reference, `a=1.2` for the sample or the reference a, or `dup=1.2` for the duplicate.
 fn readings_for(packing: Packing, run: Str) -> List<(Int, Text)> {
   var left = copy packing.bags, readings = List<(Int, Text)>()
   for word in run.words() {
     (label, copper) = word.cut('=')
-    at = left.find_where(it => it.label() == label) else panic("there's no such bag")
+    at = left.find_where(it => it.has_label(label)) else panic("there's no such bag")
     readings.push((left.remove(at).bag, copper else panic("a word has a reading")))
   }
 
   readings
 }
 
-fn Packed.label(self) -> Str {
+fn Packed.has_label(self, label: Str) -> Bool {
   match @kind {
-    "reference" => "ref"
-    "duplicate" => "dup"
-    "blank" => "blank"
-    else => @name
+    "reference" => label == "ref" or label == @name
+    "duplicate" => label == "dup"
+    "blank" => label == "blank"
+    else => label == @name
   }
 }
 
@@ -742,6 +742,43 @@ test "a reference that's just three deviations out holds nothing" with scenarios
     packing = read_five(erin, lab, run_with_second_reference("2.15"))
     report = erin.post("/shipments/1/close", "")
     expect released_in(report, packing) == "A B C D S" and findings_in(report) == []
+  })
+}
+
+// Registers the references HI, of 2%, and LO, of 0.2%, and sends the samples with both.
+fn ship_with_two_references(engineer: TestClient, samples: [Text]) -> Packing {
+  for body in [mid_grade.replace("CU-2", "HI"), `{"name":"LO","copper":0.2,"deviation":0.01}`] {
+    expect engineer.post("/references", body).status() == 201
+  }
+
+  sent = engineer.post("/shipments", order(samples).replace(`"CU-2"`, `"HI","LO"`))
+  json.decode<Packing>(sent.body)
+}
+
+// The words of a run in which each of these samples reads 1.
+fn each_reading_1(samples: [Text]) -> Text { samples.map(name => "{name}=1").join(" ") }
+
+test "a poor reference that passes doesn't excuse a rich one that failed" with scenarios {
+  (copper, is_held) = each(("1.6", true), ("1.8499", true), ("1.85", false))
+  with_server(() => {
+    (erin, lab) = open_mine()
+    packing = ship_with_two_references(erin, ["a"])
+    report = test_and_close(erin, lab, packing, "HI={copper} blank=0 LO=0.2 a=2.4 dup=2.4")
+    expect report.json_at("released") == if is_held { "[]" } else { `["a"]` }
+    expect findings_in(report).join(", ") == if is_held { "failed_reference [1]" } else { "" }
+  })
+}
+
+test "a failed reference holds samples until that same reference passes" with scenarios {
+  with_server(() => {
+    (erin, lab) = open_mine()
+    samples = List.filled_by(40, i => i.zero_pad(2))
+    run = "HI=1.6 LO=0.2 {each_reading_1(samples[..10])} LO=0.2 {each_reading_1(samples[10..20])} "
+      + "HI=2 {each_reading_1(samples[20..])} dup=1 dup=1 blank=0 blank=0"
+
+    report = test_and_close(erin, lab, ship_with_two_references(erin, samples), run)
+    expect report.json_at("released") == json.encode(samples[20..])
+    expect findings_in(report) == ["failed_reference [1]"]
   })
 }
 
