@@ -96,15 +96,17 @@ spec fn holds_every_failure(held: [Bool], run: [Assay], limits: Limits) -> Bool 
   }
 }
 
-// Once a reference has failed, only another reference can show that the calibration is right.
+// Once a reference has failed, only a passing reading of that same reference can show that the
+// calibration is right again. Another may have a grade that the fault doesn't touch.
 spec fn holds_every_bad_calibration(held: [Bool], run: [Assay], limits: Limits) -> Bool {
   every failed in 0..run.size, turn in 0..run.size {
-    if run[failed].content is :reference(_)
+    if run[failed].content is :reference(misread)
         and run[failed].is_wrong(limits)
         and held.get(turn) != true {
       any between in 0..run.size {
         is_between(between, turn, failed)
-          and run[between].content is :reference(_)
+          and run[between].content is :reference(reference)
+          and reference.name == misread.name
           and not run[between].is_wrong(limits)
       }
     }

@@ -1,6 +1,6 @@
 import random
 import ./controls { Bag, usual_limits }
-import ./grades { Name, Percent, Reference }
+import ./grades { Deviation, Name, Percent, Reference }
 import ./mixing { Content }
 import ./runs { run_of }
 
@@ -82,12 +82,23 @@ fn dusty_run(bags: [Content], percent: Int) -> List<Assay> {
 }
 
 // Mixes that many samples with their controls. Some are nearly barren.
-fn drawn_bags(edit rng: random.Rng, count: Int) -> List<Content> {
+fn drawn_bags(edit rng: random.Rng, count: Int, references: [Reference]) -> List<Content> {
   samples = List.filled_by(count, i => {
     Name("{i}:{rng.below(if rng.chance(0.7) { 30_000 } else { 1_000 })}")
   })
 
-  mixing.mix(samples, [Reference { name: "ref", copper: 2, deviation: 0.05 }])
+  mixing.mix(samples, references)
+}
+
+const mid_grade = Reference { name: "ref", copper: 2, deviation: 0.05 }
+
+// The bags are tested in order. `read` takes a turn and the true grade, and gives the reading.
+fn run_read_by(bags: [Content], read: fn(Int, Int) -> Int) -> List<Assay> {
+  readings: List<(Bag, Copper)> = List.filled_by(bags.size, turn => {
+    (turn + 1, Copper(Percent.units(read(turn, true_ppm(bags[turn])))))
+  })
+
+  controls.unmask(bags, readings)
 }
 
 // These go by the rock's true grade, which no rule of judging can see.
@@ -95,17 +106,40 @@ test "once a reference shows a spell of bad calibration, no sample from that spe
   seed: Int,
 ) {
   var rng = random.new(seed)
-  bags = drawn_bags(edit rng, rng.between(1, 200))
+  bags = drawn_bags(edit rng, rng.between(1, 200), [mid_grade])
   start = rng.below(bags.size)
   (end, percent) = (rng.between(start + 1, bags.size), each(50, 92, 108, 150))
   if not bags[start..end].any(content => content is :reference(_)) { return }
 
-  readings: List<(Bag, Copper)> = List.filled_by(bags.size, index => {
-    ppm = true_ppm(bags[index]) * (if start <= index < end { percent } else { 100 }) / 100
-    (index + 1, Copper(Percent.units(ppm)))
+  run = run_read_by(bags, (turn, ppm) => if start <= turn < end {
+    ppm * percent / 100
+  } else {
+    ppm
   })
 
-  run = controls.unmask(bags, readings)
+  for bag, copper in judge(run, usual_limits).released(run) {
+    expect copper.units == true_ppm(bags[bag - 1])
+  }
+}
+
+// The fault touches only some grades, and the references may be tight or loose, or share a grade.
+test "whichever reference shows a spell of bad calibration, no other can excuse it" (seed: Int) {
+  var rng = random.new(seed)
+  references = List.filled_by(rng.between(2, 4), i => Reference {
+    name: Name("ref{i}"),
+    copper: Copper(Percent.units(5_000 * rng.between(1, 6))),
+    deviation: Deviation(Percent.units(rng.between(100, 1_500))),
+  })
+
+  bags = drawn_bags(edit rng, rng.between(1, 200), references)
+  (start, poorest) = (rng.below(bags.size), rng.below(20_000))
+  (end, richest) = (rng.between(start + 1, bags.size), poorest + rng.below(30_000))
+  percent = each(50, 80, 109, 150)
+  run = run_read_by(bags, (turn, ppm) => {
+    if start <= turn < end and poorest <= ppm <= richest { ppm * percent / 100 } else { ppm }
+  })
+
+  if not run.any(it => it.content is :reference(_) and it.mark(usual_limits) is :failed) { return }
   for bag, copper in judge(run, usual_limits).released(run) {
     expect copper.units == true_ppm(bags[bag - 1])
   }
@@ -115,7 +149,7 @@ test "once the blanks show dust, no sample is released with more of it than the 
   seed: Int,
 ) {
   var rng = random.new(seed)
-  bags = drawn_bags(edit rng, rng.between(1, 200))
+  bags = drawn_bags(edit rng, rng.between(1, 200), [mid_grade])
   run = dusty_run(bags, percent: each(rng.between(1, 9), rng.between(10, 49)))
 
   // One blank in six may fail by accident.
