@@ -10,7 +10,7 @@
 ## Rules that must always hold
 1. Nothing that a laboratory can see tells it which bags are controls, even after closing.
 2. A failed control holds every sample back to the passing controls on either side. No sample is
-   accepted between a failed reference and the passing references on either side.
+   accepted between a failed reference and that same reference's passing readings on either side.
 3. Unless its shipment is voided, a good stretch is released. Every other sample is ordered again, and
    none is lost. An umpire sample is neither released nor ordered again.
 4. A sample has at most one accepted reading, and it's the one that the laboratory gave for its bag.
@@ -36,6 +36,7 @@
   sample wasn't, neither passes nor fails.
 - The thresholds in README.md stand. So do the holds that reach past a passing blank or duplicate,
   which can't show a bad calibration.
+- References with different names are different references, even if they have the same figures.
 - The samples before a run's first control, or after its last, stand or fall with the control beside
   them. A control can't be fixed at an end, or its place would give it away.
 - A blank that reads over half of the bag before it fails, but isn't taken for dust.

@@ -93,7 +93,7 @@ have several or none.
 
 | Finding | When | It doubts |
 |-|-|-|
-| `failed_reference` | A reference fails, whatever other findings name it | Everything between the passing references before and after it, or out to the run's end where there's none |
+| `failed_reference` | A reference fails, whatever other findings name it | Everything between the passing readings of that same reference before and after it, or out to the run's end where there's none |
 | `drift` | References in a row are out on one side: two by over two deviations, or four by over one | Everything between the references before and after that streak |
 | `contamination` | A bag fails high after a bag that read at least twice as much and, unless it's a blank, ten times the excess. A reference inside a drift isn't called contaminated | That bag |
 | `carry_over` | A blank was contaminated, or two were if six or more were read | Each sample or duplicate to which the previous bag could have added more than both `limits.blank` and `limits.duplicate_percent` of its reading |
@@ -230,8 +230,8 @@ limits and references' figures that the shipment was sent with, even if those fi
   restates that table.
 - Unless the shipment is voided, a bag that was read is held exactly if it's in the stretch of a failed
   or doubted bag. So nothing is released between a failed control and the passing controls on either
-  side, or between a failed reference and the passing references on either side. If no reference passed,
-  nothing is released at all.
+  side, or between a failed reference and that same reference's passing readings on either side. If no
+  reference passed, nothing is released at all.
 - A voided shipment has every bag held.
 
 It's also proved that the function that closes a shipment voids it exactly when it's asked to, and that
@@ -243,9 +243,8 @@ what really happened. Each closing checks, as it runs, that the saved testing or
 its samples are still recorded as being in their bags. That it gets past those checks is only tested.
 
 **Only tested,** in two simple cases:
-- When a shipment uses one reference, and a spell of bad calibration makes it fail each time that it's
-  read, no sample from that spell is accepted. But a passing reference can end a hold. So with a tight
-  reference and a loose one, a fault that fails only the tight one can leave wrong readings accepted.
+- When a spell of bad calibration makes one of the references fail each time that it's read, no sample
+  from that spell is accepted, whatever the other references read.
 - When each bag gains the same 1 to 49% of the reading before it, and a blank fails (or two do, of six or
   more), no sample is accepted with more dust than the usual limits allow. Dust that behaves otherwise
   can get through, even after a blank has failed.

@@ -139,33 +139,39 @@ pub spec fn is_swap(run: [Assay], limits: Limits, earlier: Int, later: Int) -> B
     and (is_partner(run, limits, earlier, later) or is_partner(run, limits, later, earlier))
 }
 
-spec fn is_sound_reference(assay: Assay, limits: Limits) -> Bool {
-  assay.content is :reference(_) and not assay.is_wrong(limits)
-}
-
 pub spec fn has_sound_reference(run: [Assay], limits: Limits) -> Bool {
-  any assay in run { is_sound_reference(assay, limits) }
+  any assay in run {
+    assay.content is :reference(_) and not assay.is_wrong(limits)
+  }
 }
 
 pub spec fn is_failed_reference(run: [Assay], limits: Limits, turn: Int) -> Bool {
   0 <= turn < run.size and run[turn].content is :reference(_) and run[turn].is_wrong(limits)
 }
 
-// The turns from `start` up to `end` are all that lie between two passing references, or the run's
-// ends.
-pub spec fn is_gap(run: [Assay], limits: Limits, start: Int, end: Int) -> Bool {
-  0 <= start <= end <= run.size
-    and (start == 0 or is_sound_reference(run[start - 1], limits))
-    and (end == run.size or is_sound_reference(run[end], limits))
-    and every turn in start..end { not is_sound_reference(run[turn], limits) }
+// It's a passing reading of the same reference as `failed`.
+spec fn clears(assay: Assay, failed: Assay, limits: Limits) -> Bool {
+  assay.content is :reference(passed)
+    and failed.content is :reference(misread)
+    and passed.name == misread.name
+    and not assay.is_wrong(limits)
 }
 
-// A reference failed, and no passing one stands at this turn or between the two.
+// The turns from `start` up to `end` are all that lie between two passing readings of the reference
+// at `failed`, or the run's ends.
+pub spec fn is_gap(run: [Assay], limits: Limits, failed: Int, start: Int, end: Int) -> Bool {
+  0 <= start <= failed < end <= run.size
+    and (start == 0 or clears(run[start - 1], run[failed], limits))
+    and (end == run.size or clears(run[end], run[failed], limits))
+    and every turn in start..end { not clears(run[turn], run[failed], limits) }
+}
+
+// A reference failed, and no passing reading of it stands at this turn or between the two.
 pub spec fn is_near_failed_reference(run: [Assay], limits: Limits, turn: Int) -> Bool {
   0 <= turn < run.size and any failed in 0..run.size {
     is_failed_reference(run, limits, failed) and every between in 0..run.size {
       if turn <= between <= failed or failed <= between <= turn {
-        not is_sound_reference(run[between], limits)
+        not clears(run[between], run[failed], limits)
       }
     }
   }

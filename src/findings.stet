@@ -1,7 +1,7 @@
 // What the controls say went wrong at the laboratory.
 import ./controls { Assay, Limits }
 import ./criteria
-import ./grades { Copper }
+import ./grades { Copper, Reference }
 
 pub type Side = high | low
 
@@ -78,8 +78,14 @@ fn is_passing_reference(assay: Assay, limits: Limits) -> Bool {
   assay.content is :reference(_) and assay.mark(limits) is :passed
 }
 
-// A blank or a duplicate can't show that the calibration is right, so a failed reference doubts
-// everything out to the passing references.
+fn is_passing_reading_of(name: Str, assay: Assay, limits: Limits) -> Bool {
+  assay.content is :reference(reference)
+    and reference.name == name
+    and assay.mark(limits) is :passed
+}
+
+// No other control can show that the calibration is right at a failed reference's grade, so it
+// doubts everything out to its own passing readings.
 fn failed_references(run: [Assay], limits: Limits) -> List<Finding> {
   claim result.all(finding => finding is :failed_reference(_, _, _))
   claim has_the_failed_references_of(result, run, limits)
@@ -92,14 +98,14 @@ fn failed_references(run: [Assay], limits: Limits) -> List<Finding> {
     }
 
     invariant every finding in found {
-      finding is :failed_reference(it, start, end)
-        and start <= it < end
-        and criteria.is_gap(run, limits, start, end)
+      finding is :failed_reference(it, start, end) and criteria.is_gap(run, limits, it, start, end)
     }
 
-    if assay.content is not :reference(_) or assay.mark(limits) is not :failed { continue }
-    before = run[..turn].find_last_where(it => is_passing_reference(it, limits)) else -1
-    after = run[turn..].find_where(it => is_passing_reference(it, limits)) else (run.size - turn)
+    :reference(Reference { name, .. }) = assay.content else continue
+    if assay.mark(limits) is not :failed { continue }
+    before = run[..turn].find_last_where(it => is_passing_reading_of(name, it, limits)) else -1
+    after =
+      run[turn..].find_where(it => is_passing_reading_of(name, it, limits)) else (run.size - turn)
     found.push(:failed_reference(turn, before + 1, turn + after))
   }
 
@@ -113,7 +119,7 @@ pub spec fn has_the_failed_references_of(found: [Finding], run: [Assay], limits:
   })
     and every finding in found {
       if finding is :failed_reference(turn, start, end) {
-        start <= turn < end and criteria.is_gap(run, limits, start, end)
+        criteria.is_gap(run, limits, turn, start, end)
       }
     }
 }

@@ -11,6 +11,13 @@ test "a failed reference doubts all that's between the passing ones, or out to t
   expect found("ref=3") == [:no_reference_passed, :failed_reference(0, 0, 1)]
 }
 
+test "only that same reference ends the doubt, even if another has the same figures" {
+  expect found("ref=2 ref2=2 ref=3 ref2=2 a=1 ref=2") == [:failed_reference(2, 1, 5)]
+  expect found("a=1 ref2=2 ref=3 ref2=2 b=1") == [:failed_reference(2, 0, 5)]
+  expect found("ref2=2 ref=2 ref=3 ref2=1 ref=2 a=1 ref2=2")
+    == [:failed_reference(2, 2, 4), :failed_reference(3, 1, 6)]
+}
+
 test "two references in a row that are over two deviations out on one side are drift" {
   expect found("ref=2 a=1 ref=2.11 b=1 ref=2.11 c=1 ref=2") == [:drift(1, 6, :high)]
   expect found("a=1 ref=1.89 ref=1.89 b=1") == [:drift(0, 4, :low)]

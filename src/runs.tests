@@ -4,8 +4,9 @@ import ./grades { Copper, Name, Percent, Reference }
 import ./mixing { Content }
 
 // Each word is a bag and its reading, in testing order: `blank=0`, `ref=2.01` for a reference of
-// 2% with a deviation of 0.05, `a=1.2` for the sample a, and `a'=1.2` for its duplicate. The bags
-// are numbered in the same order, unless `bags` gives their numbers.
+// 2% with a deviation of 0.05, `ref2=2.01` for another with the same figures, `a=1.2` for the
+// sample a, and `a'=1.2` for its duplicate. The bags are numbered in the same order, unless `bags`
+// gives their numbers.
 pub fn run_of(text: Str, bags: [Int] = []) -> List<Assay> {
   words = text.words().list()
   var contents = List.filled(words.size, Content.blank), readings = List<(Bag, Copper)>()
@@ -22,8 +23,8 @@ pub fn run_of(text: Str, bags: [Int] = []) -> List<Assay> {
 
 fn content_of(label: Str) -> Content {
   if label == "blank" { return :blank }
-  if label == "ref" {
-    return :reference(Reference { name: "ref", copper: 2, deviation: 0.05 })
+  if label.starts_with("ref") {
+    return :reference(Reference { name: Name(label), copper: 2, deviation: 0.05 })
   }
 
   if label.strip_suffix("'") is some(name) { :duplicate(Name(name)) } else { :sample(Name(label)) }
