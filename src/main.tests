@@ -828,6 +828,43 @@ test "a blank that picks up 12% is carry-over, unless it's the only such blank o
   })
 }
 
+test "nothing is accepted from a laboratory that gives the reference's grade for every bag"
+    with scenarios {
+  (blank, is_held) =
+    each(("blank=2", true), ("blank=0.0101", true), ("blank=0.01", false), ("", false))
+
+  with_server(() => {
+    (erin, lab) = open_mine()
+    readings = readings_for(ship(erin, ["a"]), "{blank} ref=2 a=2 dup=2 ref=2")
+    expect submit(lab, 1, readings).status() == 200
+    report = erin.post("/shipments/1/close?incomplete={blank == ""}", "")
+    expect report.json_at("released") == if is_held { "[]" } else { `["a"]` }
+    expect findings_in(report).join(", ") == if is_held { "no_blank_passed []" } else { "" }
+  })
+}
+
+test "a dusty blank holds only what dust could spoil, unless the other blank fails too"
+    with scenarios {
+  (second_blank, found) = each(
+    ("0", "contamination [1, 2], carry_over [5]"),
+    ("0.04", "contamination [1, 2], contamination [6, 7], carry_over [5], no_blank_passed []"),
+  )
+
+  with_server(() => {
+    (erin, lab) = open_mine()
+    samples = List.filled_by(21, i => i.zero_pad(2))
+    packing = ship(erin, samples)
+    whole = samples.filter(name => packing.bags.count(it => it.name == name) == 1)
+    rest = samples.filter(name => not whole[..3].has(name))
+    run = "{whole[0]}=5 blank=0.1 ref=2 {whole[1]}=5 {whole[2]}=0.1 ref=2 blank={second_blank} "
+      + "ref=2 ref=2 {each_reading_1(rest)} dup=1 dup=1"
+
+    report = test_and_close(erin, lab, packing, run)
+    expect report.json_at("released") == if second_blank == "0" { json.encode(rest) } else { "[]" }
+    expect findings_in(report).join(", ") == found
+  })
+}
+
 fn void_shipment(caller: TestClient, number: Int, reason: Str = "list leaked") -> Reply {
   caller.post("/shipments/{number}/void", json.object().put("reason", reason).finish())
 }
@@ -1241,6 +1278,16 @@ test "an umpire sample that wasn't read is inconclusive, even if its duplicate w
     expect report.json_at("comparisons")
       == `[{"name":"A","accepted":1.0000,"result":"inconclusive"}]`
     expect mine.disputed() == ""
+  })
+}
+
+test "an umpire whose only blank failed is inconclusive" with scenarios {
+  with_server(() => {
+    mine = mine_with_umpires()
+    _ = mine.accept_four()
+    sent = mine.order("best", umpire: "A")
+    report = mine.read_and_close("best", sent, "blank=2 ref=2 A=2 dup ref=2")
+    expect results_in(report) == "A inconclusive" and mine.disputed() == ""
   })
 }
 
