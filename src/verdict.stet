@@ -77,6 +77,7 @@ pub spec fn Verdict.is_fair(self, run: [Assay], limits: Limits) -> Bool {
   @held.size == run.size
     and holds_every_failure(@held, run, limits)
     and holds_every_bad_calibration(@held, run, limits)
+    and holds_all_without_a_clean_blank(@held, run, limits)
     and holds_every_doubt(@held, run, limits)
     and holds_only_with_cause(@held, run, limits)
 }
@@ -109,6 +110,16 @@ spec fn holds_every_bad_calibration(held: [Bool], run: [Assay], limits: Limits) 
           and reference.name == misread.name
           and not run[between].is_wrong(limits)
       }
+    }
+  }
+}
+
+// Once a blank has failed, nothing is released unless the laboratory has shown that it can read
+// barren rock as barren.
+spec fn holds_all_without_a_clean_blank(held: [Bool], run: [Assay], limits: Limits) -> Bool {
+  every failed in run, turn in 0..run.size {
+    if failed.content is :blank and failed.is_wrong(limits) and held.get(turn) != true {
+      any clean in run { clean.content is :blank and clean.copper <= limits.blank }
     }
   }
 }

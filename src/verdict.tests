@@ -145,6 +145,17 @@ test "whichever reference shows a spell of bad calibration, no other can excuse 
   }
 }
 
+// It's stuck on one reading, or adds a steady background to every bag.
+test "nothing is released from a laboratory that can't read barren rock" (seed: Int) {
+  var rng = random.new(seed)
+  bags = drawn_bags(edit rng, rng.between(1, 200), [mid_grade])
+  (is_stuck, stuck_on, background) =
+    (each(true, false), rng.between(19_000, 21_000), rng.between(101, 1_000))
+
+  run = run_read_by(bags, (_, ppm) => if is_stuck { stuck_on } else { ppm + background })
+  expect judge(run, usual_limits).released(run).is_empty()
+}
+
 test "once the blanks show dust, no sample is released with more of it than the limits allow" (
   seed: Int,
 ) {
