@@ -27,6 +27,7 @@
 12. Correcting a reference changes no closed shipment's report, and no sample's status or accepted
     reading.
 13. No figures that a reference ever had are lost.
+14. No sample is accepted from a shipment in which a blank failed and none passed.
 
 ## Other rules
 - One server is one mine. Its engineers share everything, and see a packing list from the start,
@@ -39,6 +40,7 @@
 - References with different names are different references, even if they have the same figures.
 - The samples before a run's first control, or after its last, stand or fall with the control beside
   them. A control can't be fixed at an end, or its place would give it away.
+- For `no_blank_passed`, a blank passes by its own check, even if a finding doubts it.
 - A blank that reads over half of the bag before it fails, but isn't taken for dust.
 - A swap with a distant sample isn't looked for. The control's stretch is held, but that sample may be
   accepted.

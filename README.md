@@ -99,6 +99,7 @@ have several or none.
 | `carry_over` | A blank was contaminated, or two were if six or more were read | Each sample or duplicate to which the previous bag could have added more than both `limits.blank` and `limits.duplicate_percent` of its reading |
 | `swap` | Two failed bags would pass with each other's readings, or one would with that of an unchecked sample next to it, by turn or by number | Both bags |
 | `no_reference_passed` | Nothing shows that the instrument was right | Everything |
+| `no_blank_passed` | Some blank was read and none passed, even if there's only one and dust explains it | Everything |
 | `voided` | The mine voided the shipment. The message gives the reason | Everything |
 
 An unchecked sample is one that has no twin to compare with, and that includes a duplicate whose
@@ -225,13 +226,13 @@ its password.
 **Proved** of every verdict that any route saves. It goes by the saved readings, and by the packing list,
 limits and references' figures that the shipment was sent with, even if those figures were wrong.
 - Each reading is matched with its own bag, and with the reading of its twin if there is one.
-- Failed references, drift, contamination, carry-over, swaps and `no_reference_passed` are found
-  exactly when the table above says, and doubt exactly the bags that it says. src/criteria.stet
-  restates that table.
+- Failed references, drift, contamination, carry-over, swaps, `no_reference_passed` and
+  `no_blank_passed` are found exactly when the table above says, and doubt exactly the bags that it
+  says. src/criteria.stet restates that table.
 - Unless the shipment is voided, a bag that was read is held exactly if it's in the stretch of a failed
   or doubted bag. So nothing is released between a failed control and the passing controls on either
   side, or between a failed reference and that same reference's passing readings on either side. If no
-  reference passed, nothing is released at all.
+  reference passed, or a blank failed and none passed, nothing is released at all.
 - A voided shipment has every bag held.
 
 It's also proved that the function that closes a shipment voids it exactly when it's asked to, and that

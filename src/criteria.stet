@@ -145,6 +145,13 @@ pub spec fn has_sound_reference(run: [Assay], limits: Limits) -> Bool {
   }
 }
 
+// Some blank was read, and each one that was read failed.
+pub spec fn has_only_failed_blanks(run: [Assay], limits: Limits) -> Bool {
+  (any assay in run { assay.content is :blank }) and every assay in run {
+    if assay.content is :blank { assay.is_wrong(limits) }
+  }
+}
+
 pub spec fn is_failed_reference(run: [Assay], limits: Limits, turn: Int) -> Bool {
   0 <= turn < run.size and run[turn].content is :reference(_) and run[turn].is_wrong(limits)
 }
@@ -181,6 +188,7 @@ pub spec fn is_near_failed_reference(run: [Assay], limits: Limits, turn: Int) ->
 pub spec fn is_in_doubt(run: [Assay], limits: Limits, turn: Int) -> Bool {
   opaque
   not has_sound_reference(run, limits)
+    or has_only_failed_blanks(run, limits)
     or is_near_failed_reference(run, limits, turn)
     or is_in_drift(run, turn)
     or is_contaminated(run, limits, turn)

@@ -13,11 +13,12 @@ pub type Finding =
   | carry_over(turns: List<Size>)
   | swap(earlier: Size, later: Size)
   | failed_reference(turn: Size, start: Size, end: Size)
+  | no_blank_passed
 
 // Whether the finding casts doubt on the reading at this turn, even if that passed its own check.
 pub fn Finding.doubts(self, turn: Int) -> Bool {
   match self {
-    :no_reference_passed => true
+    :no_reference_passed | :no_blank_passed => true
     :drift(start, end, _) | :failed_reference(_, start, end) => start <= turn < end
     :contamination(tainted) => turn == tainted
     :carry_over(turns) => turns.any(it => it == turn)
@@ -38,12 +39,17 @@ pub fn examine(run: [Assay], limits: Limits) -> List<Finding> {
   prove has_the_drifts_of(found, run)
   prove has_the_contamination_of(found, run, limits)
   prove found.all(finding => finding is not :failed_reference(_, _, _))
-  found + failed_references(run, limits)
+  found += failed_references(run, limits)
+
+  // References and duplicates would pass one that gave the reference's grade for every bag.
+  if did_every_blank_fail(run, limits) { found.push(:no_blank_passed) }
+  found
 }
 
 // These are all the findings that the run calls for, and no others.
 pub spec fn are_due(found: [Finding], run: [Assay], limits: Limits) -> Bool {
   found.has(:no_reference_passed) != criteria.has_sound_reference(run, limits)
+    and found.has(:no_blank_passed) == criteria.has_only_failed_blanks(run, limits)
     and has_the_drifts_of(found, run)
     and has_the_contamination_of(found, run, limits)
     and has_the_swaps_of(found, run, limits)
@@ -72,6 +78,14 @@ pub proof fn doubts_are_due(found: [Finding], run: [Assay], limits: Limits, turn
       not found.has(:swap(turn, other)) and not found.has(:swap(other, turn))
     }
   }
+}
+
+// It's false if no blank was read.
+fn did_every_blank_fail(run: [Assay], limits: Limits) -> Bool {
+  claim result == criteria.has_only_failed_blanks(run, limits)
+
+  run.any(assay => assay.content is :blank)
+    and not run.any(assay => assay.content is :blank and assay.mark(limits) is :passed)
 }
 
 fn is_passing_reference(assay: Assay, limits: Limits) -> Bool {

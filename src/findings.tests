@@ -18,6 +18,13 @@ test "only that same reference ends the doubt, even if another has the same figu
     == [:failed_reference(2, 2, 4), :failed_reference(3, 1, 6)]
 }
 
+test "no blank passed if some were read and all of those failed" {
+  expect found("blank=2 blank=2 ref=2") == [:no_blank_passed]
+  expect found("blank=2") == [:no_reference_passed, :no_blank_passed]
+  expect found("blank=2 blank=2 ref=2 blank=0.01") == []
+  expect found("ref=2") == []
+}
+
 test "two references in a row that are over two deviations out on one side are drift" {
   expect found("ref=2 a=1 ref=2.11 b=1 ref=2.11 c=1 ref=2") == [:drift(1, 6, :high)]
   expect found("a=1 ref=1.89 ref=1.89 b=1") == [:drift(0, 4, :low)]
@@ -43,16 +50,16 @@ test "a run can drift twice" {
 }
 
 test "a control that fails a little high just after a rich bag is contaminated" {
-  expect found("ref=2 a=8 blank=0.08") == [:contamination(2)]
-  expect found("ref=2 a=8 blank=0.8") == [:contamination(2)]
+  expect found("ref=2 a=8 blank=0.08") == [:contamination(2), :no_blank_passed]
+  expect found("ref=2 a=8 blank=0.8") == [:contamination(2), :no_blank_passed]
   expect found("ref=2 a=20 ref=2.4") == [:contamination(2), :failed_reference(2, 1, 3)]
   expect found("ref=2 a=0.3 blank=0 b=9 a'=0.5") == [:contamination(4)]
 }
 
 test "a failed blank is contaminated if the bag before read at least twice as much" {
-  expect found("ref=2 a=8 blank=0.8001") == [:contamination(2)]
-  expect found("ref=2 a=8 blank=4") == [:contamination(2), :carry_over([1])]
-  expect found("ref=2 a=8 blank=4.0001") == []
+  expect found("ref=2 a=8 blank=0.8001") == [:contamination(2), :no_blank_passed]
+  expect found("ref=2 a=8 blank=4") == [:contamination(2), :carry_over([1]), :no_blank_passed]
+  expect found("ref=2 a=8 blank=4.0001") == [:no_blank_passed]
 }
 
 test "other failures aren't blamed on the bag before" {
@@ -61,23 +68,25 @@ test "other failures aren't blamed on the bag before" {
   expect found("ref=2 a=0.3 blank=0 b=9 a'=1.2001") == []
   expect found("ref=2 a=20 ref=1.7") == [:failed_reference(2, 1, 3)]
   expect found("ref=2 a=3 ref=2.2") == [:failed_reference(2, 1, 3)]
-  expect found("blank=0.08 a=8 ref=2") == []
+  expect found("blank=0.08 a=8 ref=2") == [:no_blank_passed]
 }
 
 test "two failed controls that have each other's readings were swapped, however far apart" {
-  expect found("blank=2 a=1 ref=2 b=1 ref=0") == [:swap(0, 4), :failed_reference(4, 3, 5)]
-  expect found("a=0 ref=2 a'=1 ref=2 blank=1") == [:contamination(4), :carry_over([2]), :swap(0, 4)]
+  expect found("blank=2 a=1 ref=2 b=1 ref=0")
+    == [:swap(0, 4), :failed_reference(4, 3, 5), :no_blank_passed]
+  expect found("a=0 ref=2 a'=1 ref=2 blank=1")
+    == [:contamination(4), :carry_over([2]), :swap(0, 4), :no_blank_passed]
 }
 
 test "a failed control may have been swapped with a neighbor that has its reading" {
-  expect found("ref=2 a=0.7 blank=0.9 b=0") == [:swap(2, 3)]
+  expect found("ref=2 a=0.7 blank=0.9 b=0") == [:swap(2, 3), :no_blank_passed]
   expect found("ref=2 a=2.05 ref=0.9 b=1.95")
     == [:swap(1, 2), :swap(2, 3), :failed_reference(2, 1, 4)]
-  expect found("blank=0.9 a=1 ref=2 b=0", bags: [2, 3, 4, 1]) == [:swap(0, 3)]
+  expect found("blank=0.9 a=1 ref=2 b=0", bags: [2, 3, 4, 1]) == [:swap(0, 3), :no_blank_passed]
 }
 
 test "a distant sample, a passing control or a bag's own twin isn't a partner in a swap" {
-  expect found("blank=0.9 a=1 ref=2 b=0") == []
+  expect found("blank=0.9 a=1 ref=2 b=0") == [:no_blank_passed]
   expect found("ref=2 blank=0.9 blank=0") == [:contamination(1)]
   expect found("ref=2 a=1 a'=1.5") == []
 }
@@ -94,8 +103,9 @@ test "once two blanks of six are contaminated, so is any poor sample that follow
 }
 
 test "where at most five blanks were read, one is enough" {
-  expect found("ref=2 a=5 blank=0.1 c=5 d=0.2{clean_blanks(each(0, 4))}")
-    == [:contamination(2), :carry_over([4])]
+  dirty = "ref=2 a=5 blank=0.1 c=5 d=0.2"
+  expect found(dirty) == [:contamination(2), :carry_over([4]), :no_blank_passed]
+  expect found("{dirty}{clean_blanks(each(1, 4))}") == [:contamination(2), :carry_over([4])]
 }
 
 test "a reference that drifted isn't also called contaminated, though a blank may be" {
@@ -104,6 +114,7 @@ test "a reference that drifted isn't also called contaminated, though a blank ma
     :contamination(4),
     :failed_reference(2, 1, 6),
     :failed_reference(5, 1, 6),
+    :no_blank_passed,
   ]
 }
 
@@ -123,5 +134,6 @@ test "each failed bag is paired with only the first failed bag that fits it" {
     :swap(0, 4),
     :failed_reference(1, 0, 2),
     :failed_reference(4, 3, 5),
+    :no_blank_passed,
   ]
 }

@@ -252,6 +252,9 @@ fn Packed.has_label(self, label: Str) -> Bool {
   }
 }
 
+// The words of a run in which each of these samples reads 1.
+fn each_reading_1(samples: [Text]) -> Text { samples.map(name => "{name}=1").join(" ") }
+
 // Submits the readings, and returns the report that closing gives.
 fn test_and_close(engineer: TestClient, lab: TestClient, packing: Packing, run: Str) -> Reply {
   expect submit(lab, packing.number, readings_for(packing, run)).status() == 200
@@ -263,9 +266,12 @@ fn test_and_close(engineer: TestClient, lab: TestClient, packing: Packing, run: 
 test "closing unmasks the readings, and says which stretch to test again" with scenarios {
   with_server(() => {
     (erin, lab) = open_mine()
-    packing = ship(erin, ["a", "b", "c", "d"])
-    report = test_and_close(erin, lab, packing, "a=1 ref=2 b=1 blank=0.05 c=1 dup=1 d=1 ref=2")
-    expect report.json_at("released") == `["a","d"]` and report.json_at("repeats") == `["b","c"]`
+    rest = List.filled_by(18, i => "d{i.zero_pad(2)}")
+    run =
+      "a=1 ref=2 b=1 blank=0.05 c=1 dup=1 {each_reading_1(rest)} ref=2 dup=1 blank=0 ref=2 ref=2"
+    report = test_and_close(erin, lab, ship(erin, ["a", "b", "c"] + rest), run)
+    expect report.json_at("released") == json.encode(["a"] + rest)
+    expect report.json_at("repeats") == `["b","c"]`
     expect report.json_at("held_stretches")
       == `[{"first_turn":3,"last_turn":5,"samples":["b","c"]}]`
     expect report.int_at("findings.size") == 1
@@ -326,7 +332,7 @@ test "a held sample is sent again until it passes, and keeps its earlier reading
   with_server(() => {
     (erin, lab) = open_mine()
     rival = add_account("rival", "laboratory")
-    _ = test_and_close(erin, lab, ship(erin, ["a", "b"]), "a=1 dup=1 ref=2 ref=2 blank=1.5 b=1.01")
+    _ = test_and_close(erin, lab, ship(erin, ["a", "b"]), "a=1 dup=1 blank=0 ref=2 ref=3 b=1.01")
     expect erin.get("/samples/a").json_at("copper") == "1.0000"
     expect erin.get("/samples/b").text_at("status") == "repeat_ordered"
     expect refusal(erin.post("/shipments", order(["b", "a"]))) == "409 accepted"
@@ -365,7 +371,7 @@ test "the mine can list its references, its shipments, and its samples by status
   with_server(() => {
     (erin, lab) = open_mine()
     packing = ship(erin, ["c", "b", "a"])
-    _ = test_and_close(erin, lab, packing, "a=1 dup=1 ref=2 ref=2 b=1 blank=1.5 c=1")
+    _ = test_and_close(erin, lab, packing, "a=1 dup=1 blank=0 ref=2 b=1 ref=3 c=1")
     _ = ship(erin, ["d"])
     expect names_in(erin.get("/references")) == "CU-2"
     expect names_in(erin.get("/samples?status=accepted")) == "a"
@@ -578,7 +584,7 @@ test "whatever fails, readings that were acknowledged are kept, and closing is a
     with scenarios {
   with_server(() => {
     (erin, lab) = open_mine()
-    readings = readings_for(ship(erin, ["a", "b"]), "a=1 dup=1 ref=2 ref=2 blank=1.5 b=1")
+    readings = readings_for(ship(erin, ["a", "b"]), "a=1 dup=1 blank=0 ref=2 ref=3 b=1")
     (submitted, closed) = simulate(() => {
       (
         submit(with_key(lab, "read"), 1, readings),
@@ -600,8 +606,12 @@ test "whatever fails, readings that were acknowledged are kept, and closing is a
   })
 }
 
-// The spec's rule, for a run in which only the given blanks failed, and read too much to be dust.
+// README.md's rule, for a run in which only the given blanks failed, and read too much to be dust.
 fn model_held(run: [Packed], spoiled: Set<Int>) -> List<Text> {
+  if run.all(it => it.kind != "blank" or spoiled.has(it.bag)) {
+    return run.filter(it => it.kind == "sample").map(it => it.name).sorted()
+  }
+
   var held = List<Text>()
   for stretch in run.split_where(it => it.kind != "sample" and not spoiled.has(it.bag)) {
     if not stretch.any(it => spoiled.has(it.bag)) { continue }
@@ -755,9 +765,6 @@ fn ship_with_two_references(engineer: TestClient, samples: [Text]) -> Packing {
   json.decode<Packing>(sent.body)
 }
 
-// The words of a run in which each of these samples reads 1.
-fn each_reading_1(samples: [Text]) -> Text { samples.map(name => "{name}=1").join(" ") }
-
 test "a poor reference that passes doesn't excuse a rich one that failed" with scenarios {
   (copper, is_held) = each(("1.6", true), ("1.8499", true), ("1.85", false))
   with_server(() => {
@@ -782,14 +789,14 @@ test "a failed reference holds samples until that same reference passes" with sc
   })
 }
 
-test "in a small shipment, its one dusty blank holds a poor sample that followed a rich one"
+test "in a small shipment, its one dusty blank shows carry-over, and holds everything"
     with scenarios {
   with_server(() => {
     (erin, lab) = open_mine()
     packing = read_five(erin, lab, "A=5 blank=0.1 ref=2 B=1 S=1 dup=1 C=5 D=0.1 ref=2")
     report = erin.post("/shipments/1/close", "")
-    expect released_in(report, packing) == "B S"
-    expect findings_in(report) == ["contamination [1, 2]", "carry_over [8]"]
+    expect released_in(report, packing) == ""
+    expect findings_in(report) == ["contamination [1, 2]", "carry_over [8]", "no_blank_passed []"]
     expect report.text_at("findings.1.message").starts_with("A blank was contaminated")
   })
 }

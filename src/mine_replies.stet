@@ -149,6 +149,11 @@ fn explain(finding: Finding, opened: Opened) -> FindingReply {
       bags: [],
       message: "No reference passed, so no reading can be trusted.",
     }
+    :no_blank_passed => FindingReply {
+      kind: "no_blank_passed",
+      bags: [],
+      message: "No blank passed, so no reading can be trusted.",
+    }
     :drift(start, end, side) => FindingReply {
       kind: "drift",
       bags: run[start..end].filter(it => it.content is :reference(_)).map(it => it.bag),

@@ -21,8 +21,10 @@ test "a clean run is released whole" {
   expect held("") == ""
 }
 
-test "a failed blank holds only its own stretch" {
-  expect held("a=0.3 ref=2 b=0.3 blank=0.2 c=0.3 ref=2 d=0.3") == "b c"
+test "a failed blank holds only its own stretch, so long as another passed" {
+  run = "a=0.3 ref=2 b=0.3 blank=0.2 c=0.3 ref=2 d=0.3"
+  expect held("{run} blank=0") == "b c"
+  expect held(run) == "a b c d"
 }
 
 test "a failed reference holds samples out to the passing references" {
@@ -44,18 +46,18 @@ test "drift holds samples out to the sound references, past blanks and duplicate
 }
 
 test "a sample that may have been swapped is held with its stretch, wherever it was tested" {
-  run = "blank=0.9 a=1 ref=2 b=1 ref=2 c=0 d=1"
+  run = "blank=0.9 a=1 ref=2 b=1 ref=2 c=0 d=1 blank=0"
   expect held(run) == "a"
-  expect held(run, bags: [2, 3, 4, 5, 6, 1, 7]) == "a c d"
+  expect held(run, bags: [2, 3, 4, 5, 6, 1, 7, 8]) == "a c d"
 }
 
 test "a habit of carrying over holds stretches whose own controls passed" {
-  expect held("a=5 blank=0.1 b=5 blank=0.1 ref=2 c=5 d=0.2 ref=2 e=1") == "a b c d"
+  expect held("a=5 blank=0.1 b=5 blank=0.1 ref=2 c=5 d=0.2 ref=2 e=1 blank=0") == "a b c d"
 }
 
 // The sample e is barren, and both of its halves read only the 2% that the blanks picked up too.
 test "halves that agree don't clear a sample of carry-over, since both may have picked it up" {
-  expect held("a=5 blank=0.1 b=5 blank=0.1 ref=2 c=5 e=0.1 ref=2 d=5 e'=0.1 f=1 ref=2 g=1")
+  expect held("a=5 blank=0.1 b=5 blank=0.1 ref=2 c=5 e=0.1 ref=2 d=5 e'=0.1 f=1 ref=2 g=1 blank=0")
     == "a b c e d f"
 }
 
@@ -160,7 +162,10 @@ test "once the blanks show dust, no sample is released with more of it than the 
   seed: Int,
 ) {
   var rng = random.new(seed)
-  bags = drawn_bags(edit rng, rng.between(1, 200), [mid_grade])
+  var bags = drawn_bags(edit rng, rng.between(1, 200), [mid_grade])
+
+  // A blank that goes first is clean, so the run can't be held whole for want of one.
+  if each(false, true) { bags.insert(0, :blank) }
   run = dusty_run(bags, percent: each(rng.between(1, 9), rng.between(10, 49)))
 
   // One blank in six may fail by accident.
