@@ -1755,6 +1755,89 @@ test "a laboratory can't tell that a reference in its shipment was corrected" wi
   })
 }
 
+fn close_with(caller: TestClient, number: Int, query: Str = "") -> Reply {
+  caller.post("/shipments/{number}/close?{query}", "")
+}
+
+data Listed { number: Int, outdated: Bool? }
+data Shipments is json.Json { items: List<Listed> }
+
+// The numbers of those that the list marks. It leaves the field out for the others.
+fn outdated_shipments(engineer: TestClient) -> List<Int> {
+  marked = json.decode<Shipments>(engineer.get("/shipments").body).items
+    .filter(it => it.outdated is not none)
+  expect marked.all(it => it.outdated == true)
+  marked.map(it => it.number).sorted()
+}
+
+test "a shipment isn't closed by figures that were since corrected, unless that's asked for"
+    with scenarios {
+  with_server(() => {
+    (erin, lab) = open_mine()
+    expect erin.post("/references", `{"name":"W","copper":2.2,"deviation":0.05}`).status() == 201
+    packing = json.decode<Packing>(erin.post("/shipments", order(["a"]).replace("CU-2", "W")).body)
+    own_list = lab.get("/lab/shipments").body
+    expect correct(erin, "W", "2.0").status() == 200
+    expect lab.get("/lab/shipments").body == own_list
+    for query in ["incomplete=true", "", "outdated=false"] {
+      expect close_with(erin, 1, query).body.starts_with(`{"error":"outdated",`)
+    }
+
+    run = "W=2.2 blank=0 a=1.1 dup=1.1 W=2.2"
+    expect submit(lab, 1, readings_for(packing, run)).status() == 200
+    refused = close_with(erin, 1)
+    expect refusal(refused) == "409 outdated" and refused.text_at("message").ends_with(": W")
+
+    kill()
+    start([])
+    expect close_with(erin, 1).body == refused.body and outdated_shipments(erin) == [1]
+    expect erin.get("/samples/a").text_at("status") == "at_laboratory"
+
+    expect close_with(erin, 1, "outdated=true").json_at("readings.0.expected") == "2.2000"
+    expect erin.get("/samples/a").json_at("copper") == "1.1000"
+    expect outdated_shipments(erin).is_empty() and refusal(close_with(erin, 1)) == "409 closed"
+  })
+}
+
+test "a corrected deviation outdates a shipment too, until it's voided or corrected back"
+    with scenarios {
+  with_server(() => {
+    (erin, _) = open_mine()
+    _ = (ship(erin, ["a"]), ship(erin, ["b"]))
+    expect correct(erin, "CU-2", "2", "0.04").status() == 200
+    expect outdated_shipments(erin) == [1, 2]
+    expect refusal(close_with(erin, 1, "outdated=true")) == "409 incomplete"
+    expect void_shipment(erin, 1).status() == 200 and outdated_shipments(erin) == [2]
+
+    expect correct(erin, "CU-2", "2", "0.05").status() == 200
+    expect outdated_shipments(erin).is_empty()
+    expect close_with(erin, 2, "incomplete=true").status() == 200
+  })
+}
+
+test "only the references in its bags outdate a shipment, and the refusal names each of them once"
+    with scenarios {
+  with_server(() => {
+    (erin, _) = open_mine()
+    names: List<Text> = ["CU \"7\"/é", "Q\\1", "\{names}"]
+    for name in names {
+      expect erin.post("/references", mid_grade.replace(`"CU-2"`, json.quote(name))).status() == 201
+    }
+
+    sent = erin.post("/shipments", order(["a"]).replace(`["CU-2"]`, json.encode(names)))
+    bags = json.decode<Packing>(sent.body).bags
+    used = names.filter(name => bags.any(it => it.name == name))
+    unused = names.first_where(name => not used.has(name)) else panic("only two have bags")
+    expect correct(erin, unused, "3").status() == 200
+    expect outdated_shipments(erin).is_empty() and refusal(close_with(erin, 1)) == "409 incomplete"
+
+    for count in 1..=2 {
+      expect correct(erin, used[count - 1], "3").status() == 200
+      expect close_with(erin, 1).text_at("message").ends_with(": {used[..count].join(", ")}")
+    }
+  })
+}
+
 // The rest of this file works out records and disputes from the reports and the present grades, as
 // README.md words them, and shares no code with the server.
 type Grade = Decimal(4)
