@@ -1838,6 +1838,55 @@ test "only the references in its bags outdate a shipment, and the refusal names 
   })
 }
 
+// `sent` has the figures of each reference in its bags.
+data OpenShipment { number: Int, sent: Map<Text, (Str, Str)> }
+
+test "over many corrections, an outdated shipment is marked, and closes only when that's asked for"
+    with scenarios {
+  var rng = random.new(each(0..4))
+  with_server(() => {
+    (erin, lab) = open_mine()
+    var present = Map<Text, (Str, Str)>(), open = List<OpenShipment>()
+    for name in ["P", "Q", "R"] {
+      expect erin.post("/references", mid_grade.replace("CU-2", name)).status() == 201
+      present[name] = ("2", "0.05")
+    }
+
+    for step in 0..60 {
+      if open.size < 3 {
+        body = order(["s{step}"]).replace(`["CU-2"]`, json.encode(present.keys()))
+        packing = json.decode<Packing>(erin.post("/shipments", body).body)
+        readings = readings_for(packing, "ref=2 s{step}=1 dup=1 blank=0 ref=2")
+        expect submit(lab, packing.number, readings).status() == 200
+        sent = present.filter((name, _) => packing.bags.any(it => it.name == name))
+        open.push(OpenShipment { number: packing.number, sent })
+      }
+
+      name = present.keys()[rng.below(3)]
+      (copper, deviation) = (["2", "2.0001"][rng.below(2)], ["0.05", "0.0501"][rng.below(2)])
+      if rng.chance(0.4) {
+        expect correct(erin, name, copper, deviation).status() == 200
+        present[name] = (copper, deviation)
+      }
+
+      outdated =
+        open.filter(it => it.sent.any((used, was) => present.get(used) != was)).map(it => it.number)
+      expect outdated_shipments(erin) == outdated
+
+      (number, is_asked) = (open[rng.below(open.size)].number, rng.chance(0.3))
+      reply = close_with(erin, number, "outdated={is_asked}&incomplete={rng.chance(0.5)}")
+      if outdated.has(number) and not is_asked {
+        expect refusal(reply) == "409 outdated"
+      } else {
+        expect reply.int_at("released.size") == 1
+        open.retain(it => it.number != number)
+      }
+
+      expect erin.get("/samples?status=at_laboratory").int_at("items.size") == open.size
+    }
+  })
+}
+
 // The rest of this file works out records and disputes from the reports and the present grades, as
 // README.md words them, and shares no code with the server.
 type Grade = Decimal(4)

@@ -296,7 +296,7 @@ pub fn MineBook.plan(self, _by: Engineer, shipment: Int) -> Plan {
   error.found(@plans.get(shipment))
 }
 
-pub type Ending = judge(allows_unread: Bool) | void(Reason)
+pub type Ending = judge(allows_unread: Bool, allows_outdated: Bool) | void(Reason)
 
 // Accepts the readings of the good stretches, and orders a repeat of every other sample. Voiding
 // accepts none, and is a closing like any other in the laboratory's book. An umpire sample stays
@@ -314,6 +314,9 @@ pub fn MineBook.close(
   claim if succeeds { @has_fair_verdict(shipment, lab) }
   claim if succeeds { @is_voided(by, shipment) == (ending is :void(_)) }
 
+  // Nothing is accepted by figures that were since corrected, unless that was asked for.
+  claim if succeeds and ending is :judge(_, false) { (old self).has_present_figures(shipment) }
+
   // `State.rules` is proved from these.
   claim if succeeds {
     @has_only_grown(old self) and @has_due_results(old self, lab)
@@ -321,7 +324,7 @@ pub fn MineBook.close(
 
   claim if succeeds { @accounts_for_shipments(lab, old lab) }
 
-  lab.close(tx, shipment, allows_unread: ending is :judge(true) | :void(_))
+  lab.close(tx, shipment, allows_unread: ending is :judge(true, _) | :void(_))
   plan = @plan(by, shipment)
   if plan.contents.size != lab.shipment(shipment).bag_count { panic("a plan has every bag") }
   run = unmasked_run(plan, lab, shipment)
@@ -350,6 +353,17 @@ pub fn MineBook.close(
   }
 
   prove @is_accounted_for(shipment, plan, lab)
+}
+
+// Each reference in the shipment's bags still has the figures that it was sent with.
+spec fn MineBook.has_present_figures(self, shipment: Int) -> Bool {
+  @plans.row(shipment) is some(plan) and every content in plan.contents {
+    if content is :reference(sent) {
+      @references.row(sent.name) is some(now)
+        and now.copper == sent.copper
+        and now.deviation == sent.deviation
+    }
+  }
 }
 
 fn MineBook.settle(edit self, shipment: Int, plan: Plan, released: Map<Int, Copper>) {

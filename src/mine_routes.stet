@@ -132,10 +132,11 @@ fn show_packing_list(caller: Staff<Text>, request: Request, number: Int) -> Pack
   })
 }
 
-data Closing is http.Query { incomplete: Bool = false }
+data Closing is http.Query { incomplete: Bool = false, outdated: Bool = false }
 
 fn close(caller: Staff<Text>, request: Request, number: Int, closing: Closing) -> Response {
-  end_shipment(caller, request, number, :judge(allows_unread: closing.incomplete))
+  ending = Ending.judge(allows_unread: closing.incomplete, allows_outdated: closing.outdated)
+  end_shipment(caller, request, number, ending)
 }
 
 data Voiding is Json { reason: Reason }

@@ -108,7 +108,7 @@ pub fn closing_tells_nothing(
 
   first = is_closed(edit one, by, tx, number, endings.0)
   second = is_closed(edit other, by, tx, number, endings.1)
-  are_as_strict = (endings.0 is :judge(false)) == (endings.1 is :judge(false))
+  are_as_strict = (endings.0 is :judge(false, _)) == (endings.1 is :judge(false, _))
   proof_only(
     if first and second {
       identical(one.lab, other.lab)
