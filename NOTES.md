@@ -1,11 +1,7 @@
 # Notes
 
 ## Open questions
-- **Should a correction reach a shipment that's already sent, and still open?** The ticket says that
-  "from then on" shipments are judged by the new figures, but rule 6 says that nobody can change how
-  controls are judged once they're sent. The rule is kept, so only shipments sent after a correction go
-  by it. An open one that has the wrong figures may hold good readings, or accept ones that match the
-  mistake, so void it and send its samples again.
+None.
 
 ## Rules that must always hold
 1. Nothing that a laboratory can see tells it which bags are controls, even after closing.
@@ -28,6 +24,7 @@
     reading.
 13. No figures that a reference ever had are lost.
 14. No sample is accepted from a shipment in which a blank failed and none passed.
+15. No sample is accepted from an outdated shipment unless whoever closed it asked for that.
 
 ## Other rules
 - One server is one mine. Its engineers share everything, and see a packing list from the start,
@@ -65,6 +62,8 @@
 - A duplicate's reading is only a check. The accepted reading is always that of the sample's own bag.
 - A shipment's references take turns, in a random order, so a small shipment may not use them all.
 - A correction with a bad body gets 400, even if its name is unknown. It can't rename a reference.
+- A corrected reference outdates a shipment even if its bags are unread. The refusal lists the names
+  in order, each once. A report doesn't say that its shipment was outdated.
 - Going back to figures that a reference once had is a correction like any other, so `earlier` can
   list the same figures twice.
 - Names of samples and references are unique across the mine, and their case matters. A name has 1

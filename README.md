@@ -44,9 +44,9 @@ Copper is a percentage from 0 to 100, with up to four decimal places.
 | `PUT /references/:name` | Corrects its `copper` and `deviation`, and returns it |
 | `GET /references` | Lists them, each with any `earlier` figures |
 | `POST /shipments` | Takes `laboratory`, 1 to 2,000 names in `samples` and `umpire` together, the `references` to draw on, and optionally `limits`. Returns the packing list |
-| `GET /shipments` | Lists them, newest first, as `testing`, `reported` (every bag is read), `closed` or `voided` |
+| `GET /shipments` | Lists them, newest first, as `testing`, `reported` (every bag is read), `closed` or `voided`. An open one may also be `outdated` |
 | `GET /shipments/:number/packing-list` | What to put in each numbered bag. Keep it from the laboratory |
-| `POST /shipments/:number/close` | Unmasks and judges it, and returns the report. If bags are unread, it needs `?incomplete=true` |
+| `POST /shipments/:number/close` | Unmasks and judges it, and returns the report. If bags are unread, it needs `?incomplete=true`, and if it's outdated, `?outdated=true` |
 | `POST /shipments/:number/void` | Closes an open one, read or not, accepts nothing, and returns the report. Takes a `reason` of 1 to 500 bytes |
 | `GET /shipments/:number/report` | `released`, `repeats`, `held_stretches`, `findings`, `unread_bags`, the unmasked `readings`, and `comparisons` |
 | `GET /samples?status=…` | The samples that are `at_laboratory`, `repeat_ordered`, `accepted` or `disputed` |
@@ -125,8 +125,11 @@ replaced, oldest first. Giving the figures that it already has changes nothing.
 
 - **Shipments that are sent afterward** are judged by the new figures.
 - **One that's still open keeps the figures that it was sent with,** since nobody may change how a
-  shipment is judged once it's sent. Closing it could hold good readings, or accept ones that match the
-  mistake. To avoid that, void it and send its samples again.
+  shipment is judged once it's sent. It's *outdated* while a reference in one of its bags has any other
+  grade or deviation, and the mine's list then gives it `"outdated": true`. The laboratory isn't told.
+- **Closing an outdated shipment gets 409 `outdated`,** which names those references, changes nothing,
+  and comes before `incomplete`. The old figures could hold good readings, or accept ones that match the
+  mistake, so void it and send its samples again. To judge it by them anyway, add `?outdated=true`.
 - **A closed one stays as it is,** with its report and its samples' statuses and accepted readings. Send
   its repeats as usual, and send to an umpire any accepted samples that you now doubt.
 - **A laboratory's record** takes the new grade for `bias_percent` and `leans`, even for old readings.
@@ -192,7 +195,7 @@ that was closed then keeps its verdict, even if today's rules would hold more.
 - Sending tells it only the shipment's number, when it went and how many samples it has, however the
   shuffle falls and however many of them are umpire samples.
 - Closing tells it only that the shipment is closed, whatever the verdict and the comparisons are.
-  Voiding looks just like closing.
+  Voiding looks just like closing, and a closing that's refused as outdated tells it nothing.
 - Each route under `/references`, `/shipments`, `/samples` and `/laboratories` needs a member of staff.
 
 **Where that stops:** the proof, in src/secrecy.stet, is of the functions that the handlers call, and
@@ -278,8 +281,12 @@ then that reference has the figures that were given. It loses no figures, and ch
 reference's present ones, no sample, and nothing in any closed shipment's report. If it's refused, it
 changes nothing.
 
-**Only tested:** that a name can be reached by its path (REVIEWS.md has one that can't), and that replies
-show `earlier` as it's saved.
+**Proved** of the function that closes a shipment: it judges an outdated one only if it's asked to. It
+refuses no other as outdated, nor any voiding, and that refusal changes nothing.
+
+**Only tested:** that `?outdated=true` is what asks it, which references the refusal names, that it comes
+before `incomplete`, the list's `outdated`, and that replies show `earlier` as it's saved. Also that a
+name can be reached by its path (REVIEWS.md has one that can't).
 
 ### Disputes and records
 **Proved:**

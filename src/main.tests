@@ -1694,7 +1694,7 @@ test "a shipment that's open during a correction is judged by the figures that i
     expect correct(mine.erin, "R", "2.5").status() == 200
     if not is_read_first { mine.read("acme", sent, run) }
 
-    report = mine.close(1)
+    report = close_with(mine.erin, 1, "outdated=true")
     expect report.json_at("released") == released
       and report.json_at("readings.0.expected") == "2.0000"
     expect mine.record("acme").json_at("references.0.bias_percent") == bias
@@ -1717,7 +1717,8 @@ test "when two corrections race with a shipment, no figures are lost, and it has
     expect replies[last].json_at("earlier")
       == "[{figures("2.0000", "0.0500")},{figures(coppers[1 - last], "0.0500")}]"
 
-    report = mine.read_and_close("acme", replies[2], "ref=2 ref=2")
+    mine.read("acme", replies[2], "ref=2 ref=2")
+    report = close_with(mine.erin, 1, "incomplete=true&outdated=true")
     expect report.json_at("readings.0.expected") == report.json_at("readings.1.expected")
   })
 }
@@ -1750,8 +1751,26 @@ test "a laboratory can't tell that a reference in its shipment was corrected" wi
       () => correct(erin, "CU-2", "2"),
       () => correct(erin, "CU-2", "3"),
     )
-    _ = test_and_close(erin, lab, packing, "ref=2 a=1 dup=1 blank=0 ref=2")
+    expect submit(lab, 1, readings_for(packing, "ref=2 a=1 dup=1 blank=0 ref=2")).status() == 200
+    expect close_with(erin, 1, "outdated=true").status() == 200
     for outsider in [lab, anonymous()] { _ = void_shipment(outsider, 1) }
+  })
+}
+
+test "nor can it tell that an open shipment is outdated, or that closing was refused for that"
+    with scenarios {
+  set_time_limit(120s)
+  two_worlds.run(with_server, worlds => {
+    (erin, lab) = open_mine()
+    _ = ship(erin, ["a"])
+    _ = worlds.secretly_either(
+      owner: erin,
+      outsiders: [lab, anonymous()],
+      () => correct(erin, "CU-2", "2"),
+      () => correct(erin, "CU-2", "3"),
+    )
+    expect close_with(erin, 1).status() == 409 and submit(lab, 1, [(1, "2")]).status() == 200
+    for outsider in [lab, anonymous()] { _ = (void_shipment(outsider, 1), close_with(outsider, 1)) }
   })
 }
 
@@ -1835,6 +1854,35 @@ test "only the references in its bags outdate a shipment, and the refusal names 
       expect correct(erin, used[count - 1], "3").status() == 200
       expect close_with(erin, 1).text_at("message").ends_with(": {used[..count].join(", ")}")
     }
+  })
+}
+
+test "when a correction races with closing, the shipment is either closed or outdated"
+    with scenarios {
+  with_server(() => {
+    (erin, lab) = open_mine()
+    admin = log_in("admin")
+    _ = read_five(erin, lab, run_with_second_reference("2"))
+    statuses = simulate(only: [], () => tasks.map_index(2, i => {
+      (if i == 0 { correct(admin, "CU-2", "3") } else { close_with(erin, 1) }).status()
+    }))
+
+    accepted = names_in(erin.get("/samples?status=accepted"))
+    if statuses == [200, 200] {
+      expect accepted == "A B C D S" and outdated_shipments(erin).is_empty()
+    } else {
+      expect statuses == [200, 409] and accepted == "" and outdated_shipments(erin) == [1]
+    }
+  })
+}
+
+test "a closing that's refused as outdated doesn't use up its idempotency key" with scenarios {
+  with_server(() => {
+    (erin, lab) = open_mine()
+    _ = read_five(erin, lab, run_with_second_reference("2"))
+    expect correct(erin, "CU-2", "3").status() == 200
+    expect refusal(close_with(with_key(erin, "close"), 1)) == "409 outdated"
+    expect close_with(with_key(erin, "close"), 1, "outdated=true").status() == 200
   })
 }
 
@@ -2018,7 +2066,13 @@ test "over many shipments, the records and disputes are what the reports add up 
       }
 
       is_voided = rng.chance(0.15)
-      reply = if is_voided { void_shipment(mine.erin, number) } else { mine.close(number) }
+      query = "incomplete=true&outdated={is_corrected}"
+      reply = if is_voided {
+        void_shipment(mine.erin, number)
+      } else {
+        close_with(mine.erin, number, query)
+      }
+
       report = json.decode<FullReport>(reply.body)
       expect report.comparisons.map(it => it.name) == umpire.sorted()
       for it in report.comparisons {

@@ -296,6 +296,38 @@ pub fn MineBook.plan(self, _by: Engineer, shipment: Int) -> Plan {
   error.found(@plans.get(shipment))
 }
 
+// The names of the references that an open shipment's bags have under figures since corrected. The
+// shipment is outdated while there are any.
+pub fn MineBook.outdated_references(
+  self,
+  _by: Engineer,
+  lab: LabBook,
+  shipment: Int,
+) -> List<Text> {
+  claim result.is_empty() == (not lab.is_open(shipment) or @has_present_figures(shipment))
+
+  if not lab.is_open(shipment) { return [] }
+  @plans.read(shipment, plan => @corrected_in(plan)) else panic("sending saves a plan")
+}
+
+fn MineBook.corrected_in(self, plan: Plan) -> List<Text> {
+  claim result.is_empty() == plan.contents.all(content => @is_current(content))
+
+  var names = Set<Text>()
+  for done, content in plan.contents {
+    invariant names.is_empty() == plan.contents[..done].all(it => @is_current(it))
+
+    :reference(sent) = content else continue
+    present =
+      @references.read(sent.name, it => it.figures()) else panic("no reference is ever removed")
+    if present != sent.figures() { names.add(sent.name) }
+  }
+
+  names.keys().sorted()
+}
+
+pub data Outdated { references: List<Text> }
+
 pub type Ending = judge(allows_unread: Bool, allows_outdated: Bool) | void(Reason)
 
 // Accepts the readings of the good stretches, and orders a repeat of every other sample. Voiding
@@ -316,6 +348,12 @@ pub fn MineBook.close(
 
   // Nothing is accepted by figures that were since corrected, unless that was asked for.
   claim if succeeds and ending is :judge(_, false) { (old self).has_present_figures(shipment) }
+  claim if fails Outdated(_) {
+    ending is :judge(_, false)
+      and not (old self).has_present_figures(shipment)
+      and identical(self, old self)
+      and identical(lab, old lab)
+  }
 
   // `State.rules` is proved from these.
   claim if succeeds {
@@ -323,6 +361,11 @@ pub fn MineBook.close(
   }
 
   claim if succeeds { @accounts_for_shipments(lab, old lab) }
+
+  if ending is :judge(_, false) {
+    references = @outdated_references(by, lab, shipment)
+    if not references.is_empty() { fail Outdated { references } }
+  }
 
   lab.close(tx, shipment, allows_unread: ending is :judge(true, _) | :void(_))
   plan = @plan(by, shipment)
@@ -357,13 +400,14 @@ pub fn MineBook.close(
 
 // Each reference in the shipment's bags still has the figures that it was sent with.
 spec fn MineBook.has_present_figures(self, shipment: Int) -> Bool {
-  @plans.row(shipment) is some(plan) and every content in plan.contents {
-    if content is :reference(sent) {
-      @references.row(sent.name) is some(now)
-        and now.copper == sent.copper
-        and now.deviation == sent.deviation
-    }
-  }
+  @plans.row(shipment) is some(plan) and plan.contents.all(content => @is_current(content))
+}
+
+spec fn MineBook.is_current(self, content: Content) -> Bool {
+  :reference(sent) = content else return true
+  @references.row(sent.name) is some(now)
+    and now.copper == sent.copper
+    and now.deviation == sent.deviation
 }
 
 fn MineBook.settle(edit self, shipment: Int, plan: Plan, released: Map<Int, Copper>) {

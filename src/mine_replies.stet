@@ -5,7 +5,7 @@ import ./findings { Finding }
 import ./grades { Copper, Deviation, Figures, Name, Reference }
 import ./holds { Mark }
 import ./lab_book { LabBook, Progress, Shipment }
-import ./mine_book { Comparison, Opened, Plan, Sample, SampleStatus, Trip }
+import ./mine_book { Comparison, Opened, Outdated, Plan, Sample, SampleStatus, Trip }
 
 // `earlier` is left out unless the reference has been corrected.
 pub data ReferenceReply is Json {
@@ -247,9 +247,15 @@ pub data ShipmentReply is Json {
   bags: Int,
   bags_read: Int,
   sent_at: Moment,
+  outdated: Bool?,
 }
 
-pub fn shipment_reply(laboratory: Str, progress: Progress, is_voided: Bool) -> ShipmentReply {
+pub fn shipment_reply(
+  laboratory: Str,
+  progress: Progress,
+  is_voided: Bool,
+  is_outdated: Bool,
+) -> ShipmentReply {
   status: ShipmentStatus = match progress.status {
     :testing => :testing
     :reported => :reported
@@ -257,5 +263,22 @@ pub fn shipment_reply(laboratory: Str, progress: Progress, is_voided: Bool) -> S
   }
 
   Progress { number, status: _, bags, bags_read, sent_at } = progress
-  ShipmentReply { laboratory, number, status, bags, bags_read, sent_at }
+  ShipmentReply {
+    laboratory,
+    number,
+    status,
+    bags,
+    bags_read,
+    sent_at,
+    outdated: only_if_true(is_outdated),
+  }
+}
+
+// It has the form of any other refusal. An `error.Error` won't do, as its message can't have a
+// name.
+pub data Refusal is Json { error: Text, message: Text }
+
+pub fn outdated_refusal(outdated: Outdated) -> Refusal {
+  names = outdated.references.join(", ")
+  Refusal { error: "outdated", message: "references corrected since it was sent: {names}" }
 }

@@ -6,7 +6,7 @@ import server/verbs { Verbs }
 import ./accounts
 import ./controls { WholePercent, usual_limits, Limits }
 import ./grades { Copper, Figures, Name, Reference }
-import ./mine_book { Ending, Engineer, Order, SampleList, engineer }
+import ./mine_book { Ending, Engineer, Order, Outdated, SampleList, engineer }
 import ./mine_replies { PackingList, ReferenceReply, Report, SampleReply, ShipmentReply }
 import ./paging { Listing, PageSize, Wanted }
 import ./records { Record }
@@ -114,14 +114,16 @@ fn send(caller: Staff<Text>, request: Request, new: NewShipment) -> Response {
 
 fn list_shipments(caller: Staff<Text>, request: Request, wanted: Wanted) -> Listing<ShipmentReply> {
   shipments = database.read(request, state => {
+    by = engineer(caller)
     state.lab.list_all(wanted).map(((id, progress)) => {
-      (id, progress, state.mine.is_voided(engineer(caller), progress.number))
+      is_outdated = not state.mine.outdated_references(by, state.lab, progress.number).is_empty()
+      (id, progress, state.mine.is_voided(by, progress.number), is_outdated)
     })
   })
 
   known = database.members()
-  shipments.map(((id, progress, is_voided)) => {
-    mine_replies.shipment_reply(accounts.name_of(known, id), progress, is_voided)
+  shipments.map(((id, progress, is_voided, is_outdated)) => {
+    mine_replies.shipment_reply(accounts.name_of(known, id), progress, is_voided, is_outdated)
   })
 }
 
@@ -148,7 +150,10 @@ fn void(caller: Staff<Text>, request: Request, number: Int, voiding: Voiding) ->
 fn end_shipment(caller: Staff<Text>, request: Request, number: Int, ending: Ending) -> Response {
   database.write(request, caller, (state, tx) => {
     by = engineer(caller)
-    state.mine.close(by, edit state.lab, tx, number, ending)
+    state.mine.close(by, edit state.lab, tx, number, ending) catch Outdated(outdated) {
+      return http.json(409, json.encode(mine_replies.outdated_refusal(outdated)))
+    }
+
     http.json_of(200, report_of(state, by, number))
   })
 }

@@ -7,7 +7,7 @@ import error
 import server/saved_state { Tx }
 import ./lab_book { BagReading, Progress }
 import ./lab_routes { Readings }
-import ./mine_book { Ending, Engineer, Order }
+import ./mine_book { Ending, Engineer, Order, Outdated }
 import ./paging { Listing, Wanted }
 import ./state { State }
 
@@ -90,7 +90,8 @@ pub fn sending_tells_only_the_size(
 }
 
 // Closing works in both worlds or in neither, and looks the same whatever the verdicts are, and
-// whether either was voided. Only a closing that needs every bag to be read may fail by itself.
+// whether either was voided. Only a closing that needs every bag to be read may fail by itself, or
+// one that's refused as outdated, which leaves no trace in the book.
 pub fn closing_tells_nothing(
   edit one: State,
   edit other: State,
@@ -106,19 +107,26 @@ pub fn closing_tells_nothing(
   _ = one.mine.plan(by, number) catch _ { return proof_only(true) }
   _ = other.mine.plan(by, number) catch _ { return proof_only(true) }
 
-  first = is_closed(edit one, by, tx, number, endings.0)
-  second = is_closed(edit other, by, tx, number, endings.1)
+  spec before = one.lab
+  first = try_closing(edit one, by, tx, number, endings.0)
+  second = try_closing(edit other, by, tx, number, endings.1)
   are_as_strict = (endings.0 is :judge(false, _)) == (endings.1 is :judge(false, _))
   proof_only(
-    if first and second {
-      identical(one.lab, other.lab)
-    } else {
-      first == second or not are_as_strict
+    match (first, second) {
+      (:closed, :closed) | (:outdated, :outdated) => identical(one.lab, other.lab)
+      (:outdated, _) => identical(one.lab, before)
+      (_, :outdated) => identical(other.lab, before)
+      else => first == second or not are_as_strict
     }
   )
 }
 
-fn is_closed(edit state: State, by: Engineer, tx: Tx, number: Int, ending: Ending) -> Bool {
-  state.mine.close(by, edit state.lab, tx, number, ending) catch _ { return false }
-  true
+type Outcome = closed | outdated | refused
+
+fn try_closing(edit state: State, by: Engineer, tx: Tx, number: Int, ending: Ending) -> Outcome {
+  state.mine.close(by, edit state.lab, tx, number, ending) catch e {
+    return if e is Outdated(_) { :outdated } else { :refused }
+  }
+
+  :closed
 }
