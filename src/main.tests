@@ -93,6 +93,42 @@ test "a disabled account is shut out at once" with scenarios {
   })
 }
 
+fn restart_with_admin(name: Str, password: Str) {
+  start(["ADMIN_NAME={name}", "ADMIN_PASSWORD={password}"])
+}
+
+fn is_let_in(session: TestClient) -> Bool {
+  status = session.get("/references").status()
+  expect status is 200 | 401
+  status == 200
+}
+
+test "a start that adds an admin shuts out the one before, and any other start changes nothing"
+    with scenarios {
+  with_server(() => {
+    (admin, erin) = (log_in("admin"), add_account("erin", "engineer"))
+    restart_with_admin("admin", "a new password")
+    expect try_password("admin", "admin password").status() == 200
+    expect try_password("admin", "a new password").status() == 401
+
+    restart_with_admin("erin", "a new password")
+    expect is_let_in(admin) and is_let_in(erin)
+    expect try_password("erin", "a new password").status() == 401
+    expect refusal(log_in("erin").post("/accounts", new_account("eve", "engineer")))
+      == "403 outranked"
+
+    restart_with_admin("second", "second password")
+    second = log_in("second")
+    expect second.post("/accounts", new_account("eve", "engineer")).status() == 201
+    expect not is_let_in(admin) and is_let_in(erin)
+    expect try_password("admin", "admin password").status() == 403
+
+    restart_with_admin("admin", "admin password")
+    expect try_password("admin", "admin password").status() == 403
+    expect not is_let_in(admin) and is_let_in(second)
+  })
+}
+
 test "a laboratory can replace the password that the mine gave it" with scenarios {
   with_server(() => {
     expect log_in("admin").post("/accounts", new_account("lab", "laboratory")).status() == 201
