@@ -129,6 +129,43 @@ test "a start that adds an admin shuts out the one before, and any other start c
   })
 }
 
+// A start adds nobody if the name is empty or taken, in any case, or the password is too short.
+test "after any starts, the latest admin to be added is the only one, and all others keep working"
+    with scenarios {
+  var rng = random.new(each(0..4))
+  with_server(() => {
+    (erin, lab) = (add_account("erin", "engineer"), add_account("lab", "laboratory"))
+    var admins: List<(Text, TestClient)> = [("admin", log_in("admin"))]
+    for _ in 0..12 {
+      name =
+        ["admin", "Admin", "erin", "lab", "", "ann", "bo", "cy", "di@example.com"][rng.below(9)]
+      is_valid = rng.chance(0.8)
+      restart_with_admin(name, if is_valid { "{name} password" } else { "short" })
+      taken = ["", "erin", "lab"] + admins.map(it => it.0)
+      if is_valid and not taken.has(name.lower_ascii()) { admins.push((name, log_in(name))) }
+
+      expect is_let_in(erin) and lab.get("/lab/shipments").status() == 200
+      for index, (admin, session) in admins {
+        is_latest = index == admins.size - 1
+        expect is_let_in(session) == is_latest
+        expect try_password(admin, "{admin} password").status() == if is_latest { 200 } else { 403 }
+      }
+    }
+  })
+}
+
+test "whatever fails as an admin is replaced, just one of the two can get in" with scenarios {
+  with_server(() => {
+    admin = log_in("admin")
+    simulate(() => restart_with_admin("second", "second password"))
+
+    // These settings add nobody, so they can't finish what was left half done.
+    restart_with_admin("admin", "admin password")
+    statuses = ["admin", "second"].map(name => try_password(name, "{name} password").status())
+    expect statuses == if is_let_in(admin) { [200, 401] } else { [403, 200] }
+  })
+}
+
 test "a laboratory can replace the password that the mine gave it" with scenarios {
   with_server(() => {
     expect log_in("admin").post("/accounts", new_account("lab", "laboratory")).status() == 201
