@@ -76,3 +76,4 @@ None.
 - A laboratory may go back to its first password. That's its own choice, though the engineer who chose
   that password can then get in again.
 - A disabled account can't be enabled again, and its name stays taken. Only the settings add an admin.
+- If an earlier release saved several admins, they all work until a start adds another.

@@ -34,6 +34,13 @@ In another shell:
 
 That laboratory made its readings up, so DH1-01 is held. To repeat it, name it in a new shipment.
 
+**To replace the admin,** restart with a valid `ADMIN_PASSWORD` and an `ADMIN_NAME` that no account has
+ever had. That adds the new admin, disables every earlier one and ends their sessions, all in one change.
+Check that the new one can log in, since a start that adds nobody disables nobody, and still serves.
+Other accounts are untouched, so disable any whose password the old admin may know.
+
+A new `ADMIN_PASSWORD` alone changes nothing. The admin changes their password by `POST /password`.
+
 ## Routes
 
 Copper is a percentage from 0 to 100, with up to four decimal places.
@@ -312,5 +319,5 @@ early.
 **Only tested:** that no reply to the mine, short of closing or voiding, depends on a sealed reading.
 
 ### Also only tested
-Reading requests and writing replies, including the packing list and the report; the lists; accounts
-and logging in; opening the data of three earlier releases; and races, crashes and full disks.
+Reading requests and writing replies, including the packing list and the report; the lists; accounts,
+logging in and replacing an admin; opening the data of three earlier releases; and races, crashes and full disks.

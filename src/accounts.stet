@@ -32,6 +32,24 @@ pub fn name_of(accounts: members.Members, id: Str) -> Text {
   accounts.get(id)?.name else panic("no account is ever removed")
 }
 
+// Adds the admin that the settings name, if that name is new. The same change disables every
+// earlier admin, whom nobody outranks, so no route could.
+pub fn add_admin_from_env() {
+  members.add_admin_from_env_with(
+    "ADMIN_NAME",
+    "ADMIN_PASSWORD",
+    database,
+    role: Role.admin.rank,
+    (Draft { state: _, tx }, added) => {
+      for member in tx.members.list().items {
+        if member.role == Role.admin.rank and member.id != added.id {
+          members.disable(edit tx, member.id, members.allowed_by_app(), database)
+        }
+      }
+    },
+  )
+}
+
 pub fn add_routes(edit router: http.Router<Text>) {
   router.write("POST /logout", log_out)
   router.write("DELETE /accounts/:name", disable_account)
