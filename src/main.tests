@@ -1679,6 +1679,20 @@ test "a reference can be corrected whatever its name" with scenarios {
   })
 }
 
+test "U+FFFD can be in a new name, but can't be all of it" with scenarios {
+  with_server(() => {
+    (erin, _) = open_mine()
+    reference = erin.post("/references", mid_grade.replace("CU-2", "\u{fffd}"))
+    expect reference.status() == 400 and reference.text_at("field") == "name"
+    sent = erin.post("/shipments", order(["a", "\u{fffd}"]))
+    expect sent.status() == 400 and sent.text_at("field") == "samples[1]"
+    expect names_in(erin.get("/references")) == "CU-2" and ship(erin, ["a"]).number == 1
+
+    expect erin.post("/references", mid_grade.replace("CU-2", "A\u{fffd}")).status() == 201
+    expect correct(erin, "A\u{fffd}", "3").status() == 200
+  })
+}
+
 // R is registered at 2.2 by mistake, so five samples are held though acme reads it perfectly.
 fn mine_with_mistyped_reference() -> Mine {
   erin = add_account("erin", "engineer")
