@@ -1693,6 +1693,34 @@ test "U+FFFD can be in a new name, but can't be all of it" with scenarios {
   })
 }
 
+// Each ASCII character, the others at which encodings and decoders change, and each pair of pieces
+// that mean something in a path.
+fn awkward_names() -> List<Text> {
+  var names = List<Text>()
+  for (first, last) in [(0, 0xa1), (0x7fe, 0x801), (0xd7fa, 0xe001), (0xfff0, 0x10001)] {
+    for code in first..=last { names.push("{Char.of(u32(code)) else continue}") }
+  }
+
+  pieces = [".", "..", "/", `\`, ";", "%", "%2e", "%2F", "%00", " ", "+", "\u{ff0e}", "\u{fffd}"]
+  names + pieces.flat_map(first => pieces.map(second => "{first}{second}"))
+}
+
+test "any name is either refused, or reaches its own reference and sample by its path"
+    with scenarios {
+  set_time_limit(120s)
+  with_server(() => {
+    (erin, _) = open_mine()
+    for name in Set.of(awkward_names()) {
+      registered = erin.post("/references", mid_grade.replace(`"CU-2"`, json.quote(name))).status()
+      expect registered is 201 | 400
+        and erin.post("/shipments", order([name])).status() == registered
+      if registered == 400 { continue }
+      expect correct(erin, name, "3").text_at("name") == name
+      expect erin.get("/samples/{name.percent_encode()}").text_at("name") == name
+    }
+  })
+}
+
 // R is registered at 2.2 by mistake, so five samples are held though acme reads it perfectly.
 fn mine_with_mistyped_reference() -> Mine {
   erin = add_account("erin", "engineer")
