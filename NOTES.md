@@ -69,8 +69,9 @@ None.
 - Names of samples and references are unique across the mine, and their case matters. A name has 1
   to 100 bytes, with no space at either end, no control code, and no "." or ".." between slashes,
   backslashes or semicolons. A new one can't have an invisible character or any space but the plain
-  one, and has to be in Unicode's composed form (NFC). Names that were saved without that check still
-  work. Different characters that look alike, such as a Latin and a Cyrillic A, make different names.
+  one, and has to be in Unicode's composed form (NFC). Nor can it be U+FFFD alone. Names that were saved
+  without those checks still work, though no path reaches that one. Different characters that look
+  alike, such as a Latin and a Cyrillic A, make different names.
 - Two passwords are the same if they differ only in how their accents are encoded. A wrong old password
   still gets 403, whatever the new one is.
 - A laboratory may go back to its first password. That's its own choice, though the engineer who chose

@@ -272,8 +272,9 @@ its samples are still recorded as being in their bags. That it gets past those c
   never while its last umpire's shipment is open.
 - An umpire sample has no result while its shipment is open. Closing gives each one the result in the
   table above, which then never changes. In a voided shipment that's always `inconclusive`.
-- A new name of a sample or a reference passes the check for invisible differences, such as a
-  no-break space. That the check finds them all is only tested.
+- A new name of a sample or a reference isn't U+FFFD alone, which no path can reach, and passes the
+  check for invisible differences, such as a no-break space. That the check finds them all, and that a
+  path can reach every other name, is only tested.
 - A reading comes only from the account of the shipment's laboratory, while the shipment is open,
   and never while that account is locked. No other account can unlock it.
 - No reading, packing list, shipment's limits or verdict is changed or erased, and nor are the
@@ -292,8 +293,7 @@ changes nothing.
 refuses no other as outdated, nor any voiding, and that refusal changes nothing.
 
 **Only tested:** that `?outdated=true` is what asks it, which references the refusal names, that it comes
-before `incomplete`, the list's `outdated`, and that replies show `earlier` as it's saved. Also that a
-name can be reached by its path (REVIEWS.md has one that can't).
+before `incomplete`, the list's `outdated`, and that replies show `earlier` as it's saved.
 
 ### Disputes and records
 **Proved:**

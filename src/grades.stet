@@ -29,6 +29,12 @@ pub fn is_plainly_spelled(name: Str) -> Bool {
     and unicode.nfc(name) == name
 }
 
+// The router takes a segment that's U+FFFD alone for one that it couldn't decode, and gives 404.
+// Earlier releases saved that name too, so this isn't part of `Name` either.
+pub fn is_reachable(name: Str) -> Bool { name != "\u{fffd}" }
+
+pub fn may_be_added(name: Str) -> Bool { is_plainly_spelled(name) and is_reachable(name) }
+
 pub type Deviation = Percent where 0 < it <= 100
 
 // Material of known grade, with the standard deviation that its certificate gives.

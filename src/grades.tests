@@ -1,5 +1,5 @@
 // The reader of a request checks the first, and `State.rules` the second.
-fn can_be_new(name: Str) -> Bool { is_name(name) and is_plainly_spelled(name) }
+fn can_be_new(name: Str) -> Bool { is_name(name) and may_be_added(name) }
 
 fn chars_with(property: Str) -> List<Char> {
   ranges = unicode.property_ranges(property) else panic("there's no such property")

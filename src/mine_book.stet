@@ -79,18 +79,23 @@ pub MineBook is store.Tables
 pub fn MineBook.new() -> MineBook { MineBook {} }
 
 pub fn MineBook.add_reference(edit self, _by: Engineer, reference: Reference) {
-  check_new_name(reference.name) catch e { fail error.with_field(e, "name") }
+  check_spelling(reference.name) catch e { fail error.with_field(e, "name") }
   if @references.has(reference.name) {
     fail error.conflict("a reference already has that name", code: "taken")
   }
 
+  check_reachable(reference.name) catch e { fail error.with_field(e, "name") }
   @references.insert(reference.name, reference)
 }
 
-fn check_new_name(name: Str) {
+fn check_spelling(name: Str) {
   if not grades.is_plainly_spelled(name) {
     fail error.bad_request("has an unusual space or an invisible character, or isn't in NFC form")
   }
+}
+
+fn check_reachable(name: Str) {
+  if not grades.is_reachable(name) { fail error.bad_request("couldn't be looked up by its path") }
 }
 
 // A shipment that's already sent keeps the figures in its plan, even if it's still open, since
@@ -285,7 +290,8 @@ fn MineBook.dispatch(edit self, name: Name, trip: Trip) {
       :repeat_ordered => trips = sample.trips
     }
   } else {
-    check_new_name(name)
+    check_spelling(name)
+    check_reachable(name)
   }
 
   trips.push(trip)
@@ -544,10 +550,10 @@ fn MineBook.keeps_figures_of(self, name: Str, before: MineBook) -> Bool {
 
 pub fn MineBook.adds_only_plain_names(self, before: MineBook) -> Bool {
   @references.all_changes(before.references, (name, was, _) => {
-    was is not none or grades.is_plainly_spelled(name)
+    was is not none or grades.may_be_added(name)
   })
     and @samples.all_changes(before.samples, (name, was, _) => {
-      was is not none or grades.is_plainly_spelled(name)
+      was is not none or grades.may_be_added(name)
     })
 }
 

@@ -125,16 +125,18 @@ test "a reference's earlier figures gain just those that were replaced" {
   expect broken_from(before, (it, _) => it.mine.replaced.remove("ref")) == keeps_figures
 }
 
-test "a new name is plainly spelled" {
-  rule = "a new name is plainly spelled"
+test "a new name is plainly spelled, and a path can reach it" {
+  rule = "a new name is plainly spelled, and a path can reach it"
   expect broken_by((it, _) => it.mine.references.put("ref\u{a0}", reference)) == rule
   expect broken_by_sending(it => it.set("a\u{200b}", :at_laboratory, [(3, 2)])) == rule
+  expect broken_by((it, _) => it.mine.references.put("\u{fffd}", reference)) == rule
+  expect broken_by_sending(it => it.set("\u{fffd}", :at_laboratory, [(3, 2)])) == rule
 }
 
 test "a sample and a reference that an earlier release saved under odd names can still be sent" {
   var tx = saved_state.fake_tx("erin", Moment.epoch())
   var before = two_shipments(saved_state.fake_tx("lab", Moment.epoch()))
-  name: Name = "old\u{a0}"
+  name = Name(each("old\u{a0}", "\u{fffd}"))
   before.set(name, :repeat_ordered, [(1, 3)])
   before.mine.references.put(name, Reference { ..reference, name })
 

@@ -38,8 +38,10 @@ pub State is saved_state.Stored {
     )
     proved require figures_stay
 
-    names_are_plain =
-      tx.keeps_rule("a new name is plainly spelled", mine.adds_only_plain_names(before.mine))
+    names_are_plain = tx.keeps_rule(
+      "a new name is plainly spelled, and a path can reach it",
+      mine.adds_only_plain_names(before.mine),
+    )
     proved require names_are_plain
 
     histories_grow =

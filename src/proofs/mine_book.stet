@@ -27,7 +27,7 @@ spec fn MineBook.only_sends(self, before: MineBook, shipment: Int, plan: Plan) -
       or (not plan.umpired.has(name)
         and @is_sent(name, shipment, plan.contents)
         and match before.samples.row(name) {
-          none => grades.is_plainly_spelled(name)
+          none => grades.may_be_added(name)
           some(earlier) => earlier.standing is :repeat_ordered
             and @samples.row(name) is some(later)
             and later.trips.size >= earlier.trips.size
@@ -166,7 +166,7 @@ spec fn MineBook.has_settled(
 spec fn MineBook.has_only_grown(self, before: MineBook) -> Bool {
   every name: Text {
     @samples.row(name) == before.samples.row(name) or match before.samples.row(name) {
-      none => grades.is_plainly_spelled(name)
+      none => grades.may_be_added(name)
       some(earlier) => @samples.row(name) is some(later) and later.has_history_of(earlier)
     }
   }
