@@ -320,4 +320,4 @@ early.
 
 ### Also only tested
 Reading requests and writing replies, including the packing list and the report; the lists; accounts,
-logging in and replacing an admin; opening the data of three earlier releases; and races, crashes and full disks.
+logging in and replacing an admin; opening the data of four earlier releases; and races, crashes and full disks.

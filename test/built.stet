@@ -31,13 +31,13 @@ Order is Json
 pub const password = "a long password"
 
 // Starts the server, and waits until it says that it's ready.
-pub fn start() -> exec.Child {
+pub fn start(admin: Str = "admin") -> exec.Child {
   program = settings.program("PROGRAM") else panic("PROGRAM isn't set")
   options = exec.Start {
     output: :pipe,
     error: :inherit,
     env: [
-      exec.Variable { name: "ADMIN_NAME", value: "admin" },
+      exec.Variable { name: "ADMIN_NAME", value: admin },
       exec.Variable { name: "ADMIN_PASSWORD", value: password },
     ],
     overrides: exec.any_environment(),
@@ -69,6 +69,13 @@ pub fn correct(mine: web.Client, name: Str, figures: Figures) -> List<Figures> {
 }
 
 pub fn body_of(mine: web.Client, path: Url) -> Text { mine.get_json<json.RawJson>(path).text() }
+
+// Returns the response, even if it's a refusal.
+pub fn post(caller: web.Client, path: Url, body: Str = "\{}") -> web.Response {
+  request = web.Request { method: "POST", body: :bytes("application/json", body) }
+  :response(response) = caller.send(path, request) else panic("there was no response")
+  response
+}
 
 // Adds its account, replaces its first password, and logs in.
 pub fn add_laboratory(mine: web.Client, name: Str) -> web.Client {
