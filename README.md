@@ -190,6 +190,17 @@ low. It's rounded to two places, with halves away from zero, and left out if it 
 - **Use `since` after a laboratory has mended something,** or to see a recent fault that years of good
   work would hide.
 
+## Known limits
+
+- **Dust in the bag before a blank can make carry-over look smaller,** since the blank's share is taken
+  of that bag's reading, which the dust has raised. A sample with too much dust may then be accepted.
+- **Only an umpire shows a laboratory that recognizes the references.** It can give their grades, misread
+  the real samples, and still pass every check.
+- **A laboratory that loses its password needs a new account.** That counts as another laboratory, with an
+  empty record. So don't send it the old one's samples to umpire, which the server wouldn't refuse.
+- **Stop the server before restoring its data.** If the data is replaced while it runs, a write can be
+  acknowledged and then lost.
+
 ## What's proved, and what isn't
 
 The proofs cover every input. They trust the server's and the store's libraries, and say nothing of a
