@@ -356,6 +356,7 @@ pub fn MineBook.close(
   claim if succeeds and ending is :judge(_, false) { (old self).has_present_figures(shipment) }
   claim if fails Outdated(_) {
     ending is :judge(_, false)
+      and (old lab).is_open(shipment)
       and not (old self).has_present_figures(shipment)
       and identical(self, old self)
       and identical(lab, old lab)
