@@ -41,8 +41,8 @@ None.
 - A blank that reads over half of the bag before it fails, but isn't taken for dust.
 - A swap with a distant sample isn't looked for. The control's stretch is held, but that sample may be
   accepted.
-- One passing reference is enough, however many controls are unread, since a laboratory can't choose
-  to skip controls, and a leak can be voided.
+- If no control failed, one passing reference is enough, however many are unread. A laboratory can't
+  choose to skip controls, and a leak can be voided.
 - A shipment that's closed as incomplete is still judged, and what was read may be accepted. To accept
   nothing, void it. That counts as closing it, so nobody can see the grades and then discard them.
 - An engineer closes a shipment, and sends its repeats in a new one. Its size can hint at how many
