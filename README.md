@@ -33,6 +33,7 @@ In another shell:
     call $MINE '/samples?status=repeat_ordered'
 
 That laboratory made its readings up, so DH1-01 is held. To repeat it, name it in a new shipment.
+Send repeats along with new samples, since a shipment's size can hint at how many were held.
 
 **To replace the admin,** restart with a valid `ADMIN_PASSWORD` and an `ADMIN_NAME` that no account has
 ever had. That adds the new admin, disables every earlier one and ends their sessions, all in one change.
@@ -117,8 +118,9 @@ since both may have picked up dust. Where several failed bags fit a failed one, 
 first in testing order, since all are held anyway. The two halves of one sample are never paired.
 
 Controls can't show a fault that touched none of them, such as a swap of two real samples. A fault
-that one did show can also reach past the stretch that's held, as when a blank is swapped with a
-distant sample. NOTES.md lists those cases. The testing order is the laboratory's own word.
+that one did show can also reach past the stretch that's held. If a blank is swapped with a distant
+sample, the blank's stretch is held, but that sample may be accepted. The testing order is the
+laboratory's own word.
 
 ## Correcting a reference
 
