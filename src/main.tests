@@ -9,7 +9,7 @@ import server/scenarios {
   Reply, TestClient, anonymous, as_user, count_writes_containing, kill, start,
 }
 
-fn with_server(scene: fn()) {
+pub fn with_server(scene: fn()) {
   scenarios.run(main, settings: ["ADMIN_NAME=admin", "ADMIN_PASSWORD=admin password"], scene)
 }
 
@@ -67,111 +67,6 @@ test "a reference with an impossible name, grade or deviation is refused" with s
     ] {
       expect admin.post("/references", mid_grade.replace(good, bad)).status() == 400
     }
-  })
-}
-
-test "each role can add only the roles below it" with scenarios {
-  with_server(() => {
-    (erin, lab) = (add_account("erin", "engineer"), add_account("lab", "laboratory"))
-    expect erin.post("/accounts", new_account("other", "laboratory")).status() == 201
-    expect refusal(erin.post("/accounts", new_account("Other", "laboratory"))) == "409 taken"
-    expect refusal(erin.post("/accounts", new_account("eve", "engineer"))) == "403 outranked"
-    expect lab.post("/accounts", new_account("eve", "laboratory")).status() == 403
-    expect lab.post("/references", mid_grade).status() == 403
-    expect erin.post("/references", mid_grade).status() == 201
-    expect count_writes_containing("other password") == 0
-  })
-}
-
-test "a disabled account is shut out at once" with scenarios {
-  with_server(() => {
-    erin = add_account("erin", "engineer")
-    expect refusal(erin.delete("/accounts/admin")) == "403 outranked"
-    expect erin.delete("/accounts/nobody").status() == 404
-    expect log_in("admin").delete("/accounts/erin").status() == 204
-    expect erin.post("/references", mid_grade).status() == 401
-  })
-}
-
-fn restart_with_admin(name: Str, password: Str) {
-  start(["ADMIN_NAME={name}", "ADMIN_PASSWORD={password}"])
-}
-
-fn is_let_in(session: TestClient) -> Bool {
-  status = session.get("/references").status()
-  expect status is 200 | 401
-  status == 200
-}
-
-test "a start that adds an admin shuts out the one before, and any other start changes nothing"
-    with scenarios {
-  with_server(() => {
-    (admin, erin) = (log_in("admin"), add_account("erin", "engineer"))
-    restart_with_admin("admin", "a new password")
-    expect try_password("admin", "admin password").status() == 200
-    expect try_password("admin", "a new password").status() == 401
-
-    restart_with_admin("erin", "a new password")
-    expect is_let_in(admin) and is_let_in(erin)
-    expect try_password("erin", "a new password").status() == 401
-    expect refusal(log_in("erin").post("/accounts", new_account("eve", "engineer")))
-      == "403 outranked"
-
-    restart_with_admin("second", "second password")
-    second = log_in("second")
-    expect second.post("/accounts", new_account("eve", "engineer")).status() == 201
-    expect not is_let_in(admin) and is_let_in(erin)
-    expect try_password("admin", "admin password").status() == 403
-
-    restart_with_admin("admin", "admin password")
-    expect try_password("admin", "admin password").status() == 403
-    expect not is_let_in(admin) and is_let_in(second)
-  })
-}
-
-// A start adds nobody if the name is empty or taken, in any case, or the password is too short.
-test "after any starts, the latest admin to be added is the only one, and all others keep working"
-    with scenarios {
-  var rng = random.new(each(0..4))
-  with_server(() => {
-    (erin, lab) = (add_account("erin", "engineer"), add_account("lab", "laboratory"))
-    var admins: List<(Text, TestClient)> = [("admin", log_in("admin"))]
-    for _ in 0..12 {
-      name =
-        ["admin", "Admin", "erin", "lab", "", "ann", "bo", "cy", "di@example.com"][rng.below(9)]
-      is_valid = rng.chance(0.8)
-      restart_with_admin(name, if is_valid { "{name} password" } else { "short" })
-      taken = ["", "erin", "lab"] + admins.map(it => it.0)
-      if is_valid and not taken.has(name.lower_ascii()) { admins.push((name, log_in(name))) }
-
-      expect is_let_in(erin) and lab.get("/lab/shipments").status() == 200
-      for index, (admin, session) in admins {
-        is_latest = index == admins.size - 1
-        expect is_let_in(session) == is_latest
-        expect try_password(admin, "{admin} password").status() == if is_latest { 200 } else { 403 }
-      }
-    }
-  })
-}
-
-test "whatever fails as an admin is replaced, just one of the two can get in" with scenarios {
-  with_server(() => {
-    admin = log_in("admin")
-    simulate(() => restart_with_admin("second", "second password"))
-
-    // These settings add nobody, so they can't finish what was left half done.
-    restart_with_admin("admin", "admin password")
-    statuses = ["admin", "second"].map(name => try_password(name, "{name} password").status())
-    expect statuses == if is_let_in(admin) { [200, 401] } else { [403, 200] }
-  })
-}
-
-test "a laboratory can replace the password that the mine gave it" with scenarios {
-  with_server(() => {
-    expect log_in("admin").post("/accounts", new_account("lab", "laboratory")).status() == 201
-    expect change_password(log_in("lab"), "lab password", "only we know this").status() == 200
-    expect anonymous().post("/login", "name=lab&password=lab+password", :form).status() == 401
-    expect anonymous().post("/login", "name=lab&password=only+we+know+this", :form).status() == 200
   })
 }
 
@@ -578,26 +473,6 @@ test "the mine can't tell what a laboratory read until it closes the shipment" w
     },
     except: ["POST /shipments/:number/close", "POST /shipments/:number/void"],
   )
-}
-
-// README.md says that the seal stops here.
-test "whoever has a laboratory's second password can see its readings, until it's replaced"
-    with scenarios {
-  with_server(() => {
-    (erin, lab) = open_mine()
-    _ = ship(erin, ["a"])
-    expect submit(lab, 1, [(1, "1.2345")]).status() == 200
-    impostor = as_user("impostor").with_login(try_password("lab", "lab's own password"))
-    expect impostor.get("/lab/shipments/1/readings").contains("1.2345")
-
-    expect change_password(lab, "lab's own password", "only we know this").status() == 200
-    expect impostor.get("/lab/shipments/1/readings").status() == 401
-    expect try_password("lab", "lab's own password").status() == 401
-
-    // Nor can the mine get back in by making the account again.
-    expect erin.delete("/accounts/lab").status() == 204
-    expect refusal(erin.post("/accounts", new_account("lab", "laboratory"))) == "409 taken"
-  })
 }
 
 test "when two engineers send the same sample, only one shipment has it" with scenarios {
@@ -1043,75 +918,6 @@ test "when voiding races with closing, one of them decides for every sample" wit
       erin.get("/shipments").text_at("items.0.status"),
       names_in(erin.get("/samples?status=accepted")),
     ) == if statuses[0] == 200 { ("voided", "") } else { ("closed", "A B C D S") }
-  })
-}
-
-// An engineer adds the laboratory "lab", and sends it a shipment. Returns that engineer.
-fn ship_to_new_laboratory() -> TestClient {
-  erin = add_account("erin", "engineer")
-  expect erin.post("/references", mid_grade).status() == 201
-  expect erin.post("/accounts", new_account("lab", "laboratory")).status() == 201
-  _ = ship(erin, ["a"])
-  erin
-}
-
-fn call_each_route(lab: TestClient, bag: Int) -> List<Reply> {
-  [lab.get("/lab/shipments"), lab.get("/lab/shipments/1/readings"), submit(lab, 1, [(bag, "9.9")])]
-}
-
-fn is_kept_out(lab: TestClient) -> Bool {
-  call_each_route(lab, 1)
-    .all(reply => reply.status() == 403 and reply.text_at("error") == "first_password")
-}
-
-test "a former engineer can't submit with the password that they chose for a laboratory"
-    with scenarios {
-  with_server(() => {
-    _ = ship_to_new_laboratory()
-    admin = log_in("admin")
-    expect admin.delete("/accounts/erin").status() == 204
-    expect is_kept_out(log_in("lab"))
-    expect admin.get("/shipments").int_at("items.0.bags_read") == 0
-  })
-}
-
-test "a new laboratory's routes work once it has really changed its first password" with scenarios {
-  with_server(() => {
-    _ = ship_to_new_laboratory()
-    first = log_in("lab")
-    expect change_password(first, "lab password", "lab password").status() == 400
-    expect change_password(first, "a wrong guess", "only we know this").status() == 403
-    expect is_kept_out(first)
-    expect refusal(first.post("/lab/shipments/9/readings", "\{}")) == "403 first_password"
-    expect log_in("lab").post("/logout", "").status() == 204
-
-    kill()
-    start([])
-    expect is_kept_out(first)
-    lab = as_user("lab")
-      .with_login(change_password(log_in("lab"), "lab password", "only we know this"))
-    expect call_each_route(lab, 1).map(reply => reply.status()) == [200, 200, 200]
-
-    kill()
-    start([])
-    expect call_each_route(lab, 2).map(reply => reply.status()) == [200, 200, 200]
-    expect call_each_route(first, 3).map(reply => reply.status()) == [401, 401, 401]
-    expect try_password("lab", "lab password").status() == 401
-  })
-}
-
-test "no account can change its password to the same one, however its accents are encoded"
-    with scenarios {
-  with_server(() => {
-    reply = change_password(add_account("erin", "engineer"), "erin password", "río de cobre")
-    erin = as_user("erin").with_login(reply)
-    (whole, split) = ("río de cobre", "ri\u{301}o de cobre")
-    for (from, to) in [(whole, whole), (whole, split), (split, whole)] {
-      expect change_password(erin, from, to).status() == 400
-    }
-
-    expect change_password(erin, "a wrong guess", "a wrong guess").status() == 403
-    expect change_password(log_in("admin"), "admin password", "admin password").status() == 400
   })
 }
 
