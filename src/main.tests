@@ -94,47 +94,6 @@ fn ship(engineer: TestClient, samples: [Text], laboratory: Str = "lab") -> Packi
   json.decode<Packing>(reply.body)
 }
 
-test "shipments are numbered, and each has a packing list with its controls" with scenarios {
-  with_server(() => {
-    (erin, lab) = open_mine()
-    packing = ship(erin, ["a", "b"])
-    expect packing.number == 1 and ship(erin, ["c"]).number == 2
-    expect packing.bags.map(it => it.bag) == [1, 2, 3, 4, 5, 6]
-    expect packing.bags.map(it => it.kind).sorted().join(" ")
-      == "blank duplicate reference reference sample sample"
-
-    kill()
-    start([])
-    expect json.decode<Packing>(erin.get("/shipments/1/packing-list").body) == packing
-    expect erin.get("/shipments/3/packing-list").status() == 404
-    expect lab.get("/shipments/1/packing-list").status() == 403
-  })
-}
-
-test "a shipment that can't be sent is refused whole" with scenarios {
-  with_server(() => {
-    (erin, _) = open_mine()
-    _ = ship(erin, ["a"])
-    _ = add_account("gone", "laboratory")
-    expect erin.delete("/accounts/gone").status() == 204
-    for (body, status, field) in [
-      (order(["b", "a"]), 409, "samples[1]"),
-      (order(["b", "c", "b"]), 400, "samples[2]"),
-      (order([]), 400, "samples"),
-      (order(["b"], "nobody"), 400, "laboratory"),
-      (order(["b"], "erin"), 400, "laboratory"),
-      (order(["b"], "gone"), 400, "laboratory"),
-      (order(["b"]).replace("CU-2", "CU-9"), 400, "references"),
-      (order(["b"]).replace(`"CU-2"`, ""), 400, "references"),
-    ] {
-      reply = erin.post("/shipments", body)
-      expect reply.status() == status and reply.text_at("field") == field
-    }
-
-    expect ship(erin, ["b", "c"]).number == 2
-  })
-}
-
 // Each pair is a bag and its copper.
 fn readings_body(readings: [(Int, Text)]) -> Text {
   items = readings.map(((bag, copper)) => `{"bag":` + "{bag}" + `,"copper":` + copper + "}")
@@ -143,59 +102,6 @@ fn readings_body(readings: [(Int, Text)]) -> Text {
 
 fn submit(lab: TestClient, number: Int, readings: [(Int, Text)]) -> Reply {
   lab.post("/lab/shipments/{number}/readings", readings_body(readings))
-}
-
-test "a laboratory submits its readings in parts, and their order is kept" with scenarios {
-  with_server(() => {
-    (erin, lab) = open_mine()
-    _ = ship(erin, ["a"])
-    expect lab.get("/lab/shipments").json_at("items.0.bags") == "5"
-    expect submit(lab, 1, [(4, "1"), (2, "0.5")]).text_at("status") == "testing"
-    expect submit(lab, 1, [(1, "0"), (5, "100"), (3, "0.0001")]).text_at("status") == "reported"
-    expect lab.get("/lab/shipments/1/readings").body == readings_body([
-      (4, "1.0000"),
-      (2, "0.5000"),
-      (1, "0.0000"),
-      (5, "100.0000"),
-      (3, "0.0001"),
-    ])
-  })
-}
-
-test "a submission with one bad reading saves none, and no reading is replaced" with scenarios {
-  with_server(() => {
-    (erin, lab) = open_mine()
-    _ = ship(erin, ["a"])
-    expect submit(lab, 1, [(1, "1")]).status() == 200
-    expect refusal(submit(lab, 1, [(2, "1"), (1, "2")])) == "409 already_read"
-    expect refusal(submit(lab, 1, [(2, "1"), (2, "1")])) == "409 already_read"
-    for (bag, copper) in [(0, "1"), (6, "1"), (3, "-0.1"), (3, "101"), (3, "null")] {
-      expect submit(lab, 1, [(2, "1"), (bag, copper)]).status() == 400
-    }
-
-    expect lab.get("/lab/shipments/1/readings").body == readings_body([(1, "1.0000")])
-  })
-}
-
-test "a shipment is only for the laboratory that it was sent to" with scenarios {
-  with_server(() => {
-    (erin, lab) = open_mine()
-    rival = add_account("rival", "laboratory")
-    for (sample, laboratory) in [("a", "lab"), ("b", "rival"), ("c", "lab")] {
-      _ = ship(erin, [sample], laboratory)
-    }
-
-    for outsider in [rival, erin] {
-      expect submit(outsider, 1, [(1, "1")]).status() == 404
-      expect outsider.get("/lab/shipments/1/readings").body
-        == outsider.get("/lab/shipments/9/readings").body
-    }
-
-    first = lab.get("/lab/shipments?limit=1")
-    second = lab.get("/lab/shipments?from={first.text_at("next")}")
-    expect first.int_at("items.0.number") == 3 and second.int_at("items.0.number") == 1
-    expect second.int_at("items.size") == 1
-  })
 }
 
 // Each word of `run` is a bag and its reading, in testing order: `blank=0`, `ref=2` for any
@@ -335,27 +241,6 @@ fn names_in(reply: Reply) -> Text {
   json.decode<Names>(reply.body).items.map(it => it.name).join(" ")
 }
 
-test "the mine can list its references, its shipments, and its samples by status" with scenarios {
-  with_server(() => {
-    (erin, lab) = open_mine()
-    packing = ship(erin, ["c", "b", "a"])
-    _ = test_and_close(erin, lab, packing, "a=1 dup=1 blank=0 ref=2 b=1 ref=3 c=1")
-    _ = ship(erin, ["d"])
-    expect names_in(erin.get("/references")) == "CU-2"
-    expect names_in(erin.get("/samples?status=accepted")) == "a"
-    expect names_in(erin.get("/samples?status=repeat_ordered")) == "b c"
-    expect names_in(erin.get("/samples?status=at_laboratory")) == "d"
-
-    next = erin.get("/samples?status=repeat_ordered&limit=1").text_at("next")
-    expect names_in(erin.get("/samples?status=repeat_ordered&from={next}")) == "c"
-
-    shipments = erin.get("/shipments")
-    expect [0, 1].map(i => shipments.text_at("items.{i}.status")) == ["testing", "closed"]
-    expect shipments.text_at("items.1.laboratory") == "lab"
-    expect shipments.int_at("items.1.bags_read") == 7
-  })
-}
-
 // To these searches a customer is a laboratory, and the mine's people are staff.
 fn set_up_customer(name: Str) -> Customer {
   (admin, lab) = (log_in("admin"), add_account(name, "laboratory"))
@@ -475,20 +360,6 @@ test "the mine can't tell what a laboratory read until it closes the shipment" w
   )
 }
 
-test "when two engineers send the same sample, only one shipment has it" with scenarios {
-  with_server(() => {
-    (erin, _) = open_mine()
-    engineers = [erin, log_in("admin")]
-    statuses = simulate(only: [], () => {
-      tasks.map_index(2, i => engineers[i].post("/shipments", order(["own-{i}", "a"])).status())
-    })
-
-    expect statuses.sorted() == [201, 409]
-    expect erin.get("/shipments").int_at("items.size") == 1
-    expect erin.get("/samples?status=at_laboratory").int_at("items.size") == 2
-  })
-}
-
 test "when two readings of a bag race with closing, the report has the one that was taken"
     with scenarios {
   with_server(() => {
@@ -514,18 +385,6 @@ test "when two readings of a bag race with closing, the report has the one that 
 
 fn with_key(client: TestClient, key: Str) -> TestClient {
   client.with_header("idempotency-key", key)
-}
-
-test "whatever fails, a shipment is sent once, with the packing list that was given"
-    with scenarios {
-  with_server(() => {
-    erin = with_key(open_mine().0, "send")
-    first = simulate(() => erin.post("/shipments", order(["a"])))
-    retry = erin.post("/shipments", order(["a"]))
-    expect retry.status() == 201 and erin.get("/shipments").int_at("items.size") == 1
-    expect erin.get("/shipments/1/packing-list").body == retry.body
-    if first.end is :status(201) { expect first.body == retry.body }
-  })
 }
 
 test "whatever fails, readings that were acknowledged are kept, and closing is all or nothing"

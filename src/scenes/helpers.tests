@@ -50,11 +50,17 @@ pub fn register(
 
 // ---- Shipments
 
-// A field that's none is left out of the request.
+pub type Grade = Decimal(4)
+
+// In these two, a field that's none is left out of the request.
+pub data Limits { blank: Grade? = none, duplicate_percent: Int? = none }
+
 pub data Order is Json {
   laboratory: Text = "acme",
   references: List<Text> = ["R"],
   samples: List<Text>? = none,
+  umpire: List<Text>? = none,
+  limits: Limits? = none,
 }
 
 pub fn send(caller: TestClient, order: Order) -> Reply {
@@ -70,6 +76,67 @@ pub fn readings_body(readings: [(Int, Text)]) -> Text {
   items =
     readings.map(((bag, copper)) => json.object().put("bag", bag).raw("copper", copper).finish())
   json.object().raw_list("readings", items).finish()
+}
+
+// A flag that's none is left out of the query.
+pub fn close(
+  caller: TestClient,
+  number: Int,
+  incomplete: Bool? = none,
+  outdated: Bool? = none,
+) -> Reply {
+  flags = [("incomplete", incomplete), ("outdated", outdated)].filter_map(
+    ((name, flag)) => flag.map(it => "{name}={it}")
+  )
+  query = if flags.is_empty() { "" } else { "?{flags.join("&")}" }
+  caller.post("/shipments/{number}/close{query}", "")
+}
+
+pub fn with_key(caller: TestClient, key: Str) -> TestClient {
+  caller.with_header("idempotency-key", key)
+}
+
+// ---- Packing lists and runs
+
+pub data Packed { bag: Int, kind: Text, name: Text = "" }
+
+data PackingList is Json { number: Int, bags: List<Packed> }
+
+pub data Shipment { laboratory: Text, number: Int, bags: List<Packed> }
+
+// Takes a reply that's a packing list, which doesn't name the laboratory.
+pub fn shipment_in(reply: Reply, laboratory: Str = "acme") -> Shipment {
+  packing = json.try_decode<PackingList>(reply.body) else panic("that isn't a packing list")
+  Shipment { laboratory, number: packing.number, bags: packing.bags }
+}
+
+// Each word of `run` is a bag and its reading, in testing order: `blank=0`, `ref=2` for any
+// reference, `a=1.2` for the sample or the reference a, or `dup=1.2` for a duplicate. A bare `dup`
+// reads the same as its sample, whichever was split.
+pub fn Shipment.readings(self, run: Str) -> List<(Int, Text)> {
+  var left = copy @bags, readings = List<(Int, Text)>()
+  for word in run.words() {
+    (label, copper) = word.cut('=')
+    packed =
+      left.remove(left.find_where(it => it.has_label(label)) else panic("there's no such bag"))
+    readings.push((packed.bag, copper else reading_in(run, packed.name)))
+  }
+
+  readings
+}
+
+fn Packed.has_label(self, label: Str) -> Bool {
+  match @kind {
+    "reference" => label == "ref" or label == @name
+    "duplicate" => label == "dup"
+    "blank" => label == "blank"
+    else => label == @name
+  }
+}
+
+fn reading_in(run: Str, sample: Str) -> Text {
+  word = run.words().first_where(it => it.starts_with("{sample}=")) else panic("it wasn't read")
+  word.trim_prefix("{sample}=")
 }
 
 // ---- A mine at work
@@ -88,7 +155,40 @@ pub fn Mine.lab(self, name: Str = "acme") -> TestClient {
   @labs.get(name) else panic("it has no account")
 }
 
+pub fn Mine.ship(self, order: Order) -> Shipment {
+  reply = send(@erin, order)
+  expect reply.status() == 201
+  shipment_in(reply, order.laboratory)
+}
+
+pub fn Mine.read(self, shipment: Shipment, run: Str) {
+  expect submit(@lab(shipment.laboratory), shipment.number, shipment.readings(run)).status() == 200
+}
+
+// Ships the order, reads it and closes it. Returns the report.
+pub fn Mine.assay(self, order: Order, run: Str, incomplete: Bool? = none) -> Reply {
+  shipment = @ship(order)
+  @read(shipment, run)
+  report = close(@erin, shipment.number, incomplete)
+  expect report.status() == 200
+  report
+}
+
+// The names of the samples that have that status, with spaces between them.
+pub fn Mine.samples(self, status: Str) -> Text { names_in(@erin.get("/samples?status={status}")) }
+
 // ---- Replies
 
 // Its status and its code, as in "409 taken".
 pub fn refusal(reply: Reply) -> Text { "{reply.status()} {reply.text_at("error")}" }
+
+// The same and then the field that it's about, as in "409 accepted samples[0]".
+pub fn field_refusal(reply: Reply) -> Text { "{refusal(reply)} {reply.text_at("field")}" }
+
+data Named { name: Text }
+data Names is Json { items: List<Named> }
+
+// The names in a list, with spaces between them.
+pub fn names_in(reply: Reply) -> Text {
+  json.decode<Names>(reply.body).items.map(it => it.name).join(" ")
+}
