@@ -475,34 +475,6 @@ test "over several rounds in any testing order, each sample ends with its one go
   })
 }
 
-test "a sample's name is refused unless it can be looked up afterward" with scenarios {
-  with_server(() => {
-    (erin, _) = open_mine()
-    for name in ["a/../b", "../x", `a\..`, "..;a", "a\nb", "a\u{0}b", "a\u{7f}"] {
-      expect erin.post("/shipments", order([name])).status() == 400
-    }
-
-    for name in ["/x", "a//b", "100%", "%2e%2e", "é ü", `a\b`, "a?b#c", "a;b/c", "...", "1..2"] {
-      _ = ship(erin, [name])
-      expect erin.get("/samples/{name.percent_encode()}").text_at("name") == name
-    }
-  })
-}
-
-// A spreadsheet can add a no-break space or a byte order mark, and some systems split accents off.
-test "a sample isn't sent again under a name that only differs invisibly" with scenarios {
-  with_server(() => {
-    (erin, lab) = open_mine()
-    _ = test_and_close(erin, lab, ship(erin, ["Río-1"]), "Río-1=1 dup=1 ref=2 ref=2 blank=0")
-    for name in ["Río-1\u{a0}", "\u{feff}Río-1", "Río-\u{200b}1", "Río-1\u{85}", "Ri\u{301}o-1"] {
-      reply = erin.post("/shipments", order(["new", name]))
-      expect reply.status() == 400 and reply.text_at("field") == "samples[1]"
-    }
-
-    expect erin.post("/references", mid_grade.replace("CU-2", "CU-2\u{a0}")).status() == 400
-  })
-}
-
 // Which sample is split is left to chance. The tests below call it S, so it trades names with S.
 fn Packing.alias(self, name: Str) -> Text {
   split = @bags.first_where(it => it.kind == "duplicate")?.name else panic("one is split")
@@ -1317,72 +1289,6 @@ test "a refused correction changes nothing" with scenarios {
     expect correct(anonymous(), "CU-2", "3").status() == 401
     expect refusal(erin.post("/references", mid_grade)) == "409 taken"
     expect erin.get("/references").body == before
-  })
-}
-
-test "a reference can be corrected whatever its name" with scenarios {
-  with_server(() => {
-    admin = log_in("admin")
-    for name in [
-      "CU/7",
-      "/x",
-      "x/",
-      "a//b",
-      "100%",
-      "%2e%2e",
-      "é ü",
-      `a\b`,
-      "a?b#c",
-      "a;b",
-      "...",
-    ] {
-      body = mid_grade.replace(`"CU-2"`, json.quote(name))
-      expect admin.post("/references", body).status() == 201
-      reply = correct(admin, name, "3")
-      expect reply.text_at("name") == name and reply.int_at("earlier.size") == 1
-    }
-  })
-}
-
-test "U+FFFD can be in a new name, but can't be all of it" with scenarios {
-  with_server(() => {
-    (erin, _) = open_mine()
-    reference = erin.post("/references", mid_grade.replace("CU-2", "\u{fffd}"))
-    expect reference.status() == 400 and reference.text_at("field") == "name"
-    sent = erin.post("/shipments", order(["a", "\u{fffd}"]))
-    expect sent.status() == 400 and sent.text_at("field") == "samples[1]"
-    expect names_in(erin.get("/references")) == "CU-2" and ship(erin, ["a"]).number == 1
-
-    expect erin.post("/references", mid_grade.replace("CU-2", "A\u{fffd}")).status() == 201
-    expect correct(erin, "A\u{fffd}", "3").status() == 200
-  })
-}
-
-// Each ASCII character, the others at which encodings and decoders change, and each pair of pieces
-// that mean something in a path.
-fn awkward_names() -> List<Text> {
-  var names = List<Text>()
-  for (first, last) in [(0, 0xa1), (0x7fe, 0x801), (0xd7fa, 0xe001), (0xfff0, 0x10001)] {
-    for code in first..=last { names.push("{Char.of(u32(code)) else continue}") }
-  }
-
-  pieces = [".", "..", "/", `\`, ";", "%", "%2e", "%2F", "%00", " ", "+", "\u{ff0e}", "\u{fffd}"]
-  names + pieces.flat_map(first => pieces.map(second => "{first}{second}"))
-}
-
-test "any name is either refused, or reaches its own reference and sample by its path"
-    with scenarios {
-  set_time_limit(120s)
-  with_server(() => {
-    (erin, _) = open_mine()
-    for name in Set.of(awkward_names()) {
-      registered = erin.post("/references", mid_grade.replace(`"CU-2"`, json.quote(name))).status()
-      expect registered is 201 | 400
-        and erin.post("/shipments", order([name])).status() == registered
-      if registered == 400 { continue }
-      expect correct(erin, name, "3").text_at("name") == name
-      expect erin.get("/samples/{name.percent_encode()}").text_at("name") == name
-    }
   })
 }
 

@@ -48,6 +48,14 @@ pub fn register(
   caller.post("/references", body.finish())
 }
 
+pub fn correct(caller: TestClient, name: Str, copper: Str, deviation: Str = "0.05") -> Reply {
+  caller.put("/references/{name.percent_encode()}", figures(copper, deviation))
+}
+
+pub fn figures(copper: Str, deviation: Str) -> Text {
+  json.object().raw("copper", copper).raw("deviation", deviation).finish()
+}
+
 // ---- Shipments
 
 pub type Grade = Decimal(4)
