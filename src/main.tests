@@ -41,35 +41,6 @@ fn refusal(reply: Reply) -> Text { "{reply.status()} {reply.text_at("error")}" }
 
 const mid_grade = `{"name":"CU-2","copper":2,"deviation":0.05}`
 
-test "a reference is registered once, and survives a crash" with scenarios {
-  with_server(() => {
-    admin = log_in("admin")
-    expect anonymous().post("/references", mid_grade).status() == 401
-    expect admin.post("/references", mid_grade).status() == 201
-
-    kill()
-    start([])
-    expect refusal(admin.post("/references", mid_grade.replace(":2,", ":3,"))) == "409 taken"
-  })
-}
-
-test "a reference with an impossible name, grade or deviation is refused" with scenarios {
-  with_server(() => {
-    admin = log_in("admin")
-    for (good, bad) in [
-      ("CU-2", ""),
-      ("CU-2", ".."),
-      ("CU-2", "CU-2 "),
-      (":2,", ":-1,"),
-      (":2,", ":100.0001,"),
-      (":2,", ":2.00001,"),
-      ("0.05", "0"),
-    ] {
-      expect admin.post("/references", mid_grade.replace(good, bad)).status() == 400
-    }
-  })
-}
-
 // Returns an engineer and the laboratory "lab", and registers the reference CU-2.
 fn open_mine() -> (TestClient, TestClient) {
   erin = add_account("erin", "engineer")
@@ -1231,143 +1202,6 @@ fn correct(caller: TestClient, name: Str, copper: Str, deviation: Str = "0.05") 
   caller.put("/references/{name.percent_encode()}", figures(copper, deviation))
 }
 
-test "a correction replaces a reference's figures, and lists the earlier ones" with scenarios {
-  with_server(() => {
-    erin = add_account("erin", "engineer")
-    registered = `{"name":"CU-2","copper":2.0000,"deviation":0.0500}`
-    expect erin.post("/references", mid_grade).body == registered
-    expect correct(erin, "CU-2", "2.00").body == registered
-    expect erin.get("/references").json_at("items") == "[{registered}]"
-
-    expect erin.post("/references", mid_grade.replace("CU-2", "CU-3")).status() == 201
-    first = correct(erin, "CU-2", "100")
-    expect first.status() == 200
-      and first.body
-        == `{"name":"CU-2","copper":100.0000,"deviation":0.0500,`
-          + `"earlier":[{"copper":2.0000,"deviation":0.0500}]}`
-    expect correct(erin, "CU-2", "100").body == first.body
-
-    _ = (correct(erin, "CU-2", "2"), correct(erin, "CU-2", "2", "100"))
-    last = correct(erin, "CU-2", "0", "0.0001")
-    earlier = [("2", "0.0500"), ("100", "0.0500"), ("2", "0.0500"), ("2", "100.0000")].map(
-      ((copper, deviation)) => figures("{copper}.0000", deviation)
-    )
-    expect last.json_at("earlier") == "[{earlier.join(",")}]"
-
-    kill()
-    start([])
-    expect erin.get("/references").json_at("items")
-      == "[{last.body},{registered.replace("CU-2", "CU-3")}]"
-  })
-}
-
-test "a refused correction changes nothing" with scenarios {
-  with_server(() => {
-    (erin, lab) = open_mine()
-    expect correct(erin, "CU-2", "2", "0.01").status() == 200
-    before = erin.get("/references").body
-    for name in ["never", "cu-2", "CU-2 "] { expect correct(erin, name, "3").status() == 404 }
-    expect correct(erin, "never", "3", "0").status() == 400
-    for body in [
-      figures("3", "0"),
-      figures("3", "100.0001"),
-      figures("100.0001", "0.05"),
-      figures("-1", "0.05"),
-      figures("2.00001", "0.05"),
-      figures("3", "null"),
-      `{"copper":3}`,
-      `{"deviation":0.05}`,
-      `{"copper":3,"deviation":0.05,"earlier":[]}`,
-      `{"copper":3,"deviation":0.05,"name":"CU-3"}`,
-    ] {
-      expect erin.put("/references/CU-2", body).status() == 400
-    }
-
-    with_earlier = `{"name":"new","copper":3,"deviation":1,"earlier":[{"copper":2,"deviation":1}]}`
-    expect erin.post("/references", with_earlier).status() == 400
-    expect correct(lab, "CU-2", "3").status() == 403
-    expect correct(anonymous(), "CU-2", "3").status() == 401
-    expect refusal(erin.post("/references", mid_grade)) == "409 taken"
-    expect erin.get("/references").body == before
-  })
-}
-
-// R is registered at 2.2 by mistake, so five samples are held though acme reads it perfectly.
-fn mine_with_mistyped_reference() -> Mine {
-  erin = add_account("erin", "engineer")
-  expect erin.post("/references", `{"name":"R","copper":2.2,"deviation":0.05}`).status() == 201
-  mine = Mine { erin, labs: Map.of_pairs([(Text("acme"), add_account("acme", "laboratory"))]) }
-  for name in ["A", "B", "C", "D", "E"] {
-    _ = mine.read_and_close("acme", mine.order("acme", name), "ref=2 {name}=1 dup blank=0 ref=2")
-  }
-
-  mine
-}
-
-// The first so many.
-fn Mine.reports(self, count: Size) -> List<Text> {
-  List.filled_by(count, i => @erin.get("/shipments/{i + 1}/report").body)
-}
-
-test "a correction mends a laboratory's bias and lean, but no report, check or sample"
-    with scenarios {
-  with_server(() => {
-    mine = mine_with_mistyped_reference()
-    (before, reports) = (mine.record("acme"), mine.reports(5))
-    samples = mine.erin.get("/samples?status=repeat_ordered")
-    expect not mine.erin.get("/references").contains("earlier")
-    expect counts_in(before) == [5, 0, 5] and before.text_at("leans") == "low"
-    expect before.json_at("references")
-      == `[{"name":"R","passed":0,"failed":10,"bias_percent":-9.09}]`
-
-    corrected = correct(mine.erin, "R", "2.0")
-    expect corrected.json_at("earlier") == "[{figures("2.2000", "0.0500")}]"
-    expect mine.erin.get("/references").json_at("items") == "[{corrected.body}]"
-    expect mine.reports(5) == reports and reports.all(it => it.contains(`"expected":2.2000`))
-    expect mine.erin.get("/samples?status=repeat_ordered").body == samples.body
-    expect names_in(samples) == "A B C D E"
-    expect mine.record("acme").body
-      == before.body.replace("-9.09", "0.00").replace("low", "neither")
-
-    _ = correct(mine.erin, "R", "0")
-    expect mine.record("acme").body
-      == before.body.replace(`,"bias_percent":-9.09`, "").replace("low", "high")
-  })
-}
-
-test "a shipment that's sent after a correction is judged by it" with scenarios {
-  with_server(() => {
-    mine = mine_with_mistyped_reference()
-    _ = correct(mine.erin, "R", "2.0")
-    run = "ref=2.02 A=1 B=1 C=1 D=1 E=1 dup blank=0 ref=2.04"
-    good = mine.read_and_close("acme", mine.order("acme", "A B C D E"), run)
-    expect good.int_at("released.size") == 5 and good.json_at("readings.0.expected") == "2.0000"
-    expect counts_in(mine.record("acme")) == [6, 5, 5]
-    expect mine.record("acme").json_at("references")
-      == `[{"name":"R","passed":2,"failed":10,"bias_percent":0.00}]`
-
-    for _ in 0..2 {
-      expect correct(mine.erin, "R", "2.0", "0.01").json_at("earlier")
-        == "[{figures("2.2000", "0.0500")},{figures("2.0000", "0.0500")}]"
-    }
-
-    expect mine.reports(6)[5] == good.body
-    for name in ["A", "B", "C", "D", "E"] {
-      sample = mine.erin.get("/samples/{name}")
-      expect sample.text_at("status") == "accepted" and sample.json_at("copper") == "1.0000"
-    }
-
-    bad = mine.read_and_close("acme", mine.order("acme", "F"), "ref=2.04 F=1 dup blank=0 ref=2.04")
-    expect [0, 4].all(turn => bad.text_at("readings.{turn}.check") == "failed")
-    expect bad.json_at("repeats") == `["F"]`
-
-    before = (mine.erin.get("/references").body, mine.reports(7), mine.record("acme").body)
-    kill()
-    start([])
-    expect (mine.erin.get("/references").body, mine.reports(7), mine.record("acme").body) == before
-  })
-}
-
 // Otherwise an engineer could pass or fail a shipment at will. This is rule 6 in NOTES.md.
 test "a shipment that's open during a correction is judged by the figures that it was sent with"
     with scenarios {
@@ -1384,45 +1218,6 @@ test "a shipment that's open during a correction is judged by the figures that i
     expect report.json_at("released") == released
       and report.json_at("readings.0.expected") == "2.0000"
     expect mine.record("acme").json_at("references.0.bias_percent") == bias
-  })
-}
-
-test "when two corrections race with a shipment, no figures are lost, and it has one grade"
-    with scenarios {
-  with_server(() => {
-    mine = mine_with_umpires()
-    (engineers, coppers) = ([mine.erin, log_in("admin")], ["3.0000", "4.0000"])
-    replies = simulate(only: [], () => tasks.map_index(3, i => {
-      if i < 2 { correct(engineers[i], "R", coppers[i]) } else { mine.order("acme", "A") }
-    }))
-
-    expect replies.map(reply => reply.status()) == [200, 200, 201]
-    last = if replies[0].int_at("earlier.size") == 2 { 0 } else { 1 }
-    expect mine.erin.get("/references").json_at("items") == "[{replies[last].body}]"
-    expect replies[last].json_at("copper") == coppers[last]
-    expect replies[last].json_at("earlier")
-      == "[{figures("2.0000", "0.0500")},{figures(coppers[1 - last], "0.0500")}]"
-
-    mine.read("acme", replies[2], "ref=2 ref=2")
-    report = close_with(mine.erin, 1, "incomplete=true&outdated=true")
-    expect report.json_at("readings.0.expected") == report.json_at("readings.1.expected")
-  })
-}
-
-test "whatever fails, a correction is all or nothing, and a late retry doesn't undo the next"
-    with scenarios {
-  with_server(() => {
-    erin = open_mine().0
-    before = erin.get("/references").json_at("items.0")
-    first = simulate(() => correct(with_key(erin, "correct"), "CU-2", "3"))
-    saved = erin.get("/references").json_at("items.0")
-    retry = correct(with_key(erin, "correct"), "CU-2", "3")
-    expect retry.json_at("earlier") == "[{figures("2.0000", "0.0500")}]"
-    expect saved == retry.body or (saved == before and first.end is not :status(200))
-
-    next = correct(erin, "CU-2", "4")
-    expect correct(with_key(erin, "correct"), "CU-2", "3").body == retry.body
-    expect erin.get("/references").json_at("items.0") == next.body
   })
 }
 

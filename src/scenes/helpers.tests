@@ -151,11 +151,11 @@ fn reading_in(run: Str, sample: Str) -> Text {
 
 pub data Mine { erin: TestClient, labs: Map<Text, TestClient> }
 
-// Adds the engineer erin and the laboratories, and registers the reference R, which has a grade of
-// 2 and a deviation of 0.05.
-pub fn open_mine(laboratories: [Text] = ["acme"]) -> Mine {
+// Adds the engineer erin and the laboratories, and registers the reference R with a deviation of
+// 0.05.
+pub fn open_mine(laboratories: [Text] = ["acme"], grade_of_r: Str = "2") -> Mine {
   erin = new_engineer("erin")
-  expect register(erin, "R").status() == 201
+  expect register(erin, "R", grade_of_r).status() == 201
   Mine { erin, labs: Map.of(laboratories, name => (name, new_laboratory(name))) }
 }
 
@@ -185,6 +185,13 @@ pub fn Mine.assay(self, order: Order, run: Str, incomplete: Bool? = none) -> Rep
 // The names of the samples that have that status, with spaces between them.
 pub fn Mine.samples(self, status: Str) -> Text { names_in(@erin.get("/samples?status={status}")) }
 
+// `path` is a laboratory's name, and any query.
+pub fn Mine.record(self, path: Str) -> Reply {
+  reply = @erin.get("/laboratories/{path}")
+  expect reply.status() == 200
+  reply
+}
+
 // ---- Replies
 
 // Its status and its code, as in "409 taken".
@@ -199,4 +206,9 @@ data Names is Json { items: List<Named> }
 // The names in a list, with spaces between them.
 pub fn names_in(reply: Reply) -> Text {
   json.decode<Names>(reply.body).items.map(it => it.name).join(" ")
+}
+
+// A record's counts of shipments, of released samples and of repeats.
+pub fn counts_in(record: Reply) -> List<Int> {
+  ["shipments", "released", "repeats"].map(field => record.int_at(field))
 }
