@@ -97,62 +97,12 @@ fn Packed.has_label(self, label: Str) -> Bool {
   }
 }
 
-// The words of a run in which each of these samples reads 1.
-fn each_reading_1(samples: [Text]) -> Text { samples.map(name => "{name}=1").join(" ") }
-
 // Submits the readings, and returns the report that closing gives.
 fn test_and_close(engineer: TestClient, lab: TestClient, packing: Packing, run: Str) -> Reply {
   expect submit(lab, packing.number, readings_for(packing, run)).status() == 200
   report = engineer.post("/shipments/{packing.number}/close", "")
   expect report.status() == 200
   report
-}
-
-test "closing unmasks the readings, and says which stretch to test again" with scenarios {
-  with_server(() => {
-    (erin, lab) = open_mine()
-    rest = List.filled_by(18, i => "d{i.zero_pad(2)}")
-    run =
-      "a=1 ref=2 b=1 blank=0.05 c=1 dup=1 {each_reading_1(rest)} ref=2 dup=1 blank=0 ref=2 ref=2"
-    report = test_and_close(erin, lab, ship(erin, ["a", "b", "c"] + rest), run)
-    expect report.json_at("released") == json.encode(["a"] + rest)
-    expect report.json_at("repeats") == `["b","c"]`
-    expect report.json_at("held_stretches")
-      == `[{"first_turn":3,"last_turn":5,"samples":["b","c"]}]`
-    expect report.int_at("findings.size") == 1
-    expect report.text_at("findings.0.kind") == "contamination"
-    expect report.int_at("findings.0.bags.0") == report.int_at("readings.2.bag")
-    expect report.json_at("readings.3")
-      .ends_with(`"kind":"blank","copper":0.0500,"expected":0.0000,"check":"failed","held":true}`)
-
-    kill()
-    start([])
-    expect erin.get("/shipments/1/report").body == report.body
-    expect lab.get("/shipments/1/report").status() == 403
-  })
-}
-
-test "a report names the bags that drifted or were swapped" with scenarios {
-  with_server(() => {
-    (erin, lab) = open_mine()
-    drift = test_and_close(erin, lab, ship(erin, ["a"]), "ref=2.11 blank=0 a=1 dup=1 ref=2.12")
-    expect drift.json_at("repeats") == `["a"]` and drift.text_at("findings.0.kind") == "drift"
-    expect drift.int_at("findings.0.bags.1") == drift.int_at("readings.4.bag")
-
-    swap = test_and_close(erin, lab, ship(erin, ["b"]), "blank=2 b=1 ref=0 dup=1 ref=2")
-    expect swap.json_at("repeats") == `["b"]` and swap.text_at("findings.0.kind") == "swap"
-    expect swap.int_at("findings.0.bags.1") == swap.int_at("readings.2.bag")
-  })
-}
-
-test "a shipment is judged by the limits that it was sent with" with scenarios {
-  with_server(() => {
-    (erin, lab) = open_mine()
-    body = order(["a"]).replace("}", `,"limits":{"blank":0.05,"duplicate_percent":20}}`)
-    packing = json.decode<Packing>(erin.post("/shipments", body).body)
-    report = test_and_close(erin, lab, packing, "ref=2 a=1 blank=0.05 dup=1.2 ref=2")
-    expect report.json_at("released") == `["a"]`
-  })
 }
 
 test "readings are sealed until closing, which is final" with scenarios {
@@ -477,149 +427,8 @@ fn findings_in(reply: Reply) -> List<Text> {
   })
 }
 
-fn released_in(reply: Reply, packing: Packing) -> Text {
-  json.decode<Report>(reply.body).released.map(name => packing.alias(name)).sorted().join(" ")
-}
-
 fn run_with_second_reference(copper: Str) -> Text {
   "A=0.5 ref=2 S=0.5 dup=0.5 B=0.5 blank=0 C=0.5 ref={copper} D=0.5"
-}
-
-test "a failed reference holds samples back to a passing one, past a blank and a duplicate"
-    with scenarios {
-  with_server(() => {
-    (erin, lab) = open_mine()
-    packing = read_five(erin, lab, run_with_second_reference(each("3", "2.1501")))
-    report = erin.post("/shipments/1/close", "")
-    expect released_in(report, packing) == "A"
-    expect findings_in(report) == ["failed_reference [8]"]
-  })
-}
-
-test "a reference that's just three deviations out holds nothing" with scenarios {
-  with_server(() => {
-    (erin, lab) = open_mine()
-    packing = read_five(erin, lab, run_with_second_reference("2.15"))
-    report = erin.post("/shipments/1/close", "")
-    expect released_in(report, packing) == "A B C D S" and findings_in(report) == []
-  })
-}
-
-// Registers the references HI, of 2%, and LO, of 0.2%, and sends the samples with both.
-fn ship_with_two_references(engineer: TestClient, samples: [Text]) -> Packing {
-  for body in [mid_grade.replace("CU-2", "HI"), `{"name":"LO","copper":0.2,"deviation":0.01}`] {
-    expect engineer.post("/references", body).status() == 201
-  }
-
-  sent = engineer.post("/shipments", order(samples).replace(`"CU-2"`, `"HI","LO"`))
-  json.decode<Packing>(sent.body)
-}
-
-test "a poor reference that passes doesn't excuse a rich one that failed" with scenarios {
-  (copper, is_held) = each(("1.6", true), ("1.8499", true), ("1.85", false))
-  with_server(() => {
-    (erin, lab) = open_mine()
-    packing = ship_with_two_references(erin, ["a"])
-    report = test_and_close(erin, lab, packing, "HI={copper} blank=0 LO=0.2 a=2.4 dup=2.4")
-    expect report.json_at("released") == if is_held { "[]" } else { `["a"]` }
-    expect findings_in(report).join(", ") == if is_held { "failed_reference [1]" } else { "" }
-  })
-}
-
-test "a failed reference holds samples until that same reference passes" with scenarios {
-  with_server(() => {
-    (erin, lab) = open_mine()
-    samples = List.filled_by(40, i => i.zero_pad(2))
-    run = "HI=1.6 LO=0.2 {each_reading_1(samples[..10])} LO=0.2 {each_reading_1(samples[10..20])} "
-      + "HI=2 {each_reading_1(samples[20..])} dup=1 dup=1 blank=0 blank=0"
-
-    report = test_and_close(erin, lab, ship_with_two_references(erin, samples), run)
-    expect report.json_at("released") == json.encode(samples[20..])
-    expect findings_in(report) == ["failed_reference [1]"]
-  })
-}
-
-test "in a small shipment, its one dusty blank shows carry-over, and holds everything"
-    with scenarios {
-  with_server(() => {
-    (erin, lab) = open_mine()
-    packing = read_five(erin, lab, "A=5 blank=0.1 ref=2 B=1 S=1 dup=1 C=5 D=0.1 ref=2")
-    report = erin.post("/shipments/1/close", "")
-    expect released_in(report, packing) == ""
-    expect findings_in(report) == ["contamination [1, 2]", "carry_over [8]", "no_blank_passed []"]
-    expect report.text_at("findings.1.message").starts_with("A blank was contaminated")
-  })
-}
-
-test "a report of slight dust in several blanks keeps the wording of earlier releases"
-    with scenarios {
-  with_server(() => {
-    (erin, lab) = open_mine()
-    packing = ship(erin, List.filled_by(21, i => "{i}"))
-    run = "ref=2 blank=0.2 ref=2 blank=0.2 ref=2 0=0.5"
-    expect submit(lab, 1, readings_for(packing, run)).status() == 200
-    expect erin.post("/shipments/1/close?incomplete=true", "").text_at("findings.2.message")
-      == "Several blanks were contaminated, and these samples also followed much richer bags."
-  })
-}
-
-test "a blank that picks up 12% is carry-over, unless it's the only such blank of six or more"
-    with scenarios {
-  (sample_count, dirty_count, kinds, released_count) = each(
-    (101, 1, "contamination", 101),
-    (101, 2, "contamination contamination carry_over", 0),
-    (100, 1, "contamination carry_over", 0),
-  )
-
-  with_server(() => {
-    (erin, lab) = open_mine()
-    (samples, groups) = (List.filled_by(sample_count, i => "{i}"), sample_count.ceil_div(20))
-    run = "ref=2 blank=0.24 ref=2 ".repeat(dirty_count)
-      + "ref=2 blank=0 ref=2 ".repeat(groups - dirty_count)
-      + samples.map(name => "{name}=1").join(" ")
-      + " dup=1".repeat(groups)
-
-    report = json.decode<Report>(test_and_close(erin, lab, ship(erin, samples), run).body)
-    expect report.findings.map(it => it.kind).join(" ") == kinds
-    expect report.released.size == released_count
-  })
-}
-
-test "nothing is accepted from a laboratory that gives the reference's grade for every bag"
-    with scenarios {
-  (blank, is_held) =
-    each(("blank=2", true), ("blank=0.0101", true), ("blank=0.01", false), ("", false))
-
-  with_server(() => {
-    (erin, lab) = open_mine()
-    readings = readings_for(ship(erin, ["a"]), "{blank} ref=2 a=2 dup=2 ref=2")
-    expect submit(lab, 1, readings).status() == 200
-    report = erin.post("/shipments/1/close?incomplete={blank == ""}", "")
-    expect report.json_at("released") == if is_held { "[]" } else { `["a"]` }
-    expect findings_in(report).join(", ") == if is_held { "no_blank_passed []" } else { "" }
-  })
-}
-
-test "a dusty blank holds only what dust could spoil, unless the other blank fails too"
-    with scenarios {
-  (second_blank, found) = each(
-    ("0", "contamination [1, 2], carry_over [5]"),
-    ("0.04", "contamination [1, 2], contamination [6, 7], carry_over [5], no_blank_passed []"),
-  )
-
-  with_server(() => {
-    (erin, lab) = open_mine()
-    samples = List.filled_by(21, i => i.zero_pad(2))
-    packing = ship(erin, samples)
-    whole = samples.filter(name => packing.bags.count(it => it.name == name) == 1)
-    rest = samples.filter(name => not whole[..3].has(name))
-    run = "{whole[0]}=5 blank=0.1 ref=2 {whole[1]}=5 {whole[2]}=0.1 ref=2 blank={second_blank} "
-      + "ref=2 ref=2 {each_reading_1(rest)} dup=1 dup=1"
-
-    report = test_and_close(erin, lab, packing, run)
-    expect report.json_at("released") == if second_blank == "0" { json.encode(rest) } else { "[]" }
-    expect findings_in(report).join(", ") == found
-  })
 }
 
 fn void_shipment(caller: TestClient, number: Int, reason: Str = "list leaked") -> Reply {

@@ -118,6 +118,18 @@ pub fn shipment_in(reply: Reply, laboratory: Str = "acme") -> Shipment {
   Shipment { laboratory, number: packing.number, bags: packing.bags }
 }
 
+// The samples that have a duplicate, and those that don't, each sorted by name. Which are split is
+// left to chance.
+pub fn Shipment.split_and_whole(self) -> (List<Text>, List<Text>) {
+  split = @names_of("duplicate")
+  (split, @names_of("sample").filter(name => not split.has(name)))
+}
+
+// The names on the bags of that kind, sorted.
+pub fn Shipment.names_of(self, kind: Str) -> List<Text> {
+  @bags.filter(it => it.kind == kind).map(it => it.name).sorted()
+}
+
 // Each word of `run` is a bag and its reading, in testing order: `blank=0`, `ref=2` for any
 // reference, `a=1.2` for the sample or the reference a, or `dup=1.2` for a duplicate. A bare `dup`
 // reads the same as its sample, whichever was split.
@@ -146,6 +158,17 @@ fn reading_in(run: Str, sample: Str) -> Text {
   word = run.words().first_where(it => it.starts_with("{sample}=")) else panic("it wasn't read")
   word.trim_prefix("{sample}=")
 }
+
+// The words of a run in which each of these samples reads 1.
+pub fn each_reading_1(samples: [Text]) -> Text { samples.map(name => "{name}=1").join(" ") }
+
+// A run of the samples A to E, in which they all read `copper`. The last comes after the second
+// reference.
+pub fn run_of_five(copper: Str = "0.5", second_reference: Str = "2") -> Text {
+  "A={copper} ref=2 B={copper} dup C={copper} blank=0 D={copper} ref={second_reference} E={copper}"
+}
+
+pub const five_samples: List<Text> = ["A", "B", "C", "D", "E"]
 
 // ---- A mine at work
 
@@ -211,4 +234,30 @@ pub fn names_in(reply: Reply) -> Text {
 // A record's counts of shipments, of released samples and of repeats.
 pub fn counts_in(record: Reply) -> List<Int> {
   ["shipments", "released", "repeats"].map(field => record.int_at(field))
+}
+
+pub data Line { bag: Int, kind: Text, name: Text = "", copper: Grade, check: Text, held: Bool }
+pub data Finding { kind: Text, bags: List<Int>, message: Text }
+pub data Comparison { name: Text, accepted: Grade, copper: Grade?, result: Text }
+
+pub data Report is Json {
+  number: Int,
+  released: List<Text>,
+  repeats: List<Text>,
+  findings: List<Finding>,
+  readings: List<Line>,
+  comparisons: List<Comparison>,
+}
+
+pub fn report_in(reply: Reply) -> Report { json.decode<Report>(reply.body) }
+
+// Each finding's kind and the turns of its bags, counted from 1, as in "swap [1, 3], voided []".
+pub fn findings_in(reply: Reply) -> Text {
+  report = report_in(reply)
+  bags = report.readings.map(it => it.bag)
+  report.findings
+    .map(it => {
+      "{it.kind} {it.bags.map(bag => (bags.find(bag) else panic("it wasn't read")) + 1)}"
+    })
+    .join(", ")
 }

@@ -3,8 +3,8 @@ import tasks
 import server/scenarios { anonymous, kill, start }
 import /src/main { with_server }
 import ./helpers {
-  Mine, Order, close, correct, counts_in, figures, log_in, names_in, new_engineer, open_mine,
-  refusal, register, send, shipment_in, with_key,
+  Mine, Order, close, correct, counts_in, figures, five_samples, log_in, names_in, new_engineer,
+  open_mine, refusal, register, send, shipment_in, with_key,
 }
 
 with scenarios
@@ -97,12 +97,10 @@ test "a refused correction changes nothing" {
   })
 }
 
-const five: List<Text> = ["A", "B", "C", "D", "E"]
-
 // R is registered at 2.2 by mistake, so five samples are held though acme reads it perfectly.
 fn mine_with_mistyped_reference() -> Mine {
   mine = open_mine(grade_of_r: "2.2")
-  for name in five {
+  for name in five_samples {
     _ = mine.assay(Order { samples: [name] }, "ref=2 {name}=1 dup blank=0 ref=2")
   }
 
@@ -142,7 +140,10 @@ test "a shipment that's sent after a correction is judged by it" {
   with_server(() => {
     mine = mine_with_mistyped_reference()
     _ = correct(mine.erin, "R", "2.0")
-    good = mine.assay(Order { samples: five }, "ref=2.02 A=1 B=1 C=1 D=1 E=1 dup blank=0 ref=2.04")
+    good = mine.assay(
+      Order { samples: five_samples },
+      "ref=2.02 A=1 B=1 C=1 D=1 E=1 dup blank=0 ref=2.04",
+    )
     expect good.int_at("released.size") == 5 and good.json_at("readings.0.expected") == "2.0000"
     expect counts_in(mine.record("acme")) == [6, 5, 5]
     expect mine.record("acme").json_at("references")
@@ -154,7 +155,7 @@ test "a shipment that's sent after a correction is judged by it" {
     }
 
     expect first_reports(mine, 6)[5] == good.body
-    for name in five {
+    for name in five_samples {
       sample = mine.erin.get("/samples/{name}")
       expect sample.text_at("status") == "accepted" and sample.json_at("copper") == "1.0000"
     }
