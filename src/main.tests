@@ -105,45 +105,6 @@ fn test_and_close(engineer: TestClient, lab: TestClient, packing: Packing, run: 
   report
 }
 
-test "readings are sealed until closing, which is final" with scenarios {
-  with_server(() => {
-    (erin, lab) = open_mine()
-    readings = readings_for(ship(erin, ["a", "b"]), "ref=2 a=1 blank=0 dup=1 ref=2 b=1")
-    expect submit(lab, 1, readings[..5]).status() == 200
-    expect refusal(erin.get("/shipments/1/report")) == "409 sealed"
-    expect refusal(erin.post("/shipments/1/close", "")) == "409 incomplete"
-    expect lab.post("/shipments/1/close?incomplete=true", "").status() == 403
-
-    report = erin.post("/shipments/1/close?incomplete=true", "")
-    expect report.json_at("released") == `["a"]` and report.json_at("repeats") == `["b"]`
-    expect report.json_at("unread_bags") == "[{readings[5].0}]"
-    expect refusal(submit(lab, 1, readings[5..])) == "409 closed"
-    expect refusal(erin.post("/shipments/1/close?incomplete=true", "")) == "409 closed"
-    expect lab.get("/lab/shipments").text_at("items.0.status") == "closed"
-  })
-}
-
-test "a held sample is sent again until it passes, and keeps its earlier readings" with scenarios {
-  with_server(() => {
-    (erin, lab) = open_mine()
-    rival = add_account("rival", "laboratory")
-    _ = test_and_close(erin, lab, ship(erin, ["a", "b"]), "a=1 dup=1 blank=0 ref=2 ref=3 b=1.01")
-    expect erin.get("/samples/a").json_at("copper") == "1.0000"
-    expect erin.get("/samples/b").text_at("status") == "repeat_ordered"
-    expect refusal(erin.post("/shipments", order(["b", "a"]))) == "409 accepted"
-
-    _ = test_and_close(erin, lab, ship(erin, ["b"]), "b=1.02 dup=3 ref=2 ref=2 blank=0")
-    last = ship(erin, ["c", "b"], "rival")
-    expect erin.get("/samples/b").text_at("status") == "at_laboratory"
-    _ = test_and_close(erin, rival, last, "b=1.03 c=1 dup=1 ref=2 ref=2 blank=0")
-
-    b = erin.get("/samples/b")
-    expect b.text_at("status") == "accepted" and b.json_at("copper") == "1.0300"
-    expect [0, 1, 2].map(i => b.json_at("history.{i}.copper")) == ["1.0100", "1.0200", "1.0300"]
-    expect erin.get("/shipments/1/report").json_at("repeats") == `["b"]`
-  })
-}
-
 test "a sample's history doesn't show a reading that's still sealed" with scenarios {
   with_server(() => {
     (erin, lab) = open_mine()
@@ -281,119 +242,8 @@ test "the mine can't tell what a laboratory read until it closes the shipment" w
   )
 }
 
-test "when two readings of a bag race with closing, the report has the one that was taken"
-    with scenarios {
-  with_server(() => {
-    (erin, lab) = open_mine()
-    readings = readings_for(ship(erin, ["a", "b"]), "ref=2 a=1 blank=0 dup=1 ref=2 b=1")
-    expect submit(lab, 1, readings[..5]).status() == 200
-    coppers: List<Text> = ["1.0100", "1.0200"]
-    replies = simulate(only: [], () => tasks.map_index(4, i => {
-      if i < 2 { return submit(lab, 1, [(readings[5].0, coppers[i])]) }
-      erin.post("/shipments/1/close?incomplete=true", "")
-    }))
-
-    statuses = replies.map(reply => reply.status())
-    expect statuses[2..].sorted() == [200, 409]
-    b = erin.get("/samples/b")
-    if statuses[..2].find(200) is some(winner) {
-      expect statuses[1 - winner] == 409 and b.json_at("copper") == coppers[winner]
-    } else {
-      expect statuses[..2] == [409, 409] and b.text_at("status") == "repeat_ordered"
-    }
-  })
-}
-
 fn with_key(client: TestClient, key: Str) -> TestClient {
   client.with_header("idempotency-key", key)
-}
-
-test "whatever fails, readings that were acknowledged are kept, and closing is all or nothing"
-    with scenarios {
-  with_server(() => {
-    (erin, lab) = open_mine()
-    readings = readings_for(ship(erin, ["a", "b"]), "a=1 dup=1 blank=0 ref=2 ref=3 b=1")
-    (submitted, closed) = simulate(() => {
-      (
-        submit(with_key(lab, "read"), 1, readings),
-        with_key(erin, "close").post("/shipments/1/close", ""),
-      )
-    })
-
-    progress = erin.get("/shipments")
-    (bags_read, is_closed) =
-      (progress.int_at("items.0.bags_read"), progress.text_at("items.0.status") == "closed")
-    expect bags_read == 6 or (bags_read == 0 and submitted.end is not :status(200))
-    expect is_closed or closed.end is not :status(200)
-    expect names_in(erin.get("/samples?status=at_laboratory")) == if is_closed { "" } else { "a b" }
-
-    expect submit(with_key(lab, "read"), 1, readings).status() == 200
-    expect with_key(erin, "close").post("/shipments/1/close", "").status() == 200
-    expect names_in(erin.get("/samples?status=accepted")) == "a"
-    expect erin.get("/samples/b").int_at("history.size") == 1
-  })
-}
-
-// README.md's rule, for a run in which only the given blanks failed, and read too much to be dust.
-fn model_held(run: [Packed], spoiled: Set<Int>) -> List<Text> {
-  if run.all(it => it.kind != "blank" or spoiled.has(it.bag)) {
-    return run.filter(it => it.kind == "sample").map(it => it.name).sorted()
-  }
-
-  var held = List<Text>()
-  for stretch in run.split_where(it => it.kind != "sample" and not spoiled.has(it.bag)) {
-    if not stretch.any(it => spoiled.has(it.bag)) { continue }
-    for bag in stretch {
-      if bag.kind == "sample" { held.push(bag.name) }
-    }
-  }
-
-  held.sorted()
-}
-
-// Sample n has a grade of 1.n%, and each round's readings are a little different.
-fn true_reading(bag: Packed, round: Int) -> Text {
-  match bag.kind {
-    "blank" => "0"
-    "reference" => "2"
-    else => "1.{bag.name}{round}"
-  }
-}
-
-test "over several rounds in any testing order, each sample ends with its one good reading"
-    with scenarios {
-  var rng = random.new(each(0..5))
-  with_server(() => {
-    (erin, lab) = open_mine()
-    var due = List.filled_by(90, i => i.zero_pad(3)), accepted = Map<Text, Text>(), round = 0
-    while not due.is_empty() {
-      var packing = ship(erin, due)
-      rng.shuffle(edit packing.bags)
-      blanks = packing.bags.filter(it => it.kind == "blank").map(it => it.bag)
-      spoiled = Set.of(rng.sample(blanks, if round < 3 { blanks.size.ceil_div(2) } else { 0 }))
-      readings = packing.bags.map(
-        it => (it.bag, if spoiled.has(it.bag) { "1.5" } else { true_reading(it, round) })
-      )
-      expect submit(lab, packing.number, readings).status() == 200
-
-      report = erin.post("/shipments/{packing.number}/close", "")
-      due = model_held(packing.bags, spoiled)
-      expect report.json_at("repeats") == json.encode(due)
-      expect names_in(erin.get("/samples?status=repeat_ordered")) == due.join(" ")
-      for bag in packing.bags {
-        if bag.kind == "sample" and not due.has(bag.name) {
-          accepted[bag.name] = true_reading(bag, round)
-        }
-      }
-
-      round += 1
-    }
-
-    expect accepted.size == 90 and round > 1
-    for name, copper in accepted {
-      expect erin.get("/samples/{name}").json_at("copper") == copper
-    }
-  })
 }
 
 // Which sample is split is left to chance. The tests below call it S, so it trades names with S.
@@ -414,90 +264,12 @@ fn read_five(engineer: TestClient, lab: TestClient, run: Str) -> Packing {
   packing
 }
 
-data Found { kind: Text, bags: List<Int> }
-data Line { bag: Int }
-data Report is json.Json { released: List<Text>, findings: List<Found>, readings: List<Line> }
-
-// Each finding's kind, and the turns of its bags, counted from 1.
-fn findings_in(reply: Reply) -> List<Text> {
-  report = json.decode<Report>(reply.body)
-  bags = report.readings.map(it => it.bag)
-  report.findings.map(it => {
-    "{it.kind} {it.bags.map(bag => (bags.find(bag) else panic("it wasn't read")) + 1)}"
-  })
-}
-
 fn run_with_second_reference(copper: Str) -> Text {
   "A=0.5 ref=2 S=0.5 dup=0.5 B=0.5 blank=0 C=0.5 ref={copper} D=0.5"
 }
 
 fn void_shipment(caller: TestClient, number: Int, reason: Str = "list leaked") -> Reply {
   caller.post("/shipments/{number}/void", json.object().put("reason", reason).finish())
-}
-
-test "voiding accepts nothing and erases nothing, and the samples can be sent again"
-    with scenarios {
-  with_server(() => {
-    (erin, lab) = open_mine()
-    _ = read_five(erin, lab, run_with_second_reference("2.15"))
-    report = void_shipment(erin, 1)
-    expect report.json_at("released") == "[]" and report.int_at("repeats.size") == 5
-    expect findings_in(report) == ["voided []"]
-    expect report.text_at("findings.0.message").contains("list leaked")
-    expect report.json_at("readings.1").ends_with(`"check":"passed","held":true}`)
-
-    kill()
-    start([])
-    expect erin.get("/shipments/1/report").body == report.body
-    expect erin.get("/shipments").text_at("items.0.status") == "voided"
-    expect lab.get("/lab/shipments").text_at("items.0.status") == "closed"
-    expect names_in(erin.get("/samples?status=repeat_ordered")) == "A B C D S"
-
-    _ = read_five(erin, lab, run_with_second_reference("2").replace("0.5", "0.6"))
-    expect erin.post("/shipments/2/close", "").int_at("released.size") == 5
-    for name in ["A", "B", "C", "D", "S"] {
-      sample = erin.get("/samples/{name}")
-      expect sample.json_at("history.0.copper") == "0.5000" and sample.json_at("copper") == "0.6000"
-    }
-  })
-}
-
-test "a shipment can't be voided once its grades have been seen, or closed once it's voided"
-    with scenarios {
-  with_server(() => {
-    (erin, lab) = open_mine()
-    _ = read_five(erin, lab, run_with_second_reference("2.15"))
-    voided = void_shipment(erin, 1)
-    _ = read_five(erin, lab, run_with_second_reference("2.15"))
-    closed = erin.post("/shipments/2/close", "")
-    expect refusal(void_shipment(erin, 1, "again")) == "409 closed"
-    expect refusal(erin.post("/shipments/1/close", "")) == "409 closed"
-    expect refusal(void_shipment(erin, 2)) == "409 closed"
-
-    expect [1, 2].map(number => erin.get("/shipments/{number}/report").body)
-      == [voided.body, closed.body]
-    expect [0, 1].map(i => erin.get("/shipments").text_at("items.{i}.status"))
-      == ["closed", "voided"]
-    expect names_in(erin.get("/samples?status=accepted")) == "A B C D S"
-  })
-}
-
-test "voiding takes staff and a reason of 1 to 500 bytes, but no readings" with scenarios {
-  with_server(() => {
-    (erin, lab) = open_mine()
-    _ = ship(erin, ["a"])
-    longest = "é".repeat(250)
-    expect void_shipment(erin, 1, "").status() == 400
-    expect void_shipment(erin, 1, longest + "!").status() == 400
-    expect erin.post("/shipments/1/void", "\{}").status() == 400
-    expect void_shipment(lab, 1).status() == 403
-    expect void_shipment(erin, 2).status() == 404
-
-    report = void_shipment(erin, 1, longest)
-    expect findings_in(report) == ["no_reference_passed []", "voided []"]
-    expect report.json_at("repeats") == `["a"]` and report.int_at("unread_bags.size") == 5
-    expect refusal(submit(lab, 1, [(1, "1")])) == "409 closed"
-  })
 }
 
 test "a laboratory can't tell that its shipment was voided" with scenarios {
@@ -512,23 +284,6 @@ test "a laboratory can't tell that its shipment was voided" with scenarios {
     )
     expect refusal(submit(lab, 1, [(1, "1")])) == "409 closed"
     for outsider in [lab, anonymous()] { _ = void_shipment(outsider, 1) }
-  })
-}
-
-test "when voiding races with closing, one of them decides for every sample" with scenarios {
-  with_server(() => {
-    (erin, lab) = open_mine()
-    admin = log_in("admin")
-    _ = read_five(erin, lab, run_with_second_reference("2"))
-    statuses = simulate(only: [], () => tasks.map_index(2, i => {
-      (if i == 0 { void_shipment(erin, 1) } else { admin.post("/shipments/1/close", "") }).status()
-    }))
-
-    expect statuses.sorted() == [200, 409]
-    expect (
-      erin.get("/shipments").text_at("items.0.status"),
-      names_in(erin.get("/samples?status=accepted")),
-    ) == if statuses[0] == 200 { ("voided", "") } else { ("closed", "A B C D S") }
   })
 }
 

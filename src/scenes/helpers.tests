@@ -100,6 +100,10 @@ pub fn close(
   caller.post("/shipments/{number}/close{query}", "")
 }
 
+pub fn void(caller: TestClient, number: Int, reason: Str = "list leaked") -> Reply {
+  caller.post("/shipments/{number}/void", json.object().put("reason", reason).finish())
+}
+
 pub fn with_key(caller: TestClient, key: Str) -> TestClient {
   caller.with_header("idempotency-key", key)
 }
@@ -195,6 +199,8 @@ pub fn Mine.ship(self, order: Order) -> Shipment {
 pub fn Mine.read(self, shipment: Shipment, run: Str) {
   expect submit(@lab(shipment.laboratory), shipment.number, shipment.readings(run)).status() == 200
 }
+
+pub fn Mine.ship_and_read(self, order: Order, run: Str) { @read(@ship(order), run) }
 
 // Ships the order, reads it and closes it. Returns the report.
 pub fn Mine.assay(self, order: Order, run: Str, incomplete: Bool? = none) -> Reply {
