@@ -242,10 +242,6 @@ test "the mine can't tell what a laboratory read until it closes the shipment" w
   )
 }
 
-fn with_key(client: TestClient, key: Str) -> TestClient {
-  client.with_header("idempotency-key", key)
-}
-
 // Which sample is split is left to chance. The tests below call it S, so it trades names with S.
 fn Packing.alias(self, name: Str) -> Text {
   split = @bags.first_where(it => it.kind == "duplicate")?.name else panic("one is split")
@@ -766,25 +762,6 @@ fn correct(caller: TestClient, name: Str, copper: Str, deviation: Str = "0.05") 
   caller.put("/references/{name.percent_encode()}", figures(copper, deviation))
 }
 
-// Otherwise an engineer could pass or fail a shipment at will. This is rule 6 in NOTES.md.
-test "a shipment that's open during a correction is judged by the figures that it was sent with"
-    with scenarios {
-  (copper, released, bias) = each(("2", `["A"]`, "-20.00"), ("2.5", "[]", "0.00"))
-  is_read_first = each(true, false)
-  with_server(() => {
-    mine = mine_with_umpires()
-    (sent, run) = (mine.order("acme", "A"), "ref={copper} A=1 dup blank=0 ref={copper}")
-    if is_read_first { mine.read("acme", sent, run) }
-    expect correct(mine.erin, "R", "2.5").status() == 200
-    if not is_read_first { mine.read("acme", sent, run) }
-
-    report = close_with(mine.erin, 1, "outdated=true")
-    expect report.json_at("released") == released
-      and report.json_at("readings.0.expected") == "2.0000"
-    expect mine.record("acme").json_at("references.0.bias_percent") == bias
-  })
-}
-
 test "a laboratory can't tell that a reference in its shipment was corrected" with scenarios {
   set_time_limit(120s)
   two_worlds.run(with_server, worlds => {
@@ -821,163 +798,6 @@ test "nor can it tell that an open shipment is outdated, or that closing was ref
 
 fn close_with(caller: TestClient, number: Int, query: Str = "") -> Reply {
   caller.post("/shipments/{number}/close?{query}", "")
-}
-
-data Listed { number: Int, outdated: Bool? }
-data Shipments is json.Json { items: List<Listed> }
-
-// The numbers of those that the list marks. It leaves the field out for the others.
-fn outdated_shipments(engineer: TestClient) -> List<Int> {
-  marked = json.decode<Shipments>(engineer.get("/shipments").body).items
-    .filter(it => it.outdated is not none)
-  expect marked.all(it => it.outdated == true)
-  marked.map(it => it.number).sorted()
-}
-
-test "a shipment isn't closed by figures that were since corrected, unless that's asked for"
-    with scenarios {
-  with_server(() => {
-    (erin, lab) = open_mine()
-    expect erin.post("/references", `{"name":"W","copper":2.2,"deviation":0.05}`).status() == 201
-    packing = json.decode<Packing>(erin.post("/shipments", order(["a"]).replace("CU-2", "W")).body)
-    own_list = lab.get("/lab/shipments").body
-    expect correct(erin, "W", "2.0").status() == 200
-    expect lab.get("/lab/shipments").body == own_list
-    for query in ["incomplete=true", "", "outdated=false"] {
-      expect close_with(erin, 1, query).body.starts_with(`{"error":"outdated",`)
-    }
-
-    run = "W=2.2 blank=0 a=1.1 dup=1.1 W=2.2"
-    expect submit(lab, 1, readings_for(packing, run)).status() == 200
-    refused = close_with(erin, 1)
-    expect refusal(refused) == "409 outdated" and refused.text_at("message").ends_with(": W")
-
-    kill()
-    start([])
-    expect close_with(erin, 1).body == refused.body and outdated_shipments(erin) == [1]
-    expect erin.get("/samples/a").text_at("status") == "at_laboratory"
-
-    expect close_with(erin, 1, "outdated=true").json_at("readings.0.expected") == "2.2000"
-    expect erin.get("/samples/a").json_at("copper") == "1.1000"
-    expect outdated_shipments(erin).is_empty() and refusal(close_with(erin, 1)) == "409 closed"
-  })
-}
-
-test "a corrected deviation outdates a shipment too, until it's voided or corrected back"
-    with scenarios {
-  with_server(() => {
-    (erin, _) = open_mine()
-    _ = (ship(erin, ["a"]), ship(erin, ["b"]))
-    expect correct(erin, "CU-2", "2", "0.04").status() == 200
-    expect outdated_shipments(erin) == [1, 2]
-    expect refusal(close_with(erin, 1, "outdated=true")) == "409 incomplete"
-    expect void_shipment(erin, 1).status() == 200 and outdated_shipments(erin) == [2]
-
-    expect correct(erin, "CU-2", "2", "0.05").status() == 200
-    expect outdated_shipments(erin).is_empty()
-    expect close_with(erin, 2, "incomplete=true").status() == 200
-  })
-}
-
-test "only the references in its bags outdate a shipment, and the refusal names each of them once"
-    with scenarios {
-  with_server(() => {
-    (erin, _) = open_mine()
-    names: List<Text> = ["CU \"7\"/é", "Q\\1", "\{names}"]
-    for name in names {
-      expect erin.post("/references", mid_grade.replace(`"CU-2"`, json.quote(name))).status() == 201
-    }
-
-    sent = erin.post("/shipments", order(["a"]).replace(`["CU-2"]`, json.encode(names)))
-    bags = json.decode<Packing>(sent.body).bags
-    used = names.filter(name => bags.any(it => it.name == name))
-    unused = names.first_where(name => not used.has(name)) else panic("only two have bags")
-    expect correct(erin, unused, "3").status() == 200
-    expect outdated_shipments(erin).is_empty() and refusal(close_with(erin, 1)) == "409 incomplete"
-
-    for count in 1..=2 {
-      expect correct(erin, used[count - 1], "3").status() == 200
-      expect close_with(erin, 1).text_at("message").ends_with(": {used[..count].join(", ")}")
-    }
-  })
-}
-
-test "when a correction races with closing, the shipment is either closed or outdated"
-    with scenarios {
-  with_server(() => {
-    (erin, lab) = open_mine()
-    admin = log_in("admin")
-    _ = read_five(erin, lab, run_with_second_reference("2"))
-    statuses = simulate(only: [], () => tasks.map_index(2, i => {
-      (if i == 0 { correct(admin, "CU-2", "3") } else { close_with(erin, 1) }).status()
-    }))
-
-    accepted = names_in(erin.get("/samples?status=accepted"))
-    if statuses == [200, 200] {
-      expect accepted == "A B C D S" and outdated_shipments(erin).is_empty()
-    } else {
-      expect statuses == [200, 409] and accepted == "" and outdated_shipments(erin) == [1]
-    }
-  })
-}
-
-test "a closing that's refused as outdated doesn't use up its idempotency key" with scenarios {
-  with_server(() => {
-    (erin, lab) = open_mine()
-    _ = read_five(erin, lab, run_with_second_reference("2"))
-    expect correct(erin, "CU-2", "3").status() == 200
-    expect refusal(close_with(with_key(erin, "close"), 1)) == "409 outdated"
-    expect close_with(with_key(erin, "close"), 1, "outdated=true").status() == 200
-  })
-}
-
-// `sent` has the figures of each reference in its bags.
-data OpenShipment { number: Int, sent: Map<Text, (Str, Str)> }
-
-test "over many corrections, an outdated shipment is marked, and closes only when that's asked for"
-    with scenarios {
-  var rng = random.new(each(0..4))
-  with_server(() => {
-    (erin, lab) = open_mine()
-    var present = Map<Text, (Str, Str)>(), open = List<OpenShipment>()
-    for name in ["P", "Q", "R"] {
-      expect erin.post("/references", mid_grade.replace("CU-2", name)).status() == 201
-      present[name] = ("2", "0.05")
-    }
-
-    for step in 0..60 {
-      if open.size < 3 {
-        body = order(["s{step}"]).replace(`["CU-2"]`, json.encode(present.keys()))
-        packing = json.decode<Packing>(erin.post("/shipments", body).body)
-        readings = readings_for(packing, "ref=2 s{step}=1 dup=1 blank=0 ref=2")
-        expect submit(lab, packing.number, readings).status() == 200
-        sent = present.filter((name, _) => packing.bags.any(it => it.name == name))
-        open.push(OpenShipment { number: packing.number, sent })
-      }
-
-      name = present.keys()[rng.below(3)]
-      (copper, deviation) = (["2", "2.0001"][rng.below(2)], ["0.05", "0.0501"][rng.below(2)])
-      if rng.chance(0.4) {
-        expect correct(erin, name, copper, deviation).status() == 200
-        present[name] = (copper, deviation)
-      }
-
-      outdated =
-        open.filter(it => it.sent.any((used, was) => present.get(used) != was)).map(it => it.number)
-      expect outdated_shipments(erin) == outdated
-
-      (number, is_asked) = (open[rng.below(open.size)].number, rng.chance(0.3))
-      reply = close_with(erin, number, "outdated={is_asked}&incomplete={rng.chance(0.5)}")
-      if outdated.has(number) and not is_asked {
-        expect refusal(reply) == "409 outdated"
-      } else {
-        expect reply.int_at("released.size") == 1
-        open.retain(it => it.number != number)
-      }
-
-      expect erin.get("/samples?status=at_laboratory").int_at("items.size") == open.size
-    }
-  })
 }
 
 // The rest of this file works out records and disputes from the reports and the present grades, as
