@@ -346,147 +346,11 @@ fn Mine.umpire_four(self, d: Str = "1.05") -> Reply {
   sent
 }
 
-fn names_of_kind(packing: Reply, kind: Str) -> Text {
-  bags = json.decode<Packing>(packing.body).bags
-  bags.filter(it => it.kind == kind).map(it => it.name).sorted().join(" ")
-}
-
-test "an umpire sample is mixed in like any other, and stays accepted as it was" with scenarios {
-  with_server(() => {
-    mine = mine_with_umpires()
-    expect mine.accept_four().json_at("released") == `["A","B","C","D"]`
-    packing = mine.umpire_four()
-    expect packing.int_at("bags.size") == 9
-    expect names_of_kind(packing, "umpire") == "A B C D" and names_of_kind(packing, "sample") == "E"
-
-    sealed = mine.erin.get("/samples/B")
-    expect sealed.text_at("status") == "accepted" and sealed.json_at("copper") == "7.0000"
-    expect sealed.json_at("history.0").ends_with(`"copper":7.0000}`)
-    expect sealed.json_at("history.1")
-      == `{"shipment":2,"bag":` + sealed.json_at("history.1.bag") + `,"umpire":true}`
-    expect names_in(mine.erin.get("/samples?status=at_laboratory")) == "E"
-
-    report = mine.close(2)
-    expect report.json_at("released") == `["E"]` and report.json_at("repeats") == "[]"
-    expect report.json_at("readings.2").contains(`"kind":"umpire","name":"B","copper":10.0000`)
-    b = mine.erin.get("/samples/B")
-    expect b.json_at("copper") == "7.0000" and b.json_at("history.1.copper") == "10.0000"
-    expect names_in(mine.erin.get("/samples?status=accepted")) == "A B C D E"
-  })
-}
-
-test "an umpire sample that's held or unread isn't repeated, or named in a stretch" with scenarios {
-  with_server(() => {
-    mine = mine_with_umpires()
-    _ = mine.accept_four()
-    sent = mine.order("best", "E", umpire: "A B")
-    report = mine.read_and_close("best", sent, "ref=3 A=1 E=1 blank=0 ref=3")
-    expect report.json_at("repeats") == `["E"]` and report.json_at("released") == "[]"
-    expect report.json_at("held_stretches") == `[{"first_turn":1,"last_turn":5,"samples":["E"]}]`
-    expect names_in(mine.erin.get("/samples?status=accepted")) == "A B C D"
-    expect refusal(mine.order("core", umpire: "E")) == "409 not_accepted"
-    expect mine.order("best", umpire: "A B").status() == 201
-  })
-}
-
 fn numbered_names(prefix: Str, count: Size) -> Text {
   List.filled_by(count, i => "{prefix}{i}").join(" ")
 }
 
-test "a shipment with a sample that can't be umpired is refused whole" with scenarios {
-  with_server(() => {
-    mine = mine_with_umpires()
-    _ = mine.accept_four()
-    _ = mine.read_and_close("core", mine.order("core", "F"), "ref=2 F=1 dup blank=0 ref=2")
-    _ = mine.umpire_four()
-    before = mine.erin.get("/samples?status=accepted").body
-    for (reply, expected) in [
-      (mine.order("acme", umpire: "A"), "409 same_laboratory umpire[0]"),
-      (mine.order("core", umpire: "A"), "409 at_laboratory umpire[0]"),
-      (mine.order("core", umpire: "E"), "409 not_accepted umpire[0]"),
-      (mine.order("acme", "G", umpire: "F never"), "409 not_accepted umpire[1]"),
-      (mine.order("core", umpire: "A F E"), "409 not_accepted umpire[2]"),
-      (mine.order("core", umpire: "A F"), "409 same_laboratory umpire[1]"),
-      (mine.order("core", "A"), "409 accepted samples[0]"),
-      (mine.order("core", "A", umpire: "A"), "400 bad_request umpire[0]"),
-      (mine.order("acme", umpire: "F F"), "400 bad_request umpire[1]"),
-      (mine.order("core", "A A"), "400 bad_request samples[1]"),
-      (mine.order("core"), "400 bad_request samples"),
-      (mine.order("acme", numbered_names("s", 2_000), umpire: "F"), "400 bad_request samples"),
-      (mine.order("acme", umpire: numbered_names("s", 2_001)), "400 bad_request samples"),
-    ] {
-      expect "{refusal(reply)} {reply.text_at("field")}" == expected
-    }
-
-    empty = `{"laboratory":"acme","references":["R"],"samples":[],"umpire":[]}`
-    expect mine.erin.post("/shipments", empty).status() == 400
-    expect mine.erin.get("/samples?status=accepted").body == before
-    expect names_in(mine.erin.get("/samples?status=at_laboratory")) == "E"
-    expect mine.erin.post("/shipments", empty.replace("[]}", `["F"]}`)).int_at("number") == 4
-  })
-}
-
-test "when two engineers send the same sample to umpires, only one shipment has it" with scenarios {
-  with_server(() => {
-    mine = mine_with_umpires()
-    _ = mine.accept_four()
-    (engineers, umpires) = ([mine.erin, log_in("admin")], ["best", "core"])
-    statuses = simulate(only: [], () => tasks.map_index(2, i => {
-      engineers[i].post("/shipments", umpire_order(umpires[i], "", "A")).status()
-    }))
-
-    expect statuses.sorted() == [201, 409]
-    expect mine.erin.get("/samples/A").int_at("history.size") == 2
-  })
-}
-
-data Compared { name: Text, result: Text }
-data Comparisons is json.Json { comparisons: List<Compared> }
-
-fn results_in(report: Reply) -> Text {
-  json.decode<Comparisons>(report.body).comparisons.map(it => "{it.name} {it.result}").join(", ")
-}
-
 fn Mine.disputed(self) -> Text { names_in(@erin.get("/samples?status=disputed")) }
-
-test "closing compares each umpire sample, and one that disagrees is disputed" with scenarios {
-  with_server(() => {
-    mine = mine_with_umpires()
-    expect mine.accept_four().json_at("comparisons") == "[]"
-    _ = mine.umpire_four()
-    expect mine.disputed() == "" and not mine.erin.get("/samples/B").contains("disputed")
-    expect refusal(mine.erin.get("/shipments/2/report")) == "409 sealed"
-
-    report = mine.close(2)
-    expect results_in(report) == "A agrees, B disagrees, C agrees, D agrees"
-    expect report.json_at("comparisons.1")
-      == `{"name":"B","accepted":7.0000,"copper":10.0000,"result":"disagrees"}`
-
-    kill()
-    start([])
-    expect mine.erin.get("/shipments/2/report").body == report.body
-    expect mine.disputed() == "B" and not mine.erin.get("/samples/A").contains("disputed")
-    expect mine.erin.get("/samples/B").body
-      .starts_with(`{"name":"B","status":"accepted","copper":7.0000,"disputed":true,`)
-    expect names_in(mine.erin.get("/samples?status=accepted")) == "A B C D E"
-  })
-}
-
-test "a comparison goes by the limits of the umpire's shipment" with scenarios {
-  with_server(() => {
-    mine = mine_with_umpires()
-    _ = mine.accept_four()
-    _ = mine.umpire_four(d: "1.0501")
-    expect results_in(mine.close(2)) == "A agrees, B disagrees, C agrees, D disagrees"
-    next = mine.erin.get("/samples?status=disputed&limit=1").text_at("next")
-    expect names_in(mine.erin.get("/samples?status=disputed&from={next}")) == "D"
-
-    limits = `,"limits":{"blank":0.005,"duplicate_percent":40}}`
-    sent = mine.erin.post("/shipments", umpire_order("core", "", "B C").replace("}", limits))
-    report = mine.read_and_close("core", sent, "ref=2 B=10 C=0.012 dup blank=0 ref=2")
-    expect results_in(report) == "B agrees, C disagrees" and mine.disputed() == "C D"
-  })
-}
 
 // These are shipments 3, which fails, and 4, which is voided. Returns their reports.
 fn Mine.umpire_b_in_vain(self) -> List<Reply> {
@@ -496,48 +360,6 @@ fn Mine.umpire_b_in_vain(self) -> List<Reply> {
 }
 
 const good_run_of_b = "ref=2 B=7.1 dup blank=0 ref=2"
-
-test "a dispute lasts until a conclusive comparison agrees" with scenarios {
-  with_server(() => {
-    mine = mine_with_umpires()
-    _ = (mine.accept_four(), mine.umpire_four())
-    first = mine.close(2)
-    for report in mine.umpire_b_in_vain() {
-      expect report.json_at("comparisons")
-        == `[{"name":"B","accepted":7.0000,"copper":7.1000,"result":"inconclusive"}]`
-      expect report.json_at("repeats") == "[]" and report.int_at("readings.size") == 5
-    }
-
-    mine.read("core", mine.order("core", umpire: "B"), good_run_of_b)
-    expect mine.disputed() == "B"
-    expect results_in(mine.close(5)) == "B agrees" and mine.disputed() == ""
-    b = mine.erin.get("/samples/B")
-    expect b.body.starts_with(`{"name":"B","status":"accepted","copper":7.0000,"history"`)
-    expect b.int_at("history.size") == 5
-    expect mine.erin.get("/shipments/2/report").body == first.body
-  })
-}
-
-test "an umpire sample that wasn't read is inconclusive, even if its duplicate was" with scenarios {
-  with_server(() => {
-    mine = mine_with_umpires()
-    _ = mine.accept_four()
-    report = mine.read_and_close("best", mine.order("best", umpire: "A"), "ref=2 dup=5 blank=0")
-    expect report.json_at("comparisons")
-      == `[{"name":"A","accepted":1.0000,"result":"inconclusive"}]`
-    expect mine.disputed() == ""
-  })
-}
-
-test "an umpire whose only blank failed is inconclusive" with scenarios {
-  with_server(() => {
-    mine = mine_with_umpires()
-    _ = mine.accept_four()
-    sent = mine.order("best", umpire: "A")
-    report = mine.read_and_close("best", sent, "blank=2 ref=2 A=2 dup ref=2")
-    expect results_in(report) == "A inconclusive" and mine.disputed() == ""
-  })
-}
 
 fn Mine.record(self, path: Str) -> Reply {
   reply = @erin.get("/laboratories/{path}")
@@ -680,19 +502,6 @@ test "an umpire that read nothing but 0 has no bias, and each of its comparisons
     )
     expect mine.record("acme").json_at("umpires")
       == `[{"laboratory":"best","agreed":1,"disagreed":1,"bias_percent":-75.00}]`
-  })
-}
-
-test "a sample that was repeated elsewhere is the laboratory's whose reading was accepted"
-    with scenarios {
-  with_server(() => {
-    mine = mine_with_umpires()
-    _ = mine.read_and_close("acme", mine.order("acme", "B"), "B=5")
-    mine.accept_one("best", "B", ("2", "2"), copper: "7")
-    expect refusal(mine.order("best", umpire: "B")) == "409 same_laboratory"
-    _ = mine.read_and_close("acme", mine.order("acme", umpire: "B"), good_run_of_b)
-    expect mine.record("acme").json_at("umpires") == "[]"
-    expect mine.record("best").text_at("umpires.0.laboratory") == "acme"
   })
 }
 

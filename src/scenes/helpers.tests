@@ -71,6 +71,10 @@ pub data Order is Json {
   limits: Limits? = none,
 }
 
+pub fn numbered_names(prefix: Str, count: Size) -> List<Text> {
+  List.filled_by(count, i => "{prefix}{i}")
+}
+
 pub fn send(caller: TestClient, order: Order) -> Reply {
   caller.post("/shipments", json.encode(order))
 }
@@ -220,6 +224,34 @@ pub fn Mine.record(self, path: Str) -> Reply {
   expect reply.status() == 200
   reply
 }
+
+// ---- The shipments that the scenes of umpires start from, which have to be sent in this order
+
+pub const three_laboratories: List<Text> = ["acme", "best", "core"]
+
+// In shipment 1, acme's readings of A to D are accepted. Returns the report.
+pub fn Mine.accept_four(self) -> Reply {
+  run = "ref=2.02 A=1 B=7 C=0.002 D=0.95 dup blank=0 ref=2.05"
+  @assay(Order { samples: ["A", "B", "C", "D"] }, run)
+}
+
+// In shipment 2, best reads those four again, and the new sample E. It disagrees about B. The
+// shipment is left open.
+pub fn Mine.umpire_four(self, d: Str = "1.05") -> Shipment {
+  shipment = @ship(Order { laboratory: "best", samples: ["E"], umpire: ["D", "B", "A", "C"] })
+  @read(shipment, "ref=2 A=1.05 B=10 C=0.012 D={d} E=0.5 dup blank=0 ref=2")
+  shipment
+}
+
+// core umpires B in shipment 3, which fails, and in 4, which is voided. Returns their reports.
+pub fn Mine.umpire_b_in_vain(self) -> List<Reply> {
+  order = Order { laboratory: "core", umpire: ["B"] }
+  held = @assay(order, "ref=3 B=7.1 dup blank=0 ref=3")
+  @ship_and_read(order, good_run_of_b)
+  [held, void(@erin, 4)]
+}
+
+pub const good_run_of_b = "ref=2 B=7.1 dup blank=0 ref=2"
 
 // ---- Replies
 

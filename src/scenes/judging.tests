@@ -3,8 +3,8 @@ import json
 import server/scenarios { kill, start }
 import /src/main { with_server }
 import ./helpers {
-  Limits, Mine, Order, close, each_reading_1, field_refusal, findings_in, five_samples, open_mine,
-  register, report_in, run_of_five, send,
+  Limits, Mine, Order, close, each_reading_1, field_refusal, findings_in, five_samples,
+  numbered_names, open_mine, register, report_in, run_of_five, send,
 }
 
 with scenarios
@@ -174,7 +174,7 @@ test "in a small shipment, its one dusty blank shows carry-over, and holds every
 
 test "a report of slight dust in several blanks keeps the wording of earlier releases" {
   with_server(() => {
-    order = Order { samples: List.filled_by(21, i => "{i}") }
+    order = Order { samples: numbered_names("", 21) }
     report =
       open_mine().assay(order, "ref=2 blank=0.2 ref=2 blank=0.2 ref=2 0=0.5", incomplete: true)
     expect report.text_at("findings.2.message")
@@ -190,7 +190,7 @@ test "a blank that picks up 12% is carry-over, unless it's the only such blank o
   )
 
   with_server(() => {
-    (samples, groups) = (List.filled_by(sample_count, i => "{i}"), sample_count.ceil_div(20))
+    (samples, groups) = (numbered_names("", sample_count), sample_count.ceil_div(20))
     run = "ref=2 blank=0.24 ref=2 ".repeat(dirty_count)
       + "ref=2 blank=0 ref=2 ".repeat(groups - dirty_count)
       + each_reading_1(samples)
