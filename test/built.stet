@@ -1,5 +1,6 @@
 // Starts the built server for a script, logs in to it, and takes shipments through it.
 import exec
+import io
 import json { Json }
 import settings
 import web
@@ -8,13 +9,25 @@ data Login is Json { name: Text, password: Text }
 data Session is Json { token: Text }
 data NewAccount is Json { name: Text, password: Text, role: Text }
 data PasswordChange is Json { password: Text, new_password: Text }
-data Named is Json { name: Text }
 data Corrected is Json { earlier: List<Figures> }
 data Packed { bag: Int, kind: Text }
 data Packing is Json { number: Int, bags: List<Packed> }
 data Reading { bag: Int, copper: Int }
 data Readings is Json { readings: List<Reading> }
-data Progress is Json { status: Text }
+
+// The replies that several scripts read.
+pub data Named is Json { name: Text }
+pub data Progress is Json { status: Text, bags_read: Int }
+pub data Refusal is Json { error: Text, message: Text }
+pub data Finding { kind: Text }
+pub data Compared { name: Text, result: Text }
+
+pub data Report is Json {
+  released: List<Text>,
+  repeats: List<Text>,
+  findings: List<Finding>,
+  comparisons: List<Compared>,
+}
 
 pub type Percent = Decimal(4)
 pub data Figures is Json { copper: Percent, deviation: Percent }
@@ -46,6 +59,13 @@ pub fn start(admin: Str = "admin") -> exec.Child {
   :started(server) = exec.start(program, options) else panic("the server didn't start")
   if Exec.stream(server, :output)?.next() is none { panic("the server didn't start") }
   server
+}
+
+// Starts the server on a copy of the data that an earlier release saved.
+pub fn start_on(saved: [(Str, [u8])]) -> exec.Child {
+  io.make_folders("data")
+  for (name, bytes) in saved { io.save("data/{name}", bytes) }
+  start()
 }
 
 pub fn log_in(name: Str, given: Str = password) -> web.Client {

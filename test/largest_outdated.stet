@@ -2,12 +2,11 @@
 import exec
 import json { Json }
 import ./built {
-  Figures, Order, add_laboratory, correct, good_reading, log_in, post, send_and_read, start,
+  Figures, Order, Refusal, Report, add_laboratory, correct, good_reading, log_in, post,
+  send_and_read, start,
 }
 
 data Reference is Json { name: Text, copper: Int, deviation: Int }
-data Refusal is Json { error: Text, message: Text }
-data Report is Json { released: List<Text> }
 
 fn main() {
   server = start()

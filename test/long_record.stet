@@ -3,11 +3,10 @@
 import exec
 import json { Json }
 import ./built {
-  Figures, Order, Percent, add_laboratory, add_reference, correct, good_reading, log_in,
+  Figures, Order, Percent, Report, add_laboratory, add_reference, correct, good_reading, log_in,
   send_and_read, start,
 }
 
-data Closed is Json { number: Int }
 data Umpire { laboratory: Text, agreed: Int }
 data Record is Json { shipments: Int, released: Int, umpires: List<Umpire> }
 
@@ -20,14 +19,14 @@ fn main() {
   for number in 1..=500 {
     samples = List.filled_by(200, i => "{number}-{i}")
     send_and_read(mine, lab, Order { laboratory: "lab", samples }, good_reading)
-    _ = mine.post_json<Closed>("/shipments/{number}/close", "\{}")
+    _ = mine.post_json<Report>("/shipments/{number}/close", "\{}")
     to_umpire.extend(samples[..20])
   }
 
   for number in 501..=505 {
     order = Order { laboratory: "umpire", umpire: to_umpire.split_off(to_umpire.size - 2_000) }
     send_and_read(mine, umpire, order, good_reading)
-    _ = mine.post_json<Closed>("/shipments/{number}/close", "\{}")
+    _ = mine.post_json<Report>("/shipments/{number}/close", "\{}")
   }
 
   for count in 1..=1_000 {

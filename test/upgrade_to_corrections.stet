@@ -2,11 +2,11 @@
 //
 // In before_corrections/data/, R is registered at 2.2, and acme read it as 2 in shipment 1, which
 // had A. Shipment 2 had B, and a reference whose name ends in a no-break space, which a still older
-// release let in. replies.txt has what `replies` asks for, as the last release gave it.
+// release let in. replies.txt has what `replies` asks for, as the release that saved the
+// data gave it.
 import exec
-import io
 import web
-import ./built { Figures, body_of, correct, log_in, start }
+import ./built { Figures, body_of, correct, log_in, start, start_on }
 
 const old_data = embed "before_corrections/data/"
 const old_replies: [u8] = embed "before_corrections/replies.txt"
@@ -23,9 +23,7 @@ fn replies(mine: web.Client) -> List<Text> {
 }
 
 fn main() {
-  io.make_folders("data")
-  for (name, bytes) in old_data { io.save("data/{name}", bytes) }
-  var server = start()
+  var server = start_on(old_data)
   mine = log_in("admin")
   before = replies(mine)
   if before.join("\n") + "\n" != old_replies.utf8_lossy() { panic("the upgrade changed a reply") }

@@ -10,13 +10,12 @@
 //
 // Only 3 to 5 are open. reports.txt has the first two reports, as that release gave them.
 import exec
-import io
 import json { Json }
 import web
-import ./built { Order, body_of, good_reading, log_in, post, send_and_read, start }
+import ./built {
+  Finding, Order, Report, body_of, good_reading, log_in, post, send_and_read, start, start_on,
+}
 
-data Finding { kind: Text }
-data Report is Json { released: List<Text>, findings: List<Finding> }
 data Listed { number: Int, outdated: Bool = false }
 data Shipments is Json { items: List<Listed> }
 
@@ -29,8 +28,8 @@ fn check_verdicts(mine: web.Client) {
   }
 
   for (number, kind) in [(3, "failed_reference"), (4, "no_blank_passed")] {
-    if mine.post_json<Report>("/shipments/{number}/close", "\{}")
-        != (Report { released: [], findings: [Finding { kind }] }) {
+    judged = mine.post_json<Report>("/shipments/{number}/close", "\{}")
+    if not judged.released.is_empty() or judged.findings != [Finding { kind }] {
       panic("an open shipment wasn't judged by the new rules")
     }
   }
@@ -60,9 +59,7 @@ fn check_unreachable_name(mine: web.Client) {
 }
 
 fn main() {
-  io.make_folders("data")
-  for (name, bytes) in old_data { io.save("data/{name}", bytes) }
-  var server = start()
+  var server = start_on(old_data)
   (first, second) = (log_in("admin"), log_in("second"))
   check_verdicts(first)
   check_outdated(second)

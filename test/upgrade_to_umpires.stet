@@ -4,11 +4,9 @@
 // Shipments 2 to 4 had C: in 2 R read 3, 3 was voided, and 4 is read but still open. best has been
 // sent nothing. reports.txt has the first three reports, as that release gave them.
 import exec
-import io
 import json { Json }
-import ./built { Order, body_of, good_reading, log_in, send_and_read, start }
+import ./built { Named, Order, body_of, good_reading, log_in, send_and_read, start, start_on }
 
-data Named { name: Text }
 data Names is Json { items: List<Named> }
 
 const old_data = embed "before_umpires/data/"
@@ -24,9 +22,7 @@ fn record_with(umpires: Str) -> Text {
 }
 
 fn main() {
-  io.make_folders("data")
-  for (name, bytes) in old_data { io.save("data/{name}", bytes) }
-  var server = start()
+  var server = start_on(old_data)
   (mine, best) = (log_in("admin"), log_in("best"))
 
   for index, saved in old_reports.utf8_lossy().lines() {

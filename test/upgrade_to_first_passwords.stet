@@ -1,24 +1,16 @@
 // Starts the built server on data that was saved before references held past a blank, and before a
 // first password had to be changed.
 //
-// In old_data/, the laboratory "lab" has never changed its password. Shipments 1 and 2 were both
-// read as A 0.5, R 2, S 0.5, its duplicate 0.5, B 0.5, blank 0, C 0.5, R 3, D 0.5, and only the
-// first was closed. Its A, S and B are a3, a4 and a1. Shipment 3 has no readings.
+// In before_first_passwords/data/, the laboratory "lab" has never changed its password. Shipments 1
+// and 2 were both read as A 0.5, R 2, S 0.5, its duplicate 0.5, B 0.5, blank 0, C 0.5, R 3, D 0.5,
+// and only the first was closed. Its A, S and B are a3, a4 and a1. Shipment 3 has no readings.
 import exec
-import io
-import json { Json }
-import ./built { log_in, start }
+import ./built { Finding, Progress, Report, log_in, start_on }
 
-data Progress is Json { bags_read: Int }
-data Finding { kind: Text }
-data Report is Json { released: List<Text>, findings: List<Finding> }
-
-const old_data = embed "old_data/"
+const old_data = embed "before_first_passwords/data/"
 
 fn main() {
-  io.make_folders("data")
-  for (name, bytes) in old_data { io.save("data/{name}", bytes) }
-  var server = start()
+  server = start_on(old_data)
   (mine, lab) = (log_in("admin"), log_in("lab"))
 
   progress =
@@ -26,7 +18,7 @@ fn main() {
   if progress.bags_read != 1 { panic("the laboratory couldn't submit") }
 
   saved = mine.get_json<Report>("/shipments/1/report")
-  if saved != Report { released: ["a1", "a3", "a4"], findings: [] } {
+  if saved.released != ["a1", "a3", "a4"] or not saved.findings.is_empty() {
     panic("a saved verdict changed")
   }
 

@@ -2,12 +2,11 @@
 // First every control fails, which is the most work to explain. The repeats are read well, but the
 // first of them is voided. Then an umpire reads them all.
 import exec
-import json { Json }
 import unix
-import ./built { Order, add_laboratory, add_reference, good_reading, log_in, send_and_read, start }
-
-data Compared { name: Text, result: Text }
-data Report is Json { released: List<Text>, repeats: List<Text>, comparisons: List<Compared> }
+import ./built {
+  Compared, Order, Report, add_laboratory, add_reference, good_reading, log_in, send_and_read,
+  start,
+}
 
 const most_samples = 2_000
 
