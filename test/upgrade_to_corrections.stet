@@ -5,8 +5,9 @@
 // release let in. replies.txt has what `replies` asks for, as the release that saved the
 // data gave it.
 import exec
+import json
 import web
-import ./built { Figures, body_of, correct, log_in, start, start_on }
+import ./built { Figures, Refusal, body_of, correct, log_in, post, start, start_on }
 
 const old_data = embed "before_corrections/data/"
 const old_replies: [u8] = embed "before_corrections/replies.txt"
@@ -35,6 +36,11 @@ fn main() {
 
   if correct(mine, "CU/7\u{a0}", Figures { copper: 7, deviation: 0.2 }).size != 1 {
     panic("the odd name wasn't corrected")
+  }
+
+  again = post(mine, "/references", `{"name":"CU/7\u00a0","copper":7,"deviation":0.1}`)
+  if again.status != 400 or json.decode<Refusal>(again.body).error != "bad_request" {
+    panic("registering the odd name again wasn't refused for its spelling")
   }
 
   after = replies(mine)

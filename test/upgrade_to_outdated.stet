@@ -13,7 +13,8 @@ import exec
 import json { Json }
 import web
 import ./built {
-  Finding, Order, Report, body_of, good_reading, log_in, post, send_and_read, start, start_on,
+  Finding, Order, Refusal, Report, body_of, good_reading, log_in, post, send_and_read, start,
+  start_on,
 }
 
 data Listed { number: Int, outdated: Bool = false }
@@ -55,7 +56,9 @@ fn check_unreachable_name(mine: web.Client) {
   }
 
   again = post(mine, "/references", `{"name":"\ufffd","copper":2,"deviation":0.05}`)
-  if again.status != 409 { panic("the saved name isn't taken") }
+  if again.status != 409 or json.decode<Refusal>(again.body).error != "taken" {
+    panic("the saved name isn't taken")
+  }
 }
 
 fn main() {
