@@ -1,13 +1,12 @@
 // The names and amounts that the rest of the program is written in.
 import json { Json }
-import unicode
 
 pub type Percent = Decimal(4)
 
 // Copper as a percentage of the rock's mass. Four places are one part per million.
 pub type Copper = Percent where 0 <= it <= 100
 
-// What the mine calls a sample or a reference material.
+// What the mine calls a sample or a reference material. A new one also has to pass new_names.stet.
 pub type Name = Text
   where is_name(it),
     "must be 1 to 100 bytes, with no outer space, control code, or . or .. as a part"
@@ -21,19 +20,6 @@ fn is_name(text: Str) -> Bool {
 }
 
 const separators = ascii_set(`/\;`)
-
-// Names are compared byte for byte, so a new one mustn't differ from another in a way that can't be
-// seen. This isn't part of `Name`, which also has to fit the names that earlier releases saved.
-pub fn is_plainly_spelled(name: Str) -> Bool {
-  name.chars.all(char => unicode.is_printable(char) and not unicode.is_default_ignorable(char))
-    and unicode.nfc(name) == name
-}
-
-// The router takes a segment that's U+FFFD alone for one that it couldn't decode, and gives 404.
-// Earlier releases saved that name too, so this isn't part of `Name` either.
-pub fn is_reachable(name: Str) -> Bool { name != "\u{fffd}" }
-
-pub fn may_be_added(name: Str) -> Bool { is_plainly_spelled(name) and is_reachable(name) }
 
 pub type Deviation = Percent where 0 < it <= 100
 

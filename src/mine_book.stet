@@ -11,6 +11,7 @@ import ./findings
 import ./grades { Copper, Figures, Name, Reference }
 import ./lab_book { LabBook }
 import ./mixing { Content }
+import ./new_names
 import ./paging { Listing, Wanted }
 import ./verdict { Reason, Verdict }
 
@@ -79,23 +80,15 @@ pub MineBook is store.Tables
 pub fn MineBook.new() -> MineBook { MineBook {} }
 
 pub fn MineBook.add_reference(edit self, _by: Engineer, reference: Reference) {
-  check_spelling(reference.name) catch e { fail error.with_field(e, "name") }
-  if @references.has(reference.name) {
+  // An earlier release may have saved a name that's no longer allowed. Registering it again gets
+  // 400 if its spelling is at fault, and `taken` if it's U+FFFD. To keep both of those answers,
+  // `taken` has to come between the two parts of the check.
+  if @references.has(reference.name) and new_names.is_plainly_spelled(reference.name) {
     fail error.conflict("a reference already has that name", code: "taken")
   }
 
-  check_reachable(reference.name) catch e { fail error.with_field(e, "name") }
+  new_names.check(reference.name) catch e { fail error.with_field(e, "name") }
   @references.insert(reference.name, reference)
-}
-
-fn check_spelling(name: Str) {
-  if not grades.is_plainly_spelled(name) {
-    fail error.bad_request("has an unusual space or an invisible character, or isn't in NFC form")
-  }
-}
-
-fn check_reachable(name: Str) {
-  if not grades.is_reachable(name) { fail error.bad_request("couldn't be looked up by its path") }
 }
 
 // A shipment that's already sent keeps the figures in its plan, even if it's still open, since
@@ -290,8 +283,7 @@ fn MineBook.dispatch(edit self, name: Name, trip: Trip) {
       :repeat_ordered => trips = sample.trips
     }
   } else {
-    check_spelling(name)
-    check_reachable(name)
+    new_names.check(name)
   }
 
   trips.push(trip)
@@ -549,12 +541,12 @@ fn MineBook.keeps_figures_of(self, name: Str, before: MineBook) -> Bool {
   (@replaced.get(name) else []) == due
 }
 
-pub fn MineBook.adds_only_plain_names(self, before: MineBook) -> Bool {
+pub fn MineBook.adds_only_allowed_names(self, before: MineBook) -> Bool {
   @references.all_changes(before.references, (name, was, _) => {
-    was is not none or grades.may_be_added(name)
+    was is not none or new_names.is_allowed(name)
   })
     and @samples.all_changes(before.samples, (name, was, _) => {
-      was is not none or grades.may_be_added(name)
+      was is not none or new_names.is_allowed(name)
     })
 }
 

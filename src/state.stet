@@ -38,11 +38,11 @@ pub State is saved_state.Stored {
     )
     proved require figures_stay
 
-    names_are_plain = tx.keeps_rule(
+    names_are_allowed = tx.keeps_rule(
       "a new name is plainly spelled, and a path can reach it",
-      mine.adds_only_plain_names(before.mine),
+      mine.adds_only_allowed_names(before.mine),
     )
-    proved require names_are_plain
+    proved require names_are_allowed
 
     histories_grow =
       tx.keeps_rule("a sample's history only grows", mine.keeps_histories(before.mine))

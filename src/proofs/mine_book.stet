@@ -27,7 +27,7 @@ spec fn MineBook.only_sends(self, before: MineBook, shipment: Int, plan: Plan) -
       or (not plan.umpired.has(name)
         and @is_sent(name, shipment, plan.contents)
         and match before.samples.row(name) {
-          none => grades.may_be_added(name)
+          none => new_names.is_allowed(name)
           some(earlier) => earlier.standing is :repeat_ordered
             and @samples.row(name) is some(later)
             and later.trips.size >= earlier.trips.size
@@ -162,11 +162,11 @@ spec fn MineBook.has_settled(
   }
 }
 
-// No sample was lost, or any of its history, and each new one has a plain name.
+// No sample was lost, or any of its history, and each new one has a name that's allowed.
 spec fn MineBook.has_only_grown(self, before: MineBook) -> Bool {
   every name: Text {
     @samples.row(name) == before.samples.row(name) or match before.samples.row(name) {
-      none => grades.may_be_added(name)
+      none => new_names.is_allowed(name)
       some(earlier) => @samples.row(name) is some(later) and later.has_history_of(earlier)
     }
   }

@@ -1,5 +1,7 @@
+import ./grades { Name }
+
 // The reader of a request checks the first, and `State.rules` the second.
-fn can_be_new(name: Str) -> Bool { is_name(name) and may_be_added(name) }
+fn can_be_new(name: Str) -> Bool { Name.of(name) is not none and is_allowed(name) }
 
 fn chars_with(property: Str) -> List<Char> {
   ranges = unicode.property_ranges(property) else panic("there's no such property")
