@@ -326,7 +326,18 @@ fn MineBook.corrected_in(self, plan: Plan) -> List<Text> {
 
 pub data Outdated { references: List<Text> }
 
-pub type Ending = judge(allows_unread: Bool, allows_outdated: Bool) | void(Reason)
+// What a closing may go ahead in spite of. Closing is final, so each has to be asked for.
+pub data Allowed { unread_bags: Bool, outdated_figures: Bool }
+
+pub type Ending = judge(Allowed) | void(Reason)
+
+// Voiding accepts nothing, so it can always go ahead.
+fn Ending.allowed(self) -> Allowed {
+  match self {
+    :judge(allowed) => allowed
+    :void(_) => Allowed { unread_bags: true, outdated_figures: true }
+  }
+}
 
 // Accepts the readings of the good stretches, and orders a repeat of every other sample. Voiding
 // accepts none, and is a closing like any other in the laboratory's book. An umpire sample stays
@@ -345,9 +356,9 @@ pub fn MineBook.close(
   claim if succeeds { @is_voided(by, shipment) == (ending is :void(_)) }
 
   // Nothing is accepted by figures that were since corrected, unless that was asked for.
-  claim if succeeds and ending is :judge(_, false) { (old self).has_present_figures(shipment) }
+  claim if succeeds and ending.needs_present_figures() { (old self).has_present_figures(shipment) }
   claim if fails Outdated(_) {
-    ending is :judge(_, false)
+    ending.needs_present_figures()
       and (old lab).is_open(shipment)
       and not (old self).has_present_figures(shipment)
       and identical(self, old self)
@@ -361,12 +372,13 @@ pub fn MineBook.close(
 
   claim if succeeds { @accounts_for_shipments(lab, old lab) }
 
-  if ending is :judge(_, false) {
+  allowed = ending.allowed()
+  if not allowed.outdated_figures {
     references = @outdated_references(by, lab, shipment)
     if not references.is_empty() { fail Outdated { references } }
   }
 
-  lab.close(tx, shipment, allows_unread: ending is :judge(true, _) | :void(_))
+  lab.close(tx, shipment, allows_unread: allowed.unread_bags)
   plan = @plan(by, shipment)
   if plan.contents.size != lab.shipment(shipment).bag_count { panic("a plan has every bag") }
   run = unmasked_run(plan, lab, shipment)
@@ -395,6 +407,11 @@ pub fn MineBook.close(
   }
 
   prove @is_accounted_for(shipment, plan, lab)
+}
+
+// The claims don't go by `Ending.allowed`, which they check.
+spec fn Ending.needs_present_figures(self) -> Bool {
+  self is :judge(allowed) and not allowed.outdated_figures
 }
 
 // Each reference in the shipment's bags still has the figures that it was sent with.

@@ -250,16 +250,20 @@ pub data ShipmentReply is Json {
   outdated: Bool?,
 }
 
-pub fn shipment_reply(
-  laboratory: Str,
+// What the two books say of a shipment. The laboratory's name is with the accounts.
+pub data ListedShipment {
+  laboratory_id: Text,
   progress: Progress,
   is_voided: Bool,
   is_outdated: Bool,
-) -> ShipmentReply {
+}
+
+pub fn shipment_reply(laboratory: Str, listed: ListedShipment) -> ShipmentReply {
+  progress = listed.progress
   status: ShipmentStatus = match progress.status {
     :testing => :testing
     :reported => :reported
-    :closed => if is_voided { :voided } else { :closed }
+    :closed => if listed.is_voided { :voided } else { :closed }
   }
 
   Progress { number, status: _, bags, bags_read, sent_at } = progress
@@ -270,12 +274,11 @@ pub fn shipment_reply(
     bags,
     bags_read,
     sent_at,
-    outdated: only_if_true(is_outdated),
+    outdated: only_if_true(listed.is_outdated),
   }
 }
 
-// It has the form of any other refusal. An `error.Error` won't do, as its message can't have a
-// name.
+// It has the form that `http.coded_errors` gives any other refusal.
 pub data Refusal is Json { error: Text, message: Text }
 
 pub fn outdated_refusal(outdated: Outdated) -> Refusal {

@@ -1,4 +1,6 @@
 // The routes for the mine's engineers.
+part proofs/mine_routes
+
 import error
 import json { Json }
 import server/http { Created, Reply, Request, Response, Staff }
@@ -6,8 +8,10 @@ import server/verbs { Verbs }
 import ./accounts
 import ./controls { WholePercent, usual_limits, Limits }
 import ./grades { Copper, Figures, Name, Reference }
-import ./mine_book { Ending, Engineer, Order, Outdated, SampleList, engineer }
-import ./mine_replies { PackingList, ReferenceReply, Report, SampleReply, ShipmentReply }
+import ./mine_book { Allowed, Ending, Engineer, Order, Outdated, SampleList, engineer }
+import ./mine_replies {
+  ListedShipment, PackingList, ReferenceReply, Report, SampleReply, ShipmentReply,
+}
 import ./paging { Listing, PageSize, Wanted }
 import ./records { Record }
 import ./state { State, database }
@@ -115,16 +119,16 @@ fn send(caller: Staff<Text>, request: Request, new: NewShipment) -> Response {
 fn list_shipments(caller: Staff<Text>, request: Request, wanted: Wanted) -> Listing<ShipmentReply> {
   shipments = database.read(request, state => {
     by = engineer(caller)
-    state.lab.list_all(wanted).map(((id, progress)) => {
-      is_outdated = not state.mine.outdated_references(by, state.lab, progress.number).is_empty()
-      (id, progress, state.mine.is_voided(by, progress.number), is_outdated)
+    state.lab.list_all(wanted).map(((laboratory_id, progress)) => ListedShipment {
+      laboratory_id,
+      progress,
+      is_voided: state.mine.is_voided(by, progress.number),
+      is_outdated: not state.mine.outdated_references(by, state.lab, progress.number).is_empty(),
     })
   })
 
   known = database.members()
-  shipments.map(((id, progress, is_voided, is_outdated)) => {
-    mine_replies.shipment_reply(accounts.name_of(known, id), progress, is_voided, is_outdated)
-  })
+  shipments.map(it => mine_replies.shipment_reply(accounts.name_of(known, it.laboratory_id), it))
 }
 
 fn show_packing_list(caller: Staff<Text>, request: Request, number: Int) -> PackingList {
@@ -137,8 +141,8 @@ fn show_packing_list(caller: Staff<Text>, request: Request, number: Int) -> Pack
 data Closing is http.Query { incomplete: Bool = false, outdated: Bool = false }
 
 fn close(caller: Staff<Text>, request: Request, number: Int, closing: Closing) -> Response {
-  ending = Ending.judge(allows_unread: closing.incomplete, allows_outdated: closing.outdated)
-  end_shipment(caller, request, number, ending)
+  allowed = Allowed { unread_bags: closing.incomplete, outdated_figures: closing.outdated }
+  end_shipment(caller, request, number, :judge(allowed))
 }
 
 data Voiding is Json { reason: Reason }
@@ -151,6 +155,9 @@ fn end_shipment(caller: Staff<Text>, request: Request, number: Int, ending: Endi
   database.write(request, caller, (state, tx) => {
     by = engineer(caller)
     state.mine.close(by, edit state.lab, tx, number, ending) catch Outdated(outdated) {
+      // Other refusals fail with an `error.Error`, but its message couldn't name the references.
+      // `write` takes a 4xx that's returned as it takes a failure: it discards any edits, and
+      // doesn't use up the idempotency key.
       return http.json(409, json.encode(mine_replies.outdated_refusal(outdated)))
     }
 
@@ -165,22 +172,6 @@ fn show_report(caller: Staff<Text>, request: Request, number: Int) -> Report {
 fn report_of(state: State, by: Engineer, number: Int) -> Report {
   opened = state.mine.opened(by, state.lab, number)
   mine_replies.report(number, opened, state.mine.comparisons(by, state.lab, number))
-}
-
-// This is only a proof, and nothing calls it.
-pub fn correcting_changes_no_report(
-  edit state: State,
-  by: Engineer,
-  name: Str,
-  figures: Figures,
-  number: Int,
-) -> ProofOnly<Bool> fails nothing {
-  claim result
-
-  before = report_of(state, by, number) catch _ { return proof_only(true) }
-  state.mine.correct_reference(by, name, figures) catch _ {}
-  after = report_of(state, by, number) catch _ { return proof_only(false) }
-  proof_only(identical(before, after))
 }
 
 data WantedSamples is http.Query {

@@ -110,7 +110,7 @@ pub fn closing_tells_nothing(
   spec before = one.lab
   first = try_closing(edit one, by, tx, number, endings.0)
   second = try_closing(edit other, by, tx, number, endings.1)
-  are_as_strict = (endings.0 is :judge(false, _)) == (endings.1 is :judge(false, _))
+  are_as_strict = needs_every_bag(endings.0) == needs_every_bag(endings.1)
   proof_only(
     match (first, second) {
       (:closed, :closed) | (:outdated, :outdated) => identical(one.lab, other.lab)
@@ -120,6 +120,8 @@ pub fn closing_tells_nothing(
     }
   )
 }
+
+fn needs_every_bag(ending: Ending) -> Bool { ending is :judge(allowed) and not allowed.unread_bags }
 
 type Outcome = closed | outdated | refused
 
