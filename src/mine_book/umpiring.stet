@@ -130,68 +130,3 @@ fn Sample.comparison(self, name: Str, umpiring: Umpiring, lab: LabBook) -> Compa
   copper = lab.unsealed_reading(umpiring.trip.shipment, umpiring.trip.bag)?.copper
   Comparison { name, accepted, copper, result: try umpiring.result }
 }
-
-// The rest are for `State.rules`.
-
-pub fn MineBook.umpires_only_due_samples(self, before: MineBook, lab: LabBook) -> Bool {
-  @samples.all_changes(before.samples, (_, was, now) => {
-    later = now else return true
-    latest = later.umpirings.last() else return true
-    earlier = was else return false
-    later.umpirings.size == earlier.umpirings.size
-      or (later.umpirings.size == earlier.umpirings.size + 1
-        and lab.laboratory_of(latest.trip.shipment) is some(umpire)
-        and earlier.may_be_umpired_by(umpire, lab))
-  })
-}
-
-// It shares no step with `check_umpire`, which it checks.
-fn Sample.may_be_umpired_by(self, umpire: Str, lab: LabBook) -> Bool {
-  @standing is :accepted(_)
-    and @trips.last() is some(accepted)
-    and lab.laboratory_of(accepted.shipment) is some(first)
-    and first != umpire
-    and (@umpirings.last() is not some(previous) or not lab.is_open(previous.trip.shipment))
-}
-
-pub fn MineBook.compares_by_verdicts(self, before: MineBook, lab: LabBook) -> Bool {
-  @samples.all_changes(before.samples, (name, was, now) => {
-    later = now else return true
-    latest = later.umpirings.last() else return true
-    earlier = was else return false
-    later.umpirings == earlier.umpirings
-      or (later.changes_only_latest_of(earlier) and @is_due(name, later.standing, latest, lab))
-  })
-}
-
-fn Sample.changes_only_latest_of(self, earlier: Sample) -> Bool {
-  every index in 0..@umpirings.size - 1 { @umpirings.get(index) == earlier.umpirings.get(index) }
-}
-
-fn MineBook.is_due(self, name: Str, standing: Standing, umpiring: Umpiring, lab: LabBook) -> Bool {
-  @has_in_bag(umpiring.trip, name, is_umpire: true)
-    and umpiring.result == @result_after(umpiring.trip, standing, lab)
-}
-
-fn MineBook.is_umpiring_up_to_date(self, name: Str, trip: Trip, lab: LabBook) -> Bool {
-  @samples.get(name) is some(sample)
-    and sample.umpirings.last() is some(latest)
-    and latest.trip == trip
-    and latest.result == @result_after(trip, sample.standing, lab)
-}
-
-// What the umpire's trip should have come to. Like `standing_after`, it goes by what's saved.
-fn MineBook.result_after(self, trip: Trip, standing: Standing, lab: LabBook) -> Agreement? {
-  if lab.is_open(trip.shipment) { return none }
-  if @verdicts.read(trip.shipment, it => it.voided_for is none) != true { return :inconclusive }
-  match (standing, @standing_after(trip, lab), @plans.read(trip.shipment, it => it.limits)) {
-    (:accepted(first), :accepted(second), some(limits)) => if controls.agree(
-      first, second, limits,
-    ) {
-      :agrees
-    } else {
-      :disagrees
-    }
-    else => :inconclusive
-  }
-}

@@ -1,8 +1,8 @@
 // These tests break each rule on purpose. The routes never do, so nothing else would notice if a
 // rule were weakened.
-import ./controls { usual_limits }
-import ./lab_book { BagReading }
-import ./state { State }
+import ../controls { usual_limits }
+import ../lab_book { BagReading }
+import ../state { State }
 
 const reference = Reference { name: "ref", copper: 2, deviation: 0.05 }
 
