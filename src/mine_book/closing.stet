@@ -66,23 +66,7 @@ pub fn MineBook.close(
   spec saved = judged
   prove is_fair_on(saved, run, plan, lab, shipment)
   @verdicts.insert(shipment, judged)
-  prove every bag: Bag {
-    outcome(released, bag) == @standing_after(Trip { shipment, bag }, lab)
-  } by {
-    if lab.reading_of(shipment, bag) is some(reading) {
-      prove reading.turn < run.size
-        and run[reading.turn].bag == bag
-        and run[reading.turn].copper == reading.copper
-      prove every turn in 0..run.size {
-        if run[turn].bag == bag { turn == reading.turn }
-      }
-
-      prove released.get(bag) == if saved.held[reading.turn] { none } else { some(reading.copper) }
-    } else {
-      prove not released.has(bag)
-    }
-  }
-
+  proof @outcomes_follow_verdict(shipment, saved, run, released, plan, lab)
   prove @is_accounted_for(shipment, plan, lab)
 }
 

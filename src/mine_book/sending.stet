@@ -65,6 +65,10 @@ pub fn MineBook.send(edit self, _by: Engineer, edit lab: LabBook, tx: Tx, order:
 
   proof samples_are_apart(plan.contents)
   @dispatch_all(order.samples, shipment, plan)
+
+  // A refusal of `samples` has to come before one of `umpire`, and `dispatch_all` checks each
+  // sample as it changes it. No name is in both lists, so this sees none of those changes, and if
+  // it fails the write discards them.
   @check_umpire(order, lab)
   @dispatch_to_umpire(shipment, plan)
   spec saved = plan

@@ -162,6 +162,44 @@ spec fn MineBook.has_settled(
   }
 }
 
+// Closing settles each bag by `released`, and the stored rules go by the saved verdict and the
+// saved reading. The two agree, since a bag has one turn at most.
+proof fn MineBook.outcomes_follow_verdict(
+  self,
+  shipment: Int,
+  judged: Verdict,
+  run: [Assay],
+  released: Map<Int, Copper>,
+  plan: Plan,
+  lab: LabBook,
+) {
+  require lab.shipment_at(shipment)?.closed_at is not none, is_run_of(run, plan, lab, shipment)
+  require @verdicts.row(shipment) == judged, judged.held.size == run.size
+  require every turn in 0..run.size { judged.held[turn] or released.has(run[turn].bag) }
+  require every bag, copper in released {
+    any turn in 0..run.size {
+      not judged.held[turn] and run[turn].bag == bag and run[turn].copper == copper
+    }
+  }
+
+  claim every bag: Bag {
+    outcome(released, bag) == @standing_after(Trip { shipment, bag }, lab)
+  } by {
+    if lab.reading_of(shipment, bag) is some(reading) {
+      prove reading.turn < run.size
+        and run[reading.turn].bag == bag
+        and run[reading.turn].copper == reading.copper
+      prove every turn in 0..run.size {
+        if run[turn].bag == bag { turn == reading.turn }
+      }
+
+      prove released.get(bag) == if judged.held[reading.turn] { none } else { some(reading.copper) }
+    } else {
+      prove not released.has(bag)
+    }
+  }
+}
+
 // No sample was lost, or any of its history, and each new one has a name that's allowed.
 spec fn MineBook.has_only_grown(self, before: MineBook) -> Bool {
   every name: Text {
