@@ -26,6 +26,9 @@ pub fn Finding.doubts(self, turn: Int) -> Bool {
   }
 }
 
+// A report lists its findings in the order that they're added here, and callers may go by their
+// places. The claim says nothing of that order, so keep it, and add any new kind at the end. That's
+// why `no_blank_passed` is last, and not beside `no_reference_passed`.
 pub fn examine(run: [Assay], limits: Limits) -> List<Finding> {
   claim are_due(result, run, limits)
 

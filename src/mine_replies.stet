@@ -79,37 +79,28 @@ pub data Report {
 pub Report is Json
 
 pub fn report(number: Int, opened: Opened, take comparisons: List<Comparison>) -> Report {
-  Opened { plan, run, verdict } = opened
-  (trusted, read_bags) = (verdict.released(run), Set.of(run.map(assay => assay.bag)))
-  var released = List<Text>(), repeats = List<Text>(), unread_bags = List<Bag>()
-  for index, content in plan.contents {
-    bag = index + 1
-    if not read_bags.has(bag) { unread_bags.push(bag) }
-    :sample(name) = content else continue
-    if plan.umpired.has(name) { continue }
-    if trusted.has(bag) { released.push(name) } else { repeats.push(name) }
-  }
-
-  var findings = verdict.findings.map(finding => explain(finding, opened))
-  if verdict.voided_for is some(reason) {
-    findings.push(FindingReply {
-      kind: "voided",
-      bags: [],
-      message: "The shipment was voided: {reason}",
-    })
-  }
-
-  readings = List.filled_by(run.size, turn => report_line(opened, turn))
+  outcomes = opened.outcomes()
+  readings = List.filled_by(opened.run.size, turn => report_line(opened, turn))
   Report {
     number,
-    released: released.sorted(),
-    repeats: repeats.sorted(),
+    released: outcomes.released.sorted().map(name => Text(name)),
+    repeats: outcomes.repeats.sorted().map(name => Text(name)),
     held_stretches: held_stretches(readings),
-    findings,
-    unread_bags,
+    findings: finding_replies(opened),
+    unread_bags: unread_bags(opened),
     readings,
     comparisons,
   }
+}
+
+fn unread_bags(opened: Opened) -> List<Bag> {
+  read_bags = Set.of(opened.run.map(assay => assay.bag))
+  var unread = List<Bag>()
+  for bag in 1..=opened.plan.contents.size {
+    if not read_bags.has(bag) { unread.push(bag) }
+  }
+
+  unread
 }
 
 fn report_line(opened: Opened, turn: Size) -> ReportLine {
@@ -139,6 +130,20 @@ fn held_stretches(lines: [ReportLine]) -> List<Stretch> {
   }
 
   stretches
+}
+
+// They're in the order that the verdict saved them, and then comes any voiding.
+fn finding_replies(opened: Opened) -> List<FindingReply> {
+  var replies = opened.verdict.findings.map(finding => explain(finding, opened))
+  if opened.verdict.voided_for is some(reason) {
+    replies.push(FindingReply {
+      kind: "voided",
+      bags: [],
+      message: "The shipment was voided: {reason}",
+    })
+  }
+
+  replies
 }
 
 fn explain(finding: Finding, opened: Opened) -> FindingReply {
@@ -185,7 +190,10 @@ fn explain(finding: Finding, opened: Opened) -> FindingReply {
   }
 }
 
-// Every report that an earlier release closed has the first wording, and keeps it.
+// A message isn't saved, but is worded each time that a report is read. Carry-over once took two
+// contaminated blanks that each read at most a tenth of the bag before, and had only the first
+// wording. So any run that meets that old rule gets it, and reports from then stay as they were.
+// The tenth has no part in judging a blank today.
 fn carry_over_message(opened: Opened) -> Text {
   run = opened.run
   slightly_dirty_blanks = opened.verdict.findings.count(finding => {

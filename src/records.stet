@@ -50,23 +50,20 @@ pub fn tally(mine: MineBook, by: Engineer, lab: LabBook, laboratory: Str, since:
 fn Tally.add_shipment(edit self, opened: Opened, grade_of: fn(Str) -> Copper) {
   proved require opened.verdict.voided_for is none
 
-  Opened { plan, run, verdict } = opened
-  var released = 0
-  for turn, assay in run {
+  outcomes = opened.outcomes()
+  @shipments += 1
+  @released += outcomes.released.size
+  @repeats += outcomes.repeats.size
+
+  for turn, assay in opened.run {
+    mark = opened.verdict.marks[turn]
     match assay.content {
-      :sample(name) => if not plan.umpired.has(name) and not verdict.held[turn] { released += 1 }
-      :blank => @blanks.add(verdict.marks[turn])
-      :duplicate(_) => @duplicates.add(verdict.marks[turn])
-      :reference(reference) =>
-        @add_reference(reference.name, assay.copper, verdict.marks[turn], grade_of)
+      :sample(_) => {}
+      :blank => @blanks.add(mark)
+      :duplicate(_) => @duplicates.add(mark)
+      :reference(reference) => @add_reference(reference.name, assay.copper, mark, grade_of)
     }
   }
-
-  @shipments += 1
-  @released += released
-
-  // This goes by the plan, since a sample that was never read is repeated too.
-  @repeats += plan.contents.count(it => it is :sample(_)) - plan.umpired.size - released
 }
 
 fn Tally.add_reference(

@@ -111,6 +111,25 @@ pub fn MineBook.opened(self, by: Engineer, lab: LabBook, shipment: Int) -> Opene
   Opened { plan, run, verdict: @verdicts.get(shipment) else panic("closing saves a verdict") }
 }
 
+// The names of a closed shipment's samples, in the order of their bags. An umpire sample is in
+// neither list.
+pub data Outcomes { released: List<Str>, repeats: List<Str> }
+
+pub fn Opened.outcomes(self) -> Outcomes {
+  // This starts from the plan and not the run, since a sample that was never read is repeated too.
+  var is_trusted = List.filled(@plan.contents.size, false)
+  for turn, assay in @run { is_trusted[assay.bag - 1] = not @verdict.held[turn] }
+
+  var released = List<Str>(), repeats = List<Str>()
+  for index, content in @plan.contents {
+    :sample(name) = content else continue
+    if @plan.umpired.has(name) { continue }
+    if is_trusted[index] { released.push(name) } else { repeats.push(name) }
+  }
+
+  Outcomes { released, repeats }
+}
+
 pub fn MineBook.is_voided(self, _by: Engineer, shipment: Int) -> Bool {
   @verdicts.read(shipment, it => it.voided_for is not none) == true
 }
