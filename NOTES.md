@@ -51,7 +51,8 @@
 - A shipment is checked in this order: `laboratory`, `references`, any name that's listed twice (400),
   each of `samples` in turn, and `umpire`. Each of the three refusals is tried on the whole of `umpire`
   before the next is, so the list's order doesn't pick one.
-- A shipment's references take turns, in a random order, so a small shipment may not use them all.
+- A shipment's references take turns, in a random order, so a small shipment may not use them all. No
+  sample is split twice in one shipment.
 - A submission with one bad or repeated bag is refused whole.
 
 ### Judging

@@ -1,18 +1,22 @@
 # Hidden checks in ore samples
 
-An HTTP service that tells a mine whether an outside laboratory's copper readings can be trusted. It
-numbers each shipment and shuffles in blanks (barren rock), references (material of known grade) and
-duplicates. The laboratory submits its readings in testing order. Closing the shipment unmasks them,
-accepts the good stretches, and orders repeats of the rest. A second laboratory can umpire accepted
-samples, and each laboratory has a record over all of its shipments.
+This HTTP service tells a mine whether an outside laboratory's copper readings can be trusted. It hides
+three kinds of control among the mine's samples: blanks of barren rock, references of known grade, and
+duplicates, which are second halves of real samples. The laboratory sees only numbered bags.
 
-## Running it
+When the readings are in, an engineer closes the shipment. The service then accepts the readings that the
+controls vouch for, and orders repeats of the rest. It can also have a second laboratory check accepted
+samples, and it keeps a record of each laboratory's work.
+
+## Taking a sample from sending to an accepted reading
+
+Build the server and start it. It listens on `HOST` and `PORT` (127.0.0.1:8080), and saves its data in
+the folder `DATA` (data/).
 
     stet build
     ADMIN_NAME=admin ADMIN_PASSWORD='a long password' tmp/main
 
-It listens on `HOST` and `PORT` (127.0.0.1:8080), and saves its data in the folder `DATA` (data/).
-In another shell:
+In another shell, log in as the mine. Add the laboratory acme, and register a reference that has 2% copper.
 
     log_in() { curl -s 127.0.0.1:8080/login -d "name=$1&password=$2" | sed 's/.*"token":"\([^"]*\)".*/\1/'; }
     call() { token=$1 route=$2; shift 2; curl -s -w '\n' -H "Authorization: Bearer $token" "127.0.0.1:8080$route" "$@"; }
@@ -20,27 +24,58 @@ In another shell:
     MINE=$(log_in admin 'a long password')
     call $MINE /accounts --json '{"name": "acme", "password": "a first password", "role": "laboratory"}'
     call $MINE /references --json '{"name": "CU-2", "copper": 2.0, "deviation": 0.05}'
-    call $MINE /shipments --json '{"laboratory": "acme", "references": ["CU-2"], "samples": ["DH1-01"]}'
+
+Send the sample DH1-01 to acme.
+
+    PACKING=$(call $MINE /shipments --json '{"laboratory": "acme", "references": ["CU-2"], "samples": ["DH1-01"]}')
+    echo "$PACKING"
+
+The reply is the packing list, which says what to put in each bag. Keep it from the laboratory. The bags
+are shuffled, so yours will come in another order.
+
+```json
+{"number":1, …, "bags":[
+  {"bag":1,"kind":"reference","name":"CU-2"}, {"bag":2,"kind":"sample","name":"DH1-01"},
+  {"bag":3,"kind":"blank"}, {"bag":4,"kind":"duplicate","name":"DH1-01"},
+  {"bag":5,"kind":"reference","name":"CU-2"}]}
+```
+
+Now play the laboratory. It replaces the password that the mine chose, and then submits a reading for each
+bag, in the order that it tested them. We have no rock to test, so `sed` turns the packing list into what a
+good laboratory would read.
 
     FIRST=$(log_in acme 'a first password')
     call $FIRST /password --json '{"password": "a first password", "new_password": "another long one"}'
     LAB=$(log_in acme 'another long one')
-    call $LAB /lab/shipments
-    call $LAB /lab/shipments/1/readings --json '{"readings": [{"bag": 1, "copper": 0.8},
-      {"bag": 2, "copper": 0.8}, {"bag": 3, "copper": 0.8}, {"bag": 4, "copper": 0.8}, {"bag": 5, "copper": 0.8}]}'
+
+    READINGS=$(echo "$PACKING" | sed -e 's/.*"bags"/{"readings"/' \
+      -e 's/"kind":"blank"/"copper":0/' \
+      -e 's/"kind":"reference","name":"CU-2"/"copper":2.01/g' \
+      -e 's/"kind":"sample","name":"DH1-01"/"copper":0.80/' \
+      -e 's/"kind":"duplicate","name":"DH1-01"/"copper":0.82/')
+    call $LAB /lab/shipments/1/readings --json "$READINGS"
+
+The laboratory learns only that every bag is read.
+
+```json
+{"number":1,"status":"reported","bags":5,"bags_read":5, …}
+```
+
+As the mine, close the shipment and look the sample up.
 
     call $MINE /shipments/1/close -X POST
-    call $MINE '/samples?status=repeat_ordered'
+    call $MINE /samples/DH1-01
 
-That laboratory made its readings up, so DH1-01 is held. To repeat it, name it in a new shipment.
-Send repeats along with new samples, since a shipment's size can hint at how many were held.
+Every control passed, so the report releases the sample, and its reading of 0.8% is accepted for good.
 
-**To replace the admin,** restart with a valid `ADMIN_PASSWORD` and an `ADMIN_NAME` that no account has
-ever had. That adds the new admin, disables every earlier one and ends their sessions, all in one change.
-Check that the new one can log in, since a start that adds nobody disables nobody, and still serves.
-Other accounts are untouched, so disable any whose password the old admin may know.
+```json
+{"number":1,"released":["DH1-01"],"repeats":[],"held_stretches":[],"findings":[], …}
+{"name":"DH1-01","status":"accepted","copper":0.8000, …}
+```
 
-A new `ADMIN_PASSWORD` alone changes nothing. The admin changes their password by `POST /password`.
+If the laboratory had read the references as 2.5, the report would have listed DH1-01 in `repeats`, and
+said why in `findings`. To repeat a sample, name it in a new shipment. A sample that's accepted or still at a
+laboratory can't be in `samples` again, and a closed shipment can't be reopened or voided.
 
 ## Routes
 
@@ -70,24 +105,16 @@ Copper is a percentage from 0 to 100, with up to four decimal places.
 | `GET /lab/shipments/:number/readings` | What it has submitted |
 
 Everyone has `POST /login` (`name`, `password`), `POST /password` (`password`, `new_password`),
-`POST /logout` and `GET /healthz`. A list has `items` and `next`, and takes `?limit=` and `?from=`,
-which is the last page's `next`. An error has a code in `error`, and a `message`. To retry a write
-safely, send an `Idempotency-Key` header.
-
-**A new laboratory has to change its password first,** since the engineer who adds its account chooses
-the first one. Until then its three routes give 403 `first_password`, though it can be sent shipments.
-Changing a password ends every session that was opened with it, and changing it to the same one gets
-400, for any account.
-
-**The limit** is that the engineer could make the change first, and hand over the second password.
-Until that one is replaced, they can log in as the laboratory, and see sealed readings or submit some,
-even after their own account is disabled. A laboratory that an earlier release added isn't made to
-change its password, so it should do that by itself.
+`POST /logout` and `GET /healthz`. A list has `items` and `next`. It takes a `?limit=` of 1 to 1,000,
+which is 100 if it's left out, and `?from=`, which is the last page's `next`. An error has a code in
+`error`, and a `message`. To retry a write safely, send an `Idempotency-Key` header. NOTES.md has the
+finer rules, such as which names are allowed.
 
 ## How a shipment is judged
 
 Every 20 samples, or fewer, get a blank, a duplicate and two references, and all the bags are
-shuffled together.
+shuffled together. The laboratory tests them in any order, and a bag's place in that order is called
+its turn.
 
 | Control | It passes if |
 |-|-|
@@ -110,22 +137,18 @@ have several or none.
 | `no_blank_passed` | Some blank was read and none passed, even if there's only one and dust explains it | Everything |
 | `voided` | The mine voided the shipment. The message gives the reason | Everything |
 
-An unchecked sample is one that has no twin to compare with, and that includes a duplicate whose
-sample wasn't read. Each contaminated blank read some share of the bag before it, and carry-over goes
-by the largest of those shares. If six or more blanks were read, it goes by the second largest, since
-one among so many may be an accident. It doubts either half of a split sample even if they agree,
-since both may have picked up dust. Where several failed bags fit a failed one, it's paired with the
-first in testing order, since all are held anyway. The two halves of one sample are never paired.
+Each contaminated blank read some share of the bag before it, and carry-over goes by the largest of
+those shares, or by the second largest if six or more blanks were read. It can doubt both halves of a
+split sample even if they agree, since both may have picked up dust.
 
-Controls can't show a fault that touched none of them, such as a swap of two real samples. A fault
-that one did show can also reach past the stretch that's held. If a blank is swapped with a distant
-sample, the blank's stretch is held, but that sample may be accepted. The testing order is the
-laboratory's own word.
+For a swap, an unchecked sample is one that has no other half to compare with, or a duplicate whose
+sample wasn't read. If several failed bags fit a failed one, it's paired with the first in testing
+order. The two halves of one sample are never paired.
 
 ## Correcting a reference
 
 If a certificate was mistyped or reissued, send both figures, even if only one has changed. A slash in
-the name is written `%2F`.
+the name is written `%2F`. A reference can't be renamed or removed.
 
     call $MINE /references/CU-2 -X PUT --json '{"copper": 2.1, "deviation": 0.05}'
 
@@ -192,145 +215,78 @@ low. It's rounded to two places, with halves away from zero, and left out if it 
 - **Use `since` after a laboratory has mended something,** or to see a recent fault that years of good
   work would hide.
 
+## Accounts and passwords
+
+**A new laboratory has to change its password first,** since the engineer who adds its account chooses
+the first one. Until then its three routes give 403 `first_password`, though it can be sent shipments.
+A laboratory that an earlier release added isn't made to change it, so it should do that by itself.
+
+Anyone, including the admin, changes their password by `POST /password`. That ends every session that
+was opened with the old one. Changing it to the same one gets 400.
+
+**To replace the admin,** restart with a valid `ADMIN_PASSWORD` and an `ADMIN_NAME` that no account has
+ever had. That adds the new admin, disables every earlier one and ends their sessions. A new
+`ADMIN_PASSWORD` alone changes nothing. Check that the new admin can log in, since a start that adds
+nobody disables nobody, and still serves. Other accounts are untouched, so disable any whose password
+the old admin may know.
+
 ## Known limits
 
+- **Controls can't show a fault that touched none of them,** such as a swap of two real samples. A fault
+  can also reach past the stretch that's held. If a blank is swapped with a distant sample, that sample
+  may be accepted. The testing order is the laboratory's own word.
 - **Dust in the bag before a blank can make carry-over look smaller,** since the blank's share is taken
   of that bag's reading, which the dust has raised. A sample with too much dust may then be accepted.
 - **Only an umpire shows a laboratory that recognizes the references.** It can give their grades, misread
   the real samples, and still pass every check.
+- **A laboratory can still learn a little.** The count of bags shows how many are controls, and gaps in its
+  shipment numbers show how many went to others. A shipment of repeats alone hints at how many samples
+  were held, so send repeats along with new samples.
+- **An engineer could change a laboratory's first password, and hand over the second.** Until that one is
+  replaced, they can log in as the laboratory, and see its readings early or submit some, even after their
+  own account is disabled. An engineer can also see readings early by closing or voiding the shipment,
+  and the data's folder isn't encrypted.
 - **A laboratory that loses its password needs a new account.** That counts as another laboratory, with an
   empty record. So don't send it the old one's samples to umpire, which the server wouldn't refuse.
 - **Stop the server before restoring its data.** If the data is replaced while it runs, a write can be
   acknowledged and then lost.
 
-## What's proved, and what isn't
+## What's proved, and what's only tested
 
-The proofs cover every input. They trust the server's and the store's libraries, and say nothing of a
-request that panics, which saves nothing. They don't cover what an earlier release saved. A shipment
-that was closed then keeps its verdict, even if today's rules would hold more.
+`stet prove` checks the proofs, and `stet test --scripts` runs the tests. The proofs cover every input, but
+they trust the server's and the store's libraries. They don't cover a request that panics, which saves
+nothing, or what an earlier release saved. A shipment that was closed then keeps its verdict.
 
-### What a laboratory learns
-**Proved:**
-- The replies and refusals of its three routes don't depend on anything in the mine's own records.
-- Sending tells it only the shipment's number, when it went and how many samples it has, however the
-  shuffle falls and however many of them are umpire samples.
-- Closing tells it only that the shipment is closed, whatever the verdict and the comparisons are.
-  Voiding looks just like closing, and a closing that's refused as outdated tells it nothing.
-- Each route under `/references`, `/shipments`, `/samples` and `/laboratories` needs a member of staff.
+These things are proved:
 
-**Where that stops:** the proof, in src/secrecy.stet, is of the functions that the handlers call, and
-a new route has to be added to it by hand. The compiler checks that the laboratory's routes can't
-call the module that stores what's in each bag. Nothing covers how long a reply takes, what a
-laboratory guesses from the rock and its own readings, or what the engineers give away, as by the size
-of a shipment of repeats. The count of bags shows how many are controls, though not which. Gaps in a
-laboratory's shipment numbers show how many went to others.
+- **A laboratory isn't told what's in a bag.** Sending tells it only a shipment's number, time and size, and
+  closing or voiding only that it's closed. This is proved of the functions that the routes call, and says
+  nothing of how long a reply takes or what the laboratory guesses from the rock and its own readings.
+- **Only the mine's staff can use the routes** under `/references`, `/shipments`, `/samples` and
+  `/laboratories`.
+- **A shipment has what was ordered.** Each sample is in exactly one bag, with the controls described above.
+- **Readings are kept as they were given.** They come only from the shipment's own laboratory, while it's
+  open. No reading, packing list or verdict is ever changed or erased, and the two functions that give the
+  mine readings give none from an open shipment.
+- **Judging follows the tables above.** A verdict has exactly the findings that are due, and holds exactly
+  the stretches around failed or doubted bags. Voiding holds everything. Nothing proves that the thresholds
+  suit your mine, or that a finding is what really happened.
+- **A sample has at most one accepted reading,** which is that of its own bag and never changes. Closing
+  accepts each sample that the verdict released, and orders a repeat of every other, umpire samples apart.
+- **An umpire changes no accepted reading.** Only an accepted sample goes to one, and never to the
+  laboratory that it was accepted from. Comparisons and disputes follow the rules above, and a comparison
+  never changes.
+- **A correction loses no figures,** and changes no sample and no closed shipment's report. The function
+  that closes a shipment judges an outdated one only if it's asked to.
 
-**Only tested:** that the shuffle is even; that the whole server's replies to a laboratory are the
-same in two worlds with different samples, verdicts or places for the controls, with umpire samples
-or new ones, with a reference corrected or not, or where one shipment is voided and the other closed;
-and who counts as staff.
+Treat everything else as only tested. That includes:
 
-### Sending and reading
-**Proved:**
-- A shipment that's sent has the limits that it was given, and each of its samples in exactly one
-  bag. Its umpire samples are just those that were listed as such, and count as samples here. Every
-  20 samples, or fewer, have one blank, one duplicate and two of the named references, with the figures
-  that they have at that time. Each duplicate is of a different sample of that shipment.
-- A laboratory's readings are saved exactly when the shipment is open and is its own, each is the first
-  for one of its bags, and the laboratory isn't locked. They're saved as given, in the order given.
-- A locked laboratory is shown neither its shipments nor its readings. Locked means that it's marked as
-  still having its first password.
-
-**Only tested:** that a valid shipment is sent, which refusal an invalid one gets, and that its
-references take turns; and that each new laboratory is locked, and stays so until it really changes
-its password.
-
-### Judging
-**Proved** of every verdict that any route saves. It goes by the saved readings, and by the packing list,
-limits and references' figures that the shipment was sent with, even if those figures were wrong.
-- Each reading is matched with its own bag, and with the reading of its twin if there is one.
-- Failed references, drift, contamination, carry-over, swaps, `no_reference_passed` and
-  `no_blank_passed` are found exactly when the table above says, and doubt exactly the bags that it
-  says. src/criteria.stet restates that table.
-- Unless the shipment is voided, a bag that was read is held exactly if it's in the stretch of a failed
-  or doubted bag. So nothing is released between a failed control and the passing controls on either
-  side, or between a failed reference and that same reference's passing readings on either side. If no
-  reference passed, or a blank failed and none passed, nothing is released at all.
-- A voided shipment has every bag held.
-
-It's also proved that the function that closes a shipment voids it exactly when it's asked to, and that
-judging holds nothing in a run where no check failed, some reference was read, and every reference was
-within one deviation.
-
-**Where that stops:** nothing proves that these thresholds suit a given mine, or that a finding is
-what really happened. Each closing checks, as it runs, that the saved testing order has no gap, and that
-its samples are still recorded as being in their bags. That it gets past those checks is only tested.
-
-**Only tested,** in two simple cases:
-- When a spell of bad calibration makes one of the references fail each time that it's read, no sample
-  from that spell is accepted, whatever the other references read.
-- When each bag gains the same 1 to 49% of the reading before it, and a blank fails (or two do, of six or
-  more), no sample is accepted with more dust than the usual limits allow. Dust that behaves otherwise
-  can get through, even after a blank has failed.
-
-### The stored data
-**Proved** for every route, and also checked at every write:
-- Unless it's an umpire sample, a sample is at the laboratory while its shipment is open. Closing
-  accepts it, with the reading of its own bag, exactly if the verdict released that bag, and otherwise
-  orders a repeat. No sample of the shipment is left out, and none is accepted from a voided one.
-- A sample is sent only if it's new or due a repeat, or to an umpire. Its history only grows. Once its
-  reading is accepted, nothing about it changes but its umpires' entries. No umpire's bag gives a
-  sample its reading or orders its repeat.
-- Only an accepted sample goes to an umpire. That's never the laboratory that it was accepted from, and
-  never while its last umpire's shipment is open.
-- An umpire sample has no result while its shipment is open. Closing gives each one the result in the
-  table above, which then never changes. In a voided shipment that's always `inconclusive`.
-- A new name of a sample or a reference isn't U+FFFD alone, which no path can reach, and passes the
-  check for invisible differences, such as a no-break space. That the check finds them all, and that a
-  path can reach every other name, is only tested.
-- A reading comes only from the account of the shipment's laboratory, while the shipment is open,
-  and never while that account is locked. No other account can unlock it.
-- No reading, packing list, shipment's limits or verdict is changed or erased, and nor are the
-  references' figures that a shipment was sent with. A verdict is saved only as its shipment closes,
-  and no shipment is reopened.
-- No reference is removed or renamed. When its figures change, the ones that were replaced go on the end
-  of its earlier figures, which change in no other way.
-
-### Corrections
-**Proved** of the function that corrects a reference: it succeeds exactly if the name is registered, and
-then that reference has the figures that were given. It loses no figures, and changes no other
-reference's present ones, no sample, and nothing in any closed shipment's report. If it's refused, it
-changes nothing.
-
-**Proved** of the function that closes a shipment: it judges an outdated one only if it's asked to. It
-refuses no other as outdated, nor any voiding, and that refusal changes nothing.
-
-**Only tested:** that `?outdated=true` is what asks it, which references the refusal names, that it comes
-before `incomplete`, the list's `outdated`, and that replies show `earlier` as it's saved.
-
-### Disputes and records
-**Proved:**
-- A sample counts as disputed exactly if one of its comparisons disagrees and no later one agrees. So no
-  reading in an open or voided shipment starts or ends a dispute.
-- The function that adds a shipment's samples and controls to a record is never given a voided one. An
-  open one's readings are sealed, as below.
-- The function that works out a bias rounds it as said above, and gives none exactly when it would
-  divide by zero.
-
-**Only tested:** the list of disputed samples, and all else in a record, which is compared with a plain
-model of the reports. That includes which shipments it covers, its counts, medians, sums and lean, that
-it goes by the present grades, and that its `umpires` leave out open and voided shipments.
-
-### Sealed readings
-**Proved:** the two functions that give the mine readings give none from a shipment that's still
-open. The compiler keeps the mine's routes from the laboratory's own way to them.
-
-**Where that stops:** at the laboratory's password, which an engineer may know (see the limit under
-Routes), and at the data's folder, which isn't encrypted. An engineer can also close or void a shipment
-early.
-
-**Only tested:** that no reply to the mine, short of closing or voiding, depends on a sealed reading.
-
-### Also only tested
-Reading requests and writing replies, including the packing list and the report; the lists; accounts,
-logging in and replacing an admin; opening the data of four earlier releases; and races, crashes and full disks.
+- reading requests and writing replies, such as reports, packing lists and lists, and that a valid request
+  to send or close a shipment succeeds;
+- that the shuffle is even, and that the whole server's replies reveal neither a bag's contents to a
+  laboratory nor an open shipment's readings to the mine;
+- a laboratory's record, apart from how a bias is rounded;
+- accounts, logging in, who counts as the mine's staff, replacing an admin, and that a new laboratory has to
+  change its password;
+- that names which differ invisibly are refused, and that a path reaches every new name;
+- opening the data of four earlier releases, and races, crashes and full disks.
