@@ -2,8 +2,8 @@
 //
 // In before_corrections/data/, R is registered at 2.2, and acme read it as 2 in shipment 1, which
 // had A. Shipment 2 had B, and a reference whose name ends in a no-break space, which a still older
-// release let in. replies.txt has what `replies` asks for, as the release that saved the
-// data gave it.
+// release let in. replies.txt has what `replies` asks for, as the release that saved the data gave
+// it.
 import exec
 import json
 import web

@@ -14,6 +14,7 @@ fn Ending.allowed(self) -> Allowed {
   }
 }
 
+// Closing fails with this if it would go by corrected figures, and that wasn't allowed.
 pub data Outdated { references: List<Text> }
 
 // Accepts the readings of the good stretches, and orders a repeat of every other sample. Voiding
@@ -75,6 +76,7 @@ fn MineBook.settle(edit self, shipment: Int, plan: Plan, released: Map<Int, Copp
   claim @has_settled(shipment, plan, released, plan.contents.size)
 
   for index, content in plan.contents {
+    // Nothing else has changed, and the samples in the bags so far have their outcomes.
     invariant @only_settles(old self, shipment, plan, released)
     invariant @has_settled(shipment, plan, released, index)
 

@@ -184,19 +184,6 @@ proof fn MineBook.outcomes_follow_verdict(
 
   claim every bag: Bag {
     outcome(released, bag) == @standing_after(Trip { shipment, bag }, lab)
-  } by {
-    if lab.reading_of(shipment, bag) is some(reading) {
-      prove reading.turn < run.size
-        and run[reading.turn].bag == bag
-        and run[reading.turn].copper == reading.copper
-      prove every turn in 0..run.size {
-        if run[turn].bag == bag { turn == reading.turn }
-      }
-
-      prove released.get(bag) == if judged.held[reading.turn] { none } else { some(reading.copper) }
-    } else {
-      prove not released.has(bag)
-    }
   }
 }
 
